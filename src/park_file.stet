@@ -1,0 +1,210 @@
+// Reads a park file. README.md describes the format.
+import unicode
+import ./lengths { Given, Hundredths, Length, Percent, Positive, Tolerance }
+import ./park { Destination, Park, Post, PostId, Segment, Sign, either_way }
+
+// The first thing that's wrong with a file. Something that's missing has no line.
+pub data Mistake { line: Int?, message: Text }
+
+table Keyword | form: Str {
+  unit        | "unit WORD"
+  step        | "step LENGTH"
+  tolerance   | "tolerance LENGTH, PERCENT% (or just one of the two)"
+  segment     | "segment POST, POST, LENGTH"
+  destination | "destination POST[, from POST, POST...]"
+  sign        | "sign POST, DESTINATION, DISTANCE[, via NEXT POST]"
+}
+
+type Statement { line: Int, keyword: Keyword, fields: List<Text> }
+
+// The part of a park that has been read so far.
+type Draft {
+  unit: Text? = none,
+  step: Positive? = none,
+  tolerance: Tolerance? = none,
+  posts: List<Post> = [],
+  segments: List<Segment> = [],
+  destinations: Map<PostId, Destination> = Map(),
+  signs: List<Sign> = [],
+  posts_by_name: Map<Text, PostId> = Map(),
+  segment_lines: Map<(PostId, PostId), Int> = Map(),
+}
+
+pub fn parse(text: Str) -> Park {
+  var statements = List<Statement>()
+  for index, line in text.trim_prefix("\u{FEFF}").lines() {
+    if parse_statement(index + 1, line) is some(statement) { statements.push(statement) }
+  }
+
+  // Lines may come in any order. Each keyword only refers to those above it in the table.
+  statements.sort_by(statement => Int(statement.keyword))
+  var draft = Draft {}
+  for statement in statements { draft.add(statement) }
+
+  step = draft.step else fail missing(:step)
+  if draft.destinations.is_empty() { fail missing(:destination) }
+  Park {
+    unit: draft.unit else "mi",
+    step,
+    tolerance: draft.tolerance else Tolerance { fixed: step },
+    posts: draft.posts,
+    segments: draft.segments,
+    destinations: draft.destinations.values(),
+    signs: draft.signs,
+  }
+}
+
+fn missing(keyword: Keyword) -> Mistake {
+  Mistake { line: none, message: "the park has no {keyword.name}, so add a line: {keyword.form}" }
+}
+
+// Returns none for a blank line or a comment. A # inside a line only starts a comment if it has a
+// space on each side, so that a post can be called "Marker #4".
+fn parse_statement(line: Int, text: Str) -> Statement? {
+  spaced = text.replace("\t", " ") + " "
+  content = unicode.trim(spaced.cut_text(" # ").0)
+  if content.is_empty() or content.starts_with("#") { return none }
+  if content.chars.any(char => char.is_unsafe_to_print()) {
+    fail Mistake { line, message: "there's a control character in this line" }
+  }
+
+  (word, rest) = content.cut(' ')
+  keyword = Keyword.from_name(word.lower_ascii()) else {
+    known = Keyword.all.map(choice => choice.name).join(", ")
+    fail Mistake { line, message: "\"{word}\" isn't one of: {known}" }
+  }
+
+  Statement {
+    line,
+    keyword,
+    fields: (rest else "").split(',').map(field => copy unicode.trim(field)),
+  }
+}
+
+fn Statement.mistake(self, message: Str) -> Mistake { Mistake { line: @line, message } }
+
+fn Statement.malformed(self) -> Mistake { @mistake("expected: {@keyword.form}") }
+
+fn Statement.repeated(self) -> Mistake { @mistake("the {@keyword.name} is given twice") }
+
+fn Statement.length(self, field: Str) -> Given {
+  length = Length.read(field)
+    else fail @mistake("\"{field}\" isn't a number with at most 4 decimal places")
+  Given.of(length) else fail @mistake("{field} isn't between 0 and 400,000")
+}
+
+fn Statement.positive_length(self, field: Str) -> Positive {
+  Positive.of(@length(field)) else fail @mistake("a {@keyword.name} has to be longer than 0")
+}
+
+fn Statement.percent(self, field: Str) -> Percent {
+  digits = field.strip_suffix("%") else fail @malformed()
+  if Hundredths.read(digits.trim()) is some(number) and Percent.of(number) is some(percent) {
+    return percent
+  }
+
+  fail @mistake("\"{field}\" isn't from 0% to 100%, with at most 2 decimal places")
+}
+
+fn Statement.tolerance(self) -> Tolerance {
+  match @fields {
+    [percent] if percent.ends_with("%") => Tolerance { percent: @percent(percent) }
+    [fixed] => Tolerance { fixed: @length(fixed) }
+    [fixed, percent] => Tolerance { fixed: @length(fixed), percent: @percent(percent) }
+    else => fail @malformed()
+  }
+}
+
+fn Draft.add(edit self, statement: Statement) {
+  match statement.keyword {
+    :unit => {
+      [unit] = statement.fields else fail statement.malformed()
+      if unit.words().count() != 1 { fail statement.malformed() }
+      if @unit is not none { fail statement.repeated() }
+      @unit = unit
+    }
+    :step => {
+      [step] = statement.fields else fail statement.malformed()
+      if @step is not none { fail statement.repeated() }
+      @step = statement.positive_length(step)
+    }
+    :tolerance => {
+      if @tolerance is not none { fail statement.repeated() }
+      @tolerance = statement.tolerance()
+    }
+    :segment => @add_segment(statement)
+    :destination => @add_destination(statement)
+    :sign => @add_sign(statement)
+  }
+}
+
+fn Draft.add_segment(edit self, statement: Statement) {
+  [start_name, end_name, length] = statement.fields else fail statement.malformed()
+  if start_name.is_empty() or end_name.is_empty() { fail statement.malformed() }
+  start = @find_or_add_post(start_name)
+  end = @find_or_add_post(end_name)
+  if start == end {
+    fail statement.mistake("a segment has to join two different posts")
+  }
+
+  if @segment_lines.get(either_way(start, end)) is some(line) {
+    advice = "if this is another trail, give it a post of its own along the way"
+    fail statement.mistake("line {line} already joins these posts; {advice}")
+  }
+
+  @segment_lines[either_way(start, end)] = statement.line
+  @segments.push(Segment { start, end, measured: statement.positive_length(length) })
+}
+
+fn Draft.add_destination(edit self, statement: Statement) {
+  post = @find_post(statement, statement.fields[0])
+  if @destinations.has(post) { fail statement.repeated() }
+
+  var starts: List<PostId>? = none
+  if statement.fields.size > 1 {
+    var names = copy statement.fields[1..]
+    names[0] = statement.fields[1].strip_prefix("from ") else fail statement.malformed()
+    starts = names.map(name => @find_post(statement, name))
+  }
+
+  @destinations[post] = Destination { post, starts }
+}
+
+fn Draft.add_sign(edit self, statement: Statement) {
+  fields = statement.fields
+  if not 3 <= fields.size <= 4 { fail statement.malformed() }
+  post = @find_post(statement, fields[0])
+  destination = @find_post(statement, fields[1])
+  if post == destination { fail statement.mistake("a sign can't point to its own post") }
+  if not @destinations.has(destination) {
+    fail statement.mistake("\"{fields[1]}\" has no destination line")
+  }
+
+  var via: PostId? = none
+  if fields.get(3) is some(field) {
+    name = field.strip_prefix("via ") else fail statement.malformed()
+    next = @find_post(statement, name)
+    if not @segment_lines.has(either_way(post, next)) {
+      fail statement.mistake("no segment joins \"{fields[0]}\" to \"{name}\"")
+    }
+
+    via = next
+  }
+
+  @signs.push(Sign { post, destination, distance: statement.length(fields[2]), via })
+}
+
+fn Draft.find_or_add_post(edit self, name: Str) -> PostId {
+  key = unicode.name_key(name)
+  if @posts_by_name.get(key) is some(known) { return known }
+  post = PostId(@posts.size)
+  @posts.push(Post { name })
+  @posts_by_name[key] = post
+  post
+}
+
+fn Draft.find_post(self, statement: Statement, name: Str) -> PostId {
+  if name.is_empty() { fail statement.malformed() }
+  @posts_by_name.get(unicode.name_key(name))
+    else fail statement.mistake("no segment starts or ends at \"{name}\"")
+}

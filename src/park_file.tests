@@ -1,0 +1,95 @@
+const every_feature = """
+  # Lines may come in any order.
+  sign gate, DEVIL'S PEAK, 2.5, via Marker #4
+  sign Marker #4, Gate, 1
+  destination Devil's Peak, from Gate, Marker #4
+  destination Gate
+  segment Gate, Marker #4, 1.2  # by wheel
+
+  Segment Marker #4 , Devil's Peak , 1.4
+  tolerance 0.25, 2.5%
+  step 0.5
+  unit km
+  """
+
+const four_lines = "step 1\nsegment A, B, 1\nsegment B, C, 1\ndestination C\n"
+
+test "reads every kind of line" {
+  (gate, marker, peak) = (PostId(0), PostId(1), PostId(2))
+  expect parse(every_feature) == Park {
+    unit: "km",
+    step: 0.5,
+    tolerance: Tolerance { fixed: 0.25, percent: 2.5 },
+    posts: [Post { name: "Gate" }, Post { name: "Marker #4" }, Post { name: "Devil's Peak" }],
+    segments: [
+      Segment { start: gate, end: marker, measured: 1.2 },
+      Segment { start: marker, end: peak, measured: 1.4 },
+    ],
+    destinations: [
+      Destination { post: peak, starts: [gate, marker] },
+      Destination { post: gate, starts: none },
+    ],
+    signs: [
+      Sign { post: gate, destination: peak, distance: 2.5, via: marker },
+      Sign { post: marker, destination: gate, distance: 1, via: none },
+    ],
+  }
+}
+
+test "reads a file from Windows, or one with tabs" {
+  expect parse("\u{FEFF}" + every_feature.replace("\n", "\r\n")) == parse(every_feature)
+  expect parse(every_feature.replace(" ", "\t")) == parse(every_feature)
+}
+
+test "the unit is miles and the permitted error is one step, unless they're given" {
+  expect parse(four_lines).unit == "mi"
+  expect parse(four_lines).tolerance == Tolerance { fixed: 1 }
+  expect parse(four_lines + "tolerance 5%").tolerance == Tolerance { percent: 5 }
+  expect parse(four_lines + "tolerance 0").tolerance == Tolerance {}
+}
+
+test "a mistake is reported with its line" {
+  (line, start_of_message) = each(
+    ("trail A, C, 1", "\"trail\" isn't one of: unit, step,"),
+    ("step 2", "the step is given twice"),
+    ("unit", "expected: unit WORD"),
+    ("tolerance 1, 2", "expected: tolerance"),
+    ("tolerance 101%", "\"101%\" isn't from 0% to 100%"),
+    ("segment A, C, 1,5", "expected: segment"),
+    ("segment , C, 1", "expected: segment"),
+    ("segment A, a, 1", "a segment has to join two different posts"),
+    ("segment B, A, 1.1", "line 2 already joins these posts"),
+    ("segment A, C, 0", "a segment has to be longer than 0"),
+    ("segment A, C, -1", "-1 isn't between 0 and 400,000"),
+    ("segment A, C, 400000.0001", "400000.0001 isn't between 0 and 400,000"),
+    ("segment A, C, 1.00001", "\"1.00001\" isn't a number with at most 4 decimal places"),
+    ("segment A, \u{1B}[2J, 1", "there's a control character"),
+    ("destination", "expected: destination"),
+    ("destination c", "the destination is given twice"),
+    ("destination A, B", "expected: destination"),
+    ("destination A, from B, Z", "no segment starts or ends at \"Z\""),
+    ("sign A, B, 1", "\"B\" has no destination line"),
+    ("sign C, C, 0", "a sign can't point to its own post"),
+    ("sign A, C, 2,5", "expected: sign"),
+    ("sign A, C, 2, via C", "no segment joins \"A\" to \"C\""),
+  )
+
+  _ = parse(four_lines + line) catch mistake {
+    expect mistake.line == 5 and mistake.message.starts_with(start_of_message)
+    return
+  }
+
+  panic("the mistake was accepted")
+}
+
+test "a park needs a step and a destination" {
+  expect parse("") fails Mistake { line: none, .. }
+  expect parse("step 1\nsegment A, B, 1") fails Mistake { line: none, .. }
+}
+
+test "a damaged file is read or refused, without a panic" (position: u16, new_byte: u8?) {
+  var input = copy every_feature.bytes
+  index = Int(position) % input.size
+  if new_byte is some(byte) { input[index] = byte } else { input.truncate(index) }
+  _ = parse(input.utf8_lossy()) catch mistake { expect not mistake.message.is_empty() }
+}
