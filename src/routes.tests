@@ -1,0 +1,105 @@
+import ./sample_parks { park_of, random_park }
+
+fn describe(park: Park) -> List<Text> {
+  Routes(park).journeys
+    .map(journey => {
+      "{park.name(journey.post)} to {park.name(journey.destination)} via {park.name(journey.via)}"
+    })
+    .sorted()
+}
+
+// Every post of a journey, including both ends.
+fn posts_along(routes: Routes, journey: Journey) -> List<PostId> {
+  onward = journey.onward else return [journey.post, journey.via]
+  [journey.post] + posts_along(routes, routes.journeys[onward])
+}
+
+const fork = "step 1; segment A, B, 1; segment B, C, 1; segment B, D, 1; segment A, C, 2.1;"
+const square = "step 1; segment A, B, 1; segment B, D, 2; segment A, C, 2; segment C, D, 1;"
+
+test "a destination is signed from every post, by the shortest way" {
+  expect describe(park_of(fork + "destination C"))
+    == ["A to C via B", "B to C via C", "D to C via B"]
+}
+
+test "a destination with starts is signed from those, and from posts that show it already" {
+  expect describe(park_of(fork + "destination C, from D")) == ["B to C via C", "D to C via B"]
+  expect describe(park_of(fork + "destination C, from B; sign A, C, 2"))
+    == ["A to C via B", "B to C via C"]
+}
+
+test "a tie goes to the earlier segment, unless an arrow points the other way" {
+  both_ways = square + "destination D, from A; destination A, from D;"
+  expect describe(park_of(both_ways))
+    == ["A to D via B", "B to A via A", "B to D via D", "D to A via B"]
+  expect describe(park_of(both_ways + "sign D, A, 3, via C"))
+    == ["A to D via C", "C to A via A", "C to D via D", "D to A via C"]
+}
+
+test "posts with no trail to a destination are named" {
+  routes = Routes(park_of(fork + "segment E, F, 1; destination A"))
+  expect routes.cut_off == [CutOff { destination: PostId(0), posts: [PostId(4), PostId(5)] }]
+}
+
+// A slow model, which keeps trying every segment.
+fn shortest_distances(park: Park, destination: PostId) -> Map<PostId, Length> {
+  var distances = Map.of_pairs([(destination, Length(0))])
+  for _ in park.posts {
+    for segment in park.segments {
+      for (near, far) in [(segment.start, segment.end), (segment.end, segment.start)] {
+        known = distances.get(near) else continue
+        through = known + segment.measured
+        distances[far] = min(through, distances.get(far) else through)
+      }
+    }
+  }
+
+  distances
+}
+
+test "every journey is a shortest walk along segments, and is signed to its end" (seed: u32) {
+  park = random_park(seed, 12)
+  routes = Routes(park)
+  for index, journey in routes.journeys {
+    segment = park.segments[journey.segment]
+    distances = shortest_distances(park, journey.destination)
+    expect routes.find(journey.post, journey.destination) == index
+    expect Set.of([segment.start, segment.end]) == Set.of([journey.post, journey.via])
+    expect distances.get(journey.post) == journey.measured
+    expect distances.get(journey.via) == journey.measured - segment.measured
+    expect journey.onward == routes.find(journey.via, journey.destination)
+    expect (journey.onward is none) == (journey.via == journey.destination)
+  }
+}
+
+test "a post that should show a destination has a journey, or is cut off" (seed: u32) {
+  park = random_park(seed, 12)
+  routes = Routes(park)
+  for destination in park.destinations {
+    reachable = shortest_distances(park, destination.post)
+    for post: PostId, _ in park.posts {
+      if post == destination.post { continue }
+      is_wanted = (destination.starts?.has(post) else true)
+        or park.signs.any(sign => sign.post == post and sign.destination == destination.post)
+      is_named =
+        routes.cut_off.any(each => each.destination == destination.post and each.posts.has(post))
+      expect is_named == (is_wanted and not reachable.has(post))
+      if is_wanted {
+        expect (routes.find(post, destination.post) is none) == is_named
+      }
+    }
+  }
+}
+
+test "journeys that pass two posts take one trail between them, in either direction" (seed: u32) {
+  routes = Routes(random_park(seed, 16))
+  var trails = Map<(PostId, PostId), List<PostId>>()
+  for journey in routes.journeys {
+    posts = posts_along(routes, journey)
+    for end in 1..posts.size {
+      there = copy posts[..end + 1]
+      expect trails.get_or_insert((posts[0], posts[end]), there) == there
+      expect trails.get_or_insert((posts[end], posts[0]), there.reversed()) == there.reversed()
+    }
+  }
+}

@@ -1,0 +1,49 @@
+// Parks for tests.
+import random
+import ./lengths { Length }
+import ./park { Park }
+import ./park_file
+
+// Reads a park whose lines are separated by semicolons.
+pub fn park_of(lines: Str) -> Park { park_file.parse(lines.replace(";", "\n")) }
+
+// A park of up to `most_posts` posts, whose segments have so few lengths that routes often tie. It
+// may have loops, separate pieces, segments shorter than the step, and signs that say anything.
+pub fn random_park_text(seed: u32, most_posts: Int) -> Text {
+  var rng = random.new(seed)
+  var text = "step {pick(edit rng, ["0.25", "0.5", "0.5", "1"])}\n"
+  text += "tolerance {pick(edit rng, ["0", "0.2", "0.3, 10%", "0.5", "0.5", "25%"])}\n"
+
+  post_count = rng.between(2, most_posts)
+  var ends: List<(Int, Int)> = [(0, 1)]
+  for _ in 0..2 * post_count {
+    end = rng.between(1, post_count - 1)
+    ends.push_unique((rng.between(max(0, end - 3), end - 1), end))
+  }
+
+  grain = Length.units(rng.between(1, 16) * 500)
+  for (start, end) in ends {
+    text += "segment P{start}, P{end}, {grain * rng.between(1, 3)}\n"
+  }
+
+  arrows = ends + ends.map(((start, end)) => (end, start))
+  posts = Set.of(arrows.map(arrow => arrow.0)).keys()
+  for destination in rng.sample(posts, rng.between(1, 4)) {
+    starts = if rng.chance(0.3) { ", from P{pick(edit rng, posts)}" } else { "" }
+    text += "destination P{destination}{starts}\n"
+    for _ in 0..rng.below(post_count) {
+      (post, next) = pick(edit rng, arrows)
+      if post == destination { continue }
+      via = if rng.chance(0.3) { ", via P{next}" } else { "" }
+      text += "sign P{post}, P{destination}, {Length.units(rng.below(6) * 5000)}{via}\n"
+    }
+  }
+
+  text
+}
+
+pub fn random_park(seed: u32, most_posts: Int) -> Park {
+  park_file.parse(random_park_text(seed, most_posts))
+}
+
+fn pick<T: Copy>(edit rng: random.Rng, choices: [T]) -> T { choices[rng.below(choices.size)] }
