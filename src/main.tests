@@ -1,0 +1,67 @@
+// These tests run the real main on a simulated machine.
+import server/scenarios { CommandResult, run_command, write_file }
+
+fn with_tool(scene: fn()) { scenarios.run(main, autostart: false, files: [], scene) }
+
+// Runs the command on a park whose lines are separated by semicolons.
+fn run_on(lines: Str) -> CommandResult { run_command("", input: lines.replace(";", "\n")) }
+
+fn refusal(message: Str) -> CommandResult {
+  CommandResult { exit_code: 2, stderr: "trail-signs: {message}\n" }
+}
+
+test "a sign that can't be made accurate is listed, and the exit code says so" with scenarios {
+  expected = """
+    SUMMARY
+      2 signs on 2 posts, rounded to 0.5 mi.
+      Outside the permitted error of 0.5 mi: 1 sign.
+
+    SIGNS OUTSIDE THE PERMITTED ERROR
+      Post  Destination   Shows  Measured  Off by  Permitted
+      Gate  Falls        1.0 mi    0.3 mi  0.7 mi     0.5 mi
+
+    SEGMENTS
+      Between  And    Measured  Rounded
+      Gate     Ford     0.1 mi   0.5 mi
+      Ford     Falls    0.2 mi   0.5 mi
+
+    POST WORDING
+      Gate
+        Falls  1.0 mi  via Ford
+      Ford
+        Falls  0.5 mi  via Falls
+
+    """
+
+  with_tool(() => {
+    expect run_on("step 0.5; segment Gate, Ford, 0.1; segment Ford, Falls, 0.2; destination Falls")
+      == CommandResult { exit_code: 1, stdout: expected }
+  })
+}
+
+test "a misspelled post shows up as having no route" with scenarios {
+  with_tool(() => {
+    result = run_on("step 1; segment Gate, Frod, 1; segment Ford, Falls, 1; destination Falls")
+    expect result.exit_code == 0
+    expect result.stdout.contains("NO ROUTE\n  No trail leads to Falls from Gate, Frod.\n")
+  })
+}
+
+test "a park is read from a file or from standard input" with scenarios {
+  park = "unit km\nstep 1\ntolerance 0.5, 2.5%\nsegment A, B, 1\ndestination B\n"
+  with_tool(() => {
+    write_file("park.txt", park)
+    result = run_command("park.txt")
+    expect result.stdout.contains("error of 0.5 km or 2.5%, whichever is more: none.")
+    expect run_command("-", input: park) == result
+  })
+}
+
+test "bad input is refused, with no report" with scenarios {
+  with_tool(() => {
+    expect run_command("nowhere") == refusal("\"nowhere\": no such file or folder")
+    expect run_command("", input: [0xFF]) == refusal("the park file isn't UTF-8 text")
+    expect run_on("") == refusal("the park has no step, so add a line: step LENGTH")
+    expect run_on("# steps; step 0") == refusal("line 2: a step has to be longer than 0")
+  })
+}
