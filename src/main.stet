@@ -51,7 +51,7 @@ fn main() -> u8 {
   routes = Routes(park)
   plan =
     Plan(park, routes, park.segments.map(segment => nearest_steps(segment.measured, park.step)))
-  report = Report { park, routes, plan }
+  report = Report(park, routes, plan)
   io.write_stdout(report.render()) catch e { return complain(:output_lost, "output was lost: {e}") }
 
   if plan.outside.is_empty() { Exit.accurate.code } else { Exit.signs_outside.code }

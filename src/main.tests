@@ -15,6 +15,7 @@ test "a sign that can't be made accurate is listed, and the exit code says so" w
     SUMMARY
       2 signs on 2 posts, rounded to 0.5 mi.
       Outside the permitted error of 0.5 mi: 1 sign.
+      Keep 0, replace 0, remove 0, add 2.
 
     SIGNS OUTSIDE THE PERMITTED ERROR
       Post  Destination   Shows  Measured  Off by  Permitted
@@ -31,11 +32,34 @@ test "a sign that can't be made accurate is listed, and the exit code says so" w
       Ford
         Falls  0.5 mi  via Falls
 
+    REPLACEMENT LIST
+      Post  Work  Old sign  New sign                Why
+      Gate  add   -         Falls 1.0 mi via Ford
+      Ford  add   -         Falls 0.5 mi via Falls
+
     """
 
   with_tool(() => {
     expect run_on("step 0.5; segment Gate, Ford, 0.1; segment Ford, Falls, 0.2; destination Falls")
       == CommandResult { exit_code: 1, stdout: expected }
+  })
+}
+
+test "the replacement list gives the work post by post" with scenarios {
+  trail = "step 1; segment A, B, 1; segment B, C, 1; destination C;"
+  expected = """
+    REPLACEMENT LIST
+      Post  Work     Old sign      New sign      Why
+      A     replace  C 7 mi via B  C 2 mi via B  outside the permitted error
+      B     remove   C 1.25 mi     -             the post has another sign for it
+
+    """
+
+  with_tool(() => {
+    report = run_on(trail + "sign B, C, 1.25; sign B, C, 1; sign A, C, 7, via B").stdout
+    expect report.contains("Keep 1, replace 1, remove 1, add 0.") and report.ends_with(expected)
+    expect run_on(trail + "sign A, C, 2; sign B, C, 1").stdout
+      .ends_with("Nothing needs changing.\n")
   })
 }
 

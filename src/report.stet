@@ -1,11 +1,16 @@
 // Writes a plan out for the ranger.
 import unicode
 import ./lengths { Length, like_step, plain }
-import ./park { Park, PostId }
+import ./park { Park, PostId, Sign }
 import ./plan { Plan }
+import ./replacements { Replacements }
 import ./routes { Routes }
 
-pub data Report { park: read Park, routes: read Routes, plan: read Plan }
+pub type Report { park: read Park, routes: read Routes, plan: read Plan, work: Replacements }
+
+pub fn Report.new(park: Park, routes: Routes, plan: Plan) -> Report {
+  Report { park, routes, plan, work: Replacements(park, routes, plan) }
+}
 
 pub fn Report.render(self) -> Text {
   sections = [
@@ -14,6 +19,7 @@ pub fn Report.render(self) -> Text {
     section("POSTS WITH NO ROUTE", @cut_off()),
     section("SEGMENTS", @segments()),
     section("POST WORDING", @wording()),
+    section("REPLACEMENT LIST", @replacements()),
   ]
 
   sections.filter(text => not text.is_empty()).join("\n")
@@ -37,9 +43,13 @@ fn Report.summary(self) -> Text {
   signs = @routes.journeys.size.with_noun("sign")
   posts = Set.of(@routes.journeys.map(journey => journey.post)).size.with_noun("post")
   outside = if @plan.outside.is_empty() { "none" } else { @plan.outside.size.with_noun("sign") }
+  kept = @work.verdicts.count(verdict => verdict is :keep).with_commas()
+  replaced = @work.verdicts.count(verdict => verdict is :replace(_, _)).with_commas()
+  removed = @work.verdicts.count(verdict => verdict is :remove(_)).with_commas()
   """
     {signs} on {posts}, rounded to {@exact(@park.step)}.
     Outside the permitted error of {@tolerance()}: {outside}.
+    Keep {kept}, replace {replaced}, remove {removed}, add {@work.additions.size.with_commas()}.
     """
 }
 
@@ -121,3 +131,34 @@ fn Report.wording_row(self, index: Size) -> List<Text> {
     "via {@park.name(journey.via)}",
   ]
 }
+
+// The work is sorted by post, so that each takes one visit.
+fn Report.replacements(self) -> Text {
+  var jobs = List<(PostId, List<Text>)>()
+  for index, sign in @park.signs {
+    match @work.verdicts[index] {
+      :keep => {}
+      :replace(journey, reason) => {
+        jobs.push((sign.post, ["replace", @old_sign(sign), @new_sign(journey), reason.explanation]))
+      }
+      :remove(reason) => {
+        jobs.push((sign.post, ["remove", @old_sign(sign), "-", reason.explanation]))
+      }
+    }
+  }
+
+  for journey in @work.additions {
+    jobs.push((@routes.journeys[journey].post, ["add", "-", @new_sign(journey)]))
+  }
+
+  if jobs.is_empty() { return "Nothing needs changing." }
+  rows = jobs.sorted_by(job => job.0).map(((post, cells)) => [copy @park.name(post)] + cells)
+  titled_table(["Post", "Work", "Old sign", "New sign", "Why"], [], rows)
+}
+
+fn Report.old_sign(self, sign: Sign) -> Text {
+  arrow = sign.via.map(via => " via {@park.name(via)}") else ""
+  "{@park.name(sign.destination)} {@rounded(sign.distance)}{arrow}"
+}
+
+fn Report.new_sign(self, journey: Size) -> Text { @wording_row(journey).join(" ") }

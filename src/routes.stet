@@ -6,7 +6,7 @@
 // Otherwise the way there and the way back could round to different distances.
 import graph
 import ./lengths { Length }
-import ./park { Destination, Park, PostId }
+import ./park { Destination, Park, PostId, Sign }
 
 // The walk from a post to a destination, which takes one sign on that post. It begins along
 // `segment` to the post `via`, and goes on as the journey `onward`, unless it has arrived.
@@ -18,6 +18,8 @@ pub data Journey {
   onward: Size?,
   measured: Length,
 }
+
+pub fn Journey.matches_arrow(self, sign: Sign) -> Bool { (sign.via else @via) == @via }
 
 // Posts that should show a destination, but have no trail to it.
 pub data CutOff { destination: PostId, posts: List<PostId> }

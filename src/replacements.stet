@@ -1,0 +1,69 @@
+// The work that turns the signs that stand today into those of a plan.
+import ./park { Park, Sign }
+import ./plan { Plan }
+import ./routes { Routes }
+
+pub table Reason | explanation: Str {
+  no_route       | "no trail leads there"
+  repeated       | "the post has another sign for it"
+  wrong_way      | "points off the route"
+  too_far_off    | "outside the permitted error"
+  off_step       | "not a multiple of the step"
+  disagrees      | "to agree with the rounded segments"
+}
+
+pub type Verdict = keep | replace(journey: Size, Reason) | remove(Reason)
+
+pub type Replacements {
+  pub readonly verdicts: List<Verdict>,  // One for each existing sign.
+  pub readonly additions: List<Size>,    // The journeys that have no sign yet.
+}
+
+spec fn is_already_right(sign: Sign, routes: Routes, plan: Plan) -> Bool {
+  index = routes.find(sign.post, sign.destination) else return false
+  sign.distance == plan.distances[index]
+    and (sign.via is none or sign.via == routes.journeys[index].via)
+}
+
+pub fn Replacements.new(park: Park, routes: Routes, plan: Plan) -> Replacements {
+  require plan.distances.size == routes.journeys.size
+  claim result.verdicts.size == park.signs.size
+
+  // No wrong sign is left standing, and no right one is taken down.
+  claim every index, sign in park.signs {
+    (result.verdicts[index] is :keep) == is_already_right(sign, routes, plan)
+  }
+
+  // Signs that stay are counted first, so that a wrong twin of one is removed and not replaced.
+  var has_sign = List.filled(routes.journeys.size, false)
+  for sign in park.signs {
+    journey = routes.find(sign.post, sign.destination) else continue
+    if fault(park, routes, plan, sign, journey) is none { has_sign[journey] = true }
+  }
+
+  var verdicts = List<Verdict>()
+  for sign in park.signs {
+    verdicts.push(judge(park, routes, plan, sign, edit has_sign))
+  }
+
+  additions =
+    List.filled_by(has_sign.size, journey => Size(journey)).filter(journey => not has_sign[journey])
+  Replacements { verdicts, additions }
+}
+
+fn judge(park: Park, routes: Routes, plan: Plan, sign: Sign, edit has_sign: [Bool]) -> Verdict {
+  journey = routes.find(sign.post, sign.destination) else return :remove(:no_route)
+  reason = fault(park, routes, plan, sign, journey) else return :keep
+  if has_sign[journey] { return :remove(:repeated) }
+  has_sign[journey] = true
+  :replace(journey, reason)
+}
+
+// Why a sign can't stay as the sign for its journey, or none if it can.
+fn fault(park: Park, routes: Routes, plan: Plan, sign: Sign, index: Size) -> Reason? {
+  journey = routes.journeys[index]
+  if not journey.matches_arrow(sign) { return :wrong_way }
+  if sign.distance == plan.distances[index] { return none }
+  if not park.tolerance.permits(sign.distance, journey.measured) { return :too_far_off }
+  if sign.distance % park.step != 0 { :off_step } else { :disagrees }
+}
