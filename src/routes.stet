@@ -1,12 +1,7 @@
-// Finds the route to each destination, and the posts that have to show it.
-//
-// Ties between equally short routes are settled by one ranking of the segments: of two routes, the
-// one wins that has the best-ranked segment that the other lacks. That doesn't depend on direction
-// or destination, so all journeys that pass the same two posts take the same trail between them.
-// Otherwise the way there and the way back could round to different distances.
-import graph
+// Lays out the signed routes, as a journey for each sign that the park needs.
 import ./lengths { Length }
 import ./park { Destination, Park, PostId, Sign }
+import ./ways { Ways, find_ways }
 
 // The walk from a post to a destination, which takes one sign on that post. It begins along
 // `segment` to the post `via`, and goes on as the journey `onward`, unless it has arrived.
@@ -37,107 +32,51 @@ pub fn Routes.find(self, post: PostId, destination: PostId) -> Size? {
   @by_ends.get((post, destination))
 }
 
+// The segments of a journey, in the order that they're walked.
+pub fn Routes.segments_of(self, journey: Size) -> List<Size> {
+  var segments = List<Size>(), rest: Size? = journey
+  while rest is some(index) {
+    segments.push(@journeys[index].segment)
+    rest = @journeys[index].onward
+  }
+
+  segments
+}
+
+// Follows the existing arrows, except where the way from one destination to another would differ
+// from the way back, since those could round to different distances. Such a pair takes its ranked
+// route from then on, so each pair is mended at most once.
 pub fn Routes.new(park: Park) -> Routes {
-  ends = park.segments.map(segment => (Int(segment.start), Int(segment.end)))
-  network = graph.Network.undirected(park.posts.size, ends) else panic("segments end at posts")
-  surveys = park.destinations.map(destination => Survey(park, network, destination.post))
-  ranks = rank_segments(park, surveys)
+  choices = find_ways(park)
+  var chosen = choices.map(choice => choice.by_arrows)
+  loop {
+    var routes = Routes {}
+    for index, destination in park.destinations { routes.add(park, destination, chosen[index]) }
 
-  var routes = Routes {}
-  for index, destination in park.destinations {
-    routes.add(park, destination, surveys[index].choose_ways(park, ranks))
-  }
-
-  routes
-}
-
-// How far each post is from a destination, and the segments on which a shortest route begins.
-type Survey {
-  destination: PostId,
-  distances: SideTable<PostId, Int?>,
-  shortest_ways: SideTable<PostId, List<Size>>,
-}
-
-// The segment to take from each post. It's none at the destination, and where there's no route.
-type Ways = SideTable<PostId, Size?>
-
-fn Survey.new(park: Park, network: graph.Network, destination: PostId) -> Survey {
-  costs = park.segments.map(segment => u32(segment.measured.units))
-  paths = network.shortest_paths([Int(destination)], costs)
-  var distances = SideTable<PostId, Int?>()
-  for post in 0..park.posts.size { distances.push(paths.cost(post)) }
-
-  var shortest_ways = SideTable<PostId, List<Size>>.filled(park.posts, [])
-  for index, segment in park.segments {
-    (some(from_start), some(from_end)) =
-      (distances[segment.start], distances[segment.end]) else continue
-    if from_start - from_end == segment.measured.units { shortest_ways[segment.start].push(index) }
-    if from_end - from_start == segment.measured.units { shortest_ways[segment.end].push(index) }
-  }
-
-  Survey { destination, distances, shortest_ways }
-}
-
-// A lower rank is better. It's the negated number of existing arrows that choose the segment over
-// an equally short way, and then the segment's position in the file.
-type Rank = (Int, Int)
-
-fn rank_segments(park: Park, surveys: [Survey]) -> List<Rank> {
-  var arrows = List.filled(park.segments.size, 0)
-  for sign in park.signs {
-    via = sign.via else continue
-    survey = surveys.first_where(each => each.destination == sign.destination)
-      else panic("a sign names a destination")
-    ways = survey.shortest_ways[sign.post]
-    if ways.size < 2 { continue }
-    for way in ways {
-      if park.segments[way].other_end(sign.post) == via { arrows[way] += 1 }
+    var is_settled = true
+    for index, destination in park.destinations {
+      for start in park.destinations {
+        if not routes.differs_going_back(start.post, destination.post) { continue }
+        copy_route(park, start.post, choices[index].ranked, edit chosen[index])
+        is_settled = false
+      }
     }
-  }
 
-  List.filled_by(arrows.size, segment => (-arrows[segment], segment))
+    if is_settled { return routes }
+  }
 }
 
-fn Survey.choose_ways(self, park: Park, ranks: [Rank]) -> Ways {
-  var ways = Ways.filled(park.posts, none)
-  posts = List.filled_by(park.posts.size, index => PostId(index))
-  for post in posts
-      .filter(post => @distances[post] is not none)
-      .sorted_by(post => @distance(post)) {
-    for way in @shortest_ways[post] {
-      if ways[post] is some(rival) and @wins_tie(park, ranks, ways, post, rival, way) { continue }
-      ways[post] = way
-    }
-  }
-
-  ways
+fn Routes.differs_going_back(self, start: PostId, end: PostId) -> Bool {
+  (some(there), some(back)) = (@find(start, end), @find(end, start)) else return false
+  @segments_of(there) != @segments_of(back).reversed()
 }
 
-fn Survey.distance(self, post: PostId) -> Int {
-  @distances[post] else panic("the post has a route")
-}
-
-// Follows two equally short ways from a post until they meet, and says whether the first has the
-// better-ranked segment. Every nearer post has to have its way already.
-fn Survey.wins_tie(
-  self,
-  park: Park,
-  ranks: [Rank],
-  ways: Ways,
-  post: PostId,
-  first: Size,
-  second: Size,
-) -> Bool {
-  var reached = [park.segments[first].other_end(post), park.segments[second].other_end(post)]
-  var best = [ranks[first], ranks[second]]
-  while reached[0] != reached[1] {
-    behind = if @distance(reached[0]) > @distance(reached[1]) { 0 } else { 1 }
-    way = ways[reached[behind]] else panic("nearer posts are settled first")
-    best[behind] = min(best[behind], ranks[way])
-    reached[behind] = park.segments[way].other_end(reached[behind])
+fn copy_route(park: Park, start: PostId, source: Ways, edit target: Ways) {
+  var post = start
+  while source[post] is some(way) {
+    target[post] = way
+    post = park.segments[way].other_end(post)
   }
-
-  best[0] < best[1]
 }
 
 // The posts where a signed route begins: those that the ranger asked for, and any that has a sign.

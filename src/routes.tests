@@ -91,15 +91,33 @@ test "a post that should show a destination has a journey, or is cut off" (seed:
   }
 }
 
-test "journeys that pass two posts take one trail between them, in either direction" (seed: u32) {
+test "the way back between two destinations is the way there" (seed: u32) {
   routes = Routes(random_park(seed, 16))
-  var trails = Map<(PostId, PostId), List<PostId>>()
-  for journey in routes.journeys {
-    posts = posts_along(routes, journey)
-    for end in 1..posts.size {
-      there = copy posts[..end + 1]
-      expect trails.get_or_insert((posts[0], posts[end]), there) == there
-      expect trails.get_or_insert((posts[end], posts[0]), there.reversed()) == there.reversed()
-    }
+  for there in routes.journeys {
+    back = routes.find(there.destination, there.post) else continue
+    expect posts_along(routes, there) == posts_along(routes, routes.journeys[back]).reversed()
   }
+}
+
+test "arrows that go out one way and back another can't both stay" {
+  arrows = "destination D, from A; destination A, from D; sign A, D, 3, via B; sign D, A, 3, via C"
+  expect describe(park_of(square + arrows))
+    == ["A to D via B", "B to A via A", "B to D via D", "D to A via B"]
+}
+
+fn expect_routes_to_last(take park: Park) {
+  before = describe(park)
+  park.signs = Routes(park).journeys.map(journey => {
+    Sign { post: journey.post, destination: journey.destination, distance: 1, via: journey.via }
+  })
+
+  expect describe(park) == before
+}
+
+test "once the arrows are up, the routes don't change" (seed: u32) {
+  expect_routes_to_last(random_park(seed, 12))
+}
+
+test "new arrows are followed even where they change the ranking" {
+  expect_routes_to_last(random_park(17, 12))
 }
