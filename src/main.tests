@@ -63,6 +63,32 @@ test "the replacement list gives the work post by post" with scenarios {
   })
 }
 
+test "each kind of contradiction is explained" with scenarios {
+  park = """
+    step 1; destination A, from C; destination C, from A
+    segment A, B, 1; segment B, C, 2; segment C, D, 1; segment Y, Z, 1
+    sign Y, C, 9; sign B, A, 1, via C; sign D, C, 0
+    sign A, C, 3; sign B, C, 3; sign C, A, 4; sign B, A, 2
+    """
+  expected = """
+    CONTRADICTIONS IN THE EXISTING SIGNS
+      Y says C 9 mi, but no trail leads there.
+      B says A 1 mi via C, but the route is via A.
+      D says C 0 mi, but there's still a way to go.
+      A says C 3 mi, but further on B says C 3 mi.
+      The trail between C and A has 2 lengths:
+        4 mi, as C says A 4 mi
+        3 mi, as A says C 3 mi
+      The trail between C and B has 2 lengths:
+        2 mi, as C says A 4 mi and B says A 2 mi
+        3 mi, as B says C 3 mi
+
+    SEGMENTS
+    """
+
+  with_tool(() => { expect run_on(park).stdout.contains(expected) })
+}
+
 test "a misspelled post shows up as having no route" with scenarios {
   with_tool(() => {
     result = run_on("step 1; segment Gate, Frod, 1; segment Ford, Falls, 1; destination Falls")

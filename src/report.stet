@@ -1,5 +1,6 @@
 // Writes a plan out for the ranger.
 import unicode
+import ./contradictions { Contradiction, Reading, find_contradictions }
 import ./lengths { Length, like_step, plain }
 import ./park { Park, PostId, Sign }
 import ./plan { Plan }
@@ -17,6 +18,7 @@ pub fn Report.render(self) -> Text {
     section("SUMMARY", @summary()),
     section("SIGNS OUTSIDE THE PERMITTED ERROR", @outside()),
     section("POSTS WITH NO ROUTE", @cut_off()),
+    section("CONTRADICTIONS IN THE EXISTING SIGNS", @contradictions()),
     section("SEGMENTS", @segments()),
     section("POST WORDING", @wording()),
     section("REPLACEMENT LIST", @replacements()),
@@ -92,6 +94,36 @@ fn Report.cut_off(self) -> Text {
   }
 
   text
+}
+
+fn Report.contradictions(self) -> Text {
+  find_contradictions(@park, @routes).map(found => @contradiction(found)).join("\n")
+}
+
+fn Report.contradiction(self, contradiction: Contradiction) -> Text {
+  match contradiction {
+    :leads_nowhere(sign) => "{@quote(sign)}, but no trail leads there."
+    :points_off_route(sign, via) => {
+      "{@park.name(sign.post)} says {@old_sign(sign)}, but the route is via {@park.name(via)}."
+    }
+    :does_not_fall(reading) => match reading.later {
+      some(later) => "{@quote(reading.sign)}, but further on {@quote(later)}."
+      none => "{@quote(reading.sign)}, but there's still a way to go."
+    }
+    :unequal_lengths(readings) => {
+      stretch = "{@park.name(readings[0].sign.post)} and {@park.name(readings[0].end())}"
+      lines = readings.map(reading => "\n  {@rounded(reading.length())}, as {@evidence(reading)}")
+      "The trail between {stretch} has {readings.size} lengths:" + lines.join("")
+    }
+  }
+}
+
+fn Report.evidence(self, reading: Reading) -> Text {
+  @quote(reading.sign) + (reading.later.map(later => " and {@quote(later)}") else "")
+}
+
+fn Report.quote(self, sign: Sign) -> Text {
+  "{@park.name(sign.post)} says {@park.name(sign.destination)} {@rounded(sign.distance)}"
 }
 
 fn Report.segments(self) -> Text {
