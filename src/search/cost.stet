@@ -1,0 +1,77 @@
+// How good a distance is on one sign.
+import /src/lengths { Length, Positive }
+
+// Lower is better, and each field matters more than all those after it.
+pub data Cost {
+  outside: Int = 0,  // Signs outside the permitted error.
+  excess: i128 = 0,  // How far outside it they are, in a Length's units.
+  lost: Int = 0,     // Existing signs that come down, of those that some rounding might keep.
+  error: i128 = 0,   // How far all the signs are from their measurements.
+}
+
+pub Cost is Ordered
+
+pub fn Cost.plus(self, other: Cost) -> Cost {
+  Cost {
+    outside: @outside + other.outside,
+    excess: @excess + other.excess,
+    lost: @lost + other.lost,
+    error: @error + other.error,
+  }
+}
+
+pub fn Cost.minus(self, other: Cost) -> Cost {
+  Cost {
+    outside: @outside - other.outside,
+    excess: @excess - other.excess,
+    lost: @lost - other.lost,
+    error: @error - other.error,
+  }
+}
+
+// What one journey should add up to. `posted` has the distances on its existing signs, in steps.
+pub data Target { step: Positive, measured: Length, permitted: Length, posted: List<Int> }
+
+pub fn Target.cost(self, steps: Int) -> Cost {
+  error = (@step * steps - @measured).abs().units
+  excess = max(0, error - @permitted.units)
+  Cost {
+    outside: if excess > 0 { 1 } else { 0 },
+    excess,
+    lost: @posted.count(posted => posted != steps),
+    error,
+  }
+}
+
+// The lowest cost of any total from `low` to `high` steps.
+pub fn Target.least_cost(self, low: Int, high: Int) -> Cost {
+  require low <= high
+
+  // The exact search skips whatever this rules out, so it must never be too high.
+  claim every steps in low..=high {
+    if @cost(steps) returns cost { result <= cost }
+  }
+
+  // Any other total is further off than the closest, so it can only win by keeping a sign.
+  closest = @closest(low, high)
+  var least = @cost(closest)
+  for at, posted in @posted {
+    invariant least <= @cost(closest)
+    invariant every seen in @posted[..at] {
+      if low <= seen <= high { least <= @cost(seen) }
+    }
+
+    if low <= posted <= high { least = min(least, @cost(posted)) }
+  }
+
+  least
+}
+
+fn Target.closest(self, low: Int, high: Int) -> Int {
+  require low <= high
+  claim every steps in low..=high {
+    (@step.units * result - @measured.units).abs() <= (@step.units * steps - @measured.units).abs()
+  }
+
+  (2 * @measured.units + @step.units).floor_div(2 * @step.units).clamp(low, high)
+}

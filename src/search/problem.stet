@@ -1,0 +1,106 @@
+// A park as the search sees it: numbers to choose, and targets for their sums.
+import /src/lengths { Steps, nearest_steps }
+import /src/park { Park, Segment }
+import /src/routes { Journey, Routes }
+import ./cost { Cost, Target }
+
+pub data Problem {
+  choices: List<Choice>,  // One for each segment.
+  targets: List<Target>,  // One for each journey.
+}
+
+pub data Choice { allowed: Interval, nearest: Steps, journeys: List<Run> }
+
+pub data Interval { low: Steps, high: Steps } where low <= high
+
+pub fn Interval.has(self, steps: Int) -> Bool { @low <= steps <= @high }
+
+// The journeys in `start..end`. Those that take one segment to one destination are side by side.
+pub data Run { start: Size, end: Size }
+
+// A number of steps for each segment, and what that costs.
+pub data Candidate { rounding: List<Steps>, cost: Cost }
+
+pub fn Problem.new(park: Park, routes: Routes) -> Problem {
+  var choices = park.segments.map(segment => Choice {
+    allowed: allowed_steps(park, segment),
+    nearest: nearest_steps(segment.measured, park.step),
+    journeys: [],
+  })
+
+  for start, end in ends_of_runs(routes.journeys) {
+    choices[routes.journeys[start].segment].journeys.push(Run { start, end })
+  }
+
+  Problem { choices, targets: targets_of(park, routes) }
+}
+
+// A segment may be rounded up or down, or further if it stays within the permitted error. Without
+// that limit, two signs that are off in opposite ways could make a stroll look like a march.
+fn allowed_steps(park: Park, segment: Segment) -> Interval {
+  (measured, step) = (segment.measured.units, park.step.units)
+  slack = park.tolerance.permitted_error(segment.measured).units
+  Interval {
+    low: max(1, min(measured / step, (measured - slack).ceil_div(step))),
+    high: max(measured.ceil_div(step), (measured + slack) / step),
+  }
+}
+
+// For each journey, where the run of the longer journeys that end with it stops.
+fn ends_of_runs(journeys: [Journey]) -> List<Size> {
+  var ends = List.filled_by(journeys.size, index => Size(index + 1))
+  for index, journey in reverse journeys {
+    if journey.onward is some(next) { ends[next] = max(ends[next], ends[index]) }
+  }
+
+  ends
+}
+
+fn targets_of(park: Park, routes: Routes) -> List<Target> {
+  var targets = routes.journeys.map(journey => Target {
+    step: park.step,
+    measured: journey.measured,
+    permitted: park.tolerance.permitted_error(journey.measured),
+    posted: [],
+  })
+
+  for sign in park.signs {
+    index = routes.find(sign.post, sign.destination) else continue
+    if routes.journeys[index].matches_arrow(sign) and sign.distance % park.step == 0 {
+      targets[index].posted.push(sign.distance.units / park.step.units)
+    }
+  }
+
+  targets
+}
+
+// How many journeys take this segment.
+pub fn Choice.traffic(self) -> Int { @journeys.sum(run => run.end - run.start) }
+
+// The segments that have more than one length to choose from, and that some sign depends on.
+pub fn Problem.open_segments(self) -> List<Size> {
+  List.filled_by(@choices.size, segment => Size(segment)).filter(segment => {
+    choice = @choices[segment]
+    choice.allowed.low < choice.allowed.high and not choice.journeys.is_empty()
+  })
+}
+
+// The number of steps in each journey.
+pub fn Problem.totals(self, rounding: [Steps]) -> List<Int> {
+  var totals = List.filled(@targets.size, 0)
+  for segment, choice in @choices {
+    for run in choice.journeys {
+      for journey in run.start..run.end { totals[journey] += rounding[segment] }
+    }
+  }
+
+  totals
+}
+
+pub fn Problem.candidate(self, take rounding: List<Steps>) -> Candidate {
+  var cost = Cost {}
+  for journey, total in @totals(rounding) { cost = cost.plus(@targets[journey].cost(total)) }
+  Candidate { rounding, cost }
+}
+
+pub fn Problem.nearest(self) -> Candidate { @candidate(@choices.map(choice => choice.nearest)) }

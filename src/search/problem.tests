@@ -1,0 +1,32 @@
+import random
+import /src/plan { Plan }
+import /src/replacements { Replacements }
+import /src/sample_parks { park_of, random_park }
+
+fn allowed(measured: Str, tolerance: Str) -> Interval {
+  park = park_of("step 1; tolerance {tolerance}; segment A, B, {measured}; destination B")
+  allowed_steps(park, park.segments[0])
+}
+
+test "a segment may round either way, or as far as the permitted error, but never to nothing" {
+  expect allowed("5.2", "0") == Interval { low: 5, high: 6 }
+  expect allowed("5", "0.9") == Interval { low: 5, high: 5 }
+  expect allowed("5", "40%") == Interval { low: 3, high: 7 }
+  expect allowed("0.1", "2") == Interval { low: 1, high: 2 }
+}
+
+test "the cost of a rounding is what its plan and replacement list come to" (seed: u32) {
+  park = random_park(seed, 12)
+  routes = Routes(park)
+  problem = Problem(park, routes)
+  var rng = random.new(seed)
+  rounding =
+    problem.choices.map(choice => Steps(rng.between(choice.allowed.low, choice.allowed.high)))
+  plan = Plan(park, routes, rounding)
+  kept = Replacements(park, routes, plan).verdicts.count(verdict => verdict is :keep)
+  cost = problem.candidate(rounding).cost
+
+  expect problem.totals(rounding).map(total => park.step * total) == plan.distances
+  expect cost.outside == plan.outside.size
+  expect cost.lost + kept == problem.targets.sum(target => target.posted.size)
+}
