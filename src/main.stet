@@ -1,11 +1,11 @@
 import cli
 import io
 import system
-import ./lengths { nearest_steps }
 import ./park_file
 import ./plan { Plan }
 import ./report { Report }
 import ./routes { Routes }
+import ./search/search { Effort, find_rounding }
 
 // Rounds the distances on a park's signposts so that they agree. It reads FILE, or standard input:
 //
@@ -19,7 +19,10 @@ import ./routes { Routes }
 //     sign Gate, Summit, 3, via Fork
 //
 // It exits with 1 if a sign is left outside the permitted error, and with 2 for bad input.
-data Options { file: cli.FileOrDash? }
+data Options {
+  file: cli.FileOrDash?,
+  effort: Effort = 1,  // search up to N times as long
+}
 
 Options is cli.Cli { file as "FILE" }
 
@@ -49,9 +52,9 @@ fn main() -> u8 {
   }
 
   routes = Routes(park)
-  plan =
-    Plan(park, routes, park.segments.map(segment => nearest_steps(segment.measured, park.step)))
-  report = Report(park, routes, plan)
+  outcome = find_rounding(park, routes, options.effort)
+  plan = Plan(park, routes, outcome.rounding)
+  report = Report(park, routes, plan, outcome.is_best)
   io.write_stdout(report.render()) catch e { return complain(:output_lost, "output was lost: {e}") }
 
   if plan.outside.is_empty() { Exit.accurate.code } else { Exit.signs_outside.code }

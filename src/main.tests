@@ -16,6 +16,7 @@ test "a sign that can't be made accurate is listed, and the exit code says so" w
       2 signs on 2 posts, rounded to 0.5 mi.
       Outside the permitted error of 0.5 mi: 1 sign.
       Keep 0, replace 0, remove 0, add 2.
+      No rounding does better.
 
     SIGNS OUTSIDE THE PERMITTED ERROR
       Post  Destination   Shows  Measured  Off by  Permitted

@@ -7,10 +7,16 @@ import ./plan { Plan }
 import ./replacements { Replacements }
 import ./routes { Routes }
 
-pub type Report { park: read Park, routes: read Routes, plan: read Plan, work: Replacements }
+pub type Report {
+  park: read Park,
+  routes: read Routes,
+  plan: read Plan,
+  work: Replacements,
+  is_best: Bool,
+}
 
-pub fn Report.new(park: Park, routes: Routes, plan: Plan) -> Report {
-  Report { park, routes, plan, work: Replacements(park, routes, plan) }
+pub fn Report.new(park: Park, routes: Routes, plan: Plan, is_best: Bool) -> Report {
+  Report { park, routes, plan, work: Replacements(park, routes, plan), is_best }
 }
 
 pub fn Report.render(self) -> Text {
@@ -48,10 +54,17 @@ fn Report.summary(self) -> Text {
   kept = @work.verdicts.count(verdict => verdict is :keep).with_commas()
   replaced = @work.verdicts.count(verdict => verdict is :replace(_, _)).with_commas()
   removed = @work.verdicts.count(verdict => verdict is :remove(_)).with_commas()
+  search = if @is_best {
+    "No rounding does better."
+  } else {
+    "This is the best rounding found. A higher --effort may find a better one."
+  }
+
   """
     {signs} on {posts}, rounded to {@exact(@park.step)}.
     Outside the permitted error of {@tolerance()}: {outside}.
     Keep {kept}, replace {replaced}, remove {removed}, add {@work.additions.size.with_commas()}.
+    {search}
     """
 }
 

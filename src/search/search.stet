@@ -1,0 +1,23 @@
+// Chooses a rounded length for each segment.
+import /src/lengths { Steps }
+import /src/park { Park }
+import /src/routes { Routes }
+import ./exact
+import ./problem { Problem }
+
+// A multiple of the usual budget. Budgets count work and not time, so that a park gets the same
+// plan on every run.
+pub type Effort = Int where 1 <= it <= 1_000_000
+
+const exact_budget = 40_000_000
+
+// If `is_best`, no rounding is better in the signs that it leaves outside, or else in those it
+// keeps.
+pub data Outcome { rounding: List<Steps>, is_best: Bool }
+
+pub fn find_rounding(park: Park, routes: Routes, effort: Effort) -> Outcome {
+  problem = Problem(park, routes)
+  var best = problem.nearest()
+  is_best = exact.improve(problem, edit best, exact_budget * effort)
+  Outcome { rounding: best.rounding, is_best }
+}
