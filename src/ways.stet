@@ -40,6 +40,8 @@ type Survey {
 
 fn Survey.new(park: Park, network: graph.Network, destination: PostId) -> Survey {
   costs = park.segments.map(segment => u32(segment.measured.units))
+
+  // allow(slow-guard): it only looks at the one start.
   paths = network.shortest_paths([Int(destination)], costs)
   var distances = SideTable<PostId, Int?>()
   for post in 0..park.posts.size { distances.push(paths.cost(post)) }

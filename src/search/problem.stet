@@ -1,15 +1,16 @@
 // A park as the search sees it: numbers to choose, and targets for their sums.
 import /src/lengths { Steps, nearest_steps }
-import /src/park { Park, Segment }
+import /src/park { Park, PostId, Segment }
 import /src/routes { Journey, Routes }
 import ./cost { Cost, Target }
 
 pub data Problem {
-  choices: List<Choice>,  // One for each segment.
-  targets: List<Target>,  // One for each journey.
+  choices: List<Choice>,                       // One for each segment.
+  targets: List<Target>,                       // One for each journey.
+  segments_at: SideTable<PostId, List<Size>>,  // Only those that some journey takes.
 }
 
-pub data Choice { allowed: Interval, nearest: Steps, journeys: List<Run> }
+pub data Choice { allowed: Interval, nearest: Steps, journeys: List<Run>, ends: [PostId; 2] }
 
 pub data Interval { low: Steps, high: Steps } where low <= high
 
@@ -26,13 +27,20 @@ pub fn Problem.new(park: Park, routes: Routes) -> Problem {
     allowed: allowed_steps(park, segment),
     nearest: nearest_steps(segment.measured, park.step),
     journeys: [],
+    ends: [segment.start, segment.end],
   })
 
   for start, end in ends_of_runs(routes.journeys) {
     choices[routes.journeys[start].segment].journeys.push(Run { start, end })
   }
 
-  Problem { choices, targets: targets_of(park, routes) }
+  var segments_at = SideTable<PostId, List<Size>>.filled(park.posts, [])
+  for segment, choice in choices {
+    if choice.journeys.is_empty() { continue }
+    for post in choice.ends { segments_at[post].push(segment) }
+  }
+
+  Problem { choices, targets: targets_of(park, routes), segments_at }
 }
 
 // A segment may be rounded up or down, or further if it stays within the permitted error. Without
@@ -97,9 +105,14 @@ pub fn Problem.totals(self, rounding: [Steps]) -> List<Int> {
   totals
 }
 
-pub fn Problem.candidate(self, take rounding: List<Steps>) -> Candidate {
+pub fn Problem.cost(self, totals: [Int]) -> Cost {
   var cost = Cost {}
-  for journey, total in @totals(rounding) { cost = cost.plus(@targets[journey].cost(total)) }
+  for journey, total in totals { cost = cost.plus(@targets[journey].cost(total)) }
+  cost
+}
+
+pub fn Problem.candidate(self, take rounding: List<Steps>) -> Candidate {
+  cost = @cost(@totals(rounding))
   Candidate { rounding, cost }
 }
 

@@ -1,7 +1,9 @@
 // Chooses a rounded length for each segment.
+import random
 import /src/lengths { Steps }
 import /src/park { Park }
 import /src/routes { Routes }
+import ./anneal
 import ./exact
 import ./problem { Problem }
 
@@ -18,6 +20,16 @@ pub data Outcome { rounding: List<Steps>, is_best: Bool }
 pub fn find_rounding(park: Park, routes: Routes, effort: Effort) -> Outcome {
   problem = Problem(park, routes)
   var best = problem.nearest()
+  var rng = random.new(1)
+
+  // Some parks need more attempts and others a slower one, so each takes twice as long as the last.
+  var spent = 0
+  while spent < effort {
+    patience = min(spent + 1, effort - spent)
+    anneal.improve(problem, edit best, patience, edit rng)
+    spent += patience
+  }
+
   is_best = exact.improve(problem, edit best, exact_budget * effort)
   Outcome { rounding: best.rounding, is_best }
 }

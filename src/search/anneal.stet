@@ -1,0 +1,145 @@
+// Simulated annealing, which finds a good rounding where there are too many to cover.
+import random
+import /src/lengths { Steps }
+import ./cost { Target }
+import ./problem { Candidate, Problem }
+
+// The walk is steered by a weighted sum and not by a Cost's strict order, so that it can leave a
+// sign outside for a while on its way to keeping others. No one set of weights suits every park.
+// `pull` draws a total toward its existing sign, which matters when that's many steps away.
+table Aim   | outside: F64 | lost: F64 | pull: F64 | error: F64 {
+  old_signs | 1.0          | 0.5       | 1.0       | 0.02
+  balance   | 3.0          | 1.0       | 0.0       | 0.02
+  accuracy  | 3.0          | 0.05      | 0.0       | 0.001
+  strict    | 100.0        | 1.0       | 0.0       | 0.05
+}
+
+// A sweep tries one move for each segment. A large park gets fewer, to keep its time down.
+const usual_sweeps = 2_000
+const updates_per_cooling = 100_000_000
+const coldest = 0.02
+const repair_temperature = 10.0
+
+// A rounding that's being changed, with each journey's total kept up to date.
+type Walk { rounding: List<Steps>, totals: List<Int> }
+
+// Adds `by` steps to a segment.
+type Shift { segment: Size, by: Int }
+
+type Cooling { aim: Aim, hottest: F64, sweeps: Int }
+
+// Replaces `best` with any better rounding that it finds, in a time that grows with `patience`.
+pub fn improve(problem: Problem, edit best: Candidate, patience: Int, edit rng: random.Rng) {
+  claim best.cost <= (old best).cost
+
+  open = problem.open_segments()
+  if open.is_empty() { return }
+  traffic = open.sum(segment => problem.choices[segment].traffic())
+  sweeps = patience * min(usual_sweeps, updates_per_cooling.ceil_div(traffic))
+
+  // A move changes the energy in proportion to the journeys that it touches.
+  hottest = F64(traffic) / F64(open.size)
+  repair = Cooling { aim: :strict, hottest: repair_temperature, sweeps: sweeps.ceil_div(2) }
+  for aim in [Aim.old_signs, Aim.balance, Aim.accuracy] {
+    var walk = Walk { rounding: best.rounding, totals: problem.totals(best.rounding) }
+    walk.cool(problem, Cooling { aim, hottest, sweeps }, edit best, edit rng)
+    walk.cool(problem, repair, edit best, edit rng)
+  }
+}
+
+fn Walk.cool(
+  edit self,
+  problem: Problem,
+  cooling: Cooling,
+  edit best: Candidate,
+  edit rng: random.Rng,
+) {
+  open = problem.open_segments()
+  for sweep in 1..=cooling.sweeps {
+    progress = F64(sweep) / F64(cooling.sweeps)
+    temperature = cooling.hottest * (coldest / cooling.hottest).pow(progress)
+    for segment in open {
+      shifts = @propose(problem, segment, edit rng)
+      var rise = 0.0
+      for shift in shifts {
+        rise += @rise(problem, cooling.aim, shift)
+        @apply(problem, shift)
+      }
+
+      if rise > 0.0 and not rng.chance((-rise / temperature).exp()) {
+        for shift in shifts { @apply(problem, Shift { ..shift, by: -shift.by }) }
+      }
+    }
+
+    cost = problem.cost(@totals)
+    if cost < best.cost { best = Candidate { rounding: @rounding, cost } }
+  }
+}
+
+// Changes a segment, and perhaps makes up for that on the others at one of its ends, so that
+// journeys through that post keep their totals.
+fn Walk.propose(self, problem: Problem, segment: Size, edit rng: random.Rng) -> List<Shift> {
+  first = Shift { segment, by: @pick_amount(problem, segment, edit rng) }
+  if not @allows(problem, first) { return [] }
+
+  var shifts: List<Shift> = [first]
+  if rng.chance(0.5) {
+    post = problem.choices[segment].ends[rng.below(2)]
+    for neighbor in problem.segments_at[post] {
+      shift = Shift { segment: neighbor, by: -first.by }
+      if neighbor != segment and @allows(problem, shift) and rng.chance(0.8) { shifts.push(shift) }
+    }
+  }
+
+  shifts
+}
+
+// One step either way, or sometimes just what it takes to keep one of the segment's signs.
+fn Walk.pick_amount(self, problem: Problem, segment: Size, edit rng: random.Rng) -> Int {
+  if rng.chance(0.5) and rng.choice(problem.choices[segment].journeys) is some(run) {
+    journey = rng.between(run.start, run.end - 1)
+    if rng.choice(problem.targets[journey].posted) is some(posted) and posted != @totals[journey] {
+      return posted - @totals[journey]
+    }
+  }
+
+  if rng.chance(0.5) { 1 } else { -1 }
+}
+
+fn Walk.allows(self, problem: Problem, shift: Shift) -> Bool {
+  problem.choices[shift.segment].allowed.has(@rounding[shift.segment] + shift.by)
+}
+
+fn Walk.apply(edit self, problem: Problem, shift: Shift) {
+  @rounding[shift.segment] += shift.by
+  for run in problem.choices[shift.segment].journeys {
+    for edit total in @totals[run.start..run.end] { total += shift.by }
+  }
+}
+
+// How much a shift would add to the energy.
+fn Walk.rise(self, problem: Problem, aim: Aim, shift: Shift) -> F64 {
+  var rise = 0.0
+  for run in problem.choices[shift.segment].journeys {
+    for journey in run.start..run.end {
+      target = problem.targets[journey]
+      total = @totals[journey]
+      rise += aim.energy(target, total + shift.by) - aim.energy(target, total)
+    }
+  }
+
+  rise
+}
+
+inline fn Aim.energy(self, target: Target, total: Int) -> F64 {
+  steps_per_unit = 1.0 / F64(target.step.units)
+  error = (target.step * total - target.measured).abs().units
+  excess = error - target.permitted.units
+  var energy = @error * F64(error) * steps_per_unit
+  if excess > 0 { energy += @outside * (1.0 + F64(excess) * steps_per_unit) }
+  for posted in target.posted {
+    if posted != total { energy += @lost + @pull * F64((posted - total).abs()) }
+  }
+
+  energy
+}

@@ -1,0 +1,45 @@
+import /src/lengths { Length }
+import /src/park { Park }
+import /src/routes { Routes }
+import /src/sample_parks { park_of, random_park }
+
+fn annealed(problem: Problem) -> Candidate {
+  var best = problem.nearest(), rng = random.new(1)
+  improve(problem, edit best, 1, edit rng)
+  best
+}
+
+// A branching trail whose signs all agree on half-mile lengths, which often aren't the nearest.
+fn well_signed_park(seed: Int, step: Str) -> Park {
+  var rng = random.new(seed), text = "step {step}; tolerance 0.5; destination P0;"
+  var shown: List<Length> = [0], errors: List<Length> = [0]
+  for post in 1..40 {
+    nearer = rng.between(max(0, post - 3), post - 1)
+    rounded = Length.units(5000 * rng.between(2, 5))
+    shown.push(shown[nearer] + rounded)
+    errors.push(Length.units(rng.between(-2500, 2500)))
+    text += "segment P{nearer}, P{post}, {rounded + errors[post] - errors[nearer]};"
+    if rng.chance(0.6) { text += "sign P{post}, P0, {shown[post]};" }
+  }
+
+  park_of(text)
+}
+
+test "signs that already agree are all kept, even when the step is much finer" {
+  park = well_signed_park(each(0..3), each("0.5", "0.01"))
+  problem = Problem(park, Routes(park))
+  best = annealed(problem)
+  expect problem.nearest().cost.lost > 0
+  expect best.cost.outside == 0 and best.cost.lost == 0
+}
+
+test "the walk stays among the allowed lengths, and knows what its best costs" (seed: u32) {
+  park = random_park(seed, 5)
+  problem = Problem(park, Routes(park))
+  best = annealed(problem)
+  expect best == problem.candidate(best.rounding)
+  for segment, choice in problem.choices {
+    expect choice.allowed.has(best.rounding[segment])
+    if choice.journeys.is_empty() { expect best.rounding[segment] == choice.nearest }
+  }
+}
