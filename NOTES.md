@@ -2,8 +2,8 @@
 
 ## Open questions
 - **Does accuracy come before keeping signs?** The spec asks for both. Accuracy wins here: a sign is
-  replaced whenever that brings another inside the permitted error, or nearer to it. A ranger who
-  would sooner keep signs can permit more error.
+  replaced whenever that brings another inside the permitted error, or takes a whole step off
+  how far outside it is. A ranger who would sooner keep signs can permit more error.
 - **What is the permitted error?** The spec doesn't list it among the inputs. The park file may give
   it, and otherwise it's one rounding step.
 - **May a sign point along a longer, scenic way?** Not here. A post has one route to a destination,

@@ -4,9 +4,9 @@ import /src/lengths { Length, Positive }
 // Lower is better, and each field matters more than all those after it.
 pub data Cost {
   outside: Int = 0,  // Signs outside the permitted error.
-  excess: i128 = 0,  // How far outside it they are, in a Length's units.
+  excess: i128 = 0,  // How many whole steps outside it they are. Less isn't worth a sign.
   lost: Int = 0,     // Existing signs that come down, of those that some rounding might keep.
-  error: i128 = 0,   // How far all the signs are from their measurements.
+  error: i128 = 0,   // How far all the signs are from their measurements, in a Length's units.
 }
 
 pub Cost is Ordered
@@ -34,13 +34,9 @@ pub data Target { step: Positive, measured: Length, permitted: Length, posted: L
 
 pub fn Target.cost(self, steps: Int) -> Cost {
   error = (@step * steps - @measured).abs().units
-  excess = max(0, error - @permitted.units)
-  Cost {
-    outside: if excess > 0 { 1 } else { 0 },
-    excess,
-    lost: @posted.count(posted => posted != steps),
-    error,
-  }
+  lost = @posted.count(posted => posted != steps)
+  if error <= @permitted.units { return Cost { lost, error } }
+  Cost { outside: 1, excess: (error - @permitted.units) / @step.units, lost, error }
 }
 
 // The lowest cost of any total from `low` to `high` steps.

@@ -3,7 +3,8 @@ const target = Target { step: 0.5, measured: 2.1, permitted: 0.5, posted: [5, 6,
 test "a cost counts the error, the part that isn't permitted, and the signs lost" {
   expect target.cost(4) == Cost { lost: 3, error: 1000 }
   expect target.cost(5) == Cost { lost: 2, error: 4000 }
-  expect target.cost(6) == Cost { outside: 1, excess: 4000, lost: 1, error: 9000 }
+  expect target.cost(6) == Cost { outside: 1, lost: 1, error: 9000 }
+  expect target.cost(7) == Cost { outside: 1, excess: 1, lost: 3, error: 14000 }
 }
 
 test "keeping a sign is worth any permitted error, but no more" {

@@ -23,12 +23,17 @@ test "a sign isn't kept at the price of accuracy" {
   expect rounding_of(trail + "sign B, D, 2; tolerance 0.5") == [1, 2, 1]
 }
 
+test "a sign that's outside either way isn't replaced to gain less than a step" {
+  expect rounding_of("step 1; tolerance 0.1; segment A, B, 1.49; destination B; sign A, B, 2")
+    == [2]
+}
+
 test "a segment on no signed route is rounded to the nearest step" {
   expect rounding_of(trail + "segment A, D, 9.6") == [1, 2, 1, 10]
 }
 
 // The model follows README.md's words, and tries every rounding. Lower is better.
-type Score = (Int, Length, Int, Length)
+type Score = (Int, Int, Int, Length)
 
 fn permitted(park: Park, measured: Length) -> Length {
   share = measured.mul_div(park.tolerance.percent.units, 10_000, :down) else panic("it's small")
@@ -36,14 +41,14 @@ fn permitted(park: Park, measured: Length) -> Length {
 }
 
 fn score(park: Park, routes: Routes, rounding: [Steps]) -> Score {
-  var outside = 0, excess = Length(0), kept = 0, total_error = Length(0)
+  var outside = 0, excess = 0, kept = 0, total_error = Length(0)
   for index, journey in routes.journeys {
     shown = routes.segments_of(index).sum(segment => park.step * rounding[segment])
     error = (shown - journey.measured).abs()
     total_error += error
     if error > permitted(park, journey.measured) {
       outside += 1
-      excess += error - permitted(park, journey.measured)
+      excess += (error - permitted(park, journey.measured)).units / park.step.units
     }
 
     kept += park.signs.count(sign => {
