@@ -112,9 +112,7 @@ fn Walk.allows(self, problem: Problem, shift: Shift) -> Bool {
 
 fn Walk.apply(edit self, problem: Problem, shift: Shift) {
   @rounding[shift.segment] += shift.by
-  for run in problem.choices[shift.segment].journeys {
-    for edit total in @totals[run.start..run.end] { total += shift.by }
-  }
+  problem.choices[shift.segment].add_to_journeys(edit @totals, shift.by)
 }
 
 // How much a shift would add to the energy.

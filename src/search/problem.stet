@@ -85,6 +85,13 @@ fn targets_of(park: Park, routes: Routes) -> List<Target> {
 // How many journeys take this segment.
 pub fn Choice.traffic(self) -> Int { @journeys.sum(run => run.end - run.start) }
 
+// Adds steps to the total of each journey that takes this segment.
+pub fn Choice.add_to_journeys(self, edit totals: [Int], steps: Int) {
+  for run in @journeys {
+    for edit total in totals[run.start..run.end] { total += steps }
+  }
+}
+
 // The segments that have more than one length to choose from, and that some sign depends on.
 pub fn Problem.open_segments(self) -> List<Size> {
   List.filled_by(@choices.size, segment => Size(segment)).filter(segment => {
@@ -96,12 +103,7 @@ pub fn Problem.open_segments(self) -> List<Size> {
 // The number of steps in each journey.
 pub fn Problem.totals(self, rounding: [Steps]) -> List<Int> {
   var totals = List.filled(@targets.size, 0)
-  for segment, choice in @choices {
-    for run in choice.journeys {
-      for journey in run.start..run.end { totals[journey] += rounding[segment] }
-    }
-  }
-
+  for segment, choice in @choices { choice.add_to_journeys(edit totals, rounding[segment]) }
   totals
 }
 

@@ -1,16 +1,19 @@
-// Chooses a rounded length for each segment.
+// Chooses a rounded length for each segment. Annealing finds a good rounding, which the exact
+// search then tries to beat, or to show is the best. What each of them finds is polished.
 import random
 import /src/lengths { Steps }
 import /src/park { Park }
 import /src/routes { Routes }
 import ./anneal
 import ./exact
+import ./polish
 import ./problem { Problem }
 
 // A multiple of the usual budget. Budgets count work and not time, so that a park gets the same
 // plan on every run.
 pub type Effort = Int where 1 <= it <= 1_000_000
 
+const polish_budget = 100_000_000
 const exact_budget = 40_000_000
 
 // If `is_best`, no rounding is better in the signs that it leaves outside, or else in those it
@@ -30,6 +33,8 @@ pub fn find_rounding(park: Park, routes: Routes, effort: Effort) -> Outcome {
     spent += patience
   }
 
+  polish.improve(problem, edit best, polish_budget * effort)
   is_best = exact.improve(problem, edit best, exact_budget * effort)
+  polish.improve(problem, edit best, polish_budget * effort)
   Outcome { rounding: best.rounding, is_best }
 }

@@ -1,0 +1,53 @@
+// Annealing can leave a segment rounded the long way for no reason, which a ranger would notice.
+// This changes one segment at a time, for as long as that lowers the cost.
+import ./cost { Cost }
+import ./problem { Candidate, Choice, Problem }
+
+// `budget` is roughly how many journeys it may look at.
+pub fn improve(problem: Problem, edit best: Candidate, budget: Int) {
+  claim best.cost <= (old best).cost
+
+  var totals = problem.totals(best.rounding), work = 0
+  while work < budget {
+    before = best.cost
+    for segment in problem.open_segments() {
+      choice = problem.choices[segment]
+      for amount in amounts_up_to(choice.allowed.high - choice.allowed.low) {
+        if not choice.allowed.has(best.rounding[segment] + amount) { continue }
+        work += choice.traffic()
+        cost = best.cost.plus(cost_of_change(problem, totals, choice, amount))
+        if cost < best.cost {
+          best.rounding[segment] += amount
+          best.cost = cost
+          choice.add_to_journeys(edit totals, amount)
+        }
+      }
+    }
+
+    if best.cost == before { return }
+  }
+}
+
+// Powers of two in both directions, so that a fine step doesn't take many passes.
+fn amounts_up_to(width: Int) -> List<Int> {
+  var amounts = List<Int>(), amount = 1
+  while amount <= width {
+    amounts.extend([amount, -amount])
+    amount *= 2
+  }
+
+  amounts.reversed()
+}
+
+fn cost_of_change(problem: Problem, totals: [Int], choice: Choice, amount: Int) -> Cost {
+  var change = Cost {}
+  for run in choice.journeys {
+    for journey in run.start..run.end {
+      target = problem.targets[journey]
+      total = totals[journey]
+      change = change.plus(target.cost(total + amount)).minus(target.cost(total))
+    }
+  }
+
+  change
+}

@@ -1,0 +1,20 @@
+import /src/routes { Routes }
+import /src/sample_parks { random_park }
+
+test "afterwards, no segment is better a step longer or shorter" (seed: u32) {
+  park = random_park(seed, 12)
+  problem = Problem(park, Routes(park))
+  var best = problem.candidate(problem.choices.map(choice => choice.allowed.high))
+  improve(problem, edit best, 1_000_000)
+
+  expect best == problem.candidate(best.rounding)
+  for segment, choice in problem.choices {
+    expect choice.allowed.has(best.rounding[segment])
+    for steps in [best.rounding[segment] - 1, best.rounding[segment] + 1] {
+      if not choice.allowed.has(steps) { continue }
+      var changed = best.rounding
+      changed[segment] = steps
+      expect best.cost <= problem.candidate(changed).cost
+    }
+  }
+}
