@@ -1,6 +1,6 @@
-import ./lengths { Given, nearest_steps }
+import ./lengths { nearest_steps }
 import ./plan { Plan }
-import ./sample_parks { park_of, random_park }
+import ./sample_parks { park_of, planned_signs, random_park }
 
 const trail = "step 0.5; segment A, B, 1; segment B, C, 1; segment C, D, 1; destination D;"
 
@@ -30,11 +30,7 @@ test "the signs of a plan never contradict each other" (seed: u32) {
   routes = Routes(park)
   plan =
     Plan(park, routes, park.segments.map(segment => nearest_steps(segment.measured, park.step)))
-  park.signs = List.filled_by(routes.journeys.size, index => {
-    journey = routes.journeys[index]
-    distance = Given(plan.distances[index])
-    Sign { post: journey.post, destination: journey.destination, distance, via: journey.via }
-  })
+  park.signs = planned_signs(routes, plan)
 
   expect find_contradictions(park, Routes(park)) == []
 }

@@ -1,8 +1,10 @@
 // Parks for tests.
 import random
-import ./lengths { Length }
-import ./park { Park }
+import ./lengths { Given, Length }
+import ./park { Park, Sign }
 import ./park_file
+import ./plan { Plan }
+import ./routes { Routes }
 
 // Reads a park whose lines are separated by semicolons.
 pub fn park_of(lines: Str) -> Park { park_file.parse(lines.replace(";", "\n")) }
@@ -44,6 +46,15 @@ pub fn random_park_text(seed: u32, most_posts: Int) -> Text {
 
 pub fn random_park(seed: u32, most_posts: Int) -> Park {
   park_file.parse(random_park_text(seed, most_posts))
+}
+
+// The signs that stand once a plan has been carried out.
+pub fn planned_signs(routes: Routes, plan: Plan) -> List<Sign> {
+  List.filled_by(routes.journeys.size, index => {
+    journey = routes.journeys[index]
+    distance = Given(plan.distances[index])
+    Sign { post: journey.post, destination: journey.destination, distance, via: journey.via }
+  })
 }
 
 fn pick<T: Copy>(edit rng: random.Rng, choices: [T]) -> T { choices[rng.below(choices.size)] }

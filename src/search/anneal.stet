@@ -29,7 +29,14 @@ type Shift { segment: Size, by: Int }
 type Cooling { aim: Aim, hottest: F64, sweeps: Int }
 
 // Replaces `best` with any better rounding that it finds, in a time that grows with `patience`.
-pub fn improve(problem: Problem, edit best: Candidate, patience: Int, edit rng: random.Rng) {
+// `as_signed` is the rounding that the existing signs suggest.
+pub fn improve(
+  problem: Problem,
+  as_signed: [Steps],
+  edit best: Candidate,
+  patience: Int,
+  edit rng: random.Rng,
+) {
   claim best.cost <= (old best).cost
 
   open = problem.open_segments()
@@ -40,11 +47,19 @@ pub fn improve(problem: Problem, edit best: Candidate, patience: Int, edit rng: 
   // A move changes the energy in proportion to the journeys that it touches.
   hottest = F64(traffic) / F64(open.size)
   repair = Cooling { aim: :strict, hottest: repair_temperature, sweeps: sweeps.ceil_div(2) }
+
+  // The existing signs may only need mending here and there, and a hot walk would forget them.
+  var mending = Walk(problem, as_signed)
+  mending.cool(problem, repair, edit best, edit rng)
   for aim in [Aim.old_signs, Aim.balance, Aim.accuracy] {
-    var walk = Walk { rounding: best.rounding, totals: problem.totals(best.rounding) }
+    var walk = Walk(problem, best.rounding)
     walk.cool(problem, Cooling { aim, hottest, sweeps }, edit best, edit rng)
     walk.cool(problem, repair, edit best, edit rng)
   }
+}
+
+fn Walk.new(problem: Problem, rounding: [Steps]) -> Walk {
+  Walk { rounding, totals: problem.totals(rounding) }
 }
 
 fn Walk.cool(
@@ -54,6 +69,8 @@ fn Walk.cool(
   edit best: Candidate,
   edit rng: random.Rng,
 ) {
+  claim best.cost <= (old best).cost
+
   open = problem.open_segments()
   for sweep in 1..=cooling.sweeps {
     progress = F64(sweep) / F64(cooling.sweeps)

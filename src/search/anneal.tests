@@ -5,7 +5,7 @@ import /src/sample_parks { park_of, random_park }
 
 fn annealed(problem: Problem) -> Candidate {
   var best = problem.nearest(), rng = random.new(1)
-  improve(problem, edit best, 1, edit rng)
+  improve(problem, problem.nearest().rounding, edit best, 1, edit rng)
   best
 }
 

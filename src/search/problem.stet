@@ -119,3 +119,24 @@ pub fn Problem.candidate(self, take rounding: List<Steps>) -> Candidate {
 }
 
 pub fn Problem.nearest(self) -> Candidate { @candidate(@choices.map(choice => choice.nearest)) }
+
+// Gives each segment the length that the signs at its ends most often give it. In a park that's
+// fully signed by an earlier plan, that's the plan itself, which a search might not find again.
+pub fn Problem.as_signed(self, routes: Routes) -> Candidate {
+  @candidate(@choices.map(choice => {
+    var votes = Map<Steps, Int>()
+    for run in choice.journeys {
+      drop = @posted_drop(routes, run.start) else continue
+      if choice.allowed.has(drop) { votes.increment(drop) }
+    }
+
+    votes.entry_list().max_by(entry => entry.value)?.key else choice.nearest
+  }))
+}
+
+// How far the existing signs fall over the first segment of a journey, if both ends show it.
+fn Problem.posted_drop(self, routes: Routes, journey: Size) -> Int? {
+  here = try @targets[journey].posted.first()
+  onward = routes.journeys[journey].onward else return here
+  here - (try @targets[onward].posted.first())
+}

@@ -1,7 +1,7 @@
 import random
 import /src/plan { Plan }
 import /src/replacements { Replacements }
-import /src/sample_parks { park_of, random_park }
+import /src/sample_parks { park_of, planned_signs, random_park }
 
 fn allowed(measured: Str, tolerance: Str) -> Interval {
   park = park_of("step 1; tolerance {tolerance}; segment A, B, {measured}; destination B")
@@ -29,4 +29,16 @@ test "the cost of a rounding is what its plan and replacement list come to" (see
   expect problem.totals(rounding).map(total => park.step * total) == plan.distances
   expect cost.outside == plan.outside.size
   expect cost.lost + kept == problem.targets.sum(target => target.posted.size)
+}
+
+test "a plan's rounding is read back from its signs" (seed: u32) {
+  var park = random_park(seed, 12)
+  routes = Routes(park)
+  longest = Problem(park, routes).choices.map(choice => choice.allowed.high)
+  park.signs = planned_signs(routes, Plan(park, routes, longest))
+
+  later_routes = Routes(park)
+  found = Problem(park, later_routes).as_signed(later_routes)
+  expect found.cost.lost == 0
+  expect routes.journeys.all(journey => found.rounding[journey.segment] == longest[journey.segment])
 }

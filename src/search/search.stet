@@ -22,14 +22,16 @@ pub data Outcome { rounding: List<Steps>, is_best: Bool }
 
 pub fn find_rounding(park: Park, routes: Routes, effort: Effort) -> Outcome {
   problem = Problem(park, routes)
-  var best = problem.nearest()
+  as_signed = problem.as_signed(routes)
+  nearest = problem.nearest()
+  var best = if as_signed.cost < nearest.cost { copy as_signed } else { nearest }
   var rng = random.new(1)
 
   // Some parks need more attempts and others a slower one, so each takes twice as long as the last.
   var spent = 0
   while spent < effort {
     patience = min(spent + 1, effort - spent)
-    anneal.improve(problem, edit best, patience, edit rng)
+    anneal.improve(problem, as_signed.rounding, edit best, patience, edit rng)
     spent += patience
   }
 
