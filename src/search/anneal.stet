@@ -17,6 +17,8 @@ table Aim   | outside: F64 | lost: F64 | pull: F64 | error: F64 {
 // A sweep tries one move for each segment. A large park gets fewer, to keep its time down.
 const usual_sweeps = 2_000
 const updates_per_cooling = 100_000_000
+
+const most_neighbors_per_move = 4
 const coldest = 0.02
 const repair_temperature = 10.0
 
@@ -102,7 +104,10 @@ fn Walk.propose(self, problem: Problem, segment: Size, edit rng: random.Rng) -> 
   var shifts: List<Shift> = [first]
   if rng.chance(0.5) {
     post = problem.choices[segment].ends[rng.below(2)]
-    for neighbor in problem.segments_at[post] {
+    neighbors = problem.segments_at[post]
+    start = rng.below(neighbors.size)
+    for offset in 0..min(neighbors.size, most_neighbors_per_move) {
+      neighbor = neighbors[(start + offset) % neighbors.size]
       shift = Shift { segment: neighbor, by: -first.by }
       if neighbor != segment and @allows(problem, shift) and rng.chance(0.8) { shifts.push(shift) }
     }

@@ -28,15 +28,15 @@ pub fn find_rounding(park: Park, routes: Routes, effort: Effort) -> Outcome {
   var rng = random.new(1)
 
   // Some parks need more attempts and others a slower one, so each takes twice as long as the last.
-  var spent = 0
-  while spent < effort {
+  var spent = 0, is_best = false
+  while spent < effort and not is_best {
     patience = min(spent + 1, effort - spent)
     anneal.improve(problem, as_signed.rounding, edit best, patience, edit rng)
+    polish.improve(problem, edit best, polish_budget * patience)
+    is_best = exact.improve(problem, edit best, exact_budget * patience)
+    polish.improve(problem, edit best, polish_budget * patience)
     spent += patience
   }
 
-  polish.improve(problem, edit best, polish_budget * effort)
-  is_best = exact.improve(problem, edit best, exact_budget * effort)
-  polish.improve(problem, edit best, polish_budget * effort)
   Outcome { rounding: best.rounding, is_best }
 }

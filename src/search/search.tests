@@ -32,6 +32,11 @@ test "a segment on no signed route is rounded to the nearest step" {
   expect rounding_of(trail + "segment A, D, 9.6") == [1, 2, 1, 10]
 }
 
+test "the search stops once it has the best, whatever the effort" {
+  park = park_of(trail)
+  expect find_rounding(park, Routes(park), 1_000_000).is_best
+}
+
 // The model follows README.md's words, and tries every rounding. Lower is better.
 type Score = (Int, Int, Int, Length)
 
