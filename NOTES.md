@@ -8,6 +8,9 @@
   it, and otherwise it's one rounding step.
 - **May a sign point along a longer, scenic way?** Not here. A post has one route to a destination,
   the shortest as measured, and a sign that points another way comes down.
+- **Does the permitted error limit a segment too?** Here it does, though rounding up or down is
+  always allowed. A hiker can subtract one sign from the next, so no segment is stretched further,
+  even to save a sign.
 - **Is a sign a whole post, or one line of it?** One line: a destination, an arrow and a distance.
   Replacements are counted that way.
 
@@ -21,3 +24,22 @@
 6. Once I've worked through the replacement list, every post says what the plan says, and I haven't
    taken down a sign that was already right.
 7. If the report says that no rounding does better, none does.
+
+## Other rules
+- The same park file and effort always give the same report.
+- Where routes tie, existing arrows are followed, unless that makes the way back between two
+  destinations differ from the way there. Other ties go to the segments that most arrows choose, and
+  then to the one that's earliest in the file. Routes are settled before any rounding.
+- An existing sign starts a signed route, even if its destination's `from` leaves that post out.
+- A sign with no `via` is taken to point along the route.
+- If a post has several signs for one destination, the right ones stay and the others are removed.
+  If none is right, the first is replaced.
+- A post with no trail to a destination is listed, and its sign for it is removed. That and
+  contradictions don't change the exit code.
+- The contradictions reported are a distance that doesn't fall, a stretch of trail that's given two
+  lengths, an arrow off the route, and a sign that leads nowhere. A conflict that only shows across
+  several stretches isn't named, but the replacement list still resolves it.
+- A segment that no signed route takes is rounded to the nearest step, with a half going up.
+- The file is refused, with one mistake and its line, if two segments join the same posts, if a name
+  isn't the end of any segment, or if a sign names a place that has no destination line.
+- A `#` starts a comment at the start of a line, or with a space on each side.

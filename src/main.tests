@@ -46,6 +46,28 @@ test "a sign that can't be made accurate is listed, and the exit code says so" w
   })
 }
 
+const cedar_ridge: [u8] = embed "../examples/cedar-ridge.txt"
+
+test "the example in the README needs one sign replaced" with scenarios {
+  expected = """
+    SUMMARY
+      12 signs on 6 posts, rounded to 0.5 mi.
+      Outside the permitted error of 0.4 mi or 5%, whichever is more: none.
+      Keep 5, replace 1, remove 0, add 6.
+      No rounding does better.
+
+    CONTRADICTIONS IN THE EXISTING SIGNS
+      Trailhead says Summit 3.0 mi, but further on Footbridge says Summit 3.0 mi.
+
+    SEGMENTS
+    """
+
+  with_tool(() => {
+    result = run_command("--effort 10", input: cedar_ridge)
+    expect result.exit_code == 0 and result.stdout.starts_with(expected)
+  })
+}
+
 test "the replacement list gives the work post by post" with scenarios {
   trail = "step 1; segment A, B, 1; segment B, C, 1; destination C;"
   expected = """
