@@ -59,7 +59,8 @@ These are proved of the plan that's printed, whatever rounding the search picks:
 - A sign is listed as outside exactly when it's further from its route's measurement than permitted.
 - An existing sign is kept exactly when its distance and its arrow match the plan.
 
-The proofs take the routes and their measurements as given. These are only tested:
+The proofs take as given the routes, their measurements, and which route a sign belongs to. These
+are only tested:
 - Routes are shortest and unbroken, and the way back between two destinations is the way there.
 - "No rounding does better" is true. It's compared with trying every rounding of small parks. Only
   the bound that the search uses for each sign is proved.
