@@ -14,13 +14,19 @@ import ./problem { Problem }
 pub type Effort = Int where 1 <= it <= 1_000_000
 
 const polish_budget = 100_000_000
-const exact_budget = 40_000_000
+const usual_exact_budget = 40_000_000
 
 // If `is_best`, no rounding is better in the signs that it leaves outside, or else in those it
 // keeps.
 pub data Outcome { rounding: List<Steps>, is_best: Bool }
 
-pub fn find_rounding(park: Park, routes: Routes, effort: Effort) -> Outcome {
+// Tests pass a small `exact_budget`, to have the search give up on a small park.
+pub fn find_rounding(
+  park: Park,
+  routes: Routes,
+  effort: Effort,
+  exact_budget: Int = usual_exact_budget,
+) -> Outcome {
   problem = Problem(park, routes)
   as_signed = problem.as_signed(routes)
   nearest = problem.nearest()

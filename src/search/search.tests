@@ -37,6 +37,13 @@ test "the search stops once it has the best, whatever the effort" {
   expect find_rounding(park, Routes(park), 1_000_000).is_best
 }
 
+test "a search that runs out of budget says so, and more effort settles the same park" {
+  // Either sign could stay, and it takes some searching to show that both can't.
+  park = park_of(trail + "sign B, D, 2; sign A, D, 5")
+  expect not find_rounding(park, Routes(park), 1, exact_budget: 2).is_best
+  expect find_rounding(park, Routes(park), 100, exact_budget: 2).is_best
+}
+
 // The model follows README.md's words, and tries every rounding. Lower is better.
 type Score = (Int, Int, Int, Length)
 
@@ -45,34 +52,42 @@ fn permitted(park: Park, measured: Length) -> Length {
   max(park.tolerance.fixed, share)
 }
 
-fn score(park: Park, routes: Routes, rounding: [Steps]) -> Score {
-  var outside = 0, excess = 0, kept = 0, total_error = Length(0)
-  for index, journey in routes.journeys {
-    shown = routes.segments_of(index).sum(segment => park.step * rounding[segment])
-    error = (shown - journey.measured).abs()
-    total_error += error
-    if error > permitted(park, journey.measured) {
-      outside += 1
-      excess += (error - permitted(park, journey.measured)).units / park.step.units
-    }
+fn plus(a: Score, b: Score) -> Score { (a.0 + b.0, a.1 + b.1, a.2 + b.2, a.3 + b.3) }
 
-    kept += park.signs.count(sign => {
-      (sign.post, sign.destination, sign.distance) == (journey.post, journey.destination, shown)
-        and (sign.via is none or sign.via == journey.via)
-    })
+// The signs outside, their whole steps outside, the existing signs that come down, and the error.
+fn journey_score(park: Park, routes: Routes, index: Size, rounding: [Steps]) -> Score {
+  journey = routes.journeys[index]
+  shown = routes.segments_of(index).sum(segment => park.step * rounding[segment])
+  error = (shown - journey.measured).abs()
+  beyond = error - permitted(park, journey.measured)
+  lost = park.signs.count(sign => {
+    (sign.post, sign.destination) == (journey.post, journey.destination)
+      and (sign.distance != shown or (sign.via is not none and sign.via != journey.via))
+  })
+
+  if beyond > 0 { (1, beyond.units / park.step.units, lost, error) } else { (0, 0, lost, error) }
+}
+
+fn score(park: Park, routes: Routes, rounding: [Steps]) -> Score {
+  var total: Score = (0, 0, 0, 0)
+  for index, _ in routes.journeys {
+    total = plus(total, journey_score(park, routes, index, rounding))
   }
 
-  (outside, excess, -kept, total_error)
+  total
+}
+
+fn lengths_for(park: Park, measured: Length) -> List<Steps> {
+  List.filled_by(20, index => Steps(index + 1)).filter(steps => {
+    error = (park.step * steps - measured).abs()
+    error < park.step or error <= permitted(park, measured)
+  })
 }
 
 fn every_rounding(park: Park) -> List<List<Steps>> {
   var roundings: List<List<Steps>> = [[]]
   for segment in park.segments {
-    lengths = List.filled_by(20, index => Steps(index + 1)).filter(steps => {
-      error = (park.step * steps - segment.measured).abs()
-      error < park.step or error <= permitted(park, segment.measured)
-    })
-
+    lengths = lengths_for(park, segment.measured)
     roundings = roundings.flat_map(start => lengths.map(steps => start + [steps]))
   }
 
@@ -96,7 +111,7 @@ test "on any budget, the exact search only says that it's done if it is" (seed: 
   park = random_park(seed, 4)
   routes = Routes(park)
   problem = Problem(park, routes)
-  (outside, excess, kept, _) = best_score(park, routes)
+  (outside, excess, lost, _) = best_score(park, routes)
   for budget in [0, 10, 30, 100, 300, 1_000_000] {
     var best = problem.nearest()
     is_done = exact.improve(problem, edit best, budget)
@@ -104,7 +119,56 @@ test "on any budget, the exact search only says that it's done if it is" (seed: 
     expect best == problem.candidate(best.rounding) and best.cost <= problem.nearest().cost
     expect is_done or budget < 1_000_000
     if is_done {
-      expect (found.0, found.1, found.2) == (outside, excess, kept)
+      expect (found.0, found.1, found.2) == (outside, excess, lost)
     }
   }
+}
+
+// Whether some rounding beats this one in more than its total error. It chooses the segments in
+// order, and scores each journey once it has all of its segments. Scores only grow, so it drops a
+// start that's already no better, which lets it cover larger parks than `every_rounding` does.
+fn can_be_beaten(park: Park, routes: Routes, rounding: [Steps]) -> Bool {
+  (outside, excess, lost, _) = score(park, routes, rounding)
+  var completed_by = List.filled(park.segments.size, List<Size>())
+  for index, _ in routes.journeys {
+    completed_by[routes.segments_of(index).max() else panic("it has a segment")].push(index)
+  }
+
+  lengths = park.segments.map(segment => lengths_for(park, segment.measured))
+  var starts: List<(List<Steps>, Score)> = [([], (0, 0, 0, 0))]
+  while starts.pop() is some((start, so_far)) {
+    if (so_far.0, so_far.1, so_far.2) >= (outside, excess, lost) { continue }
+    if start.size == park.segments.size { return true }
+    for steps in lengths[start.size] {
+      longer = start + [steps]
+      var total = so_far
+      for index in completed_by[start.size] {
+        total = plus(total, journey_score(park, routes, index, longer))
+      }
+
+      starts.push((longer, total))
+    }
+  }
+
+  false
+}
+
+test "the model sees when a rounding can be beaten" {
+  park = park_of(trail + "sign B, D, 2")
+  expect can_be_beaten(park, Routes(park), [1, 1, 1])
+    and can_be_beaten(park, Routes(park), [1, 2, 1])
+  expect not can_be_beaten(park, Routes(park), [2, 1, 1])
+}
+
+test "on a larger park, no rounding beats one that's called the best" (seed: u32) {
+  park = random_park(seed, 9)
+  routes = Routes(park)
+  outcome = find_rounding(park, routes, 1)
+  expect outcome.is_best and not can_be_beaten(park, routes, outcome.rounding)
+
+  // Annealing often leaves the exact search nothing to find, so it's also tried alone.
+  problem = Problem(park, routes)
+  var best = problem.nearest()
+  expect exact.improve(problem, edit best, usual_exact_budget)
+  expect not can_be_beaten(park, routes, best.rounding)
 }
