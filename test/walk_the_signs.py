@@ -1,56 +1,21 @@
 #!/usr/bin/env python3
 """Runs the built program on generated parks, and checks the printed report as a hiker would."""
-import os
 import random
-import re
-import subprocess
 from decimal import Decimal
 
-STEP = Decimal("0.25")
+from parks import STEP, grid, miles, park_lines, pick_posts, read_signs, run
 
 
 def make_park(side, destination_count):
-    """A grid with gaps, measured in tenths, so that routes tie and some segments are tiny."""
+    """It's measured in tenths, so that routes tie and some segments are tiny."""
     rng = random.Random(side)
-    count = side * side
-    ends = [(post, post + 1) for post in range(count) if (post + 1) % side]
-    ends += [(post, post + side) for post in range(count - side)
-             if post % side == 0 or rng.random() < 0.3]
-    measured = {(f"P{a}", f"P{b}"): Decimal(rng.randint(1, 15)) / 10 for a, b in ends}
-    return measured, [f"P{post}" for post in rng.sample(range(count), destination_count)]
-
-
-def run(lines):
-    """Returns the exit code, and each section of the report as rows of cells."""
-    done = subprocess.run([os.environ["PROGRAM"]], input="\n".join(lines), text=True,
-                          capture_output=True)
-    assert done.stderr == "", done.stderr
-    sections = {}
-    for section in done.stdout.split("\n\n"):
-        title, *rows = section.splitlines()
-        sections[title] = [re.split("  +", row.strip()) for row in rows]
-    return done.returncode, sections
-
-
-def miles(cell):
-    return Decimal(cell.split()[0])
-
-
-def read_signs(report):
-    signs = {}
-    for row in report["POST WORDING"]:
-        if len(row) == 1:
-            post = row[0]
-        else:
-            signs[post, row[0]] = (miles(row[1]), row[2].split()[1])
-    return signs
+    measured = {ends: Decimal(rng.randint(1, 15)) / 10 for ends in grid(rng, side)}
+    return measured, pick_posts(rng, side, destination_count)
 
 
 def check(side, destination_count, fixed, percent, expected_code):
     measured, destinations = make_park(side, destination_count)
-    lines = [f"step {STEP}", f"tolerance {fixed}, {percent}%"]
-    lines += [f"segment {a}, {b}, {length}" for (a, b), length in measured.items()]
-    lines += [f"destination {post}" for post in destinations]
+    lines = park_lines(measured, destinations, fixed, percent)
     code, report = run(lines)
 
     segments = {frozenset((a, b)): (measured[a, b], miles(rounded))
