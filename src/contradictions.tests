@@ -34,3 +34,107 @@ test "the signs of a plan never contradict each other" (seed: u32) {
 
   expect find_contradictions(park, Routes(park)) == []
 }
+
+test "a sign is compared with each of the next post's signs" {
+  park = park_of(trail + "sign A, D, 3; sign B, D, 2; sign B, D, 3")
+  (first, twin, other_twin) = (park.signs[0], park.signs[1], park.signs[2])
+  expect find_contradictions(park, Routes(park)) == [
+    :does_not_fall(Reading { sign: first, later: other_twin }),
+    :unequal_lengths([
+      Reading { sign: twin, later: none },
+      Reading { sign: other_twin, later: none },
+    ]),
+  ]
+}
+
+// The segments from a sign to its destination, or none if no route goes the way that it points.
+fn trail_from(routes: Routes, sign: Sign) -> List<Size>? {
+  index = try routes.find(sign.post, sign.destination)
+  if sign.via is some(via) and via != routes.journeys[index].via { return none }
+  routes.segments_of(index)
+}
+
+// A model, which tries every pair of signs. It returns each reading, with the segments that it's
+// about in order of their numbers.
+fn every_reading(park: Park, routes: Routes) -> List<(Reading, List<Size>)> {
+  var readings = List<(Reading, List<Size>)>()
+  for sign in park.signs {
+    ahead = trail_from(routes, sign) else continue
+    readings.push((Reading { sign, later: none }, ahead.sorted()))
+
+    var passed = List<(Sign, Int)>()
+    for later in park.signs {
+      rest = trail_from(routes, later) else continue
+      is_on_the_way = rest.size < ahead.size and ahead.last_items(rest.size) == rest
+      if later.destination == sign.destination and is_on_the_way {
+        passed.push((later, ahead.size - rest.size))
+      }
+    }
+
+    for (later, walked) in passed {
+      if passed.all(other => other.1 >= walked) {
+        readings.push((Reading { sign, later }, ahead[..walked].sorted()))
+      }
+    }
+  }
+
+  readings
+}
+
+fn drop_of(reading: Reading) -> Length {
+  later = reading.later else return reading.sign.distance
+  reading.sign.distance - later.distance
+}
+
+// A contradiction, apart from which signs were chosen as evidence for a stretch's lengths.
+type Finding = about_signs(Contradiction) | about_stretch(List<Size>, lengths: List<Length>)
+
+fn every_finding(park: Park, routes: Routes) -> List<Finding> {
+  var findings = List<Finding>()
+  for sign in park.signs {
+    if trail_from(routes, sign) is not none { continue }
+    findings.push(:about_signs(match routes.find(sign.post, sign.destination) {
+      some(index) => :points_off_route(sign, routes.journeys[index].via)
+      none => :leads_nowhere(sign)
+    }))
+  }
+
+  var lengths_given = Map<List<Size>, List<Length>>()
+  for (reading, stretch) in every_reading(park, routes) {
+    if drop_of(reading) > 0 {
+      lengths_given.get_or_insert(stretch, []).push_unique(drop_of(reading))
+    } else {
+      findings.push(:about_signs(:does_not_fall(reading)))
+    }
+  }
+
+  for stretch, lengths in lengths_given {
+    if lengths.size > 1 { findings.push(:about_stretch(stretch, lengths.sorted())) }
+  }
+
+  findings
+}
+
+test "each contradiction in the existing signs is reported, and nothing else" (seed: u32) {
+  park = random_park(seed, each(4, 12))
+  routes = Routes(park)
+  stretches = every_reading(park, routes)
+
+  var found = List<Finding>()
+  for contradiction in find_contradictions(park, routes) {
+    :unequal_lengths(readings) = contradiction else {
+      found.push(:about_signs(contradiction))
+      continue
+    }
+
+    (_, stretch) = stretches.first_where(known => known.0 == readings[0])
+      else panic("the evidence isn't on the signs")
+    expect readings.all(reading => stretches.has((reading, stretch)))
+    found.push(:about_stretch(stretch, readings.map(drop_of).sorted()))
+  }
+
+  expected = every_finding(park, routes)
+  for finding in expected + found {
+    expect found.count(other => other == finding) == expected.count(other => other == finding)
+  }
+}
