@@ -1,6 +1,5 @@
-import ./lengths { Length, nearest_steps }
-import ./park { PostId }
-import ./sample_parks { park_of, random_park }
+import ./lengths { nearest_steps }
+import ./sample_parks { park_of, planned_signs, random_park }
 
 fn nearest_plan(park: Park, routes: Routes) -> Plan {
   Plan(park, routes, park.segments.map(segment => nearest_steps(segment.measured, park.step)))
@@ -36,22 +35,32 @@ test "a sign is removed if it leads nowhere, or is a wrong twin" {
   expect work_for("sign A, C, 2; sign A, C, 2").verdicts == [:keep, :keep]
 }
 
+fn is_twin(a: Sign, b: Sign) -> Bool { a.post == b.post and a.destination == b.destination }
+
 test "after the work, the posts say what the plan says, and no sign was made twice" (seed: u32) {
   park = random_park(seed, 8)
   routes = Routes(park)
   plan = nearest_plan(park, routes)
   work = Replacements(park, routes, plan)
-  wanted = List.filled_by(routes.journeys.size, index => {
-    (routes.journeys[index].post, routes.journeys[index].destination, plan.distances[index])
-  })
+  wanted = planned_signs(routes, plan)
 
-  var standing = Set<(PostId, PostId, Length)>(), made = work.additions
+  var standing = Set<Sign>(), made = copy work.additions
   for index, sign in park.signs {
+    planned = wanted.first_where(other => is_twin(sign, other))
+    as_seen = Sign { ..sign, via: sign.via else planned?.via }
     match work.verdicts[index] {
-      :keep => standing.add((sign.post, sign.destination, sign.distance))
-      :replace(journey, _) => made.push(journey)
-      :remove(_) => {}
+      :keep => standing.add(as_seen)
+      :replace(journey, _) => {
+        expect planned == wanted[journey] and planned != as_seen
+        expect not park.signs[..index].any(earlier => is_twin(sign, earlier))
+        made.push(journey)
+      }
+      :remove(_) => { expect planned != as_seen }
     }
+  }
+
+  for journey in work.additions {
+    expect not park.signs.any(sign => is_twin(sign, wanted[journey]))
   }
 
   for journey in made { expect standing.add(wanted[journey]) }
