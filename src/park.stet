@@ -28,6 +28,8 @@ pub data Sign { post: PostId, destination: PostId, distance: Given, via: PostId?
 
 pub fn Park.name(self, post: PostId) -> Str { @posts[post].name }
 
+pub spec fn Segment.touches(self, post: PostId) -> Bool { post == @start or post == @end }
+
 pub fn Segment.other_end(self, post: PostId) -> PostId {
   if post == @start { @end } else { @start }
 }

@@ -1,9 +1,12 @@
 // Finds which way to walk from each post to each destination, and settles ties.
 import graph
-import ./park { Park, PostId, Sign }
+import ./park { Park, PostId, Segment, Sign }
 
 // The segment to take from each post. It's none at the destination, and where there's no route.
 pub type Ways = SideTable<PostId, Size?>
+
+// How far each post is from a destination, in a Length's units. It's none where there's no route.
+pub type Distances = SideTable<PostId, Int?>
 
 // Two sets of shortest ways to a destination, which differ only in how they settle ties.
 pub data Choices {
@@ -12,49 +15,127 @@ pub data Choices {
   ranked: Ways,
   // The same, except that each existing arrow along a shortest way is followed.
   by_arrows: Ways,
+  distances: ProofOnly<Distances>,
+}
+
+// No segment is a shortcut, so no walk to the destination is shorter than its start's distance.
+pub spec fn has_no_shortcut(park: Park, destination: PostId, distances: Distances) -> Bool {
+  distances.get(destination) is some(some(0))
+    and every segment in park.segments { is_no_shortcut(distances, segment) }
+}
+
+pub spec fn is_no_shortcut(distances: Distances, segment: Segment) -> Bool {
+  match (distances.get(segment.start), distances.get(segment.end)) {
+    (some(some(from_start)), some(some(from_end))) =>
+      (from_start - from_end).abs() <= segment.measured.units
+    (some(none), some(none)) => true
+    else => false
+  }
+}
+
+// The segment leaves from this post, and all of its length is progress.
+pub spec fn leads_closer(park: Park, distances: Distances, post: PostId, way: Size) -> Bool {
+  segment = park.segments.get(way) else return false
+  segment.touches(post)
+    and distances.get(post) is some(some(here))
+    and distances.get(segment.other_end(post)) is some(some(there))
+    and here == there + segment.measured.units
+}
+
+pub spec fn all_lead_closer(park: Park, distances: Distances, ways: Ways) -> Bool {
+  every post: PostId {
+    if ways.get(post) is some(some(way)) { leads_closer(park, distances, post, way) }
+  }
 }
 
 // Returns the choices for each destination.
 pub fn find_ways(park: Park) -> List<Choices> {
+  claim result.size == park.destinations.size
+  claim every index, choices in result {
+    has_no_shortcut(park, park.destinations[index].post, choices.distances)
+      and all_lead_closer(park, choices.distances, choices.ranked)
+      and all_lead_closer(park, choices.distances, choices.by_arrows)
+  }
+
   ends = park.segments.map(segment => (Int(segment.start), Int(segment.end)))
   network = graph.Network.undirected(park.posts.size, ends) else panic("segments end at posts")
   surveys = park.destinations.map(destination => Survey(park, network, destination.post))
   ranks = rank_segments(park, surveys)
-  surveys.map(survey => {
-    ranked = survey.choose_ways(park, ranks)
-    var by_arrows = ranked
-    for _, sign in reverse park.signs {
-      if survey.way_of_arrow(park, sign) is some(way) { by_arrows[sign.post] = way }
-    }
-
-    Choices { ranked, by_arrows }
-  })
+  surveys.map(survey => survey.choices(park, ranks))
 }
 
 // How far each post is from a destination, and the segments on which a shortest route begins.
 type Survey {
   destination: PostId,
-  distances: SideTable<PostId, Int?>,
+  distances: Distances,
   shortest_ways: SideTable<PostId, List<Size>>,
 }
 
+spec fn Survey.lists_only_shortest_ways(self, park: Park) -> Bool {
+  every post: PostId {
+    if @shortest_ways.get(post) is some(ways) {
+      every way in ways { leads_closer(park, @distances, post, way) }
+    }
+  }
+}
+
+spec fn has_every_segment(park: Park, network: graph.Network) -> Bool {
+  network.graph.node_count == park.posts.size and every index, segment in park.segments {
+    network.has_numbered_edge(Int(segment.start), Int(segment.end), index)
+      and network.has_numbered_edge(Int(segment.end), Int(segment.start), index)
+  }
+}
+
 fn Survey.new(park: Park, network: graph.Network, destination: PostId) -> Survey {
+  proved require has_every_segment(park, network)
+  claim has_no_shortcut(park, destination, result.distances)
+  claim result.lists_only_shortest_ways(park)
+
   costs = park.segments.map(segment => u32(segment.measured.units))
 
   // allow(slow-guard): it only looks at the one start.
   paths = network.shortest_paths([Int(destination)], costs)
-  var distances = SideTable<PostId, Int?>()
-  for post in 0..park.posts.size { distances.push(paths.cost(post)) }
+  var distances = Distances()
+  for post in 0..park.posts.size {
+    invariant distances.items.size == post
+    invariant every done, distance in distances.items { distance == paths.cost(done) }
 
+    distances.push(paths.cost(post))
+  }
+
+  prove distances.get(destination) is some(some(0))
   var shortest_ways = SideTable<PostId, List<Size>>.filled(park.posts, [])
   for index, segment in park.segments {
+    invariant every done in park.segments[..index] { is_no_shortcut(distances, done) }
+
+    from_ends = (distances[segment.start], distances[segment.end])
+    if from_ends is (none, none) { continue }
     (some(from_start), some(from_end)) =
-      (distances[segment.start], distances[segment.end]) else continue
+      from_ends else panic("a route to one end reaches the other")
+    prove from_start <= from_end + segment.measured.units
+    prove from_end <= from_start + segment.measured.units
     if from_start - from_end == segment.measured.units { shortest_ways[segment.start].push(index) }
     if from_end - from_start == segment.measured.units { shortest_ways[segment.end].push(index) }
   }
 
   Survey { destination, distances, shortest_ways }
+}
+
+fn Survey.choices(self, park: Park, ranks: [Rank]) -> Choices {
+  proved require @lists_only_shortest_ways(park)
+  claim result.distances == @distances
+  claim all_lead_closer(park, @distances, result.ranked)
+  claim all_lead_closer(park, @distances, result.by_arrows)
+
+  ranked = @choose_ways(park, ranks)
+  var by_arrows = ranked
+  for _, sign in reverse park.signs {
+    invariant all_lead_closer(park, @distances, by_arrows)
+
+    if @way_of_arrow(park, sign) is some(way) { by_arrows[sign.post] = way }
+  }
+
+  Choices { ranked, by_arrows, distances: proof_only(@distances) }
 }
 
 // The segment that a sign points along, if that's a shortest way to this destination.
@@ -80,6 +161,8 @@ fn rank_segments(park: Park, surveys: [Survey]) -> List<Rank> {
 }
 
 fn Survey.choose_ways(self, park: Park, ranks: [Rank]) -> Ways {
+  claim if @lists_only_shortest_ways(park) { all_lead_closer(park, @distances, result) }
+
   var ways = Ways.filled(park.posts, none)
   posts = List.filled_by(park.posts.size, index => PostId(index))
   for post in posts
