@@ -30,6 +30,10 @@ pub fn Park.name(self, post: PostId) -> Str { @posts[post].name }
 
 pub spec fn Segment.touches(self, post: PostId) -> Bool { post == @start or post == @end }
 
+pub spec fn Segment.joins(self, a: PostId, b: PostId) -> Bool {
+  (@start == a and @end == b) or (@start == b and @end == a)
+}
+
 pub fn Segment.other_end(self, post: PostId) -> PostId {
   if post == @start { @end } else { @start }
 }

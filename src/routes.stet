@@ -26,9 +26,46 @@ pub type Routes {
   pub readonly cut_off: List<CutOff> = [],
   by_ends: Map<(PostId, PostId), Size> = Map(),
 }
+  // No post on the way leaves the destination out, and a journey only stops when it has arrived.
+  claim every index, journey in @journeys {
+    match journey.onward {
+      some(next) => next < index and @journeys[next].is_between(journey.via, journey.destination)
+      none => journey.via == journey.destination
+    }
+  }
+
+  claim every journey in @journeys { journey.post != journey.destination }
+
+  claim every index, journey in @journeys {
+    @by_ends.get((journey.post, journey.destination)) == index
+  }
+  claim every ends, index in @by_ends {
+    index < @journeys.size and @journeys[index].is_between(ends.0, ends.1)
+  }
+
+pub spec fn Journey.is_between(self, post: PostId, destination: PostId) -> Bool {
+  @post == post and @destination == destination
+}
+
+// Each journey begins along a segment from its post to the next, and measures that much more than
+// the rest of it.
+pub spec fn Routes.follow_the_trails(self, park: Park) -> Bool {
+  every journey in @journeys {
+    rest = if journey.onward is some(next) { @journeys[next].measured.units } else { 0 }
+    park.segments.get(journey.segment) is some(segment)
+      and segment.joins(journey.post, journey.via)
+      and journey.measured.units == segment.measured.units + rest
+  }
+}
 
 // The position of a journey in `journeys`.
 pub fn Routes.find(self, post: PostId, destination: PostId) -> Size? {
+  claim every index, journey in @journeys {
+    (result == index) == journey.is_between(post, destination)
+  }
+
+  claim if result is some(index) { index < @journeys.size }
+
   @by_ends.get((post, destination))
 }
 
@@ -47,6 +84,8 @@ pub fn Routes.segments_of(self, journey: Size) -> List<Size> {
 // from the way back, since those could round to different distances. Such a pair takes its ranked
 // route from then on, so each pair is mended at most once.
 pub fn Routes.new(park: Park) -> Routes {
+  claim result.follow_the_trails(park)
+
   choices = find_ways(park)
   var chosen = choices.map(choice => choice.by_arrows)
   loop {
@@ -91,8 +130,10 @@ fn starts_of(park: Park, destination: Destination) -> Set<PostId> {
 }
 
 fn Routes.add(edit self, park: Park, destination: Destination, ways: Ways) {
+  claim if (old self).follow_the_trails(park) { @follow_the_trails(park) }
+
   var signed = Set<PostId>(), cut_off = List<PostId>()
-  var arriving = SideTable<PostId, List<Size>>.filled(park.posts, [])
+  var arriving = Arrivals.filled(park.posts, [])
   for start in starts_of(park, destination) {
     if ways[start] is none and start != destination.post { cut_off.push(start) }
     var post = start
@@ -109,22 +150,59 @@ fn Routes.add(edit self, park: Park, destination: Destination, ways: Ways) {
   @add_journeys(park, destination.post, arriving)
 }
 
-// Works back from a destination. `arriving` has the segments by which signed routes reach each
-// post.
-fn Routes.add_journeys(
-  edit self,
-  park: Park,
-  destination: PostId,
-  arriving: SideTable<PostId, List<Size>>,
-) {
+// The segments by which signed routes reach each post.
+type Arrivals = SideTable<PostId, List<Size>>
+
+spec fn reach_their_posts(park: Park, arriving: Arrivals) -> Bool {
+  every post: PostId {
+    if arriving.get(post) is some(ways) {
+      every way in ways {
+        park.segments.get(way) is some(segment) and segment.touches(post)
+      }
+    }
+  }
+}
+
+// Works back from a destination.
+fn Routes.add_journeys(edit self, park: Park, destination: PostId, arriving: Arrivals) {
+  proved require reach_their_posts(park, arriving)
+  claim if (old self).follow_the_trails(park) { @follow_the_trails(park) }
+
   var waiting = arriving[destination].map(segment => (segment, destination))
   while waiting.pop() is some((segment, via)) {
-    post = park.segments[segment].other_end(via)
-    onward = @find(via, destination)
-    measured =
-      park.segments[segment].measured + (onward.map(rest => @journeys[rest].measured) else 0)
-    @by_ends[(post, destination)] = @journeys.size
-    @journeys.push(Journey { post, destination, segment, via, onward, measured })
+    invariant if (old self).follow_the_trails(park) { @follow_the_trails(park) }
+    invariant every (way, next) in waiting { @can_extend(park, way, next, destination) }
+
+    post = @extend(park, segment, via, destination)
     for earlier in arriving[post] { waiting.push((earlier, post)) }
   }
+}
+
+spec fn Routes.can_extend(
+  self,
+  park: Park,
+  segment: Size,
+  via: PostId,
+  destination: PostId,
+) -> Bool {
+  segment < park.segments.size
+    and park.segments[segment].touches(via)
+    and (via == destination or @by_ends.has((via, destination)))
+}
+
+// Adds the journey that reaches `via` by this segment and goes on from there. Returns its post.
+fn Routes.extend(edit self, park: Park, segment: Size, via: PostId, destination: PostId) -> PostId {
+  proved require @can_extend(park, segment, via, destination)
+  claim if (old self).follow_the_trails(park) { @follow_the_trails(park) }
+
+  post = park.segments[segment].other_end(via)
+  if post == destination or @by_ends.has((post, destination)) {
+    panic("the ways to a destination form a tree")
+  }
+
+  onward = @find(via, destination)
+  measured = park.segments[segment].measured + (onward.map(rest => @journeys[rest].measured) else 0)
+  @by_ends[(post, destination)] = @journeys.size
+  @journeys.push(Journey { post, destination, segment, via, onward, measured })
+  post
 }
