@@ -38,6 +38,18 @@ pub fn Segment.other_end(self, post: PostId) -> PostId {
   if post == @start { @end } else { @start }
 }
 
+// Whether these segments, walked in order, go from `start` to `end`.
+pub spec fn Park.leads(self, start: PostId, walk: [Size], end: PostId) -> Bool {
+  first = walk.first() else return start == end
+  segment = @segments.get(first) else return false
+  segment.touches(start) and @leads(segment.other_end(start), walk[1..], end)
+}
+
+// The measured length of a walk, in a Length's units.
+pub spec fn Park.measure(self, walk: [Size]) -> Int {
+  walk.sum(index => if @segments.get(index) is some(segment) { segment.measured.units } else { 0 })
+}
+
 // A key for a pair of posts that's the same in both directions.
 pub fn either_way(a: PostId, b: PostId) -> (PostId, PostId) {
   if a < b { (a, b) } else { (b, a) }

@@ -25,11 +25,23 @@ spec fn falls_by_the_length_walked(
   }
 }
 
+// The rounded length of a walk, in a Length's units.
+spec fn rounded_length(lengths: [Length], walk: [Size]) -> Int {
+  walk.sum(segment => if lengths.get(segment) is some(length) { length.units } else { 0 })
+}
+
 pub fn Plan.new(park: Park, routes: Routes, rounding: [Steps]) -> Plan {
   require rounding.size == park.segments.size
+  proved require routes.follow_the_trails(park)
   claim result.lengths.size == park.segments.size, result.distances.size == routes.journeys.size
   claim every segment, steps in rounding { result.lengths[segment] == park.step * steps }
   claim falls_by_the_length_walked(routes.journeys, result.lengths, result.distances)
+
+  // A hiker who follows the arrows arrives, having walked just the rounded length that was shown.
+  claim every index, journey in routes.journeys {
+    park.leads(journey.post, routes.walk(index), journey.destination)
+      and result.distances[index].units == rounded_length(result.lengths, routes.walk(index))
+  }
 
   // A hiker never sees the same distance twice, or a zero before arriving.
   claim every index, journey in routes.journeys {
@@ -44,8 +56,22 @@ pub fn Plan.new(park: Park, routes: Routes, rounding: [Steps]) -> Plan {
       == is_too_far_off(result.distances[index], journey.measured, park.tolerance)
   }
 
+  // What it's compared with is the sum of the segments that the hiker walks.
+  claim every index, journey in routes.journeys {
+    journey.measured.units == park.measure(routes.walk(index))
+  }
+
   lengths = rounding.map(steps => park.step * steps)
   distances = add_up(routes.journeys, lengths)
+  prove every index, journey in routes.journeys {
+    park.leads(journey.post, routes.walk(index), journey.destination)
+      and journey.measured.units == park.measure(routes.walk(index))
+      and distances[index].units == rounded_length(lengths, routes.walk(index))
+  } by {
+    routes.walk_is_measured(park, index)
+    shows_the_whole_walk(routes, lengths, distances, index)
+  }
+
   Plan { lengths, distances, outside: find_outside(routes.journeys, distances, park.tolerance) }
 }
 
@@ -66,4 +92,16 @@ fn find_outside(journeys: [Journey], distances: [Length], tolerance: Tolerance) 
   }
 
   outside
+}
+
+proof fn shows_the_whole_walk(routes: Routes, lengths: [Length], distances: [Length], index: Size) {
+  require index < distances.size, distances.size == routes.journeys.size
+  require every journey in routes.journeys { journey.segment < lengths.size }
+  require falls_by_the_length_walked(routes.journeys, lengths, distances)
+  claim distances[index].units == rounded_length(lengths, routes.walk(index))
+  decreases index
+
+  if routes.journeys[index].onward is some(next) {
+    shows_the_whole_walk(routes, lengths, distances, next)
+  }
 }

@@ -69,10 +69,34 @@ pub fn Routes.find(self, post: PostId, destination: PostId) -> Size? {
   @by_ends.get((post, destination))
 }
 
+// The segments that a hiker walks by following the arrows from a journey's first post.
+pub spec fn Routes.walk(self, index: Size) -> [Size] {
+  decreases index
+
+  journey = @journeys.get(index) else return []
+  next = journey.onward else return [journey.segment]
+  [journey.segment] + @walk(next)
+}
+
+// A journey's measurement is the sum of its segments', and they lead from its post to its
+// destination.
+pub proof fn Routes.walk_is_measured(self, park: Park, index: Size) {
+  require @follow_the_trails(park), index < @journeys.size
+  claim park.leads(@journeys[index].post, @walk(index), @journeys[index].destination)
+  claim park.measure(@walk(index)) == @journeys[index].measured.units
+  decreases index
+
+  if @journeys[index].onward is some(next) { @walk_is_measured(park, next) }
+}
+
 // The segments of a journey, in the order that they're walked.
 pub fn Routes.segments_of(self, journey: Size) -> List<Size> {
+  claim result == @walk(journey)
+
   var segments = List<Size>(), rest: Size? = journey
   while rest is some(index) {
+    invariant segments + (if rest is some(next) { @walk(next) } else { [] }) == @walk(journey)
+
     segments.push(@journeys[index].segment)
     rest = @journeys[index].onward
   }
