@@ -28,6 +28,10 @@ pub data Sign { post: PostId, destination: PostId, distance: Given, via: PostId?
 
 pub fn Park.name(self, post: PostId) -> Str { @posts[post].name }
 
+pub spec fn Park.has_destination(self, post: PostId) -> Bool {
+  any destination in @destinations { destination.post == post }
+}
+
 pub spec fn Segment.touches(self, post: PostId) -> Bool { post == @start or post == @end }
 
 pub spec fn Segment.joins(self, a: PostId, b: PostId) -> Bool {

@@ -32,7 +32,7 @@ spec fn rounded_length(lengths: [Length], walk: [Size]) -> Int {
 
 pub fn Plan.new(park: Park, routes: Routes, rounding: [Steps]) -> Plan {
   require rounding.size == park.segments.size
-  proved require routes.follow_the_trails(park)
+  proved require routes.follow_the_trails(park), routes.retrace_their_steps()
   claim result.lengths.size == park.segments.size, result.distances.size == routes.journeys.size
   claim every segment, steps in rounding { result.lengths[segment] == park.step * steps }
   claim falls_by_the_length_walked(routes.journeys, result.lengths, result.distances)
@@ -41,6 +41,15 @@ pub fn Plan.new(park: Park, routes: Routes, rounding: [Steps]) -> Plan {
   claim every index, journey in routes.journeys {
     park.leads(journey.post, routes.walk(index), journey.destination)
       and result.distances[index].units == rounded_length(result.lengths, routes.walk(index))
+  }
+
+  // A journey between two destinations is as long going back as it was coming.
+  claim every there, journey in routes.journeys {
+    every back, other in routes.journeys {
+      if other.is_between(journey.destination, journey.post) {
+        result.distances[there] == result.distances[back]
+      }
+    }
   }
 
   // A hiker never sees the same distance twice, or a zero before arriving.

@@ -104,21 +104,45 @@ pub fn Routes.segments_of(self, journey: Size) -> List<Size> {
   segments
 }
 
+// Where there's a journey each way between two posts, one retraces the other.
+pub spec fn Routes.retrace_their_steps(self) -> Bool {
+  every journey in @journeys { @is_retraced(journey.post, journey.destination) }
+}
+
+pub spec fn Routes.is_retraced(self, start: PostId, end: PostId) -> Bool {
+  (some(there), some(back)) = (@find(start, end), @find(end, start)) else return true
+  @walk(there) == @walk(back).reversed()
+}
+
 // Follows the existing arrows, except where the way from one destination to another would differ
 // from the way back, since those could round to different distances. Such a pair takes its ranked
 // route from then on, so each pair is mended at most once.
 pub fn Routes.new(park: Park) -> Routes {
-  claim result.follow_the_trails(park)
+  claim result.follow_the_trails(park), result.retrace_their_steps()
 
   choices = find_ways(park)
   var chosen = choices.map(choice => choice.by_arrows)
   loop {
     var routes = Routes {}
-    for index, destination in park.destinations { routes.add(park, destination, chosen[index]) }
+    for index, destination in park.destinations {
+      invariant every journey in routes.journeys { park.has_destination(journey.destination) }
+
+      routes.add(park, destination, chosen[index])
+    }
 
     var is_settled = true
     for index, destination in park.destinations {
-      for start in park.destinations {
+      invariant if is_settled {
+        every end in park.destinations[..index] {
+          every start in park.destinations { routes.is_retraced(start.post, end.post) }
+        }
+      }
+
+      for at, start in park.destinations {
+        invariant if is_settled {
+          every done in park.destinations[..at] { routes.is_retraced(done.post, destination.post) }
+        }
+
         if not routes.differs_going_back(start.post, destination.post) { continue }
         copy_route(park, start.post, choices[index].ranked, edit chosen[index])
         is_settled = false
@@ -130,6 +154,8 @@ pub fn Routes.new(park: Park) -> Routes {
 }
 
 fn Routes.differs_going_back(self, start: PostId, end: PostId) -> Bool {
+  claim result == not @is_retraced(start, end)
+
   (some(there), some(back)) = (@find(start, end), @find(end, start)) else return false
   @segments_of(there) != @segments_of(back).reversed()
 }
@@ -155,6 +181,9 @@ fn starts_of(park: Park, destination: Destination) -> Set<PostId> {
 
 fn Routes.add(edit self, park: Park, destination: Destination, ways: Ways) {
   claim if (old self).follow_the_trails(park) { @follow_the_trails(park) }
+  claim every journey in @journeys {
+    (old @journeys).has(journey) or journey.destination == destination.post
+  }
 
   var signed = Set<PostId>(), cut_off = List<PostId>()
   var arriving = Arrivals.filled(park.posts, [])
@@ -191,6 +220,9 @@ spec fn reach_their_posts(park: Park, arriving: Arrivals) -> Bool {
 fn Routes.add_journeys(edit self, park: Park, destination: PostId, arriving: Arrivals) {
   proved require reach_their_posts(park, arriving)
   claim if (old self).follow_the_trails(park) { @follow_the_trails(park) }
+  claim every journey in @journeys {
+    (old @journeys).has(journey) or journey.destination == destination
+  }
 
   var waiting = arriving[destination].map(segment => (segment, destination))
   while waiting.pop() is some((segment, via)) {
