@@ -54,6 +54,13 @@ pub spec fn Park.measure(self, walk: [Size]) -> Int {
   walk.sum(index => if @segments.get(index) is some(segment) { segment.measured.units } else { 0 })
 }
 
+pub spec fn Park.has_no_shorter_walk(self, start: PostId, end: PostId, length: Int) -> Bool {
+  opaque
+  every walk: List<Size> {
+    if @leads(start, walk, end) { length <= @measure(walk) }
+  }
+}
+
 // A key for a pair of posts that's the same in both directions.
 pub fn either_way(a: PostId, b: PostId) -> (PostId, PostId) {
   if a < b { (a, b) } else { (b, a) }

@@ -1,7 +1,9 @@
 // Lays out the signed routes, as a journey for each sign that the park needs.
 import ./lengths { Length }
 import ./park { Destination, Park, PostId, Sign }
-import ./ways { Ways, find_ways }
+import ./ways {
+  Distances, Ways, all_lead_closer, find_ways, has_no_shortcut, leads_closer, no_walk_is_shorter,
+}
 
 // The walk from a post to a destination, which takes one sign on that post. It begins along
 // `segment` to the post `via`, and goes on as the journey `onward`, unless it has arrived.
@@ -114,20 +116,31 @@ pub spec fn Routes.is_retraced(self, start: PostId, end: PostId) -> Bool {
   @walk(there) == @walk(back).reversed()
 }
 
+pub spec fn Routes.are_shortest(self, park: Park) -> Bool {
+  every journey in @journeys {
+    park.has_no_shorter_walk(journey.post, journey.destination, journey.measured.units)
+  }
+}
+
 // Follows the existing arrows, except where the way from one destination to another would differ
 // from the way back, since those could round to different distances. Such a pair takes its ranked
 // route from then on, so each pair is mended at most once.
 pub fn Routes.new(park: Park) -> Routes {
-  claim result.follow_the_trails(park), result.retrace_their_steps()
+  claim result.follow_the_trails(park), result.retrace_their_steps(), result.are_shortest(park)
 
   choices = find_ways(park)
   var chosen = choices.map(choice => choice.by_arrows)
   loop {
+    invariant chosen.size == choices.size
+    invariant every index, ways in chosen { all_lead_closer(park, choices[index].distances, ways) }
+
     var routes = Routes {}
     for index, destination in park.destinations {
       invariant every journey in routes.journeys { park.has_destination(journey.destination) }
 
-      routes.add(park, destination, chosen[index])
+      invariant routes.are_shortest(park)
+
+      routes.add(park, destination, chosen[index], proof_only(choices[index].distances))
     }
 
     var is_settled = true
@@ -179,7 +192,16 @@ fn starts_of(park: Park, destination: Destination) -> Set<PostId> {
   starts
 }
 
-fn Routes.add(edit self, park: Park, destination: Destination, ways: Ways) {
+fn Routes.add(
+  edit self,
+  park: Park,
+  destination: Destination,
+  ways: Ways,
+  distances: ProofOnly<Distances>,
+) {
+  proved require has_no_shortcut(park, destination.post, distances),
+    all_lead_closer(park, distances, ways)
+  claim if (old self).are_shortest(park) { @are_shortest(park) }
   claim if (old self).follow_the_trails(park) { @follow_the_trails(park) }
   claim every journey in @journeys {
     (old @journeys).has(journey) or journey.destination == destination.post
@@ -200,25 +222,36 @@ fn Routes.add(edit self, park: Park, destination: Destination, ways: Ways) {
     @cut_off.push(CutOff { destination: destination.post, posts: cut_off })
   }
 
-  @add_journeys(park, destination.post, arriving)
+  @add_journeys(park, destination.post, arriving, distances)
 }
 
 // The segments by which signed routes reach each post.
 type Arrivals = SideTable<PostId, List<Size>>
 
-spec fn reach_their_posts(park: Park, arriving: Arrivals) -> Bool {
+spec fn reach_their_posts(park: Park, distances: Distances, arriving: Arrivals) -> Bool {
   every post: PostId {
     if arriving.get(post) is some(ways) {
-      every way in ways {
-        park.segments.get(way) is some(segment) and segment.touches(post)
-      }
+      every way in ways { arrives_closer(park, distances, way, post) }
     }
   }
 }
 
+spec fn arrives_closer(park: Park, distances: Distances, way: Size, post: PostId) -> Bool {
+  segment = park.segments.get(way) else return false
+  segment.touches(post) and leads_closer(park, distances, segment.other_end(post), way)
+}
+
 // Works back from a destination.
-fn Routes.add_journeys(edit self, park: Park, destination: PostId, arriving: Arrivals) {
-  proved require reach_their_posts(park, arriving)
+fn Routes.add_journeys(
+  edit self,
+  park: Park,
+  destination: PostId,
+  arriving: Arrivals,
+  distances: ProofOnly<Distances>,
+) {
+  proved require has_no_shortcut(park, destination, distances),
+    reach_their_posts(park, distances, arriving)
+  claim if (old self).are_shortest(park) { @are_shortest(park) }
   claim if (old self).follow_the_trails(park) { @follow_the_trails(park) }
   claim every journey in @journeys {
     (old @journeys).has(journey) or journey.destination == destination
@@ -229,9 +262,21 @@ fn Routes.add_journeys(edit self, park: Park, destination: PostId, arriving: Arr
     invariant if (old self).follow_the_trails(park) { @follow_the_trails(park) }
     invariant every (way, next) in waiting { @can_extend(park, way, next, destination) }
 
+    invariant if (old self).are_shortest(park) { @are_shortest(park) }
+    invariant every (way, next) in waiting {
+      arrives_closer(park, distances, way, next)
+        and distances.get(next) is some(some(distance))
+        and distance == @measured_from(next, destination)
+    }
+
     post = @extend(park, segment, via, destination)
+    proof no_walk_is_shorter(park, destination, distances, post)
     for earlier in arriving[post] { waiting.push((earlier, post)) }
   }
+}
+
+spec fn Routes.measured_from(self, post: PostId, destination: PostId) -> Int {
+  if @by_ends.get((post, destination)) is some(index) { @journeys[index].measured.units } else { 0 }
 }
 
 spec fn Routes.can_extend(

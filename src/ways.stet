@@ -203,3 +203,44 @@ fn Survey.wins_tie(
 
   best[0] < best[1]
 }
+
+pub proof fn no_walk_is_shorter(
+  park: Park,
+  destination: PostId,
+  distances: Distances,
+  start: PostId,
+) {
+  require has_no_shortcut(park, destination, distances)
+  claim if distances.get(start) is some(some(distance)) {
+    park.has_no_shorter_walk(start, destination, distance)
+  }
+
+  if distances.get(start) is some(some(distance)) {
+    prove every walk: List<Size> {
+      if park.leads(start, walk, destination) { distance <= park.measure(walk) }
+    } by {
+      walk_is_no_shorter(park, destination, distances, start, walk)
+    }
+  }
+}
+
+proof fn walk_is_no_shorter(
+  park: Park,
+  destination: PostId,
+  distances: Distances,
+  start: PostId,
+  walk: [Size],
+) {
+  require has_no_shortcut(park, destination, distances), park.leads(start, walk, destination)
+  claim distances.get(start) is some(some(distance)) and distance <= park.measure(walk)
+
+  if walk.first() is some(first) {
+    walk_is_no_shorter(
+      park,
+      destination,
+      distances,
+      park.segments[first].other_end(start),
+      walk[1..],
+    )
+  }
+}
