@@ -19,10 +19,24 @@ pub type Replacements {
   pub readonly additions: List<Size>,    // The journeys that have no sign yet.
 }
 
+// The sign is on a journey's post, and has its destination, its distance and its arrow.
+spec fn is_right_for(sign: Sign, routes: Routes, plan: Plan, index: Size) -> Bool {
+  journey = routes.journeys.get(index) else return false
+  journey.is_between(sign.post, sign.destination)
+    and plan.distances.get(index) == sign.distance
+    and (sign.via is none or sign.via == journey.via)
+}
+
 spec fn is_already_right(sign: Sign, routes: Routes, plan: Plan) -> Bool {
-  index = routes.find(sign.post, sign.destination) else return false
-  sign.distance == plan.distances[index]
-    and (sign.via is none or sign.via == routes.journeys[index].via)
+  any index, _ in routes.journeys { is_right_for(sign, routes, plan, index) }
+}
+
+spec fn has_right_sign(signs: [Sign], routes: Routes, plan: Plan, journey: Size) -> Bool {
+  any sign in signs { is_right_for(sign, routes, plan, journey) }
+}
+
+spec fn times_replaced(verdicts: [Verdict], journey: Size) -> Int {
+  verdicts.count(verdict => verdict is :replace(made, _) and made == journey)
 }
 
 pub fn Replacements.new(park: Park, routes: Routes, plan: Plan) -> Replacements {
@@ -34,15 +48,42 @@ pub fn Replacements.new(park: Park, routes: Routes, plan: Plan) -> Replacements 
     (result.verdicts[index] is :keep) == is_already_right(sign, routes, plan)
   }
 
+  // Each sign of the plan is made once, unless it's up already.
+  claim every journey, _ in routes.journeys {
+    times_replaced(result.verdicts, journey) + result.additions.count_of(journey)
+      == if has_right_sign(park.signs, routes, plan, journey) { 0 } else { 1 }
+  }
+
+  // Nothing else is made, and a replacement goes where the old sign was.
+  claim every journey in result.additions { journey < routes.journeys.size }
+  claim every index, sign in park.signs {
+    if result.verdicts[index] is :replace(journey, _) {
+      journey < routes.journeys.size
+        and routes.journeys[journey].is_between(sign.post, sign.destination)
+    }
+  }
+
   // Signs that stay are counted first, so that a wrong twin of one is removed and not replaced.
   var has_sign = List.filled(routes.journeys.size, false)
-  for sign in park.signs {
+  for at, sign in park.signs {
+    invariant has_sign.size == routes.journeys.size
+    invariant every index, is_up in has_sign {
+      is_up == has_right_sign(park.signs[..at], routes, plan, index)
+    }
+
     journey = routes.find(sign.post, sign.destination) else continue
     if fault(park, routes, plan, sign, journey) is none { has_sign[journey] = true }
   }
 
+  spec was_up = has_sign
   var verdicts = List<Verdict>()
   for sign in park.signs {
+    invariant has_sign.size == was_up.size
+    invariant every journey, is_up in has_sign {
+      (is_up or not was_up[journey])
+        and times_replaced(verdicts, journey) == if is_up and not was_up[journey] { 1 } else { 0 }
+    }
+
     verdicts.push(judge(park, routes, plan, sign, edit has_sign))
   }
 
