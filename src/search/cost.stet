@@ -11,6 +11,25 @@ pub data Cost {
 
 pub Cost is Ordered
 
+// The part of a Cost that "No rounding does better" is about, in exact numbers.
+pub spec data Score { outside: Int, excess: Int, lost: Int }
+
+pub spec fn Cost.score(self) -> Score { Score { outside: @outside, excess: @excess, lost: @lost } }
+
+pub spec fn Score.is_at_most(self, other: Score) -> Bool {
+  if @outside != other.outside { return @outside < other.outside }
+  if @excess != other.excess { return @excess < other.excess }
+  @lost <= other.lost
+}
+
+pub spec fn Score.plus(self, other: Score) -> Score {
+  Score {
+    outside: @outside + other.outside,
+    excess: @excess + other.excess,
+    lost: @lost + other.lost,
+  }
+}
+
 pub fn Cost.plus(self, other: Cost) -> Cost {
   Cost {
     outside: @outside + other.outside,
@@ -32,7 +51,22 @@ pub fn Cost.minus(self, other: Cost) -> Cost {
 // What one journey should add up to. `posted` has the distances on its existing signs, in steps.
 pub data Target { step: Positive, measured: Length, permitted: Length, posted: List<Int> }
 
+pub spec fn Target.score(self, steps: Int) -> Score {
+  beyond = (@step.units * steps - @measured.units).abs() - @permitted.units
+  lost = @posted.size - @posted.count_of(steps)
+  if beyond <= 0 { return Score { outside: 0, excess: 0, lost } }
+  Score { outside: 1, excess: beyond / @step.units, lost }
+}
+
+// No total from `low` to `high` steps scores less than this.
+pub spec fn Target.scores_at_least(self, least: Cost, low: Int, high: Int) -> Bool {
+  opaque
+  every steps in low..=high { least.score().is_at_most(@score(steps)) }
+}
+
 pub fn Target.cost(self, steps: Int) -> Cost {
+  claim result.score() == @score(steps)
+
   error = (@step * steps - @measured).abs().units
   lost = @posted.count(posted => posted != steps)
   if error <= @permitted.units { return Cost { lost, error } }
@@ -48,13 +82,17 @@ pub fn Target.least_cost(self, low: Int, high: Int) -> Cost {
     if @cost(steps) returns cost { result <= cost }
   }
 
+  claim @scores_at_least(result, low, high)
+
   // Any other total is further off than the closest, so it can only win by keeping a sign.
   closest = @closest(low, high)
   var least = @cost(closest)
   for at, posted in @posted {
     invariant least <= @cost(closest)
     invariant every seen in @posted[..at] {
-      if low <= seen <= high { least <= @cost(seen) }
+      if low <= seen <= high {
+        least <= @cost(seen) and least.score().is_at_most(@score(seen))
+      }
     }
 
     if low <= posted <= high { least = min(least, @cost(posted)) }

@@ -2,7 +2,7 @@
 import /src/lengths { Steps, nearest_steps }
 import /src/park { Park, PostId, Segment }
 import /src/routes { Journey, Routes }
-import ./cost { Cost, Target }
+import ./cost { Cost, Score, Target }
 
 pub data Problem {
   choices: List<Choice>,                       // One for each segment.
@@ -82,12 +82,45 @@ fn targets_of(park: Park, routes: Routes) -> List<Target> {
   targets
 }
 
+pub spec fn Run.has(self, journey: Int) -> Bool { @start <= journey < @end }
+
+// It's 1 if the journey takes this segment, and otherwise 0.
+pub spec fn Choice.times_taken(self, journey: Int) -> Int {
+  @journeys.count(run => run.has(journey))
+}
+
+// The steps that a journey gets from the first `count` segments.
+pub spec fn Problem.total(self, rounding: [Steps], journey: Int, count: Int) -> Int {
+  decreases count
+
+  if not 0 < count <= min(@choices.size, rounding.size) { return 0 }
+  @total(rounding, journey, count - 1)
+    + @choices[count - 1].times_taken(journey) * rounding[count - 1]
+}
+
+// The score of the first `count` journeys.
+pub spec fn Problem.score(self, rounding: [Steps], count: Int) -> Score {
+  decreases count
+
+  if not 0 < count <= @targets.size { return Score { outside: 0, excess: 0, lost: 0 } }
+  total = @total(rounding, count - 1, @choices.size)
+  @score(rounding, count - 1).plus(@targets[count - 1].score(total))
+}
+
 // How many journeys take this segment.
 pub fn Choice.traffic(self) -> Int { @journeys.sum(run => run.end - run.start) }
 
 // Adds steps to the total of each journey that takes this segment.
 pub fn Choice.add_to_journeys(self, edit totals: [Int], steps: Int) {
-  for run in @journeys {
+  claim every journey, total in totals {
+    total == (old totals)[journey] + @times_taken(journey) * steps
+  }
+
+  for at, run in @journeys {
+    invariant every journey, total in totals {
+      total == (old totals)[journey] + @journeys[..at].count(done => done.has(journey)) * steps
+    }
+
     for edit total in totals[run.start..run.end] { total += steps }
   }
 }
@@ -102,18 +135,43 @@ pub fn Problem.open_segments(self) -> List<Size> {
 
 // The number of steps in each journey.
 pub fn Problem.totals(self, rounding: [Steps]) -> List<Int> {
+  claim result.size == @targets.size
+  claim every journey, total in result { total == @total(rounding, journey, @choices.size) }
+
   var totals = List.filled(@targets.size, 0)
-  for segment, choice in @choices { choice.add_to_journeys(edit totals, rounding[segment]) }
+  for segment, choice in @choices {
+    invariant every journey, total in totals { total == @total(rounding, journey, segment) }
+
+    choice.add_to_journeys(edit totals, rounding[segment])
+  }
+
   totals
 }
 
 pub fn Problem.cost(self, totals: [Int]) -> Cost {
+  claim every rounding: List<Steps> {
+    if every journey, total in totals { total == @total(rounding, journey, @choices.size) } {
+      result.score() == @score(rounding, totals.size)
+    }
+  }
+
   var cost = Cost {}
-  for journey, total in totals { cost = cost.plus(@targets[journey].cost(total)) }
+  for journey, total in totals {
+    invariant every rounding: List<Steps> {
+      if every at, steps in totals { steps == @total(rounding, at, @choices.size) } {
+        cost.score() == @score(rounding, journey)
+      }
+    }
+
+    cost = cost.plus(@targets[journey].cost(total))
+  }
+
   cost
 }
 
 pub fn Problem.candidate(self, take rounding: List<Steps>) -> Candidate {
+  claim result.rounding == rounding, result.cost.score() == @score(rounding, @targets.size)
+
   cost = @cost(@totals(rounding))
   Candidate { rounding, cost }
 }
