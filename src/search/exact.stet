@@ -1,7 +1,9 @@
 // A branch-and-bound search, which either covers every rounding or runs out of budget.
 import /src/lengths { Steps }
-import ./cost { Cost }
-import ./problem { Candidate, Interval, Problem }
+import ./cost { Cost, Score }
+import ./problem { Candidate, Interval, Problem, fits }
+
+part proofs/exact
 
 // A set of roundings, with a cost that none of them is below.
 type Region {
@@ -20,18 +22,39 @@ type Branch { depth: Size, interval: Interval }
 // Replaces `best` with any better rounding that it finds. Returns true if it has shown that none is
 // better in the signs left outside, their excess or the signs lost.
 pub fn improve(problem: Problem, edit best: Candidate, budget: Int) -> Bool {
+  claim if result { problem.has_nothing_better(best.cost) }
+
   // Settling the busiest segments first narrows the most journeys.
   order = problem.open_segments().sorted_by(segment => -problem.choices[segment].traffic())
   allowed = order.map(segment => problem.choices[segment].allowed)
-  if order.is_empty() { return true }
-
   var region = Region(problem), deepest = 0
+  proof bound_holds(problem, region)
+  if order.is_empty() { return best.cost <= region.bound }
+
+  prove are_distinct(order)
   var branches: List<Branch> = [Branch { depth: 0, interval: allowed[0] }]
   while branches.pop() is some(Branch { depth, interval }) {
+    invariant region.is_up_to_date(problem), region.is_open_after(problem, order, deepest)
+    invariant are_shallowest_first(branches, order.size)
+    invariant every rival: List<Steps> {
+      if problem.allows(rival) {
+        problem.is_no_better(rival, best.cost)
+          or any branch in branches { branch.holds(rival, order, region.intervals) }
+      }
+    }
+
     if region.work > budget { return false }
-    for undone in depth + 1..=deepest { region.set(problem, order[undone], allowed[undone]) }
-    region.set(problem, order[depth], interval)
+    spec before = region.intervals
+    region.enter(problem, order, Branch { depth, interval }, deepest)
     deepest = depth
+    proof bound_holds(problem, region)
+    prove every rival: List<Steps> {
+      if problem.allows(rival) {
+        problem.is_no_better(rival, best.cost)
+          or fits(rival, region.intervals)
+          or any branch in branches { branch.holds(rival, order, region.intervals) }
+      }
+    }
 
     // The total error is the slowest part to settle and matters least, so it only gets some time.
     to_beat = if region.work < budget / 4 { best.cost } else { Cost { ..best.cost, error: 0 } }
@@ -66,11 +89,21 @@ fn halves(interval: Interval, favorite: Steps) -> (Interval, Interval) {
 }
 
 fn Region.new(problem: Problem) -> Region {
+  claim result.is_up_to_date(problem)
+  claim every segment, choice in problem.choices { result.intervals[segment] == choice.allowed }
+
   intervals = problem.choices.map(choice => choice.allowed)
   lows = problem.totals(intervals.map(interval => interval.low))
   highs = problem.totals(intervals.map(interval => interval.high))
   var reaches = List<Reach>(), bound = Cost {}
   for journey, target in problem.targets {
+    invariant reaches.size == journey, bound.score() == sum_of_least(reaches)
+    invariant every at, reach in reaches {
+      reach.low == lows[at]
+        and reach.high == highs[at]
+        and problem.targets[at].scores_at_least(reach.least, reach.low, reach.high)
+    }
+
     least = target.least_cost(lows[journey], highs[journey])
     reaches.push(Reach { low: lows[journey], high: highs[journey], least })
     bound = bound.plus(least)
@@ -79,11 +112,66 @@ fn Region.new(problem: Problem) -> Region {
   Region { intervals, reaches, bound }
 }
 
+// Moves to a branch, which frees the segments that deeper branches had narrowed.
+fn Region.enter(edit self, problem: Problem, order: [Size], branch: Branch, deepest: Int) {
+  proved require are_distinct(order), every segment in order { segment < problem.choices.size }
+  proved require @is_up_to_date(problem),
+    @is_open_after(problem, order, deepest),
+    branch.depth < order.size
+  claim @is_up_to_date(problem), @is_open_after(problem, order, branch.depth)
+  claim @intervals[order[branch.depth]] == branch.interval
+  claim every depth in 0..branch.depth {
+    @intervals[order[depth]] == (old @intervals)[order[depth]]
+  }
+
+  for undone in branch.depth + 1..deepest + 1 {
+    invariant @is_up_to_date(problem)
+    invariant every depth in 0..branch.depth {
+      @intervals[order[depth]] == (old @intervals)[order[depth]]
+    }
+
+    invariant every depth in branch.depth + 1..undone {
+      @intervals[order[depth]] == problem.choices[order[depth]].allowed
+    }
+
+    invariant @is_open_after(problem, order, deepest)
+
+    @set(problem, order[undone], problem.choices[order[undone]].allowed)
+  }
+
+  @set(problem, order[branch.depth], branch.interval)
+}
+
 fn Region.set(edit self, problem: Problem, segment: Size, interval: Interval) {
+  proved require @is_up_to_date(problem)
+  claim @is_up_to_date(problem), @intervals == (old @intervals).with_item_at(segment, interval)
+
   before = replace(edit @intervals[segment], interval)
   if before == interval { return }
-  for run in problem.choices[segment].journeys {
+  spec runs = problem.choices[segment].journeys
+  for at, run in problem.choices[segment].journeys {
+    invariant @has_true_bounds(problem)
+    invariant every index, reach in @reaches {
+      reach.has_moved(
+        (old @reaches)[index],
+        before,
+        interval,
+        runs[..at].count(done => done.has(index)),
+      )
+    }
+
+    spec earlier = @reaches
     for journey in run.start..run.end {
+      invariant @has_true_bounds(problem)
+      invariant every index, reach in @reaches {
+        reach.has_moved(
+          earlier[index],
+          before,
+          interval,
+          if run.start <= index < journey { 1 } else { 0 },
+        )
+      }
+
       edit reach = @reaches[journey]
       reach.low += interval.low - before.low
       reach.high += interval.high - before.high
@@ -93,5 +181,24 @@ fn Region.set(edit self, problem: Problem, segment: Size, interval: Interval) {
     }
 
     @work += run.end - run.start
+  }
+
+  prove every journey, reach in @reaches { reach.spans(problem, @intervals, journey) } by {
+    total_after_change(
+      problem,
+      lows_of(old @intervals),
+      lows_of(@intervals),
+      segment,
+      journey,
+      problem.choices.size,
+    )
+    total_after_change(
+      problem,
+      highs_of(old @intervals),
+      highs_of(@intervals),
+      segment,
+      journey,
+      problem.choices.size,
+    )
   }
 }

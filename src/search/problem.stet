@@ -107,6 +107,27 @@ pub spec fn Problem.score(self, rounding: [Steps], count: Int) -> Score {
   @score(rounding, count - 1).plus(@targets[count - 1].score(total))
 }
 
+// Each segment's length is in its interval.
+pub spec fn fits(rounding: [Steps], intervals: [Interval]) -> Bool {
+  rounding.size == intervals.size
+    and every segment, steps in rounding { intervals[segment].has(steps) }
+}
+
+pub spec fn Problem.allows(self, rounding: [Steps]) -> Bool {
+  rounding.size == @choices.size
+    and every segment, steps in rounding { @choices[segment].allowed.has(steps) }
+}
+
+pub spec fn Problem.is_no_better(self, rounding: [Steps], cost: Cost) -> Bool {
+  cost.score().is_at_most(@score(rounding, @targets.size))
+}
+
+pub spec fn Problem.has_nothing_better(self, cost: Cost) -> Bool {
+  every rival: List<Steps> {
+    if @allows(rival) { @is_no_better(rival, cost) }
+  }
+}
+
 // How many journeys take this segment.
 pub fn Choice.traffic(self) -> Int { @journeys.sum(run => run.end - run.start) }
 
@@ -127,6 +148,8 @@ pub fn Choice.add_to_journeys(self, edit totals: [Int], steps: Int) {
 
 // The segments that have more than one length to choose from, and that some sign depends on.
 pub fn Problem.open_segments(self) -> List<Size> {
+  claim every segment in result { segment < @choices.size and result.count_of(segment) == 1 }
+
   List.filled_by(@choices.size, segment => Size(segment)).filter(segment => {
     choice = @choices[segment]
     choice.allowed.low < choice.allowed.high and not choice.journeys.is_empty()

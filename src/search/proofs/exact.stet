@@ -1,0 +1,136 @@
+// Why the exact search misses nothing. A region's bound is at most the score of any rounding in it,
+// and each rounding is either no better than the best or still in a waiting branch.
+part of exact
+
+spec fn lows_of(intervals: [Interval]) -> [Steps] { intervals.map(interval => interval.low) }
+
+spec fn highs_of(intervals: [Interval]) -> [Steps] { intervals.map(interval => interval.high) }
+
+spec fn Reach.spans(self, problem: Problem, intervals: [Interval], journey: Int) -> Bool {
+  @low == problem.total(lows_of(intervals), journey, problem.choices.size)
+    and @high == problem.total(highs_of(intervals), journey, problem.choices.size)
+}
+
+// A segment that the journey takes this many times has changed from one interval to another.
+spec fn Reach.has_moved(self, earlier: Reach, from: Interval, to: Interval, times: Int) -> Bool {
+  @low == earlier.low + times * (to.low - from.low)
+    and @high == earlier.high + times * (to.high - from.high)
+}
+
+spec fn sum_of_least(reaches: [Reach]) -> Score {
+  Score {
+    outside: reaches.sum(reach => reach.least.outside),
+    excess: reaches.sum(reach => reach.least.excess),
+    lost: reaches.sum(reach => reach.least.lost),
+  }
+}
+
+spec fn Region.has_true_bounds(self, problem: Problem) -> Bool {
+  @reaches.size == problem.targets.size
+    and @bound.score() == sum_of_least(@reaches)
+    and every journey, reach in @reaches {
+      problem.targets[journey].scores_at_least(reach.least, reach.low, reach.high)
+    }
+}
+
+spec fn Region.is_up_to_date(self, problem: Problem) -> Bool {
+  @intervals.size == problem.choices.size
+    and @has_true_bounds(problem)
+    and every journey, reach in @reaches { reach.spans(problem, @intervals, journey) }
+}
+
+// Only the segments in `order` as far as `depth` have been narrowed.
+spec fn Region.is_open_after(self, problem: Problem, order: [Size], depth: Int) -> Bool {
+  @intervals.size == problem.choices.size
+    and 0 <= depth < order.size
+    and every segment, interval in @intervals {
+      interval == problem.choices[segment].allowed or any at in 0..=depth { order[at] == segment }
+    }
+}
+
+spec fn are_distinct(order: [Size]) -> Bool {
+  every later in 0..order.size {
+    every earlier in 0..later { order[earlier] != order[later] }
+  }
+}
+
+spec fn are_shallowest_first(branches: [Branch], depths: Int) -> Bool {
+  every at, branch in branches {
+    branch.depth < depths and every earlier in 0..at { branches[earlier].depth <= branch.depth }
+  }
+}
+
+// Whether the rounding is one of this branch's, given the intervals of the shallower segments.
+spec fn Branch.holds(self, rounding: [Steps], order: [Size], intervals: [Interval]) -> Bool {
+  @interval.has(rounding[order[@depth]])
+    and every depth in 0..@depth { intervals[order[depth]].has(rounding[order[depth]]) }
+}
+
+proof fn total_after_change(
+  problem: Problem,
+  before: [Steps],
+  after: [Steps],
+  segment: Size,
+  journey: Int,
+  count: Size,
+) {
+  require before.size == problem.choices.size,
+    after.size == before.size,
+    segment < before.size,
+    count <= before.size
+  require every other in 0..before.size { other == segment or after[other] == before[other] }
+  claim problem.total(after, journey, count)
+    == problem.total(before, journey, count)
+      + if segment < count {
+        problem.choices[segment].times_taken(journey) * (after[segment] - before[segment])
+      } else {
+        0
+      }
+
+  decreases count
+
+  if count > 0 {
+    total_after_change(problem, before, after, segment, journey, count - 1)
+  }
+}
+
+proof fn total_grows(
+  problem: Problem,
+  shorter: [Steps],
+  longer: [Steps],
+  journey: Int,
+  count: Size,
+) {
+  require shorter.size == problem.choices.size, longer.size == shorter.size, count <= shorter.size
+  require every segment, steps in shorter { steps <= longer[segment] }
+  claim problem.total(shorter, journey, count) <= problem.total(longer, journey, count)
+  decreases count
+
+  if count > 0 { total_grows(problem, shorter, longer, journey, count - 1) }
+}
+
+proof fn first_bounds_hold(problem: Problem, region: Region, rounding: [Steps], count: Size) {
+  require region.is_up_to_date(problem),
+    fits(rounding, region.intervals),
+    count <= problem.targets.size
+  claim sum_of_least(region.reaches[..count]).is_at_most(problem.score(rounding, count))
+  decreases count
+
+  if count > 0 {
+    first_bounds_hold(problem, region, rounding, count - 1)
+    total_grows(problem, lows_of(region.intervals), rounding, count - 1, rounding.size)
+    total_grows(problem, rounding, highs_of(region.intervals), count - 1, rounding.size)
+    prove region.reaches[count - 1].least.score().is_at_most(
+      problem.targets[count - 1].score(problem.total(rounding, count - 1, rounding.size))
+    )
+  }
+}
+
+proof fn bound_holds(problem: Problem, region: Region) {
+  require region.is_up_to_date(problem)
+  claim every rival: List<Steps> {
+    if fits(rival, region.intervals) { problem.is_no_better(rival, region.bound) }
+  } by {
+    first_bounds_hold(problem, region, rival, problem.targets.size)
+  }
+}
