@@ -42,3 +42,12 @@ test "a plan's rounding is read back from its signs" (seed: u32) {
   expect found.cost.lost == 0
   expect routes.journeys.all(journey => found.rounding[journey.segment] == longest[journey.segment])
 }
+
+test "a candidate isn't confirmed if its cost is off, or a length isn't allowed" {
+  park = park_of("step 1; segment A, B, 1.4; destination B")
+  problem = Problem(park, Routes(park))
+  expect problem.confirms(problem.candidate([2]))
+  expect not problem.confirms(Candidate { rounding: [2], cost: problem.candidate([1]).cost })
+  expect not problem.confirms(problem.candidate([3]))
+  expect not problem.confirms(Candidate { rounding: [], cost: Cost {} })
+}

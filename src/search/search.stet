@@ -27,6 +27,9 @@ pub fn find_rounding(
   effort: Effort,
   exact_budget: Int = usual_exact_budget,
 ) -> Outcome {
+  claim Problem(park, routes).allows(result.rounding)
+  claim if result.is_best { Problem(park, routes).cannot_beat(result.rounding) }
+
   problem = Problem(park, routes)
   as_signed = problem.as_signed(routes)
   nearest = problem.nearest()
@@ -36,12 +39,20 @@ pub fn find_rounding(
   // Some parks need more attempts and others a slower one, so each takes twice as long as the last.
   var spent = 0, is_best = false
   while spent < effort and not is_best {
+    invariant if is_best { problem.has_nothing_better(best.cost) }
+
     patience = min(spent + 1, effort - spent)
     anneal.improve(problem, as_signed.rounding, edit best, patience, edit rng)
     polish.improve(problem, edit best, polish_budget * patience)
     is_best = exact.improve(problem, edit best, exact_budget * patience)
     polish.improve(problem, edit best, polish_budget * patience)
     spent += patience
+  }
+
+  // Each search keeps a running cost, and one that was too low would have ruled out better
+  // roundings.
+  if not problem.confirms(best) {
+    panic("the best rounding is allowed, and costs what it says")
   }
 
   Outcome { rounding: best.rounding, is_best }

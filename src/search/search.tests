@@ -172,3 +172,27 @@ test "on a larger park, no rounding beats one that's called the best" (seed: u32
   expect exact.improve(problem, edit best, usual_exact_budget)
   expect not can_be_beaten(park, routes, best.rounding)
 }
+
+// The proof that nothing does better is about a Problem, so this is what ties it to the park.
+test "a problem has the model's lengths, and ranks roundings as the model does" (seed: u32) {
+  park = random_park(seed, 30)
+  routes = Routes(park)
+  problem = Problem(park, routes)
+  lengths = park.segments.map(segment => lengths_for(park, segment.measured))
+  for segment, choice in problem.choices {
+    expect lengths[segment].first() == choice.allowed.low
+    expect lengths[segment].last() == choice.allowed.high
+  }
+
+  // Only the model counts the signs that come down whatever the rounding.
+  var rng = random.new(seed), always_lost = Set<Int>()
+  for _ in 0..5 {
+    rounding = lengths.map(choices => choices[rng.below(choices.size)])
+    (outside, excess, lost, error) = score(park, routes, rounding)
+    cost = problem.candidate(rounding).cost
+    expect cost.outside == outside and cost.excess == excess and cost.error == error.units
+    always_lost.add(lost - cost.lost)
+  }
+
+  expect always_lost.size == 1
+}
