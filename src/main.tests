@@ -1,5 +1,5 @@
 // These tests run the real main on a simulated machine.
-import server/scenarios { CommandResult, run_command, write_file }
+import server/scenarios { CommandResult, run_command, start_command, write_file }
 
 fn with_tool(scene: fn()) { scenarios.run(main, autostart: false, files: [], scene) }
 
@@ -136,5 +136,30 @@ test "bad input is refused, with no report" with scenarios {
     expect run_command("", input: [0xFF]) == refusal("the park file isn't UTF-8 text")
     expect run_on("") == refusal("the park has no step, so add a line: step LENGTH")
     expect run_on("# steps; step 0") == refusal("line 2: a step has to be longer than 0")
+  })
+}
+
+test "an effort of nothing is refused" with scenarios {
+  with_tool(() => {
+    result = run_command("--effort 0", input: cedar_ridge)
+    expect result.exit_code == 2 and result.stdout == "" and result.stderr.contains("--effort")
+  })
+}
+
+test "a report that can't be written has its own exit code" with scenarios {
+  with_tool(() => {
+    process = start_command("")
+    process.close_output()
+    process.type_bytes(cedar_ridge)
+    process.close_input()
+    expect process.wait_for_exit(10s) == 3
+    expect process.stderr().starts_with("trail-signs: output was lost")
+  })
+}
+
+test "a permitted error that's only a percentage is shown as one" with scenarios {
+  with_tool(() => {
+    expect run_on("step 1; tolerance 5%; segment A, B, 1; destination B").stdout
+      .contains("Outside the permitted error of 5%: none.")
   })
 }

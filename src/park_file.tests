@@ -53,7 +53,10 @@ test "a mistake is reported with its line" {
     ("trail A, C, 1", "\"trail\" isn't one of: unit, step,"),
     ("step 2", "the step is given twice"),
     ("unit", "expected: unit WORD"),
+    ("unit mi, km", "expected: unit WORD"),
+    ("step 1, 2", "expected: step"),
     ("tolerance 1, 2", "expected: tolerance"),
+    ("tolerance 1, 2%, 3", "expected: tolerance"),
     ("tolerance 101%", "\"101%\" isn't from 0% to 100%"),
     ("segment A, C, 1,5", "expected: segment"),
     ("segment , C, 1", "expected: segment"),
@@ -80,6 +83,11 @@ test "a mistake is reported with its line" {
   }
 
   panic("the mistake was accepted")
+}
+
+test "a second unit or tolerance is refused, and doesn't replace the first" {
+  expect parse(four_lines + "unit km\nunit mi") fails Mistake { line: some(6), .. }
+  expect parse(four_lines + "tolerance 1\ntolerance 5%") fails Mistake { line: some(6), .. }
 }
 
 test "a park needs a step and a destination" {
