@@ -93,6 +93,7 @@ pub proof fn Routes.walk_is_measured(self, park: Park, index: Size) {
 
 // The segments of a journey, in the order that they're walked.
 pub fn Routes.segments_of(self, journey: Size) -> List<Size> {
+  require journey < @journeys.size
   claim result == @walk(journey)
 
   var segments = List<Size>(), rest: Size? = journey
