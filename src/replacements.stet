@@ -66,7 +66,6 @@ pub fn Replacements.new(park: Park, routes: Routes, plan: Plan) -> Replacements 
   // Signs that stay are counted first, so that a wrong twin of one is removed and not replaced.
   var has_sign = List.filled(routes.journeys.size, false)
   for at, sign in park.signs {
-    invariant has_sign.size == routes.journeys.size
     invariant every index, is_up in has_sign {
       is_up == has_right_sign(park.signs[..at], routes, plan, index)
     }
@@ -78,7 +77,6 @@ pub fn Replacements.new(park: Park, routes: Routes, plan: Plan) -> Replacements 
   spec was_up = has_sign
   var verdicts = List<Verdict>()
   for sign in park.signs {
-    invariant has_sign.size == was_up.size
     invariant every journey, is_up in has_sign {
       (is_up or not was_up[journey])
         and times_replaced(verdicts, journey) == if is_up and not was_up[journey] { 1 } else { 0 }

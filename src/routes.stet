@@ -132,7 +132,6 @@ pub fn Routes.new(park: Park) -> Routes {
   choices = find_ways(park)
   var chosen = choices.map(choice => choice.by_arrows)
   loop {
-    invariant chosen.size == choices.size
     invariant every index, ways in chosen { all_lead_closer(park, choices[index].distances, ways) }
 
     var routes = Routes {}

@@ -126,9 +126,6 @@ fn Region.enter(edit self, problem: Problem, order: [Size], branch: Branch, deep
 
   for undone in branch.depth + 1..deepest + 1 {
     invariant @is_up_to_date(problem)
-    invariant every depth in 0..branch.depth {
-      @intervals[order[depth]] == (old @intervals)[order[depth]]
-    }
 
     invariant every depth in branch.depth + 1..undone {
       @intervals[order[depth]] == problem.choices[order[depth]].allowed

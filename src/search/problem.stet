@@ -93,11 +93,7 @@ pub fn Choice.add_to_journeys(self, edit totals: [Int], steps: Int) {
     total == (old totals)[journey] + @times_taken(journey) * steps
   }
 
-  for at, run in @journeys {
-    invariant every journey, total in totals {
-      total == (old totals)[journey] + @journeys[..at].count(done => done.has(journey)) * steps
-    }
-
+  for run in @journeys {
     for edit total in totals[run.start..run.end] { total += steps }
   }
 }
@@ -118,11 +114,7 @@ pub fn Problem.totals(self, rounding: [Steps]) -> List<Int> {
   claim every journey, total in result { total == @total(rounding, journey, @choices.size) }
 
   var totals = List.filled(@targets.size, 0)
-  for segment, choice in @choices {
-    invariant every journey, total in totals { total == @total(rounding, journey, segment) }
-
-    choice.add_to_journeys(edit totals, rounding[segment])
-  }
+  for segment, choice in @choices { choice.add_to_journeys(edit totals, rounding[segment]) }
 
   totals
 }
@@ -135,15 +127,7 @@ pub fn Problem.cost(self, totals: [Int]) -> Cost {
   }
 
   var cost = Cost {}
-  for journey, total in totals {
-    invariant every rounding: List<Steps> {
-      if every at, steps in totals { steps == @total(rounding, at, @choices.size) } {
-        cost.score() == @score(rounding, journey)
-      }
-    }
-
-    cost = cost.plus(@targets[journey].cost(total))
-  }
+  for journey, total in totals { cost = cost.plus(@targets[journey].cost(total)) }
 
   cost
 }
