@@ -86,6 +86,22 @@ test "the replacement list gives the work post by post" with scenarios {
   })
 }
 
+test "a post's signs are grouped by their arrows, with the nearest first" with scenarios {
+  park = """
+    step 1; segment A, B, 2; segment B, C, 1; segment C, D, 2
+    destination D, from B; destination A, from B; destination C, from B
+    """
+  expected = """
+      B
+        A  2 mi  via A
+        C  1 mi  via C
+        D  3 mi  via C
+      C
+    """
+
+  with_tool(() => { expect run_on(park).stdout.contains(expected) })
+}
+
 test "each kind of contradiction is explained" with scenarios {
   park = """
     step 1; destination A, from C; destination C, from A

@@ -36,6 +36,31 @@ test "a tie goes to the earlier segment, unless an arrow points the other way" {
     == ["A to D via C", "C to A via A", "C to D via D", "D to A via C"]
 }
 
+test "a tie that has no arrow of its own goes the way that most other arrows do" {
+  park = park_of(
+    square + """
+      segment D, E, 1; segment D, F, 1; segment D, G, 1; destination D, from A
+      destination E, from A; destination F, from A; destination G, from A
+      sign A, E, 4, via B; sign A, F, 4, via C; sign A, G, 4, via C
+      """
+  )
+  expect describe(park).filter(line => line.starts_with("A to"))
+    == ["A to D via C", "A to E via B", "A to F via C", "A to G via C"]
+}
+
+test "of two arrows on a post that point along equally short ways, the first is followed" {
+  twins = "destination D, from A; sign A, D, 3, via C; sign A, D, 3, via B"
+  expect describe(park_of(square + twins)) == ["A to D via C", "C to D via D"]
+}
+
+test "the longest segments that a file may have are routed, and told apart" {
+  park = park_of("""
+    step 1; segment A, B, 400000; segment B, D, 400000; segment A, C, 400000
+    segment C, D, 399999.9999; destination D
+    """)
+  expect describe(park) == ["A to D via C", "B to D via D", "C to D via D"]
+}
+
 test "posts with no trail to a destination are named" {
   routes = Routes(park_of(fork + "segment E, F, 1; destination A"))
   expect routes.cut_off == [CutOff { destination: PostId(0), posts: [PostId(4), PostId(5)] }]
@@ -73,7 +98,11 @@ test "every journey is a shortest walk along segments, and is signed to its end"
 }
 
 test "a post that should show a destination has a journey, or is cut off" (seed: u32) {
-  park = random_park(seed, 12)
+  // A park that's measured in feet has far larger numbers.
+  var park = random_park(seed, 12)
+  scale = each(1, 100_000)
+  for edit segment in park.segments { segment.measured = segment.measured * scale }
+
   routes = Routes(park)
   for destination in park.destinations {
     reachable = shortest_distances(park, destination.post)
