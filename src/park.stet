@@ -39,6 +39,8 @@ pub spec fn Segment.joins(self, a: PostId, b: PostId) -> Bool {
 }
 
 pub fn Segment.other_end(self, post: PostId) -> PostId {
+  claim if @touches(post) { @joins(post, result) }
+
   if post == @start { @end } else { @start }
 }
 

@@ -36,8 +36,8 @@ pub type Routes {
     }
   }
 
+  // A post has at most one journey to a destination, which `find` returns, and none to itself.
   claim every journey in @journeys { journey.post != journey.destination }
-
   claim every index, journey in @journeys {
     @by_ends.get((journey.post, journey.destination)) == index
   }
@@ -137,7 +137,6 @@ pub fn Routes.new(park: Park) -> Routes {
     var routes = Routes {}
     for index, destination in park.destinations {
       invariant every journey in routes.journeys { park.has_destination(journey.destination) }
-
       invariant routes.are_shortest(park)
 
       routes.add(park, destination, chosen[index], proof_only(choices[index].distances))
@@ -228,6 +227,7 @@ fn Routes.add(
 // The segments by which signed routes reach each post.
 type Arrivals = SideTable<PostId, List<Size>>
 
+// Each listed segment reaches its post, and all of its length is progress.
 spec fn reach_their_posts(park: Park, distances: Distances, arriving: Arrivals) -> Bool {
   every post: PostId {
     if arriving.get(post) is some(ways) {
@@ -275,10 +275,12 @@ fn Routes.add_journeys(
   }
 }
 
+// It's 0 at the destination, which has no journey of its own.
 spec fn Routes.measured_from(self, post: PostId, destination: PostId) -> Int {
   if @by_ends.get((post, destination)) is some(index) { @journeys[index].measured.units } else { 0 }
 }
 
+// The segment reaches `via`, where the way on is already signed.
 spec fn Routes.can_extend(
   self,
   park: Park,

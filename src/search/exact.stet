@@ -44,7 +44,6 @@ pub fn improve(problem: Problem, edit best: Candidate, budget: Int) -> Bool {
     }
 
     if region.work > budget { return false }
-    spec before = region.intervals
     region.enter(problem, order, Branch { depth, interval }, deepest)
     deepest = depth
     proof bound_holds(problem, region)
