@@ -13,6 +13,10 @@
   even to save a sign.
 - **Is a sign a whole post, or one line of it?** One line: a destination, an arrow and a distance.
   Replacements are counted that way.
+- **Should `via` be required where two routes tie?** It isn't. A sign with no `via` is taken to point
+  along the route, and is kept if its distance is right, though it may really point the other way.
+  The tie can also go the other way once the arrows around it have changed, so a run after the work
+  may ask to replace it. Giving the sign its `via` avoids both.
 
 ## Rules that must always hold
 1. As I follow the signs to a place, the distance falls at each post by exactly the rounded length
@@ -30,6 +34,9 @@
 - Where routes tie, existing arrows are followed, unless that makes the way back between two
   destinations differ from the way there. Other ties go to the segments that most arrows choose, and
   then to the one that's earliest in the file. Routes are settled before any rounding.
+- If a post has two arrows for one destination, along equally short ways, the one that's earlier in
+  the file is followed.
+- A post's signs are grouped by their arrows, with the nearest destination first.
 - An existing sign starts a signed route, even if its destination's `from` leaves that post out.
 - A sign with no `via` is taken to point along the route.
 - If a post has several signs for one destination, the right ones stay and the others are removed.

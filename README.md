@@ -52,20 +52,40 @@ searches up to ten times as long. That's worth doing before you order signs for 
 usual effort, 1,000 signs take about 2 seconds, and 27,000 take about 10.
 
 ## What's proved, and what's only tested
-These are proved of the plan that's printed, whatever rounding the search picks:
+The proofs begin with the park as it was read, and end with the plan and the replacement list before
+they're printed. They cover runs that finish. These hold whatever rounding the search picks:
+- Following a sign's arrows takes you along real segments to its destination. Every post on the way
+  shows that destination, and no other walk is shorter as measured.
 - A sign shows the next sign's distance plus the rounded segment between them, and the last sign
   shows just its segment. So distances always fall, and none is zero.
-- A segment has one length, a multiple of the step, whichever way it's walked.
-- A sign is listed as outside exactly when it's further from its route's measurement than permitted.
-- An existing sign is kept exactly when its distance and its arrow match the plan.
+- A segment has one length, a multiple of the step, whichever way it's walked. Where two posts show
+  each other, the way back is the way there, and the two distances are equal.
+- A sign is listed as outside exactly when it's further than permitted from the sum of the measured
+  segments that you'd walk.
+- An existing sign is kept exactly when the plan has a sign with its post, destination, distance and
+  arrow. Every other sign of the plan is made once, and nothing else is. A replacement has the old
+  sign's post and destination.
 
-The proofs take as given the routes, their measurements, and which route a sign belongs to. These
-are only tested:
-- Routes are shortest and unbroken, and the way back between two destinations is the way there.
-- "No rounding does better" is true. It's compared with trying every rounding of small parks. Only
-  the bound that the search uses for each sign is proved.
-- Working through the replacement list leaves every post as planned.
-- Reading the file, finding contradictions and printing the report. A script walks the printed signs
-  of a park with 900 posts.
+When the search says that no rounding does better, it's proved that none beats it on 1 and 2 above.
+That proof is about the search's own table of the park: each segment's allowed lengths, the signs
+that depend on it, and what each should show. Building that table is only tested.
 
-Overflow and indexes are checked at run time.
+These are checked on every run, which stops with a panic if one fails:
+- The chosen rounding has only allowed lengths, and scores what the search says. The proof of "No
+  rounding does better" relies on this.
+- No post gets two signs for one destination, or one for itself.
+- If one end of a segment has a route to a destination, so has the other.
+- Nothing overflows, and every index is in range.
+
+These are only tested:
+- Which posts get a sign: each that should show a destination has one, or truly has no trail to it.
+  How ties between routes are settled is also only tested.
+- The search's table scores roundings as a plain model does, on parks of up to 30 posts. The whole
+  search is compared with that model's best on parks of up to 9.
+- How good the answer is when the search gives up. On four parks of 100 to 324 posts that are built
+  around a known good rounding, the usual effort has to do as well as that, and on the largest
+  `--effort 3` has to save more signs. Other parks may do worse, above all larger ones.
+- The contradictions, which are compared with a model that tries every pair of signs.
+- The reason that's given for each replacement, reading the file and printing the report. A script
+  walks the printed signs of parks of up to 900 posts. It also works through the printed replacement
+  list, which on parks of 64 posts starts from missing, wrong, doubled and turned signs.
