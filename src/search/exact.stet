@@ -124,8 +124,6 @@ fn Region.enter(edit self, problem: Problem, order: [Size], branch: Branch, deep
   }
 
   for undone in branch.depth + 1..deepest + 1 {
-    invariant @is_up_to_date(problem)
-
     invariant every depth in branch.depth + 1..undone {
       @intervals[order[depth]] == problem.choices[order[depth]].allowed
     }
