@@ -13,10 +13,10 @@
   even to save a sign.
 - **Is a sign a whole post, or one line of it?** One line: a destination, an arrow and a distance.
   Replacements are counted that way.
-- **Should `via` be required where two routes tie?** It isn't. A sign with no `via` is taken to point
-  along the route, and is kept if its distance is right, though it may really point the other way.
-  The tie can also go the other way once the arrows around it have changed, so a run after the work
-  may ask to replace it. Giving the sign its `via` avoids both.
+- **Should `via` be required where two routes tie?** It isn't. A sign with no `via` is taken to
+  point along the route, and is kept if its distance is right, though it may really point the other
+  way. The tie can also go the other way once the arrows around it have changed, so a run after the
+  work may ask to replace it. Giving the sign its `via` avoids both.
 
 ## Rules that must always hold
 1. As I follow the signs to a place, the distance falls at each post by exactly the rounded length

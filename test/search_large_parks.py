@@ -44,7 +44,7 @@ class Park:
                        for (post, destination), (distance, via) in self.signs.items()]
 
     def search(self, *options):
-        """Returns the signs left outside, the signs lost, and the report's verdict on the search."""
+        """Returns the signs left outside, the signs lost, and the report's verdict."""
         _, report = run(self.lines, *options)
         planned = read_signs(report)
         outside = len(report.get("SIGNS OUTSIDE THE PERMITTED ERROR", [])[1:])
