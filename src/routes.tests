@@ -134,6 +134,16 @@ test "arrows that go out one way and back another can't both stay" {
     == ["A to D via B", "B to A via A", "B to D via D", "D to A via B"]
 }
 
+test "the way back follows a lone arrow, whichever way other destinations' arrows point" {
+  park = park_of(
+    square + """
+      segment D, E, 1; destination D, from A; destination A, from D; destination E, from A
+      sign A, D, 3, via C; sign A, E, 4, via B
+      """
+  )
+  for line in ["A to D via C", "D to A via C", "A to E via B"] { expect describe(park).has(line) }
+}
+
 fn expect_routes_to_last(take park: Park) {
   before = describe(park)
   park.signs = Routes(park).journeys.map(journey => {
