@@ -1,4 +1,5 @@
-import ./sample_parks { park_of, random_park }
+import random
+import ./sample_parks { park_of, random_grid, random_park }
 
 fn describe(park: Park) -> List<Text> {
   Routes(park).journeys
@@ -144,12 +145,78 @@ test "the way back follows a lone arrow, whichever way other destinations' arrow
   for line in ["A to D via C", "D to A via C", "A to E via B"] { expect describe(park).has(line) }
 }
 
-fn expect_routes_to_last(take park: Park) {
-  before = describe(park)
-  park.signs = Routes(park).journeys.map(journey => {
+// Every shortest walk, as its posts. `distances` are to the post where it ends.
+fn every_route(park: Park, distances: Map<PostId, Length>, start: PostId) -> List<List<PostId>> {
+  here = distances.get(start) else return []
+  if here == 0 { return [[start]] }
+
+  var routes = List<List<PostId>>()
+  for segment in park.segments {
+    for (post, next) in [(segment.start, segment.end), (segment.end, segment.start)] {
+      if post == start and distances.get(next) == here - segment.measured {
+        routes.append(every_route(park, distances, next).map(rest => [start] + rest))
+      }
+    }
+  }
+
+  routes
+}
+
+// About half of the posts have an arrow for each destination, along one of the shortest ways.
+fn grid_with_arrows(edit rng: random.Rng, destination_count: Size) -> Park {
+  var park = random_grid(edit rng, 4, destination_count)
+  for destination in park.destinations.map(destination => destination.post) {
+    distances = shortest_distances(park, destination)
+    for post in distances.keys() {
+      if post == destination or rng.chance(0.5) { continue }
+      routes = every_route(park, distances, post)
+      via = routes[rng.below(routes.size)][1]
+      park.signs.push(Sign { post, destination, distance: 1, via })
+    }
+  }
+
+  park
+}
+
+// How many arrows have to be turned if this route is signed in both directions.
+fn arrows_against(park: Park, route: List<PostId>) -> Int {
+  [route, route.reversed()].sum(posts => park.signs.count(sign => {
+    sign.destination == posts.last()
+      and posts.find(sign.post) is some(at)
+      and sign.via != posts[at + 1]
+  }))
+}
+
+fn arrows_turned(park: Park) -> Int {
+  planned = planned_arrows(park)
+  park.signs.count(sign => not planned.has(sign))
+}
+
+fn planned_arrows(park: Park) -> List<Sign> {
+  Routes(park).journeys.map(journey => {
     Sign { post: journey.post, destination: journey.destination, distance: 1, via: journey.via }
   })
+}
 
+test "with two destinations, no route between them turns fewer arrows" (seed: u32) {
+  var rng = random.new(seed)
+  park = grid_with_arrows(edit rng, 2)
+  (start, end) = (park.destinations[0].post, park.destinations[1].post)
+  routes = every_route(park, shortest_distances(park, end), start)
+  expect routes.map(route => arrows_against(park, route)).min() == arrows_turned(park)
+}
+
+// With more destinations the routes come from a heuristic, so this is a standard on fixed parks.
+test "when only some of a plan's arrows are up, they're all followed" {
+  var rng = random.new(each(0..100))
+  var park = grid_with_arrows(edit rng, each(3, 6))
+  park.signs = planned_arrows(park).filter(_ => rng.chance(0.4))
+  expect arrows_turned(park) == 0
+}
+
+fn expect_routes_to_last(take park: Park) {
+  before = describe(park)
+  park.signs = planned_arrows(park)
   expect describe(park) == before
 }
 

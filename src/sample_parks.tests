@@ -48,6 +48,19 @@ pub fn random_park(seed: u32, most_posts: Int) -> Park {
   park_file.parse(random_park_text(seed, most_posts))
 }
 
+// A square grid of equal segments, where most routes tie. It has no signs.
+pub fn random_grid(edit rng: random.Rng, side: Size, destination_count: Size) -> Park {
+  posts = List.filled_by(side * side, post => post)
+  var lines = rng.sample(posts, destination_count).map(post => "destination P{post}")
+  for post in posts {
+    if post % side > 0 { lines.push("segment P{post - 1}, P{post}, 1") }
+    if post >= side { lines.push("segment P{post - side}, P{post}, 1") }
+  }
+
+  rng.shuffle(edit lines)
+  park_of("step 1;" + lines.join(";"))
+}
+
 // The signs that stand once a plan has been carried out.
 pub fn planned_signs(routes: Routes, plan: Plan) -> List<Sign> {
   List.filled_by(routes.journeys.size, index => {
