@@ -32,8 +32,10 @@
 ## Other rules
 - The same park file and effort always give the same report.
 - Where routes tie, existing arrows are followed, unless that makes the way back between two
-  destinations differ from the way there. Other ties go to the segments that most arrows choose, and
-  then to the one that's earliest in the file. Routes are settled before any rounding.
+  destinations differ from the way there. The two then share a route that turns few arrows: the
+  fewest, if the park has only those two destinations. Other ties go to the segments that most
+  arrows choose, and then to the one that's earliest in the file. Routes are settled before any
+  rounding.
 - If a post has two arrows for one destination, along equally short ways, the one that's earlier in
   the file is followed.
 - A post's signs are grouped by their arrows, with the nearest destination first.

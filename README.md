@@ -75,11 +75,13 @@ These are checked on every run, which stops with a panic if one fails:
   rounding does better" relies on this.
 - No post gets two signs for one destination, or one for itself.
 - If one end of a segment has a route to a destination, so has the other.
+- When a route is changed so that the way back matches, each new way is a shortest one.
 - Nothing overflows, and every index is in range.
 
 These are only tested:
 - Which posts get a sign: each that should show a destination has one, or truly has no trail to it.
-  How ties between routes are settled is also only tested.
+- How ties between routes are settled. On grids of 16 posts with two destinations, no route turns
+  fewer arrows. With up to six, part of a plan's arrows have to be followed in full.
 - The search's table scores roundings as a plain model does, on parks of up to 30 posts. The whole
   search is compared with that model's best on parks of up to 9.
 - How good the answer is when the search gives up. On four parks of 100 to 324 posts that are built

@@ -1,8 +1,10 @@
 // Lays out the signed routes, as a journey for each sign that the park needs.
 import ./lengths { Length }
 import ./park { Destination, Park, PostId, Sign }
+import ./two_way { Rule, agree }
 import ./ways {
-  Distances, Ways, all_lead_closer, find_ways, has_no_shortcut, leads_closer, no_walk_is_shorter,
+  Choices, Distances, Ways, all_lead_closer, are_choices_for, find_ways, has_no_shortcut,
+  leads_closer, no_walk_is_shorter,
 }
 
 // The walk from a post to a destination, which takes one sign on that post. It begins along
@@ -123,46 +125,72 @@ pub spec fn Routes.are_shortest(self, park: Park) -> Bool {
   }
 }
 
-// Follows the existing arrows, except where the way from one destination to another would differ
-// from the way back, since those could round to different distances. Such a pair takes its ranked
-// route from then on, so each pair is mended at most once.
+// Bargaining needn't ever settle, so later rounds take the ranked routes, which always do.
+const rounds_of_bargaining = 40
+
+// Follows the existing arrows, but has the way back between two destinations be the way there,
+// since two routes could round to different distances.
 pub fn Routes.new(park: Park) -> Routes {
   claim result.follow_the_trails(park), result.retrace_their_steps(), result.are_shortest(park)
 
+  // Bargaining usually saves arrows, but it can lose more where a great many of them conflict.
   choices = find_ways(park)
-  var chosen = choices.map(choice => choice.by_arrows)
+  bargained = settle(park, choices, rounds_of_bargaining)
+  ranked = settle(park, choices, 0)
+  if bargained.arrows_followed(park) > ranked.arrows_followed(park) { bargained } else { ranked }
+}
+
+fn Routes.arrows_followed(self, park: Park) -> Int {
+  park.signs.count(sign => {
+    @find(sign.post, sign.destination) is some(index) and sign.via == @journeys[index].via
+  })
+}
+
+// In each round, any two destinations whose routes differ agree on one.
+fn settle(park: Park, take choices: List<Choices>, bargaining_rounds: Int) -> Routes {
+  proved require are_choices_for(park, choices)
+  claim result.follow_the_trails(park), result.retrace_their_steps(), result.are_shortest(park)
+
+  var round = 0
   loop {
-    invariant every index, ways in chosen { all_lead_closer(park, choices[index].distances, ways) }
+    invariant are_choices_for(park, choices)
 
     var routes = Routes {}
     for index, destination in park.destinations {
       invariant every journey in routes.journeys { park.has_destination(journey.destination) }
       invariant routes.are_shortest(park)
 
-      routes.add(park, destination, chosen[index], proof_only(choices[index].distances))
+      choice = choices[index]
+      routes.add(park, destination, choice.chosen, proof_only(choice.survey.distances))
     }
 
-    var is_settled = true
-    for index, destination in park.destinations {
-      invariant if is_settled {
-        every end in park.destinations[..index] {
-          every start in park.destinations { routes.is_retraced(start.post, end.post) }
-        }
-      }
-
-      for at, start in park.destinations {
-        invariant if is_settled {
-          every done in park.destinations[..at] { routes.is_retraced(done.post, destination.post) }
-        }
-
-        if not routes.differs_going_back(start.post, destination.post) { continue }
-        copy_route(park, start.post, choices[index].ranked, edit chosen[index])
-        is_settled = false
-      }
+    pairs = routes.pairs_that_differ(park)
+    if pairs.is_empty() { return routes }
+    rule = if round < bargaining_rounds { Rule.bargain } else { Rule.rank }
+    for (first, second) in pairs {
+      choices.edit_two(first, second, (there, back) => agree(park, edit there, edit back, rule))
     }
 
-    if is_settled { return routes }
+    round += 1
   }
+}
+
+// The destinations whose way back isn't the way there, as pairs of positions in the park's list.
+fn Routes.pairs_that_differ(self, park: Park) -> List<(Size, Size)> {
+  claim if result.is_empty() {
+    every end in park.destinations {
+      every start in park.destinations { @is_retraced(start.post, end.post) }
+    }
+  }
+
+  var pairs = List<(Size, Size)>()
+  for first, end in park.destinations {
+    for second, start in park.destinations[..first] {
+      if @differs_going_back(start.post, end.post) { pairs.push((first, second)) }
+    }
+  }
+
+  pairs
 }
 
 fn Routes.differs_going_back(self, start: PostId, end: PostId) -> Bool {
@@ -170,14 +198,6 @@ fn Routes.differs_going_back(self, start: PostId, end: PostId) -> Bool {
 
   (some(there), some(back)) = (@find(start, end), @find(end, start)) else return false
   @segments_of(there) != @segments_of(back).reversed()
-}
-
-fn copy_route(park: Park, start: PostId, source: Ways, edit target: Ways) {
-  var post = start
-  while source[post] is some(way) {
-    target[post] = way
-    post = park.segments[way].other_end(post)
-  }
 }
 
 // The posts where a signed route begins: those that the ranger asked for, and any that has a sign.

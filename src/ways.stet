@@ -8,14 +8,31 @@ pub type Ways = SideTable<PostId, Size?>
 // How far each post is from a destination, in a Length's units. It's none where there's no route.
 pub type Distances = SideTable<PostId, Int?>
 
-// Two sets of shortest ways to a destination, which differ only in how they settle ties.
-pub data Choices {
+// The shortest ways to a destination, and which of them are taken where they tie.
+pub type Choices {
+  pub readonly survey: Survey,
   // Of two routes, the one wins that has the best-ranked segment that the other lacks. That doesn't
   // depend on direction, so the way back is always the way there.
-  ranked: Ways,
-  // The same, except that each existing arrow along a shortest way is followed.
-  by_arrows: Ways,
-  distances: ProofOnly<Distances>,
+  pub readonly ranked: Ways,
+  // Each post's first existing arrow along a shortest way, if it has one.
+  pub readonly arrows: Ways,
+  // At first, these are the arrows, or else the ranked ways.
+  pub readonly chosen: Ways,
+  // How often each post's chosen way has changed since then.
+  pub readonly changes: SideTable<PostId, Int>,
+}
+
+pub spec fn Choices.are_shortest(self, park: Park) -> Bool {
+  has_no_shortcut(park, @survey.destination, @survey.distances)
+    and @survey.lists_only_shortest_ways(park)
+    and all_lead_closer(park, @survey.distances, @chosen)
+}
+
+pub fn Choices.choose(edit self, post: PostId, way: Size) {
+  require @survey.shortest_ways[post].has(way)
+
+  if @chosen[post] != way { @changes[post] += 1 }
+  @chosen[post] = way
 }
 
 // No segment is a shortcut, so no walk to the destination is shorter than its start's distance.
@@ -48,14 +65,15 @@ pub spec fn all_lead_closer(park: Park, distances: Distances, ways: Ways) -> Boo
   }
 }
 
-// Returns the choices for each destination.
-pub fn find_ways(park: Park) -> List<Choices> {
-  claim result.size == park.destinations.size
-  claim every index, choices in result {
-    has_no_shortcut(park, park.destinations[index].post, choices.distances)
-      and all_lead_closer(park, choices.distances, choices.ranked)
-      and all_lead_closer(park, choices.distances, choices.by_arrows)
+// There's one for each of the park's destinations, in order.
+pub spec fn are_choices_for(park: Park, choices: [Choices]) -> Bool {
+  choices.size == park.destinations.size and every index, choice in choices {
+    choice.survey.destination == park.destinations[index].post and choice.are_shortest(park)
   }
+}
+
+pub fn find_ways(park: Park) -> List<Choices> {
+  claim are_choices_for(park, result)
 
   ends = park.segments.map(segment => (Int(segment.start), Int(segment.end)))
   network = graph.Network.undirected(park.posts.size, ends) else panic("segments end at posts")
@@ -65,7 +83,7 @@ pub fn find_ways(park: Park) -> List<Choices> {
 }
 
 // How far each post is from a destination, and the segments on which a shortest route begins.
-type Survey {
+pub data Survey {
   destination: PostId,
   distances: Distances,
   shortest_ways: SideTable<PostId, List<Size>>,
@@ -88,7 +106,7 @@ spec fn has_every_segment(park: Park, network: graph.Network) -> Bool {
 
 fn Survey.new(park: Park, network: graph.Network, destination: PostId) -> Survey {
   proved require has_every_segment(park, network)
-  claim has_no_shortcut(park, destination, result.distances)
+  claim result.destination == destination, has_no_shortcut(park, destination, result.distances)
   claim result.lists_only_shortest_ways(park)
 
   costs = park.segments.map(segment => u32(segment.measured.units))
@@ -118,17 +136,17 @@ fn Survey.new(park: Park, network: graph.Network, destination: PostId) -> Survey
 
 fn Survey.choices(self, park: Park, ranks: [Rank]) -> Choices {
   proved require @lists_only_shortest_ways(park)
-  claim result.distances == @distances
-  claim all_lead_closer(park, @distances, result.ranked)
-  claim all_lead_closer(park, @distances, result.by_arrows)
+  claim result.survey == self, all_lead_closer(park, @distances, result.chosen)
 
   ranked = @choose_ways(park, ranks)
-  var by_arrows = ranked
+  var arrows = Ways.filled(park.posts, none), chosen = ranked
   for _, sign in reverse park.signs {
-    if @way_of_arrow(park, sign) is some(way) { by_arrows[sign.post] = way }
+    way = @way_of_arrow(park, sign) else continue
+    arrows[sign.post] = way
+    chosen[sign.post] = way
   }
 
-  Choices { ranked, by_arrows, distances: proof_only(@distances) }
+  Choices { survey: self, ranked, arrows, chosen, changes: SideTable.filled(park.posts, 0) }
 }
 
 // The segment that a sign points along, if that's a shortest way to this destination.
@@ -172,6 +190,19 @@ fn Survey.choose_ways(self, park: Park, ranks: [Rank]) -> Ways {
 
 fn Survey.distance(self, post: PostId) -> Int {
   @distances[post] else panic("the post has a route")
+}
+
+// The posts on any shortest route from `start`, beginning with the nearest to the destination.
+pub fn Survey.posts_ahead(self, park: Park, start: PostId) -> List<PostId> {
+  var found = Set.of([start]), waiting: List<PostId> = [start]
+  while waiting.pop() is some(post) {
+    for way in @shortest_ways[post] {
+      next = park.segments[way].other_end(post)
+      if found.add(next) { waiting.push(next) }
+    }
+  }
+
+  found.keys().sorted_by(post => @distance(post))
 }
 
 // Follows two equally short ways from a post until they meet, and says whether the first has the

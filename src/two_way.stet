@@ -1,0 +1,64 @@
+// Makes the way back between two destinations the same as the way there.
+import ./park { Park, PostId }
+import ./ways { Choices, Ways }
+
+// Routes that share a post can undo each other's choice there. Each change makes the next cost
+// more, so that one of them finds another way or, after this many, would sooner turn an arrow.
+const changes_per_arrow = 10
+
+pub type Rule =
+  | bargain  // Take the route that undoes the fewest arrows and earlier changes.
+  | rank     // Take the ranked route. Those never undo each other, but they may turn any arrow.
+
+// Picks one route between two destinations, and has both directions follow it.
+pub fn agree(park: Park, edit there: Choices, edit back: Choices, rule: Rule) {
+  proved require there.are_shortest(park), back.are_shortest(park)
+  claim there.are_shortest(park), there.survey == (old there).survey
+  claim back.are_shortest(park), back.survey == (old back).survey
+
+  ways = match rule {
+    :bargain => cheapest_ways(park, there, back)
+    :rank => there.ranked
+  }
+
+  var post = back.survey.destination
+  while ways[post] is some(segment) {
+    next = park.segments[segment].other_end(post)
+    there.choose(post, segment)
+    back.choose(next, segment)
+    post = next
+  }
+}
+
+// Lower is better. `upset` is for the arrows and earlier changes that a route undoes.
+type Price { upset: Int = 0, unranked_ways: Int = 0 }
+
+Price is Ordered
+
+// Adds what it takes to send `post` along `way`.
+fn Price.with_way(self, choices: Choices, post: PostId, way: Size) -> Price {
+  var price = self
+  if choices.arrows[post] is some(arrow) and arrow != way { price.upset += changes_per_arrow }
+  if choices.chosen[post] != way { price.upset += choices.changes[post] }
+  if choices.ranked[post] != way { price.unranked_ways += 1 }
+  price
+}
+
+// From each post between the two destinations, the shortest way on that has the lowest price, with
+// both directions counted.
+fn cheapest_ways(park: Park, there: Choices, back: Choices) -> Ways {
+  var ways = Ways.filled(park.posts, none)
+  var prices = SideTable<PostId, Price>.filled(park.posts, Price {})
+  for post in there.survey.posts_ahead(park, back.survey.destination) {
+    for way in there.survey.shortest_ways[post] {
+      next = park.segments[way].other_end(post)
+      price = prices[next].with_way(there, post, way).with_way(back, next, way)
+      if ways[post] is none or price < prices[post] {
+        ways[post] = way
+        prices[post] = price
+      }
+    }
+  }
+
+  ways
+}
