@@ -25,6 +25,13 @@ test "two equally short trails between the same posts may be given different len
   expect find_contradictions(park, Routes(park)) == []
 }
 
+test "a stretch that's given two lengths is found, though one route has a sign halfway" {
+  park = park_of(trail + "destination A; sign A, D, 3; sign B, D, 2; sign C, D, 1; sign C, A, 2.5")
+  going = Reading { sign: park.signs[0], later: park.signs[2] }
+  coming = Reading { sign: park.signs[3], later: none }
+  expect find_contradictions(park, Routes(park)) == [:unequal_lengths([going, coming])]
+}
+
 test "the signs of a plan never contradict each other" (seed: u32) {
   var park = random_park(seed, 12)
   routes = Routes(park)
