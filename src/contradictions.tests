@@ -1,4 +1,5 @@
-import ./lengths { nearest_steps }
+import random
+import ./lengths { Steps, nearest_steps }
 import ./plan { Plan }
 import ./sample_parks { park_of, planned_signs, random_park }
 
@@ -61,31 +62,37 @@ fn trail_from(routes: Routes, sign: Sign) -> List<Size>? {
   routes.segments_of(index)
 }
 
-// A model, which tries every pair of signs. It returns each reading, with the segments that it's
-// about in order of their numbers.
+// Each sign alone and against every later one, with the segments between in order of their numbers.
 fn every_reading(park: Park, routes: Routes) -> List<(Reading, List<Size>)> {
   var readings = List<(Reading, List<Size>)>()
   for sign in park.signs {
     ahead = trail_from(routes, sign) else continue
     readings.push((Reading { sign, later: none }, ahead.sorted()))
-
-    var passed = List<(Sign, Int)>()
     for later in park.signs {
       rest = trail_from(routes, later) else continue
       is_on_the_way = rest.size < ahead.size and ahead.last_items(rest.size) == rest
       if later.destination == sign.destination and is_on_the_way {
-        passed.push((later, ahead.size - rest.size))
-      }
-    }
-
-    for (later, walked) in passed {
-      if passed.all(other => other.1 >= walked) {
-        readings.push((Reading { sign, later }, ahead[..walked].sorted()))
+        readings.push((Reading { sign, later }, ahead[..ahead.size - rest.size].sorted()))
       }
     }
   }
 
   readings
+}
+
+// The posts between a reading's ends that show its destination.
+fn posts_passed(all: [(Reading, List<Size>)], reading: Reading, stretch: [Size]) -> Set<PostId> {
+  shorter = all.filter(other => other.0.sign == reading.sign and other.1.size < stretch.size)
+  Set.of(shorter.map(other => other.0.end()))
+}
+
+// A model of which readings are compared.
+fn compared_readings(park: Park, routes: Routes) -> List<(Reading, List<Size>)> {
+  all = every_reading(park, routes)
+  all.filter(((reading, stretch)) => {
+    passed = posts_passed(all, reading, stretch)
+    reading.later is none or passed.is_empty()
+  })
 }
 
 fn drop_of(reading: Reading) -> Length {
@@ -107,7 +114,7 @@ fn every_finding(park: Park, routes: Routes) -> List<Finding> {
   }
 
   var lengths_given = Map<List<Size>, List<Length>>()
-  for (reading, stretch) in every_reading(park, routes) {
+  for (reading, stretch) in compared_readings(park, routes) {
     if drop_of(reading) > 0 {
       lengths_given.get_or_insert(stretch, []).push_unique(drop_of(reading))
     } else {
@@ -143,5 +150,37 @@ test "each contradiction in the existing signs is reported, and nothing else" (s
   expected = every_finding(park, routes)
   for finding in expected + found {
     expect found.count(other => other == finding) == expected.count(other => other == finding)
+  }
+}
+
+// Each destination has some of the signs of a rounding of its own, so they only contradict those of
+// other destinations.
+fn park_signed_route_by_route(seed: u32) -> Park {
+  park = Park { ..random_park(seed, 20), signs: [] }
+  routes = Routes(park)
+  var signs = List<Sign>(), rng = random.new(seed)
+  for destination in park.destinations {
+    plan = Plan(park, routes, park.segments.map(_ => Steps(if rng.chance(0.1) { 2 } else { 1 })))
+    for sign in planned_signs(routes, plan) {
+      if sign.destination == destination.post and rng.chance(0.6) { signs.push(sign) }
+    }
+  }
+
+  Park { ..park, signs }
+}
+
+test "wherever two routes give a stretch different lengths, something on it is named" (seed: u32) {
+  park = park_signed_route_by_route(seed)
+  routes = Routes(park)
+  readings = every_reading(park, routes)
+  found = find_contradictions(park, routes)
+  named = readings.filter(((reading, _)) => {
+    found.any(each => each is :unequal_lengths(evidence) and evidence.has(reading))
+  })
+
+  for (reading, stretch) in readings {
+    if readings.any(other => other.1 == stretch and drop_of(other.0) != drop_of(reading)) {
+      expect named.any(((_, part)) => part.all(segment => stretch.has(segment)))
+    }
   }
 }
