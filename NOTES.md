@@ -17,6 +17,9 @@
   point along the route, and is kept if its distance is right, though it may really point the other
   way. The tie can also go the other way once the arrows around it have changed, so a run after the
   work may ask to replace it. Giving the sign its `via` avoids both.
+- **Should a conflict that only shows across several stretches be named?** It isn't, though the
+  replacement list resolves it. For example, one route makes A to B 1 mile, a second makes B to C 1
+  mile, and a third, with no sign at B, makes A to C 3 miles.
 
 ## Rules that must always hold
 1. As I follow the signs to a place, the distance falls at each post by exactly the rounded length
@@ -46,8 +49,8 @@
 - A post with no trail to a destination is listed, and its sign for it is removed. That and
   contradictions don't change the exit code.
 - The contradictions reported are a distance that doesn't fall, a stretch of trail that's given two
-  lengths, an arrow off the route, and a sign that leads nowhere. A conflict that only shows across
-  several stretches isn't named, but the replacement list still resolves it.
+  lengths, an arrow off the route, and a sign that leads nowhere. Two routes are compared from each
+  post that shows both to the next.
 - A segment that no signed route takes is rounded to the nearest step, with a half going up.
 - The file is refused, with one mistake and its line, if two segments join the same posts, if a name
   isn't the end of any segment, or if a sign names a place that has no destination line.

@@ -87,7 +87,8 @@ These are only tested:
 - How good the answer is when the search gives up. On four parks of 100 to 324 posts that are built
   around a known good rounding, the usual effort has to do as well as that, and on the largest
   `--effort 3` has to save more signs. Other parks may do worse, above all larger ones.
-- The contradictions, which are compared with a model that tries every pair of signs.
+- The contradictions, which are compared with a model. Wherever two routes' signs give a stretch
+  different lengths, a contradiction on that stretch has to be named.
 - The reason that's given for each replacement, reading the file and printing the report. A script
   walks the printed signs of parks of up to 900 posts. It also works through the printed replacement
   list, which on parks of 64 posts starts from missing, wrong, doubled and turned signs.

@@ -29,8 +29,9 @@ pub fn find_contradictions(park: Park, routes: Routes) -> List<Contradiction> {
     }
   }
 
+  signage = Signage { routes, by_journey: signs_by_journey }
   var by_ends = Map<(PostId, PostId), List<Reading>>()
-  for reading in take_readings(routes, signs_by_journey) {
+  for reading in signage.readings(park) {
     if reading.length() <= 0 {
       found.push(:does_not_fall(reading))
     } else {
@@ -68,21 +69,56 @@ fn Reading.segments(self, routes: Routes) -> List<Size> {
   segments
 }
 
-// Reads each sign alone, and against the next post on its route that shows the destination.
-fn take_readings(routes: Routes, signs_by_journey: [List<Sign>]) -> List<Reading> {
+// The existing signs that point along each journey.
+type Signage { routes: read Routes, by_journey: [List<Sign>] }
+
+// Reads each sign alone, and against the next post that shows its destination. It's also read
+// against the next post that it shares with each other route, so that the two can be compared.
+fn Signage.readings(self, park: Park) -> List<Reading> {
   var all = List<Reading>()
-  for index, signs in signs_by_journey {
+  for index, signs in @by_journey {
+    if signs.is_empty() { continue }
+    shared = Set.of(park.destinations.filter_map(other => @next_shared(index, other.post)))
+    next_signed = @next_shared(index, @routes.journeys[index].destination)
     for sign in signs {
       all.push(Reading { sign, later: none })
-      var onward = routes.journeys[index].onward
-      while onward is some(next) and signs_by_journey[next].is_empty() {
-        onward = routes.journeys[next].onward
+      for next in shared {
+        for later in @by_journey[next] {
+          // A distance that doesn't fall is only named between neighbors.
+          if next == next_signed or later.distance < sign.distance {
+            all.push(Reading { sign, later })
+          }
+        }
       }
-
-      next_signed = onward else continue
-      for later in signs_by_journey[next_signed] { all.push(Reading { sign, later }) }
     }
   }
 
   all
+}
+
+// If a journey's post shows `other`, the rest of the journey from the next post that shows both
+// destinations. The route to `other` has to take the trail between them, in either direction.
+fn Signage.next_shared(self, index: Size, other: PostId) -> Size? {
+  var journey = @routes.journeys[index]
+  if not @shows(journey.post, other) { return none }
+
+  is_same_way = @leaves_by(journey.post, other, journey.segment)
+  while journey.onward is some(next) {
+    start = if is_same_way { journey.post } else { journey.via }
+    if not @leaves_by(start, other, journey.segment) { return none }
+    if @shows(journey.via, journey.destination) and @shows(journey.via, other) { return next }
+    journey = @routes.journeys[next]
+  }
+
+  none
+}
+
+// Arriving counts as a sign that says 0.
+fn Signage.shows(self, post: PostId, destination: PostId) -> Bool {
+  index = @routes.find(post, destination) else return post == destination
+  not @by_journey[index].is_empty()
+}
+
+fn Signage.leaves_by(self, post: PostId, destination: PostId, segment: Size) -> Bool {
+  @routes.find(post, destination) is some(index) and @routes.journeys[index].segment == segment
 }

@@ -91,7 +91,12 @@ fn compared_readings(park: Park, routes: Routes) -> List<(Reading, List<Size>)> 
   all = every_reading(park, routes)
   all.filter(((reading, stretch)) => {
     passed = posts_passed(all, reading, stretch)
-    reading.later is none or passed.is_empty()
+    if reading.later is none or passed.is_empty() { return true }
+
+    // Another route is read over the same stretch, and no post on it shows both.
+    drop_of(reading) > 0 and all.any(other => {
+      other.1 == stretch and not passed.has_any(posts_passed(all, other.0, stretch))
+    })
   })
 }
 
@@ -130,7 +135,7 @@ fn every_finding(park: Park, routes: Routes) -> List<Finding> {
 }
 
 test "each contradiction in the existing signs is reported, and nothing else" (seed: u32) {
-  park = random_park(seed, each(4, 12))
+  park = each(random_park(seed, 4), random_park(seed, 12), park_signed_route_by_route(seed))
   routes = Routes(park)
   stretches = every_reading(park, routes)
 
