@@ -86,7 +86,8 @@ These are only tested:
   search is compared with that model's best on parks of up to 9.
 - How good the answer is when the search gives up. On four parks of 100 to 324 posts that are built
   around a known good rounding, the usual effort has to do as well as that, and on the largest
-  `--effort 3` has to save more signs. Other parks may do worse, above all larger ones.
+  `--effort 3` has to save more signs. On four trails of 1,500 to 4,000 posts with no old signs,
+  none may be left outside. Other parks may do worse, above all larger ones.
 - The contradictions, which are compared with a model. Wherever two routes' signs give a stretch
   different lengths, a contradiction on that stretch has to be named.
 - The reason that's given for each replacement, reading the file and printing the report. A script

@@ -101,7 +101,8 @@ pub fn Target.least_cost(self, low: Int, high: Int) -> Cost {
   least
 }
 
-fn Target.closest(self, low: Int, high: Int) -> Int {
+// The total from `low` to `high` steps that's nearest to the measurement.
+pub fn Target.closest(self, low: Int, high: Int) -> Int {
   require low <= high
   claim every steps in low..=high {
     (@step.units * result - @measured.units).abs() <= (@step.units * steps - @measured.units).abs()

@@ -156,6 +156,22 @@ pub fn Problem.confirms(self, candidate: Candidate) -> Bool {
 
 pub fn Problem.nearest(self) -> Candidate { @candidate(@choices.map(choice => choice.nearest)) }
 
+// Works back from each destination, and gives a segment the length that's most accurate for the
+// first journey to begin with it. So errors don't pile up along a route, as `nearest` lets them.
+pub fn Problem.by_running_totals(self, routes: Routes) -> Candidate {
+  var lengths = Map<Size, Steps>(), totals = List<Int>()
+  for index, journey in routes.journeys {
+    rest = journey.onward.map(next => totals[next]) else 0
+    allowed = @choices[journey.segment].allowed
+    closest = @targets[index].closest(rest + allowed.low, rest + allowed.high)
+    totals.push(rest + lengths.get_or_insert(journey.segment, Steps(closest - rest)))
+  }
+
+  @candidate(
+    List.filled_by(@choices.size, segment => lengths.get(segment) else @choices[segment].nearest)
+  )
+}
+
 // Gives each segment the length that the signs at its ends most often give it. In a park that's
 // fully signed by an earlier plan, that's the plan itself, which a search might not find again.
 pub fn Problem.as_signed(self, routes: Routes) -> Candidate {

@@ -43,6 +43,13 @@ test "a plan's rounding is read back from its signs" (seed: u32) {
   expect routes.journeys.all(journey => found.rounding[journey.segment] == longest[journey.segment])
 }
 
+test "running totals give each segment an allowed length" (seed: u32) {
+  park = random_park(seed, 12)
+  routes = Routes(park)
+  problem = Problem(park, routes)
+  expect problem.confirms(problem.by_running_totals(routes))
+}
+
 test "a candidate isn't confirmed if its cost is off, or a length isn't allowed" {
   park = park_of("step 1; segment A, B, 1.4; destination B")
   problem = Problem(park, Routes(park))

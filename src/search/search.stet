@@ -32,9 +32,10 @@ pub fn find_rounding(
 
   problem = Problem(park, routes)
   as_signed = problem.as_signed(routes)
-  nearest = problem.nearest()
-  var best = if as_signed.cost < nearest.cost { copy as_signed } else { nearest }
-  var rng = random.new(1)
+  var best = problem.nearest(), rng = random.new(1)
+  for start in [as_signed, problem.by_running_totals(routes)] {
+    if start.cost < best.cost { best = copy start }
+  }
 
   // Some parks need more attempts and others a slower one, so each takes twice as long as the last.
   var spent = 0, is_best = false
