@@ -41,6 +41,11 @@ test "reads a file from Windows, or one with tabs" {
   expect parse(every_feature.replace(" ", "\t")) == parse(every_feature)
 }
 
+test "a no-break space in a name doesn't make a second post" {
+  park = parse(four_lines + "segment A, Mirror Lake, 1\nsegment Mirror\u{A0}Lake, C, 1")
+  expect park.posts.map(post => post.name) == ["A", "B", "C", "Mirror Lake"]
+}
+
 test "the unit is miles and the permitted error is one step, unless they're given" {
   expect parse(four_lines).unit == "mi"
   expect parse(four_lines).tolerance == Tolerance { fixed: 1 }
