@@ -1,3 +1,5 @@
+import random
+
 const every_feature = """
   # Lines may come in any order.
   sign gate, DEVIL'S PEAK, 2.5, via Marker #4
@@ -44,6 +46,17 @@ test "reads a file from Windows, or one with tabs" {
 test "a no-break space in a name doesn't make a second post" {
   park = parse(four_lines + "segment A, Mirror Lake, 1\nsegment Mirror\u{A0}Lake, C, 1")
   expect park.posts.map(post => post.name) == ["A", "B", "C", "Mirror Lake"]
+}
+
+test "the kind and the number of spaces never change what's read" (seed: u32) {
+  spaces = [" ", "\t", "\u{A0}", "\u{2009}", "\u{202F}", "\u{3000}"]
+  var rng = random.new(seed), text = ""
+  for word in every_feature.split(' ') {
+    text += word
+    for _ in 0..rng.between(1, 3) { text += spaces[rng.below(spaces.size)] }
+  }
+
+  expect parse(text) == parse(every_feature)
 }
 
 test "the unit is miles and the permitted error is one step, unless they're given" {
