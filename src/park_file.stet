@@ -61,7 +61,7 @@ fn missing(keyword: Keyword) -> Mistake {
 // Returns none for a blank line or a comment. A # inside a line only starts a comment if it has a
 // space on each side, so that a post can be called "Marker #4".
 fn parse_statement(line: Int, text: Str) -> Statement? {
-  spaced = text.replace("\t", " ") + " "
+  spaced = single_spaced(text) + " "
   content = unicode.trim(spaced.cut_text(" # ").0)
   if content.is_empty() or content.starts_with("#") { return none }
   if content.chars.any(char => char.is_unsafe_to_print()) {
@@ -79,6 +79,16 @@ fn parse_statement(line: Int, text: Str) -> Statement? {
     keyword,
     fields: (rest else "").split(',').map(field => copy unicode.trim(field)),
   }
+}
+
+// Makes each run of spaces one plain space, or names that look alike would be different posts.
+// Control characters other than tabs stay, to be refused.
+fn single_spaced(text: Str) -> Text {
+  parts = unicode.split_where(
+    text,
+    char => char == '\t' or (char.is_space() and not char.is_unsafe_to_print()),
+  )
+  parts.filter(part => not part.is_empty()).join(" ")
 }
 
 fn Statement.mistake(self, message: Str) -> Mistake { Mistake { line: @line, message } }

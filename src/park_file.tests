@@ -85,6 +85,7 @@ test "a mistake is reported with its line" {
     ("segment A, C, 400000.0001", "400000.0001 isn't between 0 and 400,000"),
     ("segment A, C, 1.00001", "\"1.00001\" isn't a number with at most 4 decimal places"),
     ("segment A, \u{1B}[2J, 1", "there's a control character"),
+    ("segment A,\rC, 1", "there's a control character"),
     ("destination", "expected: destination"),
     ("destination c", "the destination is given twice"),
     ("destination A, B", "expected: destination"),
