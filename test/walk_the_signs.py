@@ -102,6 +102,12 @@ def worn_signs(measured, destinations):
     return signs
 
 
+def inaccuracy(report):
+    """The signs outside the permitted error, and how many whole steps outside they are."""
+    rows = report.get("SIGNS OUTSIDE THE PERMITTED ERROR", [])[1:]
+    return len(rows), sum((miles(off) - miles(permitted)) // STEP for *_, off, permitted in rows)
+
+
 def check(side, destination_count, fixed, percent, expected_code, has_signs):
     measured, destinations = make_park(side, destination_count)
     measured["Island", "Islet"] = Decimal(1)
@@ -114,12 +120,13 @@ def check(side, destination_count, fixed, percent, expected_code, has_signs):
     standing, done = work_through(report, existing)
     assert done.keys() == ({"add", "remove", "replace"} if has_signs else {"add"})
 
-    # The ranger puts up the new signs, and runs the command again.
-    if code == 0:
-        code, later_report = run(lines + sign_lines(standing))
-        assert code == 0 and read_signs(later_report) == read_signs(report)
+    # The ranger puts up the new signs, and runs the command again. Only a gain in accuracy is a
+    # reason to touch them.
+    later_code, later_report = run(lines + sign_lines(standing))
+    assert "CONTRADICTIONS IN THE EXISTING SIGNS" not in later_report
+    if not inaccuracy(later_report) < inaccuracy(report):
+        assert later_code == code and read_signs(later_report) == read_signs(report)
         assert later_report["REPLACEMENT LIST"] == [["Nothing needs changing."]]
-        assert "CONTRADICTIONS IN THE EXISTING SIGNS" not in later_report
 
 
 check(side=8, destination_count=8, fixed="0.1", percent=2, expected_code=1, has_signs=False)
