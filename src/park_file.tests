@@ -59,6 +59,14 @@ test "the kind and the number of spaces never change what's read" (seed: u32) {
   expect parse(text) == parse(every_feature)
 }
 
+test "an invisible character never makes a second post" {
+  mark = each("\u{AD}", "\u{200B}", "\u{2060}", "\u{FE0F}", "\u{FEFF}")
+  name = each("{mark}Old Mill", "Old Mi{mark}ll", "Old {mark} Mill", "Old Mill {mark}")
+  lines = "segment A, Old Mill, 1\nsegment NAME, C, 1\nsign NAME, C, 1\nsign A, C, 2, via NAME"
+  expect parse(four_lines + lines.replace("NAME", name))
+    == parse(four_lines + lines.replace("NAME", "Old Mill"))
+}
+
 test "the unit is miles and the permitted error is one step, unless they're given" {
   expect parse(four_lines).unit == "mi"
   expect parse(four_lines).tolerance == Tolerance { fixed: 1 }
