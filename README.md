@@ -36,8 +36,8 @@ Name the file, or pass it on standard input. Its lines may come in any order.
 
 A tolerance is a length, a percentage of the measured distance, or both, and then the larger counts.
 `via` is optional, and names the next post that the sign points to. Numbers may have four decimal
-places, and go up to 400,000. Names can't contain commas. Their case doesn't matter, and nor does
-the kind or the number of spaces between their words.
+places, and go up to 400,000. Names can't contain commas. Their case doesn't matter, and nor do
+extra spaces, unusual ones or invisible characters.
 
 ## How the rounding is chosen
 Routes are the shortest as measured. A segment may be rounded up or down, or further if it stays

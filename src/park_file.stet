@@ -204,8 +204,14 @@ fn Draft.add_sign(edit self, statement: Statement) {
   @signs.push(Sign { post, destination, distance: statement.length(fields[2]), via })
 }
 
+// Names that differ only in their case, or in characters that can't be seen, are one post.
+fn post_key(name: Str) -> Text {
+  visible = unicode.split_where(name, unicode.is_default_ignorable).join("")
+  unicode.name_key(single_spaced(visible))
+}
+
 fn Draft.find_or_add_post(edit self, name: Str) -> PostId {
-  key = unicode.name_key(name)
+  key = post_key(name)
   if @posts_by_name.get(key) is some(known) { return known }
   post = PostId(@posts.size)
   @posts.push(Post { name })
@@ -215,6 +221,6 @@ fn Draft.find_or_add_post(edit self, name: Str) -> PostId {
 
 fn Draft.find_post(self, statement: Statement, name: Str) -> PostId {
   if name.is_empty() { fail statement.malformed() }
-  @posts_by_name.get(unicode.name_key(name))
+  @posts_by_name.get(post_key(name))
     else fail statement.mistake("no segment starts or ends at \"{name}\"")
 }
