@@ -1,6 +1,15 @@
 # Notes
 
 ## Open questions
+- **Should `via` be required, at least where two routes tie?** It isn't. A sign with no `via` is
+  taken to point along the route, and is kept if its distance is right. If it really points the
+  other way, a hiker can see 2 and then 2 again, though the report says that nothing needs changing.
+  The tie can also go the other way once the arrows around it have changed, so a run after the work
+  may ask to replace it. Giving the sign its `via` avoids both.
+- **Should new signs be safe from a second run?** They aren't, if the first run left signs outside
+  and didn't say that no rounding does better. The second starts from the new signs, and may find a
+  more accurate rounding. On one park of 64 posts, it replaced 100 of 504 to bring one more inside.
+  The alternative is a limit on how many signs a gain in accuracy is worth.
 - **Does accuracy come before keeping signs?** The spec asks for both. Accuracy wins here: a sign is
   replaced whenever that brings another inside the permitted error, or takes a whole step off
   how far outside it is. A ranger who would sooner keep signs can permit more error.
@@ -10,13 +19,15 @@
   the shortest as measured, and a sign that points another way comes down.
 - **Does the permitted error limit a segment too?** Here it does, though rounding up or down is
   always allowed. A hiker can subtract one sign from the next, so no segment is stretched further,
-  even to save a sign.
+  even to save a sign or to bring one inside. With a step of 0.1 and 0.25 permitted, signs of 1.0
+  and 2.5 at 1.2 and 2.3 miles are each close enough, but one is replaced.
 - **Is a sign a whole post, or one line of it?** One line: a destination, an arrow and a distance.
   Replacements are counted that way.
-- **Should `via` be required where two routes tie?** It isn't. A sign with no `via` is taken to
-  point along the route, and is kept if its distance is right, though it may really point the other
-  way. The tie can also go the other way once the arrows around it have changed, so a run after the
-  work may ask to replace it. Giving the sign its `via` avoids both.
+- **Should the search choose between tied routes?** It doesn't, so the order of the file can cost a
+  sign or accuracy. With a step of 1, a trail of 0.2, 0.2 and 0.6 that's listed before a direct one
+  of 1 is signed as 3. A right sign that says 1 is then replaced, unless it has its `via`.
+- **Should posts be declared?** They aren't, so a misspelled name in a segment makes a new post. If
+  that cuts a loop, the signs go the other way round, and nothing warns of it.
 - **Should a conflict that only shows across several stretches be named?** It isn't, though the
   replacement list resolves it. For example, one route makes A to B 1 mile, a second makes B to C 1
   mile, and a third, with no sign at B, makes A to C 3 miles.
@@ -30,7 +41,7 @@
 5. Every sign that's outside the permitted error is listed, and no other is.
 6. Once I've worked through the replacement list, every post says what the plan says, and I haven't
    taken down a sign that was already right.
-7. If the report says that no rounding does better, none does.
+7. If the report says that no rounding does better, none of the allowed ones does, on these routes.
 
 ## Other rules
 - The same park file and effort always give the same report.

@@ -49,8 +49,9 @@ within the permitted error, but never to zero. Among those roundings, the search
 
 "No rounding does better" means that the search settled 1 and 2 for these routes, as it usually does
 with up to about 30 posts. Otherwise the report says that this is the best found, and `--effort 10`
-searches up to ten times as long. That's worth doing before you order signs for a large park. At the
-usual effort, 1,000 signs take about 2 seconds, and 27,000 take about 10.
+searches up to ten times as long. That's worth doing before you order signs for a large park, since a
+later run that finds a more accurate rounding will ask to replace new signs too. At the usual
+effort, 1,000 signs take 2 to 7 seconds, and 27,000 take up to about 20.
 
 ## What's proved, and what's only tested
 The proofs begin with the park as it was read, and end with the plan and the replacement list before
@@ -64,8 +65,8 @@ they're printed. They cover runs that finish. These hold whatever rounding the s
 - A sign is listed as outside exactly when it's further than permitted from the sum of the measured
   segments that you'd walk.
 - An existing sign is kept exactly when the plan has a sign with its post, destination, distance and
-  arrow. Every other sign of the plan is made once, and nothing else is. A replacement has the old
-  sign's post and destination.
+  arrow. If it has no `via`, its arrow is assumed to be right. Every other sign of the plan is made
+  once, and nothing else is. A replacement has the old sign's post and destination.
 
 When the search says that no rounding does better, it's proved that none beats it on 1 and 2 above.
 That proof is about the search's own table of the park: each segment's allowed lengths, the signs
