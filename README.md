@@ -49,8 +49,8 @@ within the permitted error, but never to zero. Among those roundings, the search
 
 "No rounding does better" means that the search settled 1 and 2 for these routes, as it usually does
 with up to about 30 posts. Otherwise the report says that this is the best found, and `--effort 10`
-searches up to ten times as long. That's worth doing before you order signs for a large park, since a
-later run that finds a more accurate rounding will ask to replace new signs too. At the usual
+searches up to ten times as long. That's worth doing before you order signs for a large park, since
+a later run that finds a more accurate rounding will ask to replace new signs too. At the usual
 effort, 1,000 signs take 2 to 7 seconds, and 27,000 take up to about 20.
 
 ## What's proved, and what's only tested

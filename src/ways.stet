@@ -25,6 +25,7 @@ pub type Choices {
 pub spec fn Choices.are_shortest(self, park: Park) -> Bool {
   has_no_shortcut(park, @survey.destination, @survey.distances)
     and @survey.lists_only_shortest_ways(park)
+    and all_lead_closer(park, @survey.distances, @ranked)
     and all_lead_closer(park, @survey.distances, @chosen)
 }
 
@@ -136,7 +137,9 @@ fn Survey.new(park: Park, network: graph.Network, destination: PostId) -> Survey
 
 fn Survey.choices(self, park: Park, ranks: [Rank]) -> Choices {
   proved require @lists_only_shortest_ways(park)
-  claim result.survey == self, all_lead_closer(park, @distances, result.chosen)
+  claim result.survey == self
+  claim all_lead_closer(park, @distances, result.ranked)
+  claim all_lead_closer(park, @distances, result.chosen)
 
   ranked = @choose_ways(park, ranks)
   var arrows = Ways.filled(park.posts, none), chosen = ranked
