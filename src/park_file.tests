@@ -1,4 +1,5 @@
 import random
+import ./sample_parks { random_park_text, signs_needing_via }
 
 const every_feature = """
   # Lines may come in any order.
@@ -127,4 +128,23 @@ test "a damaged file is read or refused, without a panic" (position: u16, new_by
   index = Int(position) % input.size
   if new_byte is some(byte) { input[index] = byte } else { input.truncate(index) }
   _ = parse(input.utf8_lossy()) catch mistake { expect not mistake.message.is_empty() }
+}
+
+fn mistake_in(lines: [Text]) -> Mistake? {
+  _ = parse(lines.join("\n")) catch mistake { return mistake }
+  none
+}
+
+test "a file is refused until each sign at a tie has its via, and no longer" (seed: u32) {
+  var lines = random_park_text(seed, 16).lines().map(line => copy line), rng = random.new(seed)
+  rng.shuffle(edit lines)
+  for (index, next_posts) in signs_needing_via(lines) {
+    mistake = mistake_in(lines) else panic("a sign at a tie was accepted with no via")
+    expect mistake.line == index + 1 and mistake.message.contains("via")
+    expect next_posts.all(name => mistake.message.contains("\"{name}\""))
+    expect mistake.message.count("\"") == 2 * next_posts.size
+    lines[index] += ", via {next_posts[rng.below(next_posts.size)]}"
+  }
+
+  expect mistake_in(lines) is none
 }

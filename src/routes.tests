@@ -1,5 +1,5 @@
 import random
-import ./sample_parks { park_of, random_grid, random_park }
+import ./sample_parks { park_of, random_grid, random_park, shortest_distances }
 
 fn describe(park: Park) -> List<Text> {
   Routes(park).journeys
@@ -65,22 +65,6 @@ test "the longest segments that a file may have are routed, and told apart" {
 test "posts with no trail to a destination are named" {
   routes = Routes(park_of(fork + "segment E, F, 1; destination A"))
   expect routes.cut_off == [CutOff { destination: PostId(0), posts: [PostId(4), PostId(5)] }]
-}
-
-// A slow model, which keeps trying every segment.
-fn shortest_distances(park: Park, destination: PostId) -> Map<PostId, Length> {
-  var distances = Map.of_pairs([(destination, Length(0))])
-  for _ in park.posts {
-    for segment in park.segments {
-      for (near, far) in [(segment.start, segment.end), (segment.end, segment.start)] {
-        known = distances.get(near) else continue
-        through = known + segment.measured
-        distances[far] = min(through, distances.get(far) else through)
-      }
-    }
-  }
-
-  distances
 }
 
 test "every journey is a shortest walk along segments, and is signed to its end" (seed: u32) {

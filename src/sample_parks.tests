@@ -1,7 +1,7 @@
 // Parks for tests.
 import random
 import ./lengths { Given, Length }
-import ./park { Park, Sign }
+import ./park { Park, PostId, Sign }
 import ./park_file
 import ./plan { Plan }
 import ./routes { Routes }
@@ -68,6 +68,54 @@ pub fn planned_signs(routes: Routes, plan: Plan) -> List<Sign> {
     distance = Given(plan.distances[index])
     Sign { post: journey.post, destination: journey.destination, distance, via: journey.via }
   })
+}
+
+// A slow model, which keeps trying every segment.
+pub fn shortest_distances(park: Park, destination: PostId) -> Map<PostId, Length> {
+  var distances = Map.of_pairs([(destination, Length(0))])
+  for _ in park.posts {
+    for segment in park.segments {
+      for (near, far) in [(segment.start, segment.end), (segment.end, segment.start)] {
+        known = distances.get(near) else continue
+        through = known + segment.measured
+        distances[far] = min(through, distances.get(far) else through)
+      }
+    }
+  }
+
+  distances
+}
+
+// The signs of a generated park that need a via, in order. Each is its position in `lines`, with
+// the posts that a shortest route goes to next.
+pub fn signs_needing_via(lines: [Text]) -> List<(Size, List<Text>)> {
+  park = park_file.parse(lines.filter(line => not line.starts_with("sign")).join("\n"))
+  var found = List<(Size, List<Text>)>()
+  for index, line in lines {
+    fields = line.strip_prefix("sign ") else continue
+    [post, destination, _] = fields.split_text(", ").list() else continue
+    next = next_posts(park, post_named(park, post), post_named(park, destination))
+    if next.size > 1 { found.push((index, next.map(each => copy park.name(each)))) }
+  }
+
+  found
+}
+
+fn next_posts(park: Park, post: PostId, destination: PostId) -> List<PostId> {
+  distances = shortest_distances(park, destination)
+  here = distances.get(post) else return []
+  var next = List<PostId>()
+  for segment in park.segments {
+    for (near, far) in [(segment.start, segment.end), (segment.end, segment.start)] {
+      if near == post and distances.get(far) == here - segment.measured { next.push(far) }
+    }
+  }
+
+  next
+}
+
+fn post_named(park: Park, name: Str) -> PostId {
+  PostId(park.posts.find_where(post => post.name == name) else panic("the park has that post"))
 }
 
 fn pick<T: Copy>(edit rng: random.Rng, choices: [T]) -> T { choices[rng.below(choices.size)] }
