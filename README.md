@@ -35,9 +35,13 @@ Name the file, or pass it on standard input. Its lines may come in any order.
     sign Gate, Summit, 3, via Fork   # The post Gate says "Summit 3" today.
 
 A tolerance is a length, a percentage of the measured distance, or both, and then the larger counts.
-`via` is optional, and names the next post that the sign points to. Numbers may have four decimal
-places, and go up to 400,000. Names can't contain commas. Their case doesn't matter, and nor do
-extra spaces, unusual ones or invisible characters.
+Numbers may have four decimal places, and go up to 400,000. Names can't contain commas. Their case
+doesn't matter, and nor do extra spaces, unusual ones or invisible characters.
+
+`via` names the next post that the sign points to. A sign needs one where shortest routes to its
+destination leave its post by two or more segments, and the file is refused until it has one.
+Anywhere else, a sign without `via` is taken to point along the shortest route. The program can't
+check this, so give the `via` of any sign that may point another way.
 
 ## How the rounding is chosen
 Routes are the shortest as measured. A segment may be rounded up or down, or further if it stays
@@ -82,6 +86,7 @@ These are checked on every run, which stops with a panic if one fails:
 
 These are only tested:
 - Which posts get a sign: each that should show a destination has one, or truly has no trail to it.
+- Which signs need a `via`, which is compared with a model on parks of up to 16 posts.
 - How ties between routes are settled. On grids of 16 posts with two destinations, no route turns
   fewer arrows. With up to six, part of a plan's arrows have to be followed in full.
 - The search's table scores roundings as a plain model does, on parks of up to 30 posts. The whole

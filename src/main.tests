@@ -199,6 +199,15 @@ test "the first sign that needs a via is reported, whatever its destination" wit
   })
 }
 
+test "every next post of a tie is named, however many there are" with scenarios {
+  names = List.filled_by(2000, index => "Post {index}")
+  segments = names.map(name => "segment A, {name}, 1; segment {name}, D, 1;").join("")
+  with_tool(() => {
+    result = run_on("step 1; destination D; sign A, D, 2;" + segments)
+    expect result.exit_code == 2 and names.all(name => result.stderr.contains("\"{name}\""))
+  })
+}
+
 test "any other mistake is reported before a missing via" with scenarios {
   with_tool(() => {
     expect run_on(tie_at_a + "sign A, D, 2; sign Z, D, 1")

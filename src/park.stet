@@ -23,7 +23,7 @@ pub data Segment { start: PostId, end: PostId, measured: Positive }
 pub data Destination { post: PostId, starts: List<PostId>? }
 
 // One line on a post as it stands today. If the ranger didn't say which way it points, `via` is
-// none, and it's taken to point along the route.
+// none, and it's taken to point along the route. A park file can't leave it out at a tie.
 pub data Sign { post: PostId, destination: PostId, distance: Given, via: PostId? }
 
 pub fn Park.name(self, post: PostId) -> Str { @posts[post].name }

@@ -2,6 +2,7 @@
 import unicode
 import ./lengths { Given, Hundredths, Length, Percent, Positive, Tolerance }
 import ./park { Destination, Park, Post, PostId, Segment, Sign, either_way }
+import ./ways { first_unknown_arrow }
 
 // The first thing that's wrong with a file. Something that's missing has no line.
 pub data Mistake { line: Int?, message: Text }
@@ -28,6 +29,7 @@ type Draft {
   signs: List<Sign> = [],
   posts_by_name: Map<Text, PostId> = Map(),
   segment_lines: Map<(PostId, PostId), Int> = Map(),
+  sign_lines: List<Int> = [],
 }
 
 pub fn parse(text: Str) -> Park {
@@ -43,7 +45,7 @@ pub fn parse(text: Str) -> Park {
 
   step = draft.step else fail missing(:step)
   if draft.destinations.is_empty() { fail missing(:destination) }
-  Park {
+  park = Park {
     unit: draft.unit else "mi",
     step,
     tolerance: draft.tolerance else Tolerance { fixed: step },
@@ -52,10 +54,22 @@ pub fn parse(text: Str) -> Park {
     destinations: draft.destinations.values(),
     signs: draft.signs,
   }
+
+  // This comes last, since mending any other mistake could change the routes.
+  if first_unknown_arrow(park) is some(arrow) {
+    fail missing_via(park, draft.sign_lines[arrow.sign], arrow.next_posts)
+  }
+
+  park
 }
 
 fn missing(keyword: Keyword) -> Mistake {
   Mistake { line: none, message: "the park has no {keyword.name}, so add a line: {keyword.form}" }
+}
+
+fn missing_via(park: Park, line: Int, next_posts: [PostId]) -> Mistake {
+  names = next_posts.map(post => "\"{park.name(post)}\"").join(" or ")
+  Mistake { line, message: "this sign needs a via, since equally short routes go next to {names}" }
 }
 
 // Returns none for a blank line or a comment. A # inside a line only starts a comment if it has a
@@ -202,6 +216,7 @@ fn Draft.add_sign(edit self, statement: Statement) {
   }
 
   @signs.push(Sign { post, destination, distance: statement.length(fields[2]), via })
+  @sign_lines.push(statement.line)
 }
 
 // Names that differ only in their case, or in characters that can't be seen, are one post.

@@ -44,8 +44,12 @@ pub fn random_park_text(seed: u32, most_posts: Int) -> Text {
   text
 }
 
+// That park, once each sign at a tie has been given its via.
 pub fn random_park(seed: u32, most_posts: Int) -> Park {
-  park_file.parse(random_park_text(seed, most_posts))
+  var lines = random_park_text(seed, most_posts).lines().map(line => copy line)
+  var rng = random.new(seed)
+  for (index, next) in signs_needing_via(lines) { lines[index] += ", via {pick(edit rng, next)}" }
+  park_file.parse(lines.join("\n"))
 }
 
 // A square grid of equal segments, where most routes tie. It has no signs.

@@ -76,11 +76,35 @@ pub spec fn are_choices_for(park: Park, choices: [Choices]) -> Bool {
 pub fn find_ways(park: Park) -> List<Choices> {
   claim are_choices_for(park, result)
 
-  ends = park.segments.map(segment => (Int(segment.start), Int(segment.end)))
-  network = graph.Network.undirected(park.posts.size, ends) else panic("segments end at posts")
+  network = network_of(park)
   surveys = park.destinations.map(destination => Survey(park, network, destination.post))
   ranks = rank_segments(park, surveys)
   surveys.map(survey => survey.choices(park, ranks))
+}
+
+// A sign with no `via`, though a shortest route goes from its post to each of `next_posts`.
+pub data UnknownArrow { sign: Size, next_posts: List<PostId> }
+
+pub fn first_unknown_arrow(park: Park) -> UnknownArrow? {
+  network = network_of(park)
+  var surveys = Map<PostId, Survey>()
+  for index, sign in park.signs {
+    if sign.via is not none { continue }
+    survey =
+      surveys.get_or_insert_by(sign.destination, () => Survey(park, network, sign.destination))
+    ways = survey.shortest_ways[sign.post]
+    if ways.size > 1 {
+      next_posts = ways.map(way => park.segments[way].other_end(sign.post))
+      return UnknownArrow { sign: index, next_posts }
+    }
+  }
+
+  none
+}
+
+fn network_of(park: Park) -> graph.Network {
+  ends = park.segments.map(segment => (Int(segment.start), Int(segment.end)))
+  graph.Network.undirected(park.posts.size, ends) else panic("segments end at posts")
 }
 
 // How far each post is from a destination, and the segments on which a shortest route begins.

@@ -92,11 +92,16 @@ def worn_signs(measured, destinations):
     rng = random.Random(1)
     signs = [Sign("Island", destinations[0], Decimal(1), None)]
     for destination in destinations:
-        for post, (distance, via, _) in shortest_routes(measured, destination).items():
-            neighbors = [a if b == post else b for a, b in measured if post in (a, b)]
+        routes = shortest_routes(measured, destination)
+        remaining = {destination: 0} | {post: route[0] for post, route in routes.items()}
+        for post, (distance, via, _) in routes.items():
+            neighbors = {a if b == post else b: length for (a, b), length in measured.items()
+                         if post in (a, b)}
+            is_tie = sum(remaining[other] + length == distance
+                         for other, length in neighbors.items()) > 1
             for _ in range(rng.choice([0, 1, 1, 2])):
                 slip = rng.choice([0, 0, 0, STEP, Decimal("0.1"), 3])
-                arrow = rng.choice([via, via, None, rng.choice(neighbors)])
+                arrow = rng.choice([via, via, via if is_tie else None, rng.choice(list(neighbors))])
                 signs.append(Sign(post, destination, round(distance / STEP) * STEP + slip, arrow))
     rng.shuffle(signs)
     return signs
