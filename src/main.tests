@@ -262,3 +262,104 @@ test "routes that only part further on don't call for a via" with scenarios {
     expect run_on(park) == CommandResult { exit_code: 0, stdout: expected }
   })
 }
+
+test "a misspelled post on a loop is pointed out" with scenarios {
+  park = """
+    step 1
+    segment Gate, Fork, 1
+    segment Frok, Lake, 1
+    segment Gate, Ridge, 2
+    segment Ridge, Lake, 2
+    destination Lake, from Gate
+    sign Gate, Lake, 2, via Fork
+    sign Fork, Lake, 1
+    """
+  expected = """
+    SUMMARY
+      3 signs on 3 posts, rounded to 1 mi.
+      Outside the permitted error of 1 mi: none.
+      Keep 0, replace 2, remove 0, add 1.
+      No rounding does better.
+
+    NAMES USED ONLY ONCE
+      Frok is named only on line 3. Check its spelling.
+
+    CONTRADICTIONS IN THE EXISTING SIGNS
+      Gate says Lake 2 mi via Fork, but the route is via Ridge.
+
+    SEGMENTS
+      Between  And    Measured  Rounded
+      Gate     Fork       1 mi     1 mi
+      Frok     Lake       1 mi     1 mi
+      Gate     Ridge      2 mi     2 mi
+      Ridge    Lake       2 mi     2 mi
+
+    POST WORDING
+      Gate
+        Lake  4 mi  via Ridge
+      Fork
+        Lake  5 mi  via Gate
+      Ridge
+        Lake  2 mi  via Lake
+
+    REPLACEMENT LIST
+      Post   Work     Old sign            New sign             Why
+      Gate   replace  Lake 2 mi via Fork  Lake 4 mi via Ridge  points off the route
+      Fork   replace  Lake 1 mi           Lake 5 mi via Gate   outside the permitted error
+      Ridge  add      -                   Lake 2 mi via Lake
+
+    """
+
+  with_tool(() => {
+    expect run_on(park) == CommandResult { exit_code: 0, stdout: expected }
+  })
+}
+
+test "names used only once are listed in the file's order, and comments don't count"
+    with scenarios {
+  park = """
+    # The Well is a dead end.
+    step 1
+    segment Well, Gate, 1
+    segment GATE, Lake, 2
+    segment Pier, Hut, 1
+    destination lake
+    """
+  expected = """
+    SUMMARY
+      2 signs on 2 posts, rounded to 1 mi.
+      Outside the permitted error of 1 mi: none.
+      Keep 0, replace 0, remove 0, add 2.
+      No rounding does better.
+
+    POSTS WITH NO ROUTE
+      No trail leads to Lake from Pier, Hut.
+
+    NAMES USED ONLY ONCE
+      Well is named only on line 3. Check its spelling.
+      Pier is named only on line 5. Check its spelling.
+      Hut is named only on line 5. Check its spelling.
+
+    SEGMENTS
+      Between  And   Measured  Rounded
+      Well     Gate      1 mi     1 mi
+      Gate     Lake      2 mi     2 mi
+      Pier     Hut       1 mi     1 mi
+
+    POST WORDING
+      Well
+        Lake  3 mi  via Gate
+      Gate
+        Lake  2 mi  via Lake
+
+    REPLACEMENT LIST
+      Post  Work  Old sign  New sign            Why
+      Well  add   -         Lake 3 mi via Gate
+      Gate  add   -         Lake 2 mi via Lake
+
+    """
+
+  with_tool(() => {
+    expect run_on(park) == CommandResult { exit_code: 0, stdout: expected }
+  })
+}
