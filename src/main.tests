@@ -1,5 +1,7 @@
 // These tests run the real main on a simulated machine.
+import random
 import server/scenarios { CommandResult, run_command, start_command, write_file }
+import ./sample_parks { random_park_text, with_needed_vias }
 
 fn with_tool(scene: fn()) { scenarios.run(main, autostart: false, files: [], scene) }
 
@@ -361,5 +363,67 @@ test "names used only once are listed in the file's order, and comments don't co
 
   with_tool(() => {
     expect run_on(park) == CommandResult { exit_code: 0, stdout: expected }
+  })
+}
+
+// The lines of one section of a report, without their indent.
+fn section_of(report: Str, title: Str) -> List<Text> {
+  body = report.cut_text("\n{title}\n").1 else return []
+  body.cut_text("\n\n").0.lines().map(line => copy line.trim())
+}
+
+// A model that counts words. In a generated park, those with a P are the names.
+fn lone_name_warnings(text: Str) -> List<Text> {
+  spaced = text.replace(",", " ")
+  words = spaced.words().list()
+  var warnings = List<Text>()
+  for index, line in spaced.lines() {
+    for word in line.words() {
+      if word.starts_with("P") and words.count(other => other == word) == 1 {
+        warnings.push("{word} is named only on line {index + 1}. Check its spelling.")
+      }
+    }
+  }
+
+  warnings
+}
+
+test "a slip in any segment is listed, among just the names used once" (seed: u32) with scenarios {
+  var lines = random_park_text(seed, 8).lines().map(line => copy line), rng = random.new(seed)
+  rng.shuffle(edit lines)
+  at = lines.find_where(line => line.starts_with("segment")) else panic("a park has a segment")
+  (right, wrong) = each(("segment P", "segment PX"), (", P", ", PX"))
+
+  // Spurs keep both of the segment's posts in the park, for the other lines that name them.
+  posts = lines[at].trim_prefix("segment ").split_text(", ").map(field => copy field)
+  for post in posts[..2] { lines.push("segment {post}, {post}Spur, 1") }
+  lines[at] = lines[at].replace(right, wrong)
+
+  text = with_needed_vias(lines.join("\n"), seed)
+  with_tool(() => {
+    listed = section_of(run_on(text).stdout, "NAMES USED ONLY ONCE")
+    expect listed.any(line => line.starts_with("PX") and line.contains("line {at + 1}."))
+    expect listed == lone_name_warnings(text)
+  })
+}
+
+test "any second mention of a name, however it's spelled, takes it off the list" with scenarios {
+  park = "step 1; segment A, B, 1; segment B, Old Mill, 1; destination A;"
+  name = each("Old Mill", "OLD\u{A0} mi\u{200B}ll")
+  mention = each(
+    "segment {name}, A, 1",
+    "segment A, {name}, 1",
+    "destination {name}",
+    "destination B, from {name}",
+    "destination B, from A, {name}",
+    "sign {name}, A, 2",
+    "sign B, A, 1, via {name}",
+  )
+
+  with_tool(() => {
+    expect section_of(run_on(park + "# " + mention).stdout, "NAMES USED ONLY ONCE")
+      == ["Old Mill is named only on line 3. Check its spelling."]
+    result = run_on(park + mention)
+    expect result.exit_code == 0 and not result.stdout.contains("NAMES USED ONLY ONCE")
   })
 }

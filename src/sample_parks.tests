@@ -44,12 +44,15 @@ pub fn random_park_text(seed: u32, most_posts: Int) -> Text {
   text
 }
 
-// That park, once each sign at a tie has been given its via.
 pub fn random_park(seed: u32, most_posts: Int) -> Park {
-  var lines = random_park_text(seed, most_posts).lines().map(line => copy line)
-  var rng = random.new(seed)
+  park_file.parse(with_needed_vias(random_park_text(seed, most_posts), seed))
+}
+
+// Points each sign of a generated park that needs a via along one of its shortest ways.
+pub fn with_needed_vias(text: Str, seed: u32) -> Text {
+  var lines = text.lines().map(line => copy line), rng = random.new(seed)
   for (index, next) in signs_needing_via(lines) { lines[index] += ", via {pick(edit rng, next)}" }
-  park_file.parse(lines.join("\n"))
+  lines.join("\n")
 }
 
 // A square grid of equal segments, where most routes tie. It has no signs.
