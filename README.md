@@ -43,6 +43,10 @@ destination leave its post by two or more segments, and the file is refused unti
 Anywhere else, a sign without `via` is taken to point along the shortest route. The program can't
 check this, so give the `via` of any sign that may point another way.
 
+Posts aren't declared, so a misspelled name in a segment makes a new post. The report lists each
+post that the file names only once, under NAMES USED ONLY ONCE. A true dead end may be there too, so
+the list changes neither the plan nor the exit code. A slip made twice isn't caught.
+
 ## How the rounding is chosen
 Routes are the shortest as measured. A segment may be rounded up or down, or further if it stays
 within the permitted error, but never to zero. Among those roundings, the search wants, in order:
@@ -87,6 +91,7 @@ These are checked on every run, which stops with a panic if one fails:
 These are only tested:
 - Which posts get a sign: each that should show a destination has one, or truly has no trail to it.
 - Which signs need a `via`, which is compared with a model on parks of up to 16 posts.
+- The names used only once, which are compared with a count of the file's words.
 - How ties between routes are settled. On grids of 16 posts with two destinations, no route turns
   fewer arrows. With up to six, part of a plan's arrows have to be followed in full.
 - The search's table scores roundings as a plain model does, on parks of up to 30 posts. The whole

@@ -24,6 +24,9 @@ test "a sign that can't be made accurate is listed, and the exit code says so" w
       Post  Destination   Shows  Measured  Off by  Permitted
       Gate  Falls        1.0 mi    0.3 mi  0.7 mi     0.5 mi
 
+    NAMES USED ONLY ONCE
+      Gate is named only on line 2. Check its spelling.
+
     SEGMENTS
       Between  And    Measured  Rounded
       Gate     Ford     0.1 mi   0.5 mi
@@ -399,9 +402,20 @@ test "a slip in any segment is listed, among just the names used once" (seed: u3
   for post in posts[..2] { lines.push("segment {post}, {post}Spur, 1") }
   lines[at] = lines[at].replace(right, wrong)
 
+  has_arrow = [(posts[0], posts[1]), (posts[1], posts[0])].any(((post, next)) => {
+    lines.any(line => line.starts_with("sign {post},") and line.ends_with("via {next}"))
+  })
+
   text = with_needed_vias(lines.join("\n"), seed)
   with_tool(() => {
-    listed = section_of(run_on(text).stdout, "NAMES USED ONLY ONCE")
+    result = run_on(text)
+    if has_arrow {
+      // A via along the lost segment gives the slip away sooner.
+      expect result.exit_code == 2 and result.stderr.contains("no segment joins")
+      return
+    }
+
+    listed = section_of(result.stdout, "NAMES USED ONLY ONCE")
     expect listed.any(line => line.starts_with("PX") and line.contains("line {at + 1}."))
     expect listed == lone_name_warnings(text)
   })

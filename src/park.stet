@@ -13,8 +13,9 @@ pub data Park {
 
 pub type PostId = index of Park.posts
 
-// There's a post at each end of every segment.
-pub data Post { name: Text }
+// There's a post at each end of every segment. They're in the order that the file's segments first
+// name them, and `line` is where.
+pub data Post { name: Text, line: Int }
 
 // No two segments join the same pair of posts, so the next post says which way an arrow points.
 pub data Segment { start: PostId, end: PostId, measured: Positive }
@@ -27,6 +28,34 @@ pub data Destination { post: PostId, starts: List<PostId>? }
 pub data Sign { post: PostId, destination: PostId, distance: Given, via: PostId? }
 
 pub fn Park.name(self, post: PostId) -> Str { @posts[post].name }
+
+// Each of these is a misspelling or a dead end. Its one mention is in a segment, so they're in the
+// file's order.
+pub fn Park.posts_named_once(self) -> List<Post> {
+  var mentions = SideTable<PostId, Int>.filled(@posts, 0)
+  for segment in @segments {
+    mentions[segment.start] += 1
+    mentions[segment.end] += 1
+  }
+
+  for destination in @destinations {
+    mentions[destination.post] += 1
+    for start in destination.starts else [] { mentions[start] += 1 }
+  }
+
+  for sign in @signs {
+    mentions[sign.post] += 1
+    mentions[sign.destination] += 1
+    if sign.via is some(via) { mentions[via] += 1 }
+  }
+
+  var posts = List<Post>()
+  for id: PostId, post in @posts {
+    if mentions[id] == 1 { posts.push(post) }
+  }
+
+  posts
+}
 
 pub spec fn Park.has_destination(self, post: PostId) -> Bool {
   any destination in @destinations { destination.post == post }

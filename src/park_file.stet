@@ -165,8 +165,8 @@ fn Draft.add(edit self, statement: Statement) {
 fn Draft.add_segment(edit self, statement: Statement) {
   [start_name, end_name, length] = statement.fields else fail statement.malformed()
   if start_name.is_empty() or end_name.is_empty() { fail statement.malformed() }
-  start = @find_or_add_post(start_name)
-  end = @find_or_add_post(end_name)
+  start = @find_or_add_post(statement, start_name)
+  end = @find_or_add_post(statement, end_name)
   if start == end {
     fail statement.mistake("a segment has to join two different posts")
   }
@@ -225,11 +225,11 @@ fn post_key(name: Str) -> Text {
   unicode.name_key(single_spaced(visible))
 }
 
-fn Draft.find_or_add_post(edit self, name: Str) -> PostId {
+fn Draft.find_or_add_post(edit self, statement: Statement, name: Str) -> PostId {
   key = post_key(name)
   if @posts_by_name.get(key) is some(known) { return known }
   post = PostId(@posts.size)
-  @posts.push(Post { name })
+  @posts.push(Post { name, line: statement.line })
   @posts_by_name[key] = post
   post
 }

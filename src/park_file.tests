@@ -23,7 +23,11 @@ test "reads every kind of line" {
     unit: "km",
     step: 0.5,
     tolerance: Tolerance { fixed: 0.25, percent: 2.5 },
-    posts: [Post { name: "Gate" }, Post { name: "Marker #4" }, Post { name: "Devil's Peak" }],
+    posts: [
+      Post { name: "Gate", line: 6 },
+      Post { name: "Marker #4", line: 6 },
+      Post { name: "Devil's Peak", line: 8 },
+    ],
     segments: [
       Segment { start: gate, end: marker, measured: 1.2 },
       Segment { start: marker, end: peak, measured: 1.4 },

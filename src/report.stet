@@ -24,6 +24,7 @@ pub fn Report.render(self) -> Text {
     section("SUMMARY", @summary()),
     section("SIGNS OUTSIDE THE PERMITTED ERROR", @outside()),
     section("POSTS WITH NO ROUTE", @cut_off()),
+    section("NAMES USED ONLY ONCE", @named_once()),
     section("CONTRADICTIONS IN THE EXISTING SIGNS", @contradictions()),
     section("SEGMENTS", @segments()),
     section("POST WORDING", @wording()),
@@ -107,6 +108,12 @@ fn Report.cut_off(self) -> Text {
   }
 
   text
+}
+
+fn Report.named_once(self) -> Text {
+  @park.posts_named_once()
+    .map(post => "{post.name} is named only on line {post.line}. Check its spelling.")
+    .join("\n")
 }
 
 fn Report.contradictions(self) -> Text {
