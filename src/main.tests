@@ -441,3 +441,55 @@ test "any second mention of a name, however it's spelled, takes it off the list"
     expect result.exit_code == 0 and not result.stdout.contains("NAMES USED ONLY ONCE")
   })
 }
+
+test "each of six posts after from gets its sign, or is listed" with scenarios {
+  park = """
+    step 1
+    segment A, Hub, 1
+    segment B, Hub, 2
+    segment C, Hub, 3
+    segment D, Hub, 4
+    segment X, Y, 1
+    destination Hub, from A, B, C, D, X, Y
+    """
+  expected = """
+    SUMMARY
+      4 signs on 4 posts, rounded to 1 mi.
+      Outside the permitted error of 1 mi: none.
+      Keep 0, replace 0, remove 0, add 4.
+      No rounding does better.
+
+    POSTS WITH NO ROUTE
+      No trail leads to Hub from X, Y.
+
+    SEGMENTS
+      Between  And  Measured  Rounded
+      A        Hub      1 mi     1 mi
+      B        Hub      2 mi     2 mi
+      C        Hub      3 mi     3 mi
+      D        Hub      4 mi     4 mi
+      X        Y        1 mi     1 mi
+
+    POST WORDING
+      A
+        Hub  1 mi  via Hub
+      B
+        Hub  2 mi  via Hub
+      C
+        Hub  3 mi  via Hub
+      D
+        Hub  4 mi  via Hub
+
+    REPLACEMENT LIST
+      Post  Work  Old sign  New sign          Why
+      A     add   -         Hub 1 mi via Hub
+      B     add   -         Hub 2 mi via Hub
+      C     add   -         Hub 3 mi via Hub
+      D     add   -         Hub 4 mi via Hub
+
+    """
+
+  with_tool(() => {
+    expect run_on(park) == CommandResult { exit_code: 0, stdout: expected }
+  })
+}
