@@ -64,6 +64,9 @@ effort, 1,000 signs take 2 to 7 seconds, and 27,000 take up to about 20.
 ## What's proved, and what's only tested
 The proofs begin with the park as it was read, and end with the plan and the replacement list before
 they're printed. They cover runs that finish. These hold whatever rounding the search picks:
+- Each post that should show a destination gets its sign, or is listed as having no route. Those are
+  the posts after `from`, or all if there's no `from`, and any that has a sign for it today. A post
+  is only listed if no walk leads there.
 - Following a sign's arrows takes you along real segments to its destination. Every post on the way
   shows that destination, and no other walk is shorter as measured.
 - A sign shows the next sign's distance plus the rounded segment between them, and the last sign
@@ -89,7 +92,6 @@ These are checked on every run, which stops with a panic if one fails:
 - Nothing overflows, and every index is in range.
 
 These are only tested:
-- Which posts get a sign: each that should show a destination has one, or truly has no trail to it.
 - Which signs need a `via`, which is compared with a model on parks of up to 16 posts.
 - The names used only once, which are compared with a count of the file's words.
 - How ties between routes are settled. On grids of 16 posts with two destinations, no route turns

@@ -92,6 +92,21 @@ pub spec fn Park.has_no_shorter_walk(self, start: PostId, end: PostId, length: I
   }
 }
 
+pub spec fn Park.has_no_trail(self, start: PostId, end: PostId) -> Bool {
+  opaque
+  every walk: List<Size> { not @leads(start, walk, end) }
+}
+
+// The ranger asked for a route from this post, or it has a sign for the destination today.
+pub spec fn Park.should_start(self, post: PostId, destination: Destination) -> Bool {
+  is_asked_for = match destination.starts {
+    some(starts) => starts.has(post)
+    none => Int(post) < @posts.size
+  }
+
+  is_asked_for or any sign in @signs { sign.post == post and sign.destination == destination.post }
+}
+
 // A key for a pair of posts that's the same in both directions.
 pub fn either_way(a: PostId, b: PostId) -> (PostId, PostId) {
   if a < b { (a, b) } else { (b, a) }

@@ -3,9 +3,11 @@ import ./lengths { Length }
 import ./park { Destination, Park, PostId, Sign }
 import ./two_way { Rule, agree }
 import ./ways {
-  Choices, Distances, Ways, all_lead_closer, are_choices_for, find_ways, has_no_shortcut,
-  leads_closer, no_walk_is_shorter,
+  Choices, Distances, Ways, all_lead_closer, are_choices_for, beyond_the_nearest, find_ways,
+  has_no_shortcut, leads_closer, no_walk_arrives, no_walk_is_shorter, strand_nobody,
 }
+
+part proofs/routes
 
 // The walk from a post to a destination, which takes one sign on that post. It begins along
 // `segment` to the post `via`, and goes on as the journey `onward`, unless it has arrived.
@@ -125,6 +127,30 @@ pub spec fn Routes.are_shortest(self, park: Park) -> Bool {
   }
 }
 
+// Each post that should start a route has its journey, or is listed as cut off.
+pub spec fn Routes.leave_no_post_out(self, park: Park, destination: Destination) -> Bool {
+  every post: PostId {
+    if park.should_start(post, destination) {
+      @reach(post, destination.post) or @list_as_cut_off(post, destination.post)
+    }
+  }
+}
+
+// The post has a journey to the destination, or is the destination.
+pub spec fn Routes.reach(self, post: PostId, destination: PostId) -> Bool {
+  post == destination or @by_ends.has((post, destination))
+}
+
+pub spec fn Routes.list_as_cut_off(self, post: PostId, destination: PostId) -> Bool {
+  any group in @cut_off { group.destination == destination and group.posts.has(post) }
+}
+
+pub spec fn Routes.cut_off_rightly(self, park: Park) -> Bool {
+  every group in @cut_off {
+    every post in group.posts { park.has_no_trail(post, group.destination) }
+  }
+}
+
 // Bargaining needn't ever settle, so later rounds take the ranked routes, which always do.
 const rounds_of_bargaining = 40
 
@@ -132,6 +158,8 @@ const rounds_of_bargaining = 40
 // since two routes could round to different distances.
 pub fn Routes.new(park: Park) -> Routes {
   claim result.follow_the_trails(park), result.retrace_their_steps(), result.are_shortest(park)
+  claim every destination in park.destinations { result.leave_no_post_out(park, destination) }
+  claim result.cut_off_rightly(park)
 
   // Bargaining usually saves arrows, but it can lose more where a great many of them conflict.
   choices = find_ways(park)
@@ -150,6 +178,8 @@ fn Routes.arrows_followed(self, park: Park) -> Int {
 fn settle(park: Park, take choices: List<Choices>, bargaining_rounds: Int) -> Routes {
   proved require are_choices_for(park, choices)
   claim result.follow_the_trails(park), result.retrace_their_steps(), result.are_shortest(park)
+  claim every destination in park.destinations { result.leave_no_post_out(park, destination) }
+  claim result.cut_off_rightly(park)
 
   var round = 0
   loop {
@@ -202,6 +232,8 @@ fn Routes.differs_going_back(self, start: PostId, end: PostId) -> Bool {
 
 // The posts where a signed route begins: those that the ranger asked for, and any that has a sign.
 fn starts_of(park: Park, destination: Destination) -> Set<PostId> {
+  claim every post: PostId { result.has(post) == park.should_start(post, destination) }
+
   var starts =
     Set.of(destination.starts else List.filled_by(park.posts.size, index => PostId(index)))
   for sign in park.signs {
@@ -219,29 +251,70 @@ fn Routes.add(
   distances: ProofOnly<Distances>,
 ) {
   proved require has_no_shortcut(park, destination.post, distances),
-    all_lead_closer(park, distances, ways)
+    all_lead_closer(park, distances, ways),
+    strand_nobody(destination.post, distances, ways)
+  claim @leave_no_post_out(park, destination)
+  claim every ends, _ in old @by_ends { @by_ends.has(ends) }
+  claim every group in old @cut_off { @cut_off.has(group) }
+  claim if (old self).cut_off_rightly(park) { @cut_off_rightly(park) }
   claim if (old self).are_shortest(park) { @are_shortest(park) }
   claim if (old self).follow_the_trails(park) { @follow_the_trails(park) }
   claim every journey in @journeys {
     (old @journeys).has(journey) or journey.destination == destination.post
   }
 
-  var signed = Set<PostId>(), cut_off = List<PostId>()
-  var arriving = Arrivals.filled(park.posts, [])
-  for start in starts_of(park, destination) {
-    if ways[start] is none and start != destination.post { cut_off.push(start) }
-    var post = start
-    while ways[post] is some(way) and signed.add(post) {
-      post = park.segments[way].other_end(post)
-      arriving[post].push(way)
-    }
+  starts = starts_of(park, destination).keys()
+  cut_off = starts.filter(start => ways[start] is none and start != destination.post)
+  prove every post in cut_off { park.has_no_trail(post, destination.post) } by {
+    no_walk_arrives(park, destination.post, distances, post)
   }
 
   if not cut_off.is_empty() {
     @cut_off.push(CutOff { destination: destination.post, posts: cut_off })
   }
 
+  arriving = follow_ways(park, starts, ways, distances)
+  spec before = self
   @add_journeys(park, destination.post, arriving, distances)
+  prove every start in starts {
+    if ways.get(start) is some(some(_)) { @reach(start, destination.post) }
+  } by {
+    @followed_post_is_reached(before, park, destination.post, distances, ways, arriving, start)
+  }
+}
+
+// Goes from each start until it arrives, or joins an earlier route.
+fn follow_ways(
+  park: Park,
+  starts: [PostId],
+  ways: Ways,
+  distances: ProofOnly<Distances>,
+) -> Arrivals {
+  proved require all_lead_closer(park, distances, ways)
+  claim every start in starts { is_followed(park, ways, result, start) }
+  claim go_all_the_way(park, ways, result, none)
+  claim reach_their_posts(park, distances, result)
+
+  var signed = Set<PostId>(), arriving = Arrivals.filled(park.posts, [])
+  for at, start in starts {
+    invariant every done in starts[..at] { is_followed(park, ways, arriving, done) }
+    invariant every done in signed { is_followed(park, ways, arriving, done) }
+    invariant go_all_the_way(park, ways, arriving, none)
+    invariant reach_their_posts(park, distances, arriving)
+
+    var post = start
+    while ways[post] is some(way) and signed.add(post) {
+      invariant every done in starts[..at] { is_followed(park, ways, arriving, done) }
+      invariant every done in signed { is_followed(park, ways, arriving, done) }
+      invariant post == start or is_followed(park, ways, arriving, start)
+      invariant go_all_the_way(park, ways, arriving, post)
+
+      post = park.segments[way].other_end(post)
+      arriving[post].push(way)
+    }
+  }
+
+  arriving
 }
 
 // The segments by which signed routes reach each post.
@@ -271,6 +344,8 @@ fn Routes.add_journeys(
 ) {
   proved require has_no_shortcut(park, destination, distances),
     reach_their_posts(park, distances, arriving)
+  claim @work_back(old self, park, destination, arriving, [])
+  claim every ends, _ in old @by_ends { @by_ends.has(ends) }
   claim if (old self).are_shortest(park) { @are_shortest(park) }
   claim if (old self).follow_the_trails(park) { @follow_the_trails(park) }
   claim every journey in @journeys {
@@ -279,7 +354,6 @@ fn Routes.add_journeys(
 
   var waiting = arriving[destination].map(segment => (segment, destination))
   while waiting.pop() is some((segment, via)) {
-    invariant if (old self).follow_the_trails(park) { @follow_the_trails(park) }
     invariant every (way, next) in waiting { @can_extend(park, way, next, destination) }
 
     invariant if (old self).are_shortest(park) { @are_shortest(park) }
@@ -289,9 +363,16 @@ fn Routes.add_journeys(
         and distance == @measured_from(next, destination)
     }
 
+    // No arrival is forgotten, and no journey is lost.
+    invariant @work_back(old self, park, destination, arriving, waiting)
+    invariant every ends, _ in old @by_ends { @by_ends.has(ends) }
+
+    spec others = waiting
     post = @extend(park, segment, via, destination)
     proof no_walk_is_shorter(park, destination, distances, post)
     for earlier in arriving[post] { waiting.push((earlier, post)) }
+    prove every other in others { waiting.has(other) }
+    prove every earlier in arriving[post] { waiting.has((earlier, post)) }
   }
 }
 

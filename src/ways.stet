@@ -22,11 +22,13 @@ pub type Choices {
   pub readonly changes: SideTable<PostId, Int>,
 }
 
+// The ways are shortest ones, and every post that has a route has a chosen way.
 pub spec fn Choices.are_shortest(self, park: Park) -> Bool {
   has_no_shortcut(park, @survey.destination, @survey.distances)
     and @survey.lists_only_shortest_ways(park)
     and all_lead_closer(park, @survey.distances, @ranked)
     and all_lead_closer(park, @survey.distances, @chosen)
+    and strand_nobody(@survey.destination, @survey.distances, @chosen)
 }
 
 pub fn Choices.choose(edit self, post: PostId, way: Size) {
@@ -63,6 +65,15 @@ pub spec fn leads_closer(park: Park, distances: Distances, post: PostId, way: Si
 pub spec fn all_lead_closer(park: Park, distances: Distances, ways: Ways) -> Bool {
   every post: PostId {
     if ways.get(post) is some(some(way)) { leads_closer(park, distances, post, way) }
+  }
+}
+
+// Every post that has a route has a way on, until the destination.
+pub spec fn strand_nobody(destination: PostId, distances: Distances, ways: Ways) -> Bool {
+  every post: PostId {
+    if distances.get(post) is some(some(_)) {
+      post == destination or ways.get(post) is some(some(_))
+    }
   }
 }
 
@@ -122,6 +133,18 @@ spec fn Survey.lists_only_shortest_ways(self, park: Park) -> Bool {
   }
 }
 
+spec fn Survey.has_a_way_on(self, park: Park) -> Bool {
+  @distances.items.size == park.posts.size and every post: PostId {
+    if @distances.get(post) is some(some(_)) {
+      post == @destination or (@shortest_ways.get(post) is some(ways) and ways.size > 0)
+    }
+  }
+}
+
+spec fn has_only_segments(park: Park, network: graph.Network) -> Bool {
+  network.has_only_edges(park.segments.map(segment => (Int(segment.start), Int(segment.end))), true)
+}
+
 spec fn has_every_segment(park: Park, network: graph.Network) -> Bool {
   network.graph.node_count == park.posts.size and every index, segment in park.segments {
     network.has_numbered_edge(Int(segment.start), Int(segment.end), index)
@@ -130,9 +153,9 @@ spec fn has_every_segment(park: Park, network: graph.Network) -> Bool {
 }
 
 fn Survey.new(park: Park, network: graph.Network, destination: PostId) -> Survey {
-  proved require has_every_segment(park, network)
+  proved require has_every_segment(park, network), has_only_segments(park, network)
   claim result.destination == destination, has_no_shortcut(park, destination, result.distances)
-  claim result.lists_only_shortest_ways(park)
+  claim result.lists_only_shortest_ways(park), result.has_a_way_on(park)
 
   costs = park.segments.map(segment => u32(segment.measured.units))
 
@@ -146,8 +169,20 @@ fn Survey.new(park: Park, network: graph.Network, destination: PostId) -> Survey
     distances.push(paths.cost(post))
   }
 
+  prove every post: PostId {
+    if distances.get(post) is some(some(_)) and post != destination {
+      any way, _ in park.segments { leads_closer(park, distances, post, way) }
+    }
+  }
+
   var shortest_ways = SideTable<PostId, List<Size>>.filled(park.posts, [])
   for index, segment in park.segments {
+    invariant every post: PostId {
+      every way in 0..index {
+        if leads_closer(park, distances, post, way) { shortest_ways[post].has(way) }
+      }
+    }
+
     from_ends = (distances[segment.start], distances[segment.end])
     if from_ends is (none, none) { continue }
     (some(from_start), some(from_end)) =
@@ -164,6 +199,7 @@ fn Survey.choices(self, park: Park, ranks: [Rank]) -> Choices {
   claim result.survey == self
   claim all_lead_closer(park, @distances, result.ranked)
   claim all_lead_closer(park, @distances, result.chosen)
+  claim if @has_a_way_on(park) { strand_nobody(@destination, @distances, result.chosen) }
 
   ranked = @choose_ways(park, ranks)
   var arrows = Ways.filled(park.posts, none), chosen = ranked
@@ -200,12 +236,18 @@ fn rank_segments(park: Park, surveys: [Survey]) -> List<Rank> {
 
 fn Survey.choose_ways(self, park: Park, ranks: [Rank]) -> Ways {
   claim if @lists_only_shortest_ways(park) { all_lead_closer(park, @distances, result) }
+  claim if @has_a_way_on(park) { strand_nobody(@destination, @distances, result) }
 
   var ways = Ways.filled(park.posts, none)
   posts = List.filled_by(park.posts.size, index => PostId(index))
-  for post in posts
-      .filter(post => @distances[post] is not none)
-      .sorted_by(post => @distance(post)) {
+  nearest_first =
+    posts.filter(post => @distances[post] is not none).sorted_by(post => @distance(post))
+
+  for at, post in nearest_first {
+    invariant every done in nearest_first[..at] {
+      @shortest_ways[done].is_empty() or ways[done] is not none
+    }
+
     for way in @shortest_ways[post] {
       if ways[post] is some(rival) and @wins_tie(park, ranks, ways, post, rival, way) { continue }
       ways[post] = way
@@ -255,6 +297,23 @@ fn Survey.wins_tie(
   best[0] < best[1]
 }
 
+// This falls with each way that leads closer, so a proof that follows those ways comes to an end.
+pub spec fn beyond_the_nearest(distances: Distances, post: PostId) -> Int {
+  claim result >= 0
+
+  some(some(distance)) = distances.get(post) else return 0
+  distance - least(distances.items)
+}
+
+spec fn least(distances: [Int?]) -> Int {
+  claim every each in distances {
+    if each is some(distance) { result <= distance }
+  }
+
+  last = distances.last() else return 0
+  min(least(distances[..distances.size - 1]), last else 0)
+}
+
 pub proof fn no_walk_is_shorter(
   park: Park,
   destination: PostId,
@@ -271,6 +330,19 @@ pub proof fn no_walk_is_shorter(
       if park.leads(start, walk, destination) { distance <= park.measure(walk) }
     } by {
       walk_is_no_shorter(park, destination, distances, start, walk)
+    }
+  }
+}
+
+pub proof fn no_walk_arrives(park: Park, destination: PostId, distances: Distances, start: PostId) {
+  require has_no_shortcut(park, destination, distances)
+  claim distances.get(start) is some(some(_)) or park.has_no_trail(start, destination)
+
+  if distances.get(start) is not some(some(_)) {
+    prove every walk: List<Size> { not park.leads(start, walk, destination) } by {
+      if park.leads(start, walk, destination) {
+        walk_is_no_shorter(park, destination, distances, start, walk)
+      }
     }
   }
 }
