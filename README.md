@@ -62,8 +62,8 @@ a later run that finds a more accurate rounding will ask to replace new signs to
 effort, 1,000 signs take 2 to 7 seconds, and 27,000 take up to about 20.
 
 ## What's proved, and what's only tested
-The proofs begin with the park as it was read, and end with the plan and the replacement list before
-they're printed. They cover runs that finish. These hold whatever rounding the search picks:
+Most proofs begin with the park as it was read, and end with the plan and the replacement list
+before they're printed. They cover runs that finish. These hold whatever rounding the search picks:
 - Each post that should show a destination gets its sign, or is listed as having no route. Those are
   the posts after `from`, or all if there's no `from`, and any that has a sign for it today. A post
   is only listed if no walk leads there.
@@ -78,6 +78,10 @@ they're printed. They cover runs that finish. These hold whatever rounding the s
 - An existing sign is kept exactly when the plan has a sign with its post, destination, distance and
   arrow. If it has no `via`, its arrow is assumed to be right. Every other sign of the plan is made
   once, and nothing else is. A replacement has the old sign's post and destination.
+
+Of reading the file, it's proved that once the lines are split at their commas, no destination,
+post after `from` or sign is dropped. Splitting them, and which spellings are one name, are only
+tested.
 
 When the search says that no rounding does better, it's proved that none beats it on 1 and 2 above.
 That proof is about the search's own table of the park: each segment's allowed lengths, the signs
@@ -106,4 +110,5 @@ These are only tested:
   different lengths, a contradiction on that stretch has to be named.
 - The reason that's given for each replacement, reading the file and printing the report. A script
   walks the printed signs of parks of up to 900 posts. It also works through the printed replacement
-  list, which on parks of 64 posts starts from missing, wrong, doubled and turned signs.
+  list, which on parks of 64 posts starts from missing, wrong, doubled and turned signs. Another
+  checks that each of 6,000 starts is printed, with its sign or as having no route.

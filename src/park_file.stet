@@ -38,26 +38,78 @@ pub fn parse(text: Str) -> Park {
     if parse_statement(index + 1, line) is some(statement) { statements.push(statement) }
   }
 
+  Draft(statements).finish()
+}
+
+fn Draft.new(take statements: List<Statement>) -> Draft {
+  claim if succeeds {
+    every statement in old statements { result.has_starts_of(statement) }
+  }
+
   // Lines may come in any order. Each keyword only refers to those above it in the table.
   statements.sort_by(statement => Int(statement.keyword))
   var draft = Draft {}
-  for statement in statements { draft.add(statement) }
+  for at, statement in statements {
+    invariant every done in statements[..at] { draft.has_starts_of(done) }
 
-  step = draft.step else fail missing(:step)
-  if draft.destinations.is_empty() { fail missing(:destination) }
+    draft.add(statement)
+  }
+
+  draft
+}
+
+// The draft has every post where this line calls for a route to start.
+spec fn Draft.has_starts_of(self, statement: Statement) -> Bool {
+  match statement.keyword {
+    :destination => @has_destination(statement.fields)
+    :sign => @has_sign(statement.fields)
+    else => true
+  }
+}
+
+spec fn Draft.has_destination(self, fields: [Text]) -> Bool {
+  name = fields.first() else return false
+  post = @post_named(name) else return false
+  destination = @destinations.get(post) else return false
+  if destination.post != post { return false }
+  starts = destination.starts else return fields.size == 1
+  fields.size == starts.size + 1
+    and fields.size > 1
+    and fields[1].strip_prefix("from ") is some(first)
+    and @post_named(first) == starts[0]
+    and every index in 1..starts.size { @post_named(fields[index + 1]) == starts[index] }
+}
+
+spec fn Draft.has_sign(self, fields: [Text]) -> Bool {
+  fields.size >= 2 and any sign in @signs {
+    @post_named(fields[0]) == sign.post and @post_named(fields[1]) == sign.destination
+  }
+}
+
+spec fn Draft.post_named(self, name: Str) -> PostId? { @posts_by_name.get(post_key(name)) }
+
+fn Draft.finish(take self) -> Park {
+  claim if succeeds {
+    result.posts == @posts
+      and result.signs == @signs
+      and result.destinations == @destinations.values()
+  }
+
+  step = @step else fail missing(:step)
+  if @destinations.is_empty() { fail missing(:destination) }
   park = Park {
-    unit: draft.unit else "mi",
+    unit: @unit else "mi",
     step,
-    tolerance: draft.tolerance else Tolerance { fixed: step },
-    posts: draft.posts,
-    segments: draft.segments,
-    destinations: draft.destinations.values(),
-    signs: draft.signs,
+    tolerance: @tolerance else Tolerance { fixed: step },
+    posts: @posts,
+    segments: @segments,
+    destinations: @destinations.values(),
+    signs: @signs,
   }
 
   // This comes last, since mending any other mistake could change the routes.
   if first_unknown_arrow(park) is some(arrow) {
-    fail missing_via(park, draft.sign_lines[arrow.sign], arrow.next_posts)
+    fail missing_via(park, @sign_lines[arrow.sign], arrow.next_posts)
   }
 
   park
@@ -140,6 +192,11 @@ fn Statement.tolerance(self) -> Tolerance {
 }
 
 fn Draft.add(edit self, statement: Statement) {
+  claim if succeeds { @has_starts_of(statement) }
+  claim every key, post in old @posts_by_name { @posts_by_name.get(key) == post }
+  claim every post, destination in old @destinations { @destinations.get(post) == destination }
+  claim every sign in old @signs { @signs.has(sign) }
+
   match statement.keyword {
     :unit => {
       [unit] = statement.fields else fail statement.malformed()
@@ -181,6 +238,8 @@ fn Draft.add_segment(edit self, statement: Statement) {
 }
 
 fn Draft.add_destination(edit self, statement: Statement) {
+  claim if succeeds { @has_destination(statement.fields) }
+
   post = @find_post(statement, statement.fields[0])
   if @destinations.has(post) { fail statement.repeated() }
 
@@ -195,6 +254,8 @@ fn Draft.add_destination(edit self, statement: Statement) {
 }
 
 fn Draft.add_sign(edit self, statement: Statement) {
+  claim if succeeds { @has_sign(statement.fields) }
+
   fields = statement.fields
   if not 3 <= fields.size <= 4 { fail statement.malformed() }
   post = @find_post(statement, fields[0])
@@ -235,6 +296,8 @@ fn Draft.find_or_add_post(edit self, statement: Statement, name: Str) -> PostId 
 }
 
 fn Draft.find_post(self, statement: Statement, name: Str) -> PostId {
+  claim if succeeds { @post_named(name) == result }
+
   if name.is_empty() { fail statement.malformed() }
   @posts_by_name.get(post_key(name))
     else fail statement.mistake("no segment starts or ends at \"{name}\"")

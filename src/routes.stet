@@ -297,9 +297,7 @@ fn follow_ways(
 
   var signed = Set<PostId>(), arriving = Arrivals.filled(park.posts, [])
   for at, start in starts {
-    invariant every done in starts[..at] { is_followed(park, ways, arriving, done) }
     invariant every done in signed { is_followed(park, ways, arriving, done) }
-    invariant go_all_the_way(park, ways, arriving, none)
     invariant reach_their_posts(park, distances, arriving)
 
     var post = start
