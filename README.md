@@ -79,9 +79,10 @@ before they're printed. They cover runs that finish. These hold whatever roundin
   arrow. If it has no `via`, its arrow is assumed to be right. Every other sign of the plan is made
   once, and nothing else is. A replacement has the old sign's post and destination.
 
-Of reading the file, it's proved that once the lines are split at their commas, no destination,
-post after `from` or sign is dropped. Splitting them, and which spellings are one name, are only
-tested.
+Two things are proved of any file that's accepted:
+- If a sign has no `via`, all the shortest routes to its destination leave its post by one segment.
+- Once the lines are split at their commas, no destination or post after `from` is dropped, nor any
+  sign's post. Splitting them, and which spellings are one name, are only tested.
 
 When the search says that no rounding does better, it's proved that none beats it on 1 and 2 above.
 That proof is about the search's own table of the park: each segment's allowed lengths, the signs
@@ -96,7 +97,8 @@ These are checked on every run, which stops with a panic if one fails:
 - Nothing overflows, and every index is in range.
 
 These are only tested:
-- Which signs need a `via`, which is compared with a model on parks of up to 16 posts.
+- A `via` is only asked for at a tie, and the message has the first such sign's line and next posts.
+  That's compared with a model on parks of up to 16 posts.
 - The names used only once, which are compared with a count of the file's words.
 - How ties between routes are settled. On grids of 16 posts with two destinations, no route turns
   fewer arrows. With up to six, part of a plan's arrows have to be followed in full.

@@ -92,6 +92,31 @@ pub spec fn Park.has_no_shorter_walk(self, start: PostId, end: PostId, length: I
   }
 }
 
+pub spec fn Park.is_shortest(self, start: PostId, walk: [Size], end: PostId) -> Bool {
+  @leads(start, walk, end) and @has_no_shorter_walk(start, end, @measure(walk))
+}
+
+// All the shortest walks leave `start` by the same segment.
+pub spec fn Park.has_no_tie(self, start: PostId, end: PostId) -> Bool {
+  opaque
+  every one: List<Size> {
+    every other: List<Size> {
+      if @is_shortest(start, one, end)
+          and @is_shortest(start, other, end)
+          and one.size > 0
+          and other.size > 0 {
+        one[0] == other[0]
+      }
+    }
+  }
+}
+
+pub spec fn Park.has_every_via_at_a_tie(self) -> Bool {
+  every sign in @signs {
+    sign.via is not none or @has_no_tie(sign.post, sign.destination)
+  }
+}
+
 pub spec fn Park.has_no_trail(self, start: PostId, end: PostId) -> Bool {
   opaque
   every walk: List<Size> { not @leads(start, walk, end) }

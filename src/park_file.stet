@@ -33,6 +33,8 @@ type Draft {
 }
 
 pub fn parse(text: Str) -> Park {
+  claim if succeeds { result.has_every_via_at_a_tie() }
+
   var statements = List<Statement>()
   for index, line in text.trim_prefix("\u{FEFF}").lines() {
     if parse_statement(index + 1, line) is some(statement) { statements.push(statement) }

@@ -3,8 +3,8 @@ import ./lengths { Length }
 import ./park { Destination, Park, PostId, Sign }
 import ./two_way { Rule, agree }
 import ./ways {
-  Choices, Distances, Ways, all_lead_closer, are_choices_for, beyond_the_nearest, find_ways,
-  has_no_shortcut, leads_closer, no_walk_arrives, no_walk_is_shorter, strand_nobody,
+  Choices, Distances, Ways, all_lead_closer, are_choices_for, fewer_are_nearer, find_ways,
+  has_no_shortcut, leads_closer, no_walk_arrives, no_walk_is_shorter, posts_nearer, strand_nobody,
 }
 
 part proofs/routes

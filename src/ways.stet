@@ -2,6 +2,8 @@
 import graph
 import ./park { Park, PostId, Segment, Sign }
 
+part proofs/ways
+
 // The segment to take from each post. It's none at the destination, and where there's no route.
 pub type Ways = SideTable<PostId, Size?>
 
@@ -97,9 +99,19 @@ pub fn find_ways(park: Park) -> List<Choices> {
 pub data UnknownArrow { sign: Size, next_posts: List<PostId> }
 
 pub fn first_unknown_arrow(park: Park) -> UnknownArrow? {
+  claim if result is none { park.has_every_via_at_a_tie() }
+
   network = network_of(park)
   var surveys = Map<PostId, Survey>()
   for index, sign in park.signs {
+    invariant every destination, survey in surveys {
+      survey.destination == destination and survey.is_exact(park)
+    }
+
+    invariant every done in park.signs[..index] {
+      done.via is not none or park.has_no_tie(done.post, done.destination)
+    }
+
     if sign.via is not none { continue }
     survey =
       surveys.get_or_insert_by(sign.destination, () => Survey(park, network, sign.destination))
@@ -108,6 +120,8 @@ pub fn first_unknown_arrow(park: Park) -> UnknownArrow? {
       next_posts = ways.map(way => park.segments[way].other_end(sign.post))
       return UnknownArrow { sign: index, next_posts }
     }
+
+    proof survey.one_way_is_no_tie(park, sign.post)
   }
 
   none
@@ -141,6 +155,23 @@ spec fn Survey.has_a_way_on(self, park: Park) -> Bool {
   }
 }
 
+spec fn Survey.lists_every_shortest_way(self, park: Park) -> Bool {
+  every post: PostId {
+    every way, _ in park.segments {
+      if leads_closer(park, @distances, post, way) {
+        @shortest_ways.get(post) is some(ways) and ways.has(way)
+      }
+    }
+  }
+}
+
+spec fn Survey.is_exact(self, park: Park) -> Bool {
+  has_no_shortcut(park, @destination, @distances)
+    and @lists_only_shortest_ways(park)
+    and @lists_every_shortest_way(park)
+    and @has_a_way_on(park)
+}
+
 spec fn has_only_segments(park: Park, network: graph.Network) -> Bool {
   network.has_only_edges(park.segments.map(segment => (Int(segment.start), Int(segment.end))), true)
 }
@@ -156,6 +187,7 @@ fn Survey.new(park: Park, network: graph.Network, destination: PostId) -> Survey
   proved require has_every_segment(park, network), has_only_segments(park, network)
   claim result.destination == destination, has_no_shortcut(park, destination, result.distances)
   claim result.lists_only_shortest_ways(park), result.has_a_way_on(park)
+  claim result.lists_every_shortest_way(park)
 
   costs = park.segments.map(segment => u32(segment.measured.units))
 
@@ -295,75 +327,4 @@ fn Survey.wins_tie(
   }
 
   best[0] < best[1]
-}
-
-// This falls with each way that leads closer, so a proof that follows those ways comes to an end.
-pub spec fn beyond_the_nearest(distances: Distances, post: PostId) -> Int {
-  claim result >= 0
-
-  some(some(distance)) = distances.get(post) else return 0
-  distance - least(distances.items)
-}
-
-spec fn least(distances: [Int?]) -> Int {
-  claim every each in distances {
-    if each is some(distance) { result <= distance }
-  }
-
-  last = distances.last() else return 0
-  min(least(distances[..distances.size - 1]), last else 0)
-}
-
-pub proof fn no_walk_is_shorter(
-  park: Park,
-  destination: PostId,
-  distances: Distances,
-  start: PostId,
-) {
-  require has_no_shortcut(park, destination, distances)
-  claim if distances.get(start) is some(some(distance)) {
-    park.has_no_shorter_walk(start, destination, distance)
-  }
-
-  if distances.get(start) is some(some(distance)) {
-    prove every walk: List<Size> {
-      if park.leads(start, walk, destination) { distance <= park.measure(walk) }
-    } by {
-      walk_is_no_shorter(park, destination, distances, start, walk)
-    }
-  }
-}
-
-pub proof fn no_walk_arrives(park: Park, destination: PostId, distances: Distances, start: PostId) {
-  require has_no_shortcut(park, destination, distances)
-  claim distances.get(start) is some(some(_)) or park.has_no_trail(start, destination)
-
-  if distances.get(start) is not some(some(_)) {
-    prove every walk: List<Size> { not park.leads(start, walk, destination) } by {
-      if park.leads(start, walk, destination) {
-        walk_is_no_shorter(park, destination, distances, start, walk)
-      }
-    }
-  }
-}
-
-proof fn walk_is_no_shorter(
-  park: Park,
-  destination: PostId,
-  distances: Distances,
-  start: PostId,
-  walk: [Size],
-) {
-  require has_no_shortcut(park, destination, distances), park.leads(start, walk, destination)
-  claim distances.get(start) is some(some(distance)) and distance <= park.measure(walk)
-
-  if walk.first() is some(first) {
-    walk_is_no_shorter(
-      park,
-      destination,
-      distances,
-      park.segments[first].other_end(start),
-      walk[1..],
-    )
-  }
 }

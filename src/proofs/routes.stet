@@ -59,9 +59,10 @@ proof fn Routes.followed_post_is_reached(
   require @work_back(before, park, destination, arriving, [])
   require distances.get(post) is some(some(_)), is_followed(park, ways, arriving, post)
   claim @newly_reach(before, post, destination)
-  decreases beyond_the_nearest(distances, post)
+  decreases posts_nearer(distances, post)
 
   if ways.get(post) is some(some(way)) {
+    fewer_are_nearer(park, distances, post, way)
     next = park.segments[way].other_end(post)
     @followed_post_is_reached(before, park, destination, distances, ways, arriving, next)
   }
