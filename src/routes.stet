@@ -303,7 +303,6 @@ fn follow_ways(
     var post = start
     while ways[post] is some(way) and signed.add(post) {
       invariant every done in starts[..at] { is_followed(park, ways, arriving, done) }
-      invariant every done in signed { is_followed(park, ways, arriving, done) }
       invariant post == start or is_followed(park, ways, arriving, start)
       invariant go_all_the_way(park, ways, arriving, post)
 

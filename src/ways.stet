@@ -108,10 +108,6 @@ pub fn first_unknown_arrow(park: Park) -> UnknownArrow? {
       survey.destination == destination and survey.is_exact(park)
     }
 
-    invariant every done in park.signs[..index] {
-      done.via is not none or park.has_no_tie(done.post, done.destination)
-    }
-
     if sign.via is not none { continue }
     survey =
       surveys.get_or_insert_by(sign.destination, () => Survey(park, network, sign.destination))

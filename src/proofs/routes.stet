@@ -62,6 +62,7 @@ proof fn Routes.followed_post_is_reached(
   decreases posts_nearer(distances, post)
 
   if ways.get(post) is some(some(way)) {
+    // The next post is nearer, so it's reached by induction.
     fewer_are_nearer(park, distances, post, way)
     next = park.segments[way].other_end(post)
     @followed_post_is_reached(before, park, destination, distances, ways, arriving, next)

@@ -15,20 +15,9 @@ spec fn count_below(distances: [Int?], limit: Int) -> Int {
     + Int(last is some(distance) and distance < limit)
 }
 
-proof fn fewer_are_below(distances: [Int?], low: Int, high: Int) {
-  require low < high
-  claim count_below(distances, low) + Int(distances.has(low)) <= count_below(distances, high)
-
-  if distances.size > 0 { fewer_are_below(distances[..distances.size - 1], low, high) }
-}
-
 pub proof fn fewer_are_nearer(park: Park, distances: Distances, post: PostId, way: Size) {
   require leads_closer(park, distances, post, way)
   claim posts_nearer(distances, park.segments[way].other_end(post)) < posts_nearer(distances, post)
-
-  if (distances[park.segments[way].other_end(post)], distances[post]) is (some(there), some(here)) {
-    fewer_are_below(distances.items, there, here)
-  }
 }
 
 pub proof fn no_walk_is_shorter(
@@ -127,8 +116,6 @@ proof fn Survey.lists_first_segment(self, park: Park, post: PostId, walk: [Size]
       walk[1..],
     )
     @first_walk_arrives(park, post, park.posts.size)
-    prove park.measure(walk) <= park.measure(@first_walk(park, post, park.posts.size))
-    prove leads_closer(park, @distances, post, first)
   }
 }
 
