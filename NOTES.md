@@ -17,13 +17,23 @@ None.
    points.
 9. Every post that should show a destination gets its sign, unless no trail leads there, and then
    I'm told.
+10. The cost is exactly what the printed replacement list comes to. It's within my budget, or else
+    I'm told by how much it's over and the exit code is 4.
+11. Once I've put up a plan and entered its signs with their arrows, a budget of 0 changes nothing,
+    in a park of any size and at any effort.
+12. At the same effort, adding the price line or the budget line never gives me a worse plan than I
+    got without it, by the order that then applies, leaving aside the total error.
+13. Money never buys half a plan: rules 1 to 9 hold whatever the budget.
 
 ## Other rules
 - The same park file and effort always give the same report.
 - A sign is one line of a post: a destination, an arrow and a distance. Replacements are counted
   that way.
-- Accuracy comes before keeping signs, on a second run too. A sign is replaced whenever that brings
-  another inside the permitted error, or takes a whole step off how far outside it is.
+- Accuracy comes before cost and keeping signs, on a second run too. As far as any budget allows, a
+  sign is replaced whenever that brings another inside the permitted error, or takes a whole step
+  off how far outside it is.
+- Amounts in the file have no commas between thousands, so `budget 2,000` is refused.
+- Visits are counted in the summary, and get their rows in COST BY POST, even when they're free.
 - The permitted error is one step unless it's given. It limits segments too, even where stretching
   one would save a sign, though rounding up or down is always allowed.
 - Routes are the shortest as measured, so a sign that points along a longer way comes down. Ties are
