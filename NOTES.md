@@ -32,7 +32,7 @@ None.
 - Accuracy comes before cost and keeping signs, on a second run too. As far as any budget allows, a
   sign is replaced whenever that brings another inside the permitted error, or takes a whole step
   off how far outside it is.
-- Amounts in the file have no commas between thousands, so `budget 2,000` is refused.
+- Amounts in the file have nothing between thousands: `budget 2,000` and `budget 2.000` are refused.
 - Visits are counted in the summary, and get their rows in COST BY POST, even when they're free.
 - The permitted error is one step unless it's given. It limits segments too, even where stretching
   one would save a sign, though rounding up or down is always allowed.

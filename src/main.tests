@@ -493,3 +493,12 @@ test "each of six posts after from gets its sign, or is listed" with scenarios {
     expect run_on(park) == CommandResult { exit_code: 0, stdout: expected }
   })
 }
+
+test "a budget with no price is refused, and so is a comma in an amount" with scenarios {
+  with_tool(() => {
+    expect run_on("step 1; segment Gate, Summit, 1.2; destination Summit; budget 500")
+      == refusal("line 4: a budget needs a price, so add a line: price AMOUNT[, visit AMOUNT]")
+    expect run_on("step 1; price 1,200; segment Gate, Summit, 1.2; destination Summit")
+      == refusal("line 2: expected: price AMOUNT[, visit AMOUNT]")
+  })
+}

@@ -1,5 +1,6 @@
 // What a ranger knows about a park.
 import ./lengths { Given, Positive, Tolerance }
+import ./money { Prices }
 
 pub data Park {
   unit: Text,
@@ -9,6 +10,7 @@ pub data Park {
   segments: List<Segment>,
   destinations: List<Destination>,
   signs: List<Sign>,
+  prices: Prices?,
 }
 
 pub type PostId = index of Park.posts

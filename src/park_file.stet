@@ -1,6 +1,7 @@
 // Reads a park file. README.md describes the format.
 import unicode
 import ./lengths { Given, Hundredths, Length, Percent, Positive, Tolerance }
+import ./money { Amount, Money, Prices, SignPrice }
 import ./park { Destination, Park, Post, PostId, Segment, Sign, either_way }
 import ./ways { first_unknown_arrow }
 
@@ -14,6 +15,8 @@ table Keyword | form: Str {
   segment     | "segment POST, POST, LENGTH"
   destination | "destination POST[, from POST, POST...]"
   sign        | "sign POST, DESTINATION, DISTANCE[, via NEXT POST]"
+  price       | "price AMOUNT[, visit AMOUNT]"
+  budget      | "budget AMOUNT"
 }
 
 type Statement { line: Int, keyword: Keyword, fields: List<Text> }
@@ -27,6 +30,7 @@ type Draft {
   segments: List<Segment> = [],
   destinations: Map<PostId, Destination> = Map(),
   signs: List<Sign> = [],
+  prices: Prices? = none,
   posts_by_name: Map<Text, PostId> = Map(),
   segment_lines: Map<(PostId, PostId), Int> = Map(),
   sign_lines: List<Int> = [],
@@ -107,6 +111,7 @@ fn Draft.finish(take self) -> Park {
     segments: @segments,
     destinations: @destinations.values(),
     signs: @signs,
+    prices: @prices,
   }
 
   // This comes last, since mending any other mistake could change the routes.
@@ -193,6 +198,29 @@ fn Statement.tolerance(self) -> Tolerance {
   }
 }
 
+// Even a third decimal that's zero is refused, since 2.000 may have been meant as two thousand.
+fn Statement.amount(self, field: Str) -> Amount {
+  places = field.cut('.').1?.size else 0
+  (some(money), true) = (Money.read(field), places <= 2)
+    else fail @mistake("\"{field}\" isn't a number with at most 2 decimal places")
+  Amount.of(money) else fail @mistake("{field} isn't between 0 and 100,000,000")
+}
+
+fn Statement.sign_price(self, field: Str) -> SignPrice {
+  SignPrice.of(@amount(field)) else fail @mistake("a sign's price has to be above 0")
+}
+
+fn Statement.prices(self) -> Prices {
+  match @fields {
+    [sign] => Prices { sign: @sign_price(sign) }
+    [sign, second] => {
+      visit = second.strip_prefix("visit ") else fail @malformed()
+      Prices { sign: @sign_price(sign), visit: @amount(visit) }
+    }
+    else => fail @malformed()
+  }
+}
+
 fn Draft.add(edit self, statement: Statement) {
   claim if succeeds { @has_starts_of(statement) }
   claim every key, post in old @posts_by_name { @posts_by_name.get(key) == post }
@@ -218,6 +246,11 @@ fn Draft.add(edit self, statement: Statement) {
     :segment => @add_segment(statement)
     :destination => @add_destination(statement)
     :sign => @add_sign(statement)
+    :price => {
+      if @prices is not none { fail statement.repeated() }
+      @prices = statement.prices()
+    }
+    :budget => @add_budget(statement)
   }
 }
 
@@ -280,6 +313,14 @@ fn Draft.add_sign(edit self, statement: Statement) {
 
   @signs.push(Sign { post, destination, distance: statement.length(fields[2]), via })
   @sign_lines.push(statement.line)
+}
+
+fn Draft.add_budget(edit self, statement: Statement) {
+  [budget] = statement.fields else fail statement.malformed()
+  edit prices = @prices
+    else fail statement.mistake("a budget needs a price, so add a line: {Keyword.price.form}")
+  if prices.budget is not none { fail statement.repeated() }
+  prices.budget = statement.amount(budget)
 }
 
 // Names that differ only in their case, or in characters that can't be seen, are one post.

@@ -13,6 +13,8 @@ const every_feature = """
   tolerance 0.25, 2.5%
   step 0.5
   unit km
+  budget 2000
+  price 42.5, visit 120
   """
 
 const four_lines = "step 1\nsegment A, B, 1\nsegment B, C, 1\ndestination C\n"
@@ -40,6 +42,7 @@ test "reads every kind of line" {
       Sign { post: gate, destination: peak, distance: 2.5, via: marker },
       Sign { post: marker, destination: gate, distance: 1, via: none },
     ],
+    prices: Prices { sign: 42.5, visit: 120, budget: 2000 },
   }
 }
 
@@ -79,6 +82,18 @@ test "the unit is miles and the permitted error is one step, unless they're give
   expect parse(four_lines + "tolerance 0").tolerance == Tolerance {}
 }
 
+test "visits are free and there's no budget, unless they're given" {
+  expect parse(four_lines).prices is none
+  expect parse(four_lines + "price 40").prices == Prices { sign: 40, visit: 0, budget: none }
+}
+
+test "amounts go from 0 to 100,000,000" {
+  expect parse(four_lines + "price 0.01, visit 0\nbudget 0").prices
+    == Prices { sign: 0.01, visit: 0, budget: 0 }
+  expect parse(four_lines + "price 100000000, visit 100000000\nbudget 100000000.00").prices
+    == Prices { sign: 100_000_000, visit: 100_000_000, budget: 100_000_000 }
+}
+
 test "a mistake is reported with its line" {
   (line, start_of_message) = each(
     ("trail A, C, 1", "\"trail\" isn't one of: unit, step,"),
@@ -107,6 +122,16 @@ test "a mistake is reported with its line" {
     ("sign C, C, 0", "a sign can't point to its own post"),
     ("sign A, C, 2,5", "expected: sign"),
     ("sign A, C, 2, via C", "no segment joins \"A\" to \"C\""),
+    ("price", "\"\" isn't a number"),
+    ("price 1,200", "expected: price"),
+    ("price 40, visit", "expected: price"),
+    ("price 40, visit 1,200", "expected: price"),
+    ("price 0, visit 120", "a sign's price has to be above 0"),
+    ("price $40", "\"$40\" isn't a number"),
+    ("price 40.001", "\"40.001\" isn't a number with at most 2 decimal places"),
+    ("price 100000000.01", "100000000.01 isn't between 0 and 100,000,000"),
+    ("price 40, visit -1", "-1 isn't between 0 and 100,000,000"),
+    ("budget 500", "a budget needs a price"),
   )
 
   _ = parse(four_lines + line) catch mistake {
@@ -120,6 +145,14 @@ test "a mistake is reported with its line" {
 test "a second unit or tolerance is refused, and doesn't replace the first" {
   expect parse(four_lines + "unit km\nunit mi") fails Mistake { line: some(6), .. }
   expect parse(four_lines + "tolerance 1\ntolerance 5%") fails Mistake { line: some(6), .. }
+}
+
+test "a second price or budget is refused, and so is a malformed budget" {
+  priced = four_lines + "price 40\n"
+  expect parse(priced + "price 40") fails Mistake { line: some(6), .. }
+  expect parse(priced + "budget 0\nbudget 0") fails Mistake { line: some(7), .. }
+  amount = each("", "2,000", "2.000", "-0.01", "0.001", "100000000.01", "lots")
+  expect parse(priced + "budget {amount}") fails Mistake { line: some(6), .. }
 }
 
 test "a park needs a step and a destination" {

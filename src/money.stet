@@ -1,0 +1,11 @@
+// Exact amounts of money, and what work on the signs costs.
+
+// It's in the park's own currency, whatever that is.
+pub type Money = Decimal(2)
+
+// An amount that a ranger may write.
+pub type Amount = Money where 0 <= it <= 100_000_000
+pub type SignPrice = Money where 0 < it <= 100_000_000
+
+// `sign` is for each sign that's made, and `visit` is for each post that has any work.
+pub data Prices { sign: SignPrice, visit: Amount = 0, budget: Amount? = none }
