@@ -17,8 +17,14 @@ import ./search/search { Effort, find_rounding }
 //     destination Summit
 //     destination Gate, from Summit
 //     sign Gate, Summit, 3, via Fork
+//     price 40, visit 120
+//     budget 2000
 //
-// It exits with 1 if a sign is left outside the permitted error, and with 2 for bad input.
+// The last two lines are optional. `price` is what each new sign costs, and `visit` is for each
+// post that needs work. A `budget` needs a price, and comes before accuracy.
+//
+// It exits with 4 if the plan is over the budget, or else with 1 if a sign is left outside the
+// permitted error. It exits with 2 for bad input.
 data Options {
   file: cli.FileOrDash?,
   effort: Effort = 1,  // search up to N times as long
@@ -31,6 +37,7 @@ table Exit      | code: u8 {
   signs_outside | 1
   bad_input     | 2
   output_lost   | 3
+  over_budget   | 4
 }
 
 fn complain(exit: Exit, message: Str) -> u8 {
@@ -57,5 +64,6 @@ fn main() -> u8 {
   report = Report(park, routes, plan, outcome.is_best)
   io.write_stdout(report.render()) catch e { return complain(:output_lost, "output was lost: {e}") }
 
+  if report.is_over_budget() { return Exit.over_budget.code }
   if plan.outside.is_empty() { Exit.accurate.code } else { Exit.signs_outside.code }
 }

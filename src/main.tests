@@ -502,3 +502,51 @@ test "a budget with no price is refused, and so is a comma in an amount" with sc
       == refusal("line 2: expected: price AMOUNT[, visit AMOUNT]")
   })
 }
+
+// It has one rounding, which adds two signs at A, replaces one at B and only removes one at Y.
+const fixed_work = """
+  step 1; tolerance 0; segment A, B, 1; segment B, C, 1; segment Y, Z, 1
+  destination B, from A; destination C, from A; sign Y, C, 1; sign B, C, 5;
+  """
+
+test "the cost is given in the summary, and post by post" with scenarios {
+  summary = """
+    Keep 0, replace 1, remove 1, add 2.
+      Cost 599,999,999.97, for 3 new signs and 3 visits.
+      No rounding does better.
+    """
+  ending = """
+    COST BY POST
+      Post  New signs            Cost
+      A             2  299,999,999.98
+      B             1  199,999,999.99
+      Y             0  100,000,000.00
+
+    """
+
+  with_tool(() => {
+    result = run_on(fixed_work + "price 99999999.99, visit 100000000")
+    expect result.exit_code == 0
+    expect result.stdout.contains(summary) and result.stdout.ends_with(ending)
+  })
+}
+
+test "a budget may be spent exactly, but a cent more has its own exit code" with scenarios {
+  (budget, exit_code, line) = each(
+    ("1200", 0, "Within the budget of 1,200.00."),
+    ("1199.99", 4, "Over the budget of 1,199.99 by 0.01."),
+  )
+
+  with_tool(() => {
+    result = run_on(fixed_work + "price 400; budget {budget}")
+    expect result.exit_code == exit_code
+    expect result.stdout.contains("Cost 1,200.00, for 3 new signs and 3 visits.\n  {line}\n  No ")
+  })
+}
+
+test "the help explains prices, budgets and going over one" with scenarios {
+  with_tool(() => {
+    help = run_command("--help").stdout
+    expect ["price 40, visit 120", "budget 2000", "exits with 4"].all(words => help.contains(words))
+  })
+}

@@ -9,3 +9,14 @@ pub type SignPrice = Money where 0 < it <= 100_000_000
 
 // `sign` is for each sign that's made, and `visit` is for each post that has any work.
 pub data Prices { sign: SignPrice, visit: Amount = 0, budget: Amount? = none }
+
+pub fn Prices.charge(self, new_signs: Int, visits: Int) -> Money {
+  @sign * new_signs + @visit * visits
+}
+
+pub fn Prices.over_budget(self, spent: Money) -> Money {
+  budget = @budget else return 0
+  if spent > budget { spent - budget } else { 0 }
+}
+
+pub fn written(money: Money) -> Text { money.text().with_commas() }

@@ -1,5 +1,5 @@
 // The work that turns the signs that stand today into those of a plan.
-import ./park { Park, Sign }
+import ./park { Park, PostId, Sign }
 import ./plan { Plan }
 import ./routes { Routes }
 
@@ -18,6 +18,13 @@ pub type Replacements {
   pub readonly verdicts: List<Verdict>,  // One for each existing sign.
   pub readonly additions: List<Size>,    // The journeys that have no sign yet.
 }
+
+// A row of the replacement list.
+pub data Job { post: PostId, task: Task }
+
+pub type Task = replace(Sign, journey: Size, Reason) | remove(Sign, Reason) | add(journey: Size)
+
+pub fn Job.makes_a_sign(self) -> Bool { @task is :replace(_, _, _) | :add(_) }
 
 // The sign is on a journey's post, and has its destination, its distance and its arrow.
 spec fn is_right_for(sign: Sign, routes: Routes, plan: Plan, index: Size) -> Bool {
@@ -88,6 +95,26 @@ pub fn Replacements.new(park: Park, routes: Routes, plan: Plan) -> Replacements 
   additions =
     List.filled_by(has_sign.size, journey => Size(journey)).filter(journey => not has_sign[journey])
   Replacements { verdicts, additions }
+}
+
+// The work is sorted by post, so that each takes one visit.
+pub fn Replacements.jobs(self, park: Park, routes: Routes) -> List<Job> {
+  var jobs = List<Job>()
+  for index, sign in park.signs {
+    task: Task = match @verdicts[index] {
+      :keep => continue
+      :replace(journey, reason) => :replace(sign, journey, reason)
+      :remove(reason) => :remove(sign, reason)
+    }
+
+    jobs.push(Job { post: sign.post, task })
+  }
+
+  for journey in @additions {
+    jobs.push(Job { post: routes.journeys[journey].post, task: :add(journey) })
+  }
+
+  jobs.sorted_by(job => job.post)
 }
 
 fn judge(park: Park, routes: Routes, plan: Plan, sign: Sign, edit has_sign: [Bool]) -> Verdict {

@@ -1,10 +1,12 @@
 // Writes a plan out for the ranger.
 import unicode
+import ./bill { Bill, Visit }
 import ./contradictions { Contradiction, Reading, find_contradictions }
 import ./lengths { Length, like_step, plain }
+import ./money { written }
 import ./park { Park, PostId, Sign }
 import ./plan { Plan }
-import ./replacements { Replacements }
+import ./replacements { Job, Replacements }
 import ./routes { Routes }
 
 pub type Report {
@@ -12,12 +14,19 @@ pub type Report {
   routes: read Routes,
   plan: read Plan,
   work: Replacements,
+  jobs: List<Job>,
+  bill: Bill?,
   is_best: Bool,
 }
 
 pub fn Report.new(park: Park, routes: Routes, plan: Plan, is_best: Bool) -> Report {
-  Report { park, routes, plan, work: Replacements(park, routes, plan), is_best }
+  work = Replacements(park, routes, plan)
+  jobs = work.jobs(park, routes)
+  bill = park.prices.map(prices => Bill(prices, jobs))
+  Report { park, routes, plan, work, jobs, bill, is_best }
 }
+
+pub fn Report.is_over_budget(self) -> Bool { @bill is some(bill) and bill.over_budget > 0 }
 
 pub fn Report.render(self) -> Text {
   sections = [
@@ -29,6 +38,7 @@ pub fn Report.render(self) -> Text {
     section("SEGMENTS", @segments()),
     section("POST WORDING", @wording()),
     section("REPLACEMENT LIST", @replacements()),
+    section("COST BY POST", @cost_by_post()),
   ]
 
   sections.filter(text => not text.is_empty()).join("\n")
@@ -65,8 +75,20 @@ fn Report.summary(self) -> Text {
     {signs} on {posts}, rounded to {@exact(@park.step)}.
     Outside the permitted error of {@tolerance()}: {outside}.
     Keep {kept}, replace {replaced}, remove {removed}, add {@work.additions.size.with_commas()}.
-    {search}
+    {@cost_line()}{@budget_line()}{search}
     """
+}
+
+fn Report.cost_line(self) -> Text {
+  bill = @bill else return ""
+  signs = bill.new_signs.with_noun("new sign")
+  "Cost {written(bill.total)}, for {signs} and {bill.visits.size.with_noun("visit")}.\n"
+}
+
+fn Report.budget_line(self) -> Text {
+  (some(bill), some(budget)) = (@bill, @park.prices?.budget) else return ""
+  if not @is_over_budget() { return "Within the budget of {written(budget)}.\n" }
+  "Over the budget of {written(budget)} by {written(bill.over_budget)}.\n"
 }
 
 fn Report.tolerance(self) -> Text {
@@ -184,28 +206,25 @@ fn Report.wording_row(self, index: Size) -> List<Text> {
   ]
 }
 
-// The work is sorted by post, so that each takes one visit.
 fn Report.replacements(self) -> Text {
-  var jobs = List<(PostId, List<Text>)>()
-  for index, sign in @park.signs {
-    match @work.verdicts[index] {
-      :keep => {}
-      :replace(journey, reason) => {
-        jobs.push((sign.post, ["replace", @old_sign(sign), @new_sign(journey), reason.explanation]))
-      }
-      :remove(reason) => {
-        jobs.push((sign.post, ["remove", @old_sign(sign), "-", reason.explanation]))
-      }
-    }
-  }
-
-  for journey in @work.additions {
-    jobs.push((@routes.journeys[journey].post, ["add", "-", @new_sign(journey)]))
-  }
-
-  if jobs.is_empty() { return "Nothing needs changing." }
-  rows = jobs.sorted_by(job => job.0).map(((post, cells)) => [copy @park.name(post)] + cells)
+  if @jobs.is_empty() { return "Nothing needs changing." }
+  rows = @jobs.map(job => @replacement_row(job))
   titled_table(["Post", "Work", "Old sign", "New sign", "Why"], [], rows)
+}
+
+fn Report.replacement_row(self, job: Job) -> List<Text> {
+  post = @park.name(job.post)
+  match job.task {
+    :replace(sign, journey, reason) => [
+      post,
+      "replace",
+      @old_sign(sign),
+      @new_sign(journey),
+      reason.explanation,
+    ]
+    :remove(sign, reason) => [post, "remove", @old_sign(sign), "-", reason.explanation]
+    :add(journey) => [post, "add", "-", @new_sign(journey)]
+  }
 }
 
 fn Report.old_sign(self, sign: Sign) -> Text {
@@ -214,3 +233,13 @@ fn Report.old_sign(self, sign: Sign) -> Text {
 }
 
 fn Report.new_sign(self, journey: Size) -> Text { @wording_row(journey).join(" ") }
+
+fn Report.cost_by_post(self) -> Text {
+  bill = @bill else return ""
+  rows = bill.visits.map(visit => @cost_row(visit))
+  titled_table(["Post", "New signs", "Cost"], [:left, :right, :right], rows)
+}
+
+fn Report.cost_row(self, visit: Visit) -> List<Text> {
+  [@park.name(visit.post), visit.new_signs.with_commas(), written(visit.cost)]
+}
