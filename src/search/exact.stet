@@ -1,4 +1,4 @@
-// A branch-and-bound search, which either covers every rounding or runs out of budget.
+// A branch-and-bound search, which either covers every rounding or reaches its limit.
 import /src/lengths { Steps }
 import ./cost { Cost, Score }
 import ./problem { Candidate, Interval, Problem, fits }
@@ -21,7 +21,7 @@ type Branch { depth: Size, interval: Interval }
 
 // Replaces `best` with any better rounding that it finds. Returns true if it has shown that none is
 // better in the signs left outside, their excess or the signs lost.
-pub fn improve(problem: Problem, edit best: Candidate, budget: Int) -> Bool {
+pub fn improve(problem: Problem, edit best: Candidate, work_limit: Int) -> Bool {
   claim if result { problem.has_nothing_better(best.cost) }
 
   // Settling the busiest segments first narrows the most journeys.
@@ -43,7 +43,7 @@ pub fn improve(problem: Problem, edit best: Candidate, budget: Int) -> Bool {
       }
     }
 
-    if region.work > budget { return false }
+    if region.work > work_limit { return false }
     region.enter(problem, order, Branch { depth, interval }, deepest)
     deepest = depth
     proof bound_holds(problem, region)
@@ -56,7 +56,7 @@ pub fn improve(problem: Problem, edit best: Candidate, budget: Int) -> Bool {
     }
 
     // The total error is the slowest part to settle and matters least, so it only gets some time.
-    to_beat = if region.work < budget / 4 { best.cost } else { Cost { ..best.cost, error: 0 } }
+    to_beat = if region.work < work_limit / 4 { best.cost } else { Cost { ..best.cost, error: 0 } }
     if region.bound >= to_beat { continue }
 
     if interval.low < interval.high {

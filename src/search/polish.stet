@@ -3,12 +3,12 @@
 import ./cost { Cost }
 import ./problem { Candidate, Choice, Problem }
 
-// `budget` is roughly how many journeys it may look at.
-pub fn improve(problem: Problem, edit best: Candidate, budget: Int) {
+// `work_limit` is roughly how many journeys it may look at.
+pub fn improve(problem: Problem, edit best: Candidate, work_limit: Int) {
   claim best.cost <= (old best).cost
 
   var totals = problem.totals(best.rounding), work = 0
-  while work < budget {
+  while work < work_limit {
     before = best.cost
     for segment in problem.open_segments() {
       choice = problem.choices[segment]

@@ -9,23 +9,23 @@ import ./exact
 import ./polish
 import ./problem { Problem }
 
-// A multiple of the usual budget. Budgets count work and not time, so that a park gets the same
+// A multiple of the usual limits. They count work and not time, so that a park gets the same
 // plan on every run.
 pub type Effort = Int where 1 <= it <= 1_000_000
 
-const polish_budget = 100_000_000
-const usual_exact_budget = 40_000_000
+const polish_limit = 100_000_000
+const usual_exact_limit = 40_000_000
 
 // If `is_best`, no rounding is better in the signs that it leaves outside, or else in those it
 // keeps.
 pub data Outcome { rounding: List<Steps>, is_best: Bool }
 
-// Tests pass a small `exact_budget`, to have the search give up on a small park.
+// Tests pass a small `exact_limit`, to have the search give up on a small park.
 pub fn find_rounding(
   park: Park,
   routes: Routes,
   effort: Effort,
-  exact_budget: Int = usual_exact_budget,
+  exact_limit: Int = usual_exact_limit,
 ) -> Outcome {
   claim Problem(park, routes).allows(result.rounding)
   claim if result.is_best { Problem(park, routes).cannot_beat(result.rounding) }
@@ -44,9 +44,9 @@ pub fn find_rounding(
 
     patience = min(spent + 1, effort - spent)
     anneal.improve(problem, as_signed.rounding, edit best, patience, edit rng)
-    polish.improve(problem, edit best, polish_budget * patience)
-    is_best = exact.improve(problem, edit best, exact_budget * patience)
-    polish.improve(problem, edit best, polish_budget * patience)
+    polish.improve(problem, edit best, polish_limit * patience)
+    is_best = exact.improve(problem, edit best, exact_limit * patience)
+    polish.improve(problem, edit best, polish_limit * patience)
     spent += patience
   }
 

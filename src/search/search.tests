@@ -40,8 +40,8 @@ test "the search stops once it has the best, whatever the effort" {
 test "a search that runs out of budget says so, and more effort settles the same park" {
   // Either sign could stay, and it takes some searching to show that both can't.
   park = park_of(trail + "sign B, D, 2; sign A, D, 5")
-  expect not find_rounding(park, Routes(park), 1, exact_budget: 2).is_best
-  expect find_rounding(park, Routes(park), 100, exact_budget: 2).is_best
+  expect not find_rounding(park, Routes(park), 1, exact_limit: 2).is_best
+  expect find_rounding(park, Routes(park), 100, exact_limit: 2).is_best
 }
 
 // The model follows README.md's words, and tries every rounding. Lower is better.
@@ -169,7 +169,7 @@ test "on a larger park, no rounding beats one that's called the best" (seed: u32
   // Annealing often leaves the exact search nothing to find, so it's also tried alone.
   problem = Problem(park, routes)
   var best = problem.nearest()
-  expect exact.improve(problem, edit best, usual_exact_budget)
+  expect exact.improve(problem, edit best, usual_exact_limit)
   expect not can_be_beaten(park, routes, best.rounding)
 }
 
