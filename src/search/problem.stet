@@ -1,15 +1,20 @@
 // A park as the search sees it: numbers to choose, and targets for their sums.
 import /src/lengths { Steps, nearest_steps }
+import /src/money { Prices }
 import /src/park { Park, PostId, Segment }
 import /src/routes { Journey, Routes }
 import ./cost { Cost, Score, Target }
+import ./tally { Tally }
 
 part scoring
 
 pub data Problem {
-  choices: List<Choice>,                       // One for each segment.
-  targets: List<Target>,                       // One for each journey.
+  choices: List<Choice>,  // One for each segment.
+  targets: List<Target>,  // One for each journey.
   segments_at: SideTable<PostId, List<Size>>,  // Only those that some journey takes.
+  posts: List<Size>,  // Where each journey's sign goes.
+  always_visited: List<Bool>,  // For each post, whether it has work whatever the rounding.
+  prices: Prices?,
 }
 
 pub data Choice { allowed: Interval, nearest: Steps, journeys: List<Run>, ends: [PostId; 2] }
@@ -42,7 +47,15 @@ pub fn Problem.new(park: Park, routes: Routes) -> Problem {
     for post in choice.ends { segments_at[post].push(segment) }
   }
 
-  Problem { choices, targets: targets_of(park, routes), segments_at }
+  targets = targets_of(park, routes)
+  Problem {
+    choices,
+    targets,
+    segments_at,
+    posts: routes.journeys.map(journey => Size(Int(journey.post))),
+    always_visited: posts_always_visited(park, routes, targets),
+    prices: park.prices,
+  }
 }
 
 // A segment may be rounded up or down, or further if it stays within the permitted error. Without
@@ -82,6 +95,19 @@ fn targets_of(park: Park, routes: Routes) -> List<Target> {
   }
 
   targets
+}
+
+// A post has work in any case if it has a sign that no rounding keeps, or two that disagree. Any
+// other post has work just when it gets a new sign.
+fn posts_always_visited(park: Park, routes: Routes, targets: [Target]) -> List<Bool> {
+  var in_doubt = SideTable<PostId, Int>.filled(park.posts, 0)
+  for sign in park.signs { in_doubt[sign.post] += 1 }
+  for journey, target in targets {
+    first = target.posted.first() else continue
+    in_doubt[routes.journeys[journey].post] -= target.posted.count(steps => steps == first)
+  }
+
+  in_doubt.items.map(signs => signs > 0)
 }
 
 // How many journeys take this segment.
@@ -130,6 +156,13 @@ pub fn Problem.cost(self, totals: [Int]) -> Cost {
   for journey, total in totals { cost = cost.plus(@targets[journey].cost(total)) }
 
   cost
+}
+
+pub fn Problem.tally(self, totals: [Int]) -> Tally {
+  var tally = Tally(@posts, @always_visited)
+  for journey, total in totals { tally.set(journey, not @targets[journey].posted.has(total)) }
+
+  tally
 }
 
 pub fn Problem.candidate(self, take rounding: List<Steps>) -> Candidate {

@@ -1,4 +1,5 @@
 import random
+import /src/bill { Bill }
 import /src/plan { Plan }
 import /src/replacements { Replacements }
 import /src/sample_parks { park_of, planned_signs, random_park }
@@ -29,6 +30,24 @@ test "the cost of a rounding is what its plan and replacement list come to" (see
   expect problem.totals(rounding).map(total => park.step * total) == plan.distances
   expect cost.outside == plan.outside.size
   expect cost.lost + kept == problem.targets.sum(target => target.posted.size)
+}
+
+test "a rounding's tally has the new signs and the visits of its bill" (seed: u32) {
+  var park = random_park(seed, 12), rng = random.new(seed)
+  allowed = Problem(park, Routes(park)).choices.map(choice => choice.allowed)
+  rounding = allowed.map(interval => Steps(rng.between(interval.low, interval.high)))
+
+  // Most of its signs are up already, so many posts have no work, or only a wrong twin to remove.
+  planned = planned_signs(Routes(park), Plan(park, Routes(park), rounding))
+  park.signs += planned.filter(_ => rng.chance(0.8))
+  rng.shuffle(edit park.signs)
+
+  routes = Routes(park)
+  problem = Problem(park, routes)
+  tally = problem.tally(problem.totals(rounding))
+  work = Replacements(park, routes, Plan(park, routes, rounding))
+  bill = Bill(Prices { sign: 1 }, work.jobs(park, routes))
+  expect tally.new_signs == bill.new_signs and tally.visits == bill.visits.size
 }
 
 test "a plan's rounding is read back from its signs" (seed: u32) {

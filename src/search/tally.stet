@@ -1,0 +1,43 @@
+// Counts the new signs and the visits that a rounding needs, as the search changes it.
+import /src/money { Money, Prices }
+
+pub type Tally {
+  pub readonly slots: List<Slot>,  // One for each journey.
+  pub readonly stops: List<Stop>,  // One for each post.
+  pub readonly new_signs: Int,
+  pub readonly visits: Int,
+}
+  claim @new_signs == @slots.count(slot => slot.is_new)
+  claim @visits == @stops.count(stop => stop.is_visited())
+  claim every post, stop in @stops {
+    stop.new_signs == @slots.count(slot => slot.is_new and slot.post == post)
+  }
+
+// Where a journey's sign goes, and whether it has to be made.
+pub data Slot { post: Size, is_new: Bool }
+
+pub data Stop { is_always_visited: Bool, new_signs: Int }
+
+pub fn Stop.is_visited(self) -> Bool { @is_always_visited or @new_signs > 0 }
+
+// At first, no sign is new. `posts` has each journey's post.
+pub fn Tally.new(posts: [Size], always_visited: [Bool]) -> Tally {
+  slots = posts.map(post => Slot { post, is_new: false })
+  stops = always_visited.map(is_always_visited => Stop { is_always_visited, new_signs: 0 })
+  Tally { slots, stops, new_signs: 0, visits: stops.count(stop => stop.is_visited()) }
+}
+
+pub fn Tally.set(edit self, journey: Size, is_new: Bool) {
+  edit slot = @slots[journey]
+  if slot.is_new == is_new { return }
+  slot.is_new = is_new
+
+  change = if is_new { 1 } else { -1 }
+  edit stop = @stops[slot.post]
+  was_visited = stop.is_visited()
+  stop.new_signs += change
+  @new_signs += change
+  if stop.is_visited() != was_visited { @visits += change }
+}
+
+pub fn Tally.money(self, prices: Prices?) -> Money { prices?.charge(@new_signs, @visits) else 0 }
