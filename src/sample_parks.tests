@@ -1,6 +1,7 @@
 // Parks for tests.
 import random
-import ./lengths { Given, Length }
+import ./lengths { Given, Length, Steps, nearest_steps }
+import ./money { Money, Prices }
 import ./park { Park, PostId, Sign }
 import ./park_file
 import ./plan { Plan }
@@ -46,6 +47,25 @@ pub fn random_park_text(seed: u32, most_posts: Int) -> Text {
 
 pub fn random_park(seed: u32, most_posts: Int) -> Park {
   park_file.parse(with_needed_vias(random_park_text(seed, most_posts), seed))
+}
+
+// A random park that also has most of the signs of a careless plan, so that accuracy and money pull
+// in different ways. It usually has a budget, which some amount of work would spend exactly.
+pub fn random_priced_park(seed: u32, most_posts: Int) -> Park {
+  var park = random_park(seed, most_posts), rng = random.new(seed)
+  routes = Routes(park)
+  careless = park.segments.map(segment => {
+    Steps(max(1, nearest_steps(segment.measured, park.step) + rng.between(-1, 1)))
+  })
+
+  planned = planned_signs(routes, Plan(park, routes, careless)).filter(_ => rng.chance(0.9))
+  park.signs = park.signs.filter(_ => rng.chance(0.3)) + planned
+
+  sign = Money.units(pick(edit rng, [1, 4250]))
+  visit = Money.units(pick(edit rng, [0, 1, 12_000]))
+  budget = sign * rng.between(0, planned.size) + visit * rng.between(0, park.posts.size)
+  park.prices = Prices { sign, visit, budget: if rng.chance(0.7) { budget } else { none } }
+  park
 }
 
 // Points each sign of a generated park that needs a via along one of its shortest ways.

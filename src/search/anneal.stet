@@ -3,6 +3,7 @@ import random
 import /src/lengths { Steps }
 import ./cost { Target }
 import ./problem { Candidate, Problem }
+import ./tally { Tally }
 
 // The walk is steered by a weighted sum and not by a Cost's strict order, so that it can leave a
 // sign outside for a while on its way to keeping others. No one set of weights suits every park.
@@ -23,7 +24,7 @@ const coldest = 0.02
 const repair_temperature = 10.0
 
 // A rounding that's being changed, with each journey's total kept up to date.
-type Walk { rounding: List<Steps>, totals: List<Int> }
+type Walk { rounding: List<Steps>, totals: List<Int>, tally: Tally }
 
 // Adds `by` steps to a segment.
 type Shift { segment: Size, by: Int }
@@ -39,7 +40,7 @@ pub fn improve(
   patience: Int,
   edit rng: random.Rng,
 ) {
-  claim best.cost <= (old best).cost
+  claim best.rank(problem) <= (old best).rank(problem)
 
   open = problem.open_segments()
   if open.is_empty() { return }
@@ -61,7 +62,8 @@ pub fn improve(
 }
 
 fn Walk.new(problem: Problem, rounding: [Steps]) -> Walk {
-  Walk { rounding, totals: problem.totals(rounding) }
+  totals = problem.totals(rounding)
+  Walk { rounding, totals, tally: problem.tally(totals) }
 }
 
 fn Walk.cool(
@@ -71,7 +73,7 @@ fn Walk.cool(
   edit best: Candidate,
   edit rng: random.Rng,
 ) {
-  claim best.cost <= (old best).cost
+  claim best.rank(problem) <= (old best).rank(problem)
 
   open = problem.open_segments()
   for sweep in 1..=cooling.sweeps {
@@ -91,7 +93,10 @@ fn Walk.cool(
     }
 
     cost = problem.cost(@totals)
-    if cost < best.cost { best = Candidate { rounding: @rounding, cost } }
+    money = @tally.money(problem.prices)
+    if problem.rank(cost, money) < best.rank(problem) {
+      best = Candidate { rounding: @rounding, cost, money }
+    }
   }
 }
 
@@ -135,6 +140,7 @@ fn Walk.allows(self, problem: Problem, shift: Shift) -> Bool {
 fn Walk.apply(edit self, problem: Problem, shift: Shift) {
   @rounding[shift.segment] += shift.by
   problem.choices[shift.segment].add_to_journeys(edit @totals, shift.by)
+  problem.retally(edit @tally, problem.choices[shift.segment], @totals)
 }
 
 // How much a shift would add to the energy.

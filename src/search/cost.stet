@@ -1,5 +1,6 @@
 // How good a distance is on one sign.
 import /src/lengths { Length, Positive }
+import /src/money { Money }
 
 // Lower is better, and each field matters more than all those after it.
 pub data Cost {
@@ -10,6 +11,19 @@ pub data Cost {
 }
 
 pub Cost is Ordered
+
+// How good a whole rounding is: its signs' Cost, with its money in among that. Money can't be added
+// up sign by sign, since a post's signs share one visit. With no prices, it's 0.
+pub data Rank {
+  over_budget: Money,
+  outside: Int,
+  excess: i128,
+  money: Money,
+  lost: Int,
+  error: i128,
+}
+
+pub Rank is Ordered
 
 // The part of a Cost that "No rounding does better" is about, in exact numbers.
 pub spec data Score { outside: Int, excess: Int, lost: Int }

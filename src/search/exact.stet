@@ -1,7 +1,8 @@
 // A branch-and-bound search, which either covers every rounding or reaches its limit.
 import /src/lengths { Steps }
-import ./cost { Cost, Score }
+import ./cost { Cost, Rank, Score, Target }
 import ./problem { Candidate, Interval, Problem, fits }
+import ./tally { Tally }
 
 part proofs/exact
 
@@ -10,8 +11,13 @@ type Region {
   intervals: List<Interval>,  // One for each segment.
   reaches: List<Reach>,       // One for each journey.
   bound: Cost,
+  needs: Needs,
   work: Int = 0,  // How many journeys have been updated so far.
 }
+
+// The new signs that are needed by every rounding in a region, and by every one that's as accurate
+// as its bound. With no prices, they aren't kept up to date.
+type Needs { by_all: Tally, by_most_accurate: Tally }
 
 // The totals that a journey can still have, and the lowest cost among them.
 type Reach { low: Int, high: Int, least: Cost }
@@ -20,7 +26,7 @@ type Reach { low: Int, high: Int, least: Cost }
 type Branch { depth: Size, interval: Interval }
 
 // Replaces `best` with any better rounding that it finds. Returns true if it has shown that none is
-// better in the signs left outside, their excess or the signs lost.
+// better in anything but the total error.
 pub fn improve(problem: Problem, edit best: Candidate, work_limit: Int) -> Bool {
   claim if result { problem.has_nothing_better(best.cost) }
 
@@ -29,7 +35,7 @@ pub fn improve(problem: Problem, edit best: Candidate, work_limit: Int) -> Bool 
   allowed = order.map(segment => problem.choices[segment].allowed)
   var region = Region(problem), deepest = 0
   proof bound_holds(problem, region)
-  if order.is_empty() { return best.cost <= region.bound }
+  if order.is_empty() { return best.rank(problem) <= region.least_rank(problem) }
 
   prove are_distinct(order)
   var branches: List<Branch> = [Branch { depth: 0, interval: allowed[0] }]
@@ -56,8 +62,9 @@ pub fn improve(problem: Problem, edit best: Candidate, work_limit: Int) -> Bool 
     }
 
     // The total error is the slowest part to settle and matters least, so it only gets some time.
-    to_beat = if region.work < work_limit / 4 { best.cost } else { Cost { ..best.cost, error: 0 } }
-    if region.bound >= to_beat { continue }
+    var to_beat = best.rank(problem)
+    if region.work >= work_limit / 4 { to_beat.error = 0 }
+    if region.least_rank(problem) >= to_beat { continue }
 
     if interval.low < interval.high {
       (sooner, later) = halves(interval, best.rounding[order[depth]])
@@ -68,6 +75,7 @@ pub fn improve(problem: Problem, edit best: Candidate, work_limit: Int) -> Bool 
     } else {
       for segment in order { best.rounding[segment] = region.intervals[segment].low }
       best.cost = region.bound
+      best.money = region.needs.by_all.money(problem.prices)
     }
   }
 
@@ -94,6 +102,8 @@ fn Region.new(problem: Problem) -> Region {
   intervals = problem.choices.map(choice => choice.allowed)
   lows = problem.totals(intervals.map(interval => interval.low))
   highs = problem.totals(intervals.map(interval => interval.high))
+  blank = Tally(problem.posts, problem.always_visited)
+  var needs = Needs { by_all: blank, by_most_accurate: blank }
   var reaches = List<Reach>(), bound = Cost {}
   for journey, target in problem.targets {
     invariant reaches.size == journey, bound.score() == sum_of_least(reaches)
@@ -106,9 +116,23 @@ fn Region.new(problem: Problem) -> Region {
     least = target.least_cost(lows[journey], highs[journey])
     reaches.push(Reach { low: lows[journey], high: highs[journey], least })
     bound = bound.plus(least)
+    needs.update(journey, target, reaches[journey])
   }
 
-  Region { intervals, reaches, bound }
+  Region { intervals, reaches, bound, needs }
+}
+
+fn Needs.update(edit self, journey: Size, target: Target, reach: Reach) {
+  @by_all.set(journey, not target.posted.any(steps => reach.low <= steps <= reach.high))
+  @by_most_accurate.set(journey, reach.least.lost == target.posted.size)
+}
+
+// No rounding in the region has a lower rank than this.
+fn Region.least_rank(self, problem: Problem) -> Rank {
+  Rank {
+    ..problem.rank(@bound, @needs.by_most_accurate.money(problem.prices)),
+    over_budget: problem.over_budget(@needs.by_all.money(problem.prices)),
+  }
 }
 
 // Moves to a branch, which frees the segments that deeper branches had narrowed.
@@ -172,6 +196,7 @@ fn Region.set(edit self, problem: Problem, segment: Size, interval: Interval) {
       least = problem.targets[journey].least_cost(reach.low, reach.high)
       @bound = @bound.minus(reach.least).plus(least)
       reach.least = least
+      if problem.prices is not none { @needs.update(journey, problem.targets[journey], reach) }
     }
 
     @work += run.end - run.start

@@ -1,30 +1,35 @@
 // Annealing can leave a segment rounded the long way for no reason, which a ranger would notice.
-// This changes one segment at a time, for as long as that lowers the cost.
+// This changes one segment at a time, for as long as that lowers the rank.
 import ./cost { Cost }
 import ./problem { Candidate, Choice, Problem }
 
 // `work_limit` is roughly how many journeys it may look at.
 pub fn improve(problem: Problem, edit best: Candidate, work_limit: Int) {
-  claim best.cost <= (old best).cost
+  claim best.rank(problem) <= (old best).rank(problem)
 
-  var totals = problem.totals(best.rounding), work = 0
+  var totals = problem.totals(best.rounding), tally = problem.tally(totals), work = 0
   while work < work_limit {
-    before = best.cost
+    before = best.rank(problem)
     for segment in problem.open_segments() {
       choice = problem.choices[segment]
       for amount in amounts_up_to(choice.allowed.high - choice.allowed.low) {
         if not choice.allowed.has(best.rounding[segment] + amount) { continue }
         work += choice.traffic()
         cost = best.cost.plus(cost_of_change(problem, totals, choice, amount))
-        if cost < best.cost {
+        problem.retally(edit tally, choice, totals, amount)
+        money = tally.money(problem.prices)
+        if problem.rank(cost, money) < best.rank(problem) {
           best.rounding[segment] += amount
           best.cost = cost
+          best.money = money
           choice.add_to_journeys(edit totals, amount)
+        } else {
+          problem.retally(edit tally, choice, totals)
         }
       }
     }
 
-    if best.cost == before { return }
+    if best.rank(problem) == before { return }
   }
 }
 

@@ -1,9 +1,9 @@
 // A park as the search sees it: numbers to choose, and targets for their sums.
 import /src/lengths { Steps, nearest_steps }
-import /src/money { Prices }
+import /src/money { Money, Prices }
 import /src/park { Park, PostId, Segment }
 import /src/routes { Journey, Routes }
-import ./cost { Cost, Score, Target }
+import ./cost { Cost, Rank, Score, Target }
 import ./tally { Tally }
 
 part scoring
@@ -27,7 +27,7 @@ pub fn Interval.has(self, steps: Int) -> Bool { @low <= steps <= @high }
 pub data Run { start: Size, end: Size }
 
 // A number of steps for each segment, and what that costs.
-pub data Candidate { rounding: List<Steps>, cost: Cost }
+pub data Candidate { rounding: List<Steps>, cost: Cost, money: Money = 0 }
 
 pub fn Problem.new(park: Park, routes: Routes) -> Problem {
   var choices = park.segments.map(segment => Choice {
@@ -165,14 +165,34 @@ pub fn Problem.tally(self, totals: [Int]) -> Tally {
   tally
 }
 
+// Brings a tally up to date for the journeys that take a segment, as if each had `extra` more
+// steps. With no prices, nothing depends on the tally, so no time is spent on it.
+pub fn Problem.retally(self, edit tally: Tally, choice: Choice, totals: [Int], extra: Int = 0) {
+  if @prices is none { return }
+  for run in choice.journeys {
+    for journey in run.start..run.end {
+      tally.set(journey, not @targets[journey].posted.has(totals[journey] + extra))
+    }
+  }
+}
+
+pub fn Problem.over_budget(self, money: Money) -> Money { @prices?.over_budget(money) else 0 }
+
+pub fn Problem.rank(self, cost: Cost, money: Money) -> Rank {
+  Cost { outside, excess, lost, error } = cost
+  Rank { over_budget: @over_budget(money), outside, excess, money, lost, error }
+}
+
+pub fn Candidate.rank(self, problem: Problem) -> Rank { problem.rank(@cost, @money) }
+
 pub fn Problem.candidate(self, take rounding: List<Steps>) -> Candidate {
   claim result.rounding == rounding, result.cost.score() == @score(rounding, @targets.size)
 
-  cost = @cost(@totals(rounding))
-  Candidate { rounding, cost }
+  totals = @totals(rounding)
+  Candidate { rounding, cost: @cost(totals), money: @tally(totals).money(@prices) }
 }
 
-// Whether a candidate's lengths are allowed, and its cost is what they come to.
+// Whether a candidate's lengths are allowed, and its cost and money are what they come to.
 pub fn Problem.confirms(self, candidate: Candidate) -> Bool {
   claim if result {
     @allows(candidate.rounding)
@@ -184,7 +204,7 @@ pub fn Problem.confirms(self, candidate: Candidate) -> Bool {
     if not choice.allowed.has(candidate.rounding[segment]) { return false }
   }
 
-  @candidate(candidate.rounding).cost == candidate.cost
+  @candidate(candidate.rounding) == candidate
 }
 
 pub fn Problem.nearest(self) -> Candidate { @candidate(@choices.map(choice => choice.nearest)) }

@@ -16,8 +16,7 @@ pub type Effort = Int where 1 <= it <= 1_000_000
 const polish_limit = 100_000_000
 const usual_exact_limit = 40_000_000
 
-// If `is_best`, no rounding is better in the signs that it leaves outside, or else in those it
-// keeps.
+// If `is_best`, no rounding is better in anything but the total error.
 pub data Outcome { rounding: List<Steps>, is_best: Bool }
 
 // Tests pass a small `exact_limit`, to have the search give up on a small park.
@@ -34,7 +33,7 @@ pub fn find_rounding(
   as_signed = problem.as_signed(routes)
   var best = problem.nearest(), rng = random.new(1)
   for start in [as_signed, problem.by_running_totals(routes)] {
-    if start.cost < best.cost { best = copy start }
+    if start.rank(problem) < best.rank(problem) { best = copy start }
   }
 
   // Some parks need more attempts and others a slower one, so each takes twice as long as the last.

@@ -1,5 +1,7 @@
 import /src/lengths { Length }
-import /src/sample_parks { park_of, random_park }
+import /src/money { Money, Prices }
+import /src/park { PostId }
+import /src/sample_parks { park_of, random_park, random_priced_park }
 
 fn rounding_of(lines: Str) -> List<Steps> {
   park = park_of(lines)
@@ -195,4 +197,61 @@ test "a problem has the model's lengths, and ranks roundings as the model does" 
   }
 
   expect always_lost.size == 1
+}
+
+// A sign is made unless a right one is up. A post is visited to put one up or take one down.
+fn money_for(park: Park, prices: Prices, routes: Routes, rounding: [Steps]) -> Money {
+  var wrong = copy park.signs, visited = Set<PostId>(), made = 0
+  for index, journey in routes.journeys {
+    shown = routes.segments_of(index).sum(segment => park.step * rounding[segment])
+    before = wrong.size
+    wrong.retain(sign => {
+      (sign.post, sign.destination, sign.distance, sign.via else journey.via)
+        != (journey.post, journey.destination, shown, journey.via)
+    })
+
+    if wrong.size == before {
+      made += 1
+      visited.add(journey.post)
+    }
+  }
+
+  for sign in wrong { visited.add(sign.post) }
+  prices.sign * made + prices.visit * visited.size
+}
+
+// The amount over the budget, the signs and the steps outside, the money, and the signs lost.
+fn priced_score(park: Park, routes: Routes, rounding: [Steps]) -> (Money, Int, Int, Money, Int) {
+  prices = park.prices else panic("the park has prices")
+  (outside, excess, lost, _) = score(park, routes, rounding)
+  money = money_for(park, prices, routes, rounding)
+  over = prices.budget.map(budget => max(money - budget, 0)) else 0
+  (over, outside, excess, money, lost)
+}
+
+test "with prices and any budget, a small park gets the best of all roundings" (seed: u32) {
+  park = random_priced_park(seed, 4)
+  routes = Routes(park)
+  least = every_rounding(park).map(rounding => priced_score(park, routes, rounding)).min()
+  outcome = find_rounding(park, routes, 1)
+  expect outcome.is_best and least == priced_score(park, routes, outcome.rounding)
+
+  // The exact search alone has to get there too, and not say so before it has.
+  problem = Problem(park, routes)
+  for limit in [0, 10, 30, 100, 300, 1_000_000] {
+    var best = problem.nearest()
+    is_done = exact.improve(problem, edit best, limit)
+    expect problem.confirms(best) and (is_done or limit < 1_000_000)
+    if is_done { expect least == priced_score(park, routes, best.rounding) }
+  }
+}
+
+test "a problem prices roundings as the model does" (seed: u32) {
+  park = random_priced_park(seed, 30)
+  routes = Routes(park)
+  problem = Problem(park, routes)
+  for candidate in [problem.nearest(), problem.as_signed(routes)] {
+    (over_budget, _, _, money, _) = priced_score(park, routes, candidate.rounding)
+    expect candidate.rank(problem).over_budget == over_budget and candidate.money == money
+  }
 }
