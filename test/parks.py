@@ -71,3 +71,14 @@ def read_signs(report):
         else:
             signs[post, row[0]] = (miles(row[1]), row[2].split()[1])
     return signs
+
+
+def sign_lines(signs):
+    return [f"sign {post}, {destination}, {distance}" + (f", via {via}" if via else "")
+            for post, destination, distance, via in signs]
+
+
+def inaccuracy(report):
+    """The signs outside the permitted error, and how many whole steps outside they are."""
+    rows = report.get("SIGNS OUTSIDE THE PERMITTED ERROR", [])[1:]
+    return len(rows), sum((miles(off) - miles(permitted)) // STEP for *_, off, permitted in rows)

@@ -7,7 +7,8 @@ import random
 from collections import Counter, namedtuple
 from decimal import Decimal
 
-from parks import STEP, grid, miles, park_lines, pick_posts, read_signs, run, shortest_routes
+from parks import (STEP, grid, inaccuracy, miles, park_lines, pick_posts, read_signs, run,
+                   shortest_routes, sign_lines)
 
 Sign = namedtuple("Sign", "post destination distance via")
 
@@ -82,11 +83,6 @@ def is_right(sign, planned):
     return sign.distance == distance and sign.via in (None, via)
 
 
-def sign_lines(signs):
-    return [f"sign {post}, {destination}, {distance}" + (f", via {via}" if via else "")
-            for post, destination, distance, via in signs]
-
-
 def worn_signs(measured, destinations):
     """Signs that were each rounded alone. Some are missing, doubled, wrong or turned around."""
     rng = random.Random(1)
@@ -105,12 +101,6 @@ def worn_signs(measured, destinations):
                 signs.append(Sign(post, destination, round(distance / STEP) * STEP + slip, arrow))
     rng.shuffle(signs)
     return signs
-
-
-def inaccuracy(report):
-    """The signs outside the permitted error, and how many whole steps outside they are."""
-    rows = report.get("SIGNS OUTSIDE THE PERMITTED ERROR", [])[1:]
-    return len(rows), sum((miles(off) - miles(permitted)) // STEP for *_, off, permitted in rows)
 
 
 def check(side, destination_count, fixed, percent, expected_code, has_signs):

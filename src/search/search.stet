@@ -7,7 +7,7 @@ import /src/routes { Routes }
 import ./anneal
 import ./exact
 import ./polish
-import ./problem { Problem }
+import ./problem { Candidate, Problem }
 
 // A multiple of the usual limits. They count work and not time, so that a park gets the same
 // plan on every run.
@@ -29,10 +29,42 @@ pub fn find_rounding(
   claim Problem(park, routes).allows(result.rounding)
   claim if result.is_best { Problem(park, routes).cannot_beat(result.rounding) }
 
-  problem = Problem(park, routes)
+  outcomes = search_line_by_line(Problem(park, routes), routes, effort, exact_limit)
+  outcomes[outcomes.size - 1]
+}
+
+// Returns what the park gets with no price line, and then as its price and its budget are added.
+// A search can miss what another found, so each starts from those before it, and a new line never
+// makes the plan worse.
+fn search_line_by_line(
+  problem: Problem,
+  routes: Routes,
+  effort: Effort,
+  exact_limit: Int,
+) -> List<Outcome> {
+  var outcomes = List<Outcome>()
+  if problem.prices is some(prices) {
+    simpler = Problem { ..problem, prices: prices.without_last_line() }
+    outcomes = search_line_by_line(simpler, routes, effort, exact_limit)
+  }
+
+  outcomes.push(search(problem, routes, outcomes, effort, exact_limit))
+  outcomes
+}
+
+fn search(
+  problem: Problem,
+  routes: Routes,
+  earlier: [Outcome],
+  effort: Effort,
+  exact_limit: Int,
+) -> Outcome {
   as_signed = problem.as_signed(routes)
+  var starts: List<Candidate> = [as_signed, problem.by_running_totals(routes)]
+  for outcome in earlier { starts.push(problem.candidate(outcome.rounding)) }
+
   var best = problem.nearest(), rng = random.new(1)
-  for start in [as_signed, problem.by_running_totals(routes)] {
+  for start in starts {
     if start.rank(problem) < best.rank(problem) { best = copy start }
   }
 
