@@ -1,6 +1,7 @@
 // Simulated annealing, which finds a good rounding where there are too many to cover.
 import random
 import /src/lengths { Steps }
+import /src/money { Money, Prices }
 import ./cost { Target }
 import ./problem { Candidate, Problem }
 import ./tally { Tally }
@@ -8,11 +9,16 @@ import ./tally { Tally }
 // The walk is steered by a weighted sum and not by a Cost's strict order, so that it can leave a
 // sign outside for a while on its way to keeping others. No one set of weights suits every park.
 // `pull` draws a total toward its existing sign, which matters when that's many steps away.
-table Aim   | outside: F64 | lost: F64 | pull: F64 | error: F64 {
-  old_signs | 1.0          | 0.5       | 1.0       | 0.02
-  balance   | 3.0          | 1.0       | 0.0       | 0.02
-  accuracy  | 3.0          | 0.05      | 0.0       | 0.001
-  strict    | 100.0        | 1.0       | 0.0       | 0.05
+// `money` weighs what's spent, and `over` weighs the part of it that's over the budget.
+table Aim       | outside: F64 | lost: F64 | pull: F64 | error: F64 | money: F64 | over: F64 {
+  old_signs     | 1.0          | 0.5       | 1.0       | 0.02       | 0.0        | 0.0
+  balance       | 3.0          | 1.0       | 0.0       | 0.02       | 0.0        | 0.0
+  accuracy      | 3.0          | 0.05      | 0.0       | 0.001      | 0.0        | 0.0
+  strict        | 100.0        | 1.0       | 0.0       | 0.05       | 0.0        | 0.0
+  thrift        | 3.0          | 0.5       | 0.0       | 0.02       | 0.5        | 0.0
+  strict_thrift | 100.0        | 0.3       | 0.0       | 0.05       | 1.0        | 0.0
+  budget        | 3.0          | 0.2       | 0.0       | 0.01       | 0.1        | 6.0
+  strict_budget | 3.0          | 0.1       | 0.0       | 0.01       | 0.1        | 30.0
 }
 
 // A sweep tries one move for each segment. A large park gets fewer, to keep its time down.
@@ -49,15 +55,25 @@ pub fn improve(
 
   // A move changes the energy in proportion to the journeys that it touches.
   hottest = F64(traffic) / F64(open.size)
-  repair = Cooling { aim: :strict, hottest: repair_temperature, sweeps: sweeps.ceil_div(2) }
+  (aims, repair_aim) = aims_for(problem.prices)
+  repair = Cooling { aim: repair_aim, hottest: repair_temperature, sweeps: sweeps.ceil_div(2) }
 
   // The existing signs may only need mending here and there, and a hot walk would forget them.
   var mending = Walk(problem, as_signed)
   mending.cool(problem, repair, edit best, edit rng)
-  for aim in [Aim.old_signs, Aim.balance, Aim.accuracy] {
+  for aim in aims {
     var walk = Walk(problem, best.rounding)
     walk.cool(problem, Cooling { aim, hottest, sweeps }, edit best, edit rng)
     walk.cool(problem, repair, edit best, edit rng)
+  }
+}
+
+// The aims of the hot walks, and of the repairs.
+fn aims_for(prices: Prices?) -> (List<Aim>, Aim) {
+  match prices {
+    none => ([:old_signs, :balance, :accuracy], :strict)
+    some(Prices { budget: none, .. }) => ([:thrift], :strict_thrift)
+    some(_) => ([:budget], :strict_budget)
   }
 }
 
@@ -81,12 +97,14 @@ fn Walk.cool(
     temperature = cooling.hottest * (coldest / cooling.hottest).pow(progress)
     for segment in open {
       shifts = @propose(problem, segment, edit rng)
+      before = @tally.money(problem.prices)
       var rise = 0.0
       for shift in shifts {
         rise += @rise(problem, cooling.aim, shift)
         @apply(problem, shift)
       }
 
+      rise += cooling.aim.money_rise(problem, before, @tally.money(problem.prices))
       if rise > 0.0 and not rng.chance((-rise / temperature).exp()) {
         for shift in shifts { @apply(problem, Shift { ..shift, by: -shift.by }) }
       }
@@ -168,4 +186,13 @@ inline fn Aim.energy(self, target: Target, total: Int) -> F64 {
   }
 
   energy
+}
+
+// Money is counted in signs, each with its share of a visit, so that the weights suit any prices.
+fn Aim.money_rise(self, problem: Problem, before: Money, after: Money) -> F64 {
+  prices = problem.prices else return 0.0
+  signs = problem.targets.size
+  per_sign = F64(prices.charge(signs, min(signs, problem.always_visited.size)).units) / F64(signs)
+  further_over = prices.over_budget(after) - prices.over_budget(before)
+  (@money * F64((after - before).units) + @over * F64(further_over.units)) / per_sign
 }

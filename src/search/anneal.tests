@@ -1,7 +1,7 @@
 import /src/lengths { Length }
 import /src/park { Park }
 import /src/routes { Routes }
-import /src/sample_parks { park_of, random_park }
+import /src/sample_parks { park_of, random_park, random_priced_park }
 
 fn annealed(problem: Problem) -> Candidate {
   var best = problem.nearest(), rng = random.new(1)
@@ -42,4 +42,31 @@ test "the walk stays among the allowed lengths, and knows what its best costs" (
     expect choice.allowed.has(best.rounding[segment])
     if choice.journeys.is_empty() { expect best.rounding[segment] == choice.nearest }
   }
+}
+
+// Each of its 20 trails has two signs outside the permitted error. A new sign at the far end brings
+// one inside, and two new signs bring both.
+fn trails_with_short_signs(prices: Str) -> Park {
+  var text = "step 1; destination Hub; {prices};"
+  for trail in 0..20 {
+    for miles in 1..=4 {
+      nearer = if miles == 1 { "Hub" } else { "T{trail} {miles - 1}" }
+      text += "segment {nearer}, T{trail} {miles}, 1.4; sign T{trail} {miles}, Hub, {miles};"
+    }
+  }
+
+  park_of(text)
+}
+
+test "the walk gets all the accuracy that a budget can buy" {
+  new_signs = each(5, 15, 30)
+  park = trails_with_short_signs("price 40, visit 120; budget {160 * new_signs}")
+  best = annealed(Problem(park, Routes(park)))
+  expect best.money == Money(160) * new_signs and best.cost.outside == 40 - new_signs
+}
+
+test "with prices, the walk knows what its best costs" (seed: u32) {
+  park = random_priced_park(seed, 5)
+  problem = Problem(park, Routes(park))
+  expect problem.confirms(annealed(problem))
 }
