@@ -32,6 +32,8 @@ None.
 - Accuracy comes before cost and keeping signs, on a second run too. As far as any budget allows, a
   sign is replaced whenever that brings another inside the permitted error, or takes a whole step
   off how far outside it is.
+- A budget equal to any quoted cost is met at the same effort, even if that quote was made under
+  another budget, or was over it.
 - Amounts in the file have nothing between thousands: `budget 2,000` and `budget 2.000` are refused.
 - Visits are counted in the summary, and get their rows in COST BY POST, even when they're free.
 - The permitted error is one step unless it's given. It limits segments too, even where stretching

@@ -10,10 +10,7 @@ pub type SignPrice = Money where 0 < it <= 100_000_000
 // `sign` is for each sign that's made, and `visit` is for each post that has any work.
 pub data Prices { sign: SignPrice, visit: Amount = 0, budget: Amount? = none }
 
-// What's left without the budget line, or if there's none, without the price line.
-pub fn Prices.without_last_line(self) -> Prices? {
-  if @budget is none { none } else { Prices { ..self, budget: none } }
-}
+pub fn Prices.with_budget(self, budget: Amount?) -> Prices { Prices { ..self, budget } }
 
 pub fn Prices.charge(self, new_signs: Int, visits: Int) -> Money {
   @sign * new_signs + @visit * visits

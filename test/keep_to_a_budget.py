@@ -66,6 +66,12 @@ def check(park):
         quote = Quote(lines + signs, budget=budget)
         assert quote.rank(budget) <= min(priced.rank(budget), plain.rank(budget))
 
+    # A quote that was over its budget can be had for what it said, and so can the next.
+    if quote.cost > 0:
+        assert Quote(lines + signs, budget=quote.cost).cost <= quote.cost
+        next_cost = Quote(lines + signs, budget=quote.cost + 1).cost
+        assert Quote(lines + signs, budget=next_cost).cost <= next_cost
+
     # The last plan is the least accurate, so it's the most tempting to change once it's up.
     standing = sign_lines(ends + sign for ends, sign in quote.signs.items())
     later = Quote(lines + standing, budget=0)

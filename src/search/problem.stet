@@ -58,6 +58,8 @@ pub fn Problem.new(park: Park, routes: Routes) -> Problem {
   }
 }
 
+pub fn Problem.at(self, prices: Prices?) -> Problem { Problem { ..self, prices } }
+
 // A segment may be rounded up or down, or further if it stays within the permitted error. Without
 // that limit, two signs that are off in opposite ways could make a stroll look like a march.
 fn allowed_steps(park: Park, segment: Segment) -> Interval {

@@ -2,6 +2,7 @@
 // search then tries to beat, or to show is the best. What each of them finds is polished.
 import random
 import /src/lengths { Steps }
+import /src/money { Money, Prices }
 import /src/park { Park }
 import /src/routes { Routes }
 import ./anneal
@@ -17,7 +18,13 @@ const polish_limit = 100_000_000
 const usual_exact_limit = 40_000_000
 
 // If `is_best`, no rounding is better in anything but the total error.
-pub data Outcome { rounding: List<Steps>, is_best: Bool }
+pub data Outcome { rounding: List<Steps>, money: Money, is_best: Bool }
+
+fn Outcome.new(best: Candidate, is_best: Bool) -> Outcome {
+  Outcome { rounding: best.rounding, money: best.money, is_best }
+}
+
+type Limits { effort: Effort, exact_limit: Int }
 
 // Tests pass a small `exact_limit`, to have the search give up on a small park.
 pub fn find_rounding(
@@ -29,39 +36,49 @@ pub fn find_rounding(
   claim Problem(park, routes).allows(result.rounding)
   claim if result.is_best { Problem(park, routes).cannot_beat(result.rounding) }
 
-  outcomes = search_line_by_line(Problem(park, routes), routes, effort, exact_limit)
-  outcomes[outcomes.size - 1]
+  search_at_prices(Problem(park, routes), park.prices, routes, Limits { effort, exact_limit })
 }
 
-// Returns what the park gets with no price line, and then as its price and its budget are added.
-// A search can miss what another found, so each starts from those before it, and a new line never
-// makes the plan worse.
-fn search_line_by_line(
-  problem: Problem,
-  routes: Routes,
-  effort: Effort,
-  exact_limit: Int,
-) -> List<Outcome> {
-  var outcomes = List<Outcome>()
-  if problem.prices is some(prices) {
-    simpler = Problem { ..problem, prices: prices.without_last_line() }
-    outcomes = search_line_by_line(simpler, routes, effort, exact_limit)
+// A search can miss what another found. So this first makes the plans that the park gets without
+// its price line and without its budget line, and each later search starts from those.
+fn search_at_prices(problem: Problem, prices: Prices?, routes: Routes, limits: Limits) -> Outcome {
+  plain = search(problem.at(none), routes, [], limits)
+  given = prices else return plain
+
+  // Money seldom makes a park easier to settle, so little time goes on one that wasn't settled.
+  later = if plain.is_best {
+    limits
+  } else {
+    Limits { ..limits, exact_limit: limits.exact_limit / 8 }
   }
 
-  outcomes.push(search(problem, routes, outcomes, effort, exact_limit))
-  outcomes
+  priced = search(problem.at(given.with_budget(none)), routes, [plain], later)
+  budget = given.budget else return priced
+  if priced.is_best and priced.money <= budget { return priced }
+
+  // This is the same plan whatever the budget. No cheaper one is ever quoted, even if the last
+  // search stumbles on one, since a budget equal to that quote wouldn't be met.
+  cheapest = search(problem.at(given.with_budget(0)), routes, [plain, priced], later)
+  if cheapest.money >= budget { return cheapest }
+
+  earlier = [plain, priced, cheapest]
+  found = search(problem.at(given), routes, earlier, later)
+  if found.money >= cheapest.money { return found }
+  Outcome(best_of(problem.at(given), earlier), is_best: false)
 }
 
-fn search(
-  problem: Problem,
-  routes: Routes,
-  earlier: [Outcome],
-  effort: Effort,
-  exact_limit: Int,
-) -> Outcome {
+fn best_of(problem: Problem, outcomes: [Outcome]) -> Candidate {
+  outcomes
+      .map(outcome => problem.candidate(outcome.rounding))
+      .min_by(candidate => candidate.rank(problem))
+    else panic("there's an outcome")
+}
+
+fn search(problem: Problem, routes: Routes, earlier: [Outcome], limits: Limits) -> Outcome {
+  Limits { effort, exact_limit } = limits
   as_signed = problem.as_signed(routes)
   var starts: List<Candidate> = [as_signed, problem.by_running_totals(routes)]
-  for outcome in earlier { starts.push(problem.candidate(outcome.rounding)) }
+  if not earlier.is_empty() { starts.push(best_of(problem, earlier)) }
 
   var best = problem.nearest(), rng = random.new(1)
   for start in starts {
@@ -87,5 +104,5 @@ fn search(
     panic("the best rounding is allowed, and costs what it says")
   }
 
-  Outcome { rounding: best.rounding, is_best }
+  Outcome(best, is_best)
 }
