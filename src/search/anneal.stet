@@ -97,16 +97,21 @@ fn Walk.cool(
     temperature = cooling.hottest * (coldest / cooling.hottest).pow(progress)
     for segment in open {
       shifts = @propose(problem, segment, edit rng)
-      before = @tally.money(problem.prices)
       var rise = 0.0
       for shift in shifts {
         rise += @rise(problem, cooling.aim, shift)
         @apply(problem, shift)
       }
 
-      rise += cooling.aim.money_rise(problem, before, @tally.money(problem.prices))
+      if problem.prices is some(prices) {
+        before = @tally.money(prices)
+        @retally(problem, shifts)
+        rise += cooling.aim.money_rise(problem, prices, before, @tally.money(prices))
+      }
+
       if rise > 0.0 and not rng.chance((-rise / temperature).exp()) {
         for shift in shifts { @apply(problem, Shift { ..shift, by: -shift.by }) }
+        if problem.prices is not none { @retally(problem, shifts) }
       }
     }
 
@@ -158,7 +163,12 @@ fn Walk.allows(self, problem: Problem, shift: Shift) -> Bool {
 fn Walk.apply(edit self, problem: Problem, shift: Shift) {
   @rounding[shift.segment] += shift.by
   problem.choices[shift.segment].add_to_journeys(edit @totals, shift.by)
-  problem.retally(edit @tally, problem.choices[shift.segment], @totals)
+}
+
+fn Walk.retally(edit self, problem: Problem, shifts: [Shift]) {
+  for shift in shifts {
+    problem.retally(edit @tally, problem.choices[shift.segment], @totals)
+  }
 }
 
 // How much a shift would add to the energy.
@@ -189,8 +199,7 @@ inline fn Aim.energy(self, target: Target, total: Int) -> F64 {
 }
 
 // Money is counted in signs, each with its share of a visit, so that the weights suit any prices.
-fn Aim.money_rise(self, problem: Problem, before: Money, after: Money) -> F64 {
-  prices = problem.prices else return 0.0
+fn Aim.money_rise(self, problem: Problem, prices: Prices, before: Money, after: Money) -> F64 {
   signs = problem.targets.size
   per_sign = F64(prices.charge(signs, min(signs, problem.always_visited.size)).units) / F64(signs)
   further_over = prices.over_budget(after) - prices.over_budget(before)

@@ -1,7 +1,7 @@
 // A branch-and-bound search, which either covers every rounding or reaches its limit.
 import /src/lengths { Steps }
 import ./cost { Cost, Rank, Score, Target }
-import ./problem { Candidate, Interval, Problem, fits }
+import ./problem { Candidate, Interval, Problem, Run, fits }
 import ./tally { Tally }
 
 part proofs/exact
@@ -102,8 +102,6 @@ fn Region.new(problem: Problem) -> Region {
   intervals = problem.choices.map(choice => choice.allowed)
   lows = problem.totals(intervals.map(interval => interval.low))
   highs = problem.totals(intervals.map(interval => interval.high))
-  blank = Tally(problem.posts, problem.always_visited)
-  var needs = Needs { by_all: blank, by_most_accurate: blank }
   var reaches = List<Reach>(), bound = Cost {}
   for journey, target in problem.targets {
     invariant reaches.size == journey, bound.score() == sum_of_least(reaches)
@@ -116,16 +114,33 @@ fn Region.new(problem: Problem) -> Region {
     least = target.least_cost(lows[journey], highs[journey])
     reaches.push(Reach { low: lows[journey], high: highs[journey], least })
     bound = bound.plus(least)
-    needs.update(journey, target, reaches[journey])
   }
 
-  Region { intervals, reaches, bound, needs }
+  Region { intervals, reaches, bound, needs: Needs(problem, reaches) }
 }
 
-fn Needs.update(edit self, journey: Size, target: Target, reach: Reach) {
-  @by_all.set(journey, not target.posted.any(steps => reach.low <= steps <= reach.high))
-  @by_most_accurate.set(journey, reach.least.lost == target.posted.size)
+fn Needs.new(problem: Problem, reaches: [Reach]) -> Needs {
+  blank = Tally(problem.posts, problem.always_visited)
+  var needs = Needs { by_all: blank, by_most_accurate: blank }
+  needs.update(problem, reaches, [Run { start: 0, end: reaches.size }])
+  needs
 }
+
+fn Needs.update(edit self, problem: Problem, reaches: [Reach], changed: [Run]) {
+  for run in changed {
+    for journey in run.start..run.end {
+      target = problem.targets[journey]
+      @by_all.set(journey, reaches[journey].keeps_no_sign(target))
+      @by_most_accurate.set(journey, reaches[journey].keeps_no_sign_at_best(target))
+    }
+  }
+}
+
+fn Reach.keeps_no_sign(self, target: Target) -> Bool {
+  not target.posted.any(steps => @low <= steps <= @high)
+}
+
+fn Reach.keeps_no_sign_at_best(self, target: Target) -> Bool { @least.lost == target.posted.size }
 
 // No rounding in the region has a lower rank than this.
 fn Region.least_rank(self, problem: Problem) -> Rank {
@@ -196,10 +211,13 @@ fn Region.set(edit self, problem: Problem, segment: Size, interval: Interval) {
       least = problem.targets[journey].least_cost(reach.low, reach.high)
       @bound = @bound.minus(reach.least).plus(least)
       reach.least = least
-      if problem.prices is not none { @needs.update(journey, problem.targets[journey], reach) }
     }
 
     @work += run.end - run.start
+  }
+
+  if problem.prices is not none {
+    @needs.update(problem, @reaches, problem.choices[segment].journeys)
   }
 
   prove every journey, reach in @reaches { reach.spans(problem, @intervals, journey) } by {
