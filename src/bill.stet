@@ -40,7 +40,13 @@ pub fn Bill.new(prices: Prices, jobs: [Job]) -> Bill {
   }
 
   var made_at = Map<PostId, Int>()
-  for job in jobs {
+  for at, job in jobs {
+    invariant every post: PostId {
+      made_at.has(post) == (jobs[..at].count(done => done.post == post) > 0)
+        and (made_at.get(post) else 0)
+          == jobs[..at].count(done => done.post == post and done.makes_a_sign())
+    }
+
     made_at.get_or_insert(job.post, 0) += if job.makes_a_sign() { 1 } else { 0 }
   }
 

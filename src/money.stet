@@ -12,6 +12,15 @@ pub data Prices { sign: SignPrice, visit: Amount = 0, budget: Amount? = none }
 
 pub fn Prices.with_budget(self, budget: Amount?) -> Prices { Prices { ..self, budget } }
 
+// These two are in hundredths, and are exact however large.
+pub spec fn Prices.exact_charge(self, new_signs: Int, visits: Int) -> Int {
+  @sign.units * new_signs + @visit.units * visits
+}
+
+pub spec fn Prices.exact_over_budget(self, spent: Int) -> Int {
+  if @budget is some(budget) { max(0, spent - budget.units) } else { 0 }
+}
+
 pub fn Prices.charge(self, new_signs: Int, visits: Int) -> Money {
   @sign * new_signs + @visit * visits
 }

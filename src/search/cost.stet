@@ -25,7 +25,23 @@ pub data Rank {
 
 pub Rank is Ordered
 
-// The part of a Cost that "No rounding does better" is about, in exact numbers.
+// The part of a Rank that "No rounding does better" is about, in exact numbers.
+pub spec data Standing { over_budget: Int, money: Int, score: Score }
+
+pub spec fn Rank.standing(self) -> Standing {
+  score = Score { outside: @outside, excess: @excess, lost: @lost }
+  Standing { over_budget: @over_budget.units, money: @money.units, score }
+}
+
+pub spec fn Standing.is_at_most(self, other: Standing) -> Bool {
+  if @over_budget != other.over_budget { return @over_budget < other.over_budget }
+  if @score.outside != other.score.outside { return @score.outside < other.score.outside }
+  if @score.excess != other.score.excess { return @score.excess < other.score.excess }
+  if @money != other.money { return @money < other.money }
+  @score.lost <= other.score.lost
+}
+
+// The same part of a Cost.
 pub spec data Score { outside: Int, excess: Int, lost: Int }
 
 pub spec fn Cost.score(self) -> Score { Score { outside: @outside, excess: @excess, lost: @lost } }
@@ -34,6 +50,10 @@ pub spec fn Score.is_at_most(self, other: Score) -> Bool {
   if @outside != other.outside { return @outside < other.outside }
   if @excess != other.excess { return @excess < other.excess }
   @lost <= other.lost
+}
+
+pub spec fn Score.is_as_accurate_as(self, other: Score) -> Bool {
+  @outside == other.outside and @excess == other.excess
 }
 
 pub spec fn Score.plus(self, other: Score) -> Score {

@@ -2,7 +2,7 @@
 import /src/lengths { Steps }
 import ./cost { Cost, Rank, Score, Target }
 import ./problem { Candidate, Interval, Problem, Run, fits }
-import ./tally { Tally }
+import ./tally { Tally, are_among, fewer_cost_less }
 
 part proofs/exact
 
@@ -28,13 +28,12 @@ type Branch { depth: Size, interval: Interval }
 // Replaces `best` with any better rounding that it finds. Returns true if it has shown that none is
 // better in anything but the total error.
 pub fn improve(problem: Problem, edit best: Candidate, work_limit: Int) -> Bool {
-  claim if result { problem.has_nothing_better(best.cost) }
+  claim if result { problem.has_nothing_better(best.rank(problem)) }
 
   // Settling the busiest segments first narrows the most journeys.
   order = problem.open_segments().sorted_by(segment => -problem.choices[segment].traffic())
   allowed = order.map(segment => problem.choices[segment].allowed)
   var region = Region(problem), deepest = 0
-  proof bound_holds(problem, region)
   if order.is_empty() { return best.rank(problem) <= region.least_rank(problem) }
 
   prove are_distinct(order)
@@ -44,7 +43,7 @@ pub fn improve(problem: Problem, edit best: Candidate, work_limit: Int) -> Bool 
     invariant are_shallowest_first(branches, order.size)
     invariant every rival: List<Steps> {
       if problem.allows(rival) {
-        problem.is_no_better(rival, best.cost)
+        problem.is_no_better(rival, best.rank(problem))
           or any branch in branches { branch.holds(rival, order, region.intervals) }
       }
     }
@@ -52,10 +51,9 @@ pub fn improve(problem: Problem, edit best: Candidate, work_limit: Int) -> Bool 
     if region.work > work_limit { return false }
     region.enter(problem, order, Branch { depth, interval }, deepest)
     deepest = depth
-    proof bound_holds(problem, region)
     prove every rival: List<Steps> {
       if problem.allows(rival) {
-        problem.is_no_better(rival, best.cost)
+        problem.is_no_better(rival, best.rank(problem))
           or fits(rival, region.intervals)
           or any branch in branches { branch.holds(rival, order, region.intervals) }
       }
@@ -64,7 +62,8 @@ pub fn improve(problem: Problem, edit best: Candidate, work_limit: Int) -> Bool 
     // The total error is the slowest part to settle and matters least, so it only gets some time.
     var to_beat = best.rank(problem)
     if region.work >= work_limit / 4 { to_beat.error = 0 }
-    if region.least_rank(problem) >= to_beat { continue }
+    least = region.least_rank(problem)
+    if least >= to_beat { continue }
 
     if interval.low < interval.high {
       (sooner, later) = halves(interval, best.rounding[order[depth]])
@@ -76,6 +75,7 @@ pub fn improve(problem: Problem, edit best: Candidate, work_limit: Int) -> Bool 
       for segment in order { best.rounding[segment] = region.intervals[segment].low }
       best.cost = region.bound
       best.money = region.needs.by_all.money(problem.prices)
+      if best.rank(problem) != least { panic("the bound on a single rounding is its rank") }
     }
   }
 
@@ -120,6 +120,9 @@ fn Region.new(problem: Problem) -> Region {
 }
 
 fn Needs.new(problem: Problem, reaches: [Reach]) -> Needs {
+  proved require reaches.size == problem.targets.size
+  claim result.are_up_to_date(problem, reaches)
+
   blank = Tally(problem.posts, problem.always_visited)
   var needs = Needs { by_all: blank, by_most_accurate: blank }
   needs.update(problem, reaches, [Run { start: 0, end: reaches.size }])
@@ -127,6 +130,15 @@ fn Needs.new(problem: Problem, reaches: [Reach]) -> Needs {
 }
 
 fn Needs.update(edit self, problem: Problem, reaches: [Reach], changed: [Run]) {
+  proved require @are_for(problem), reaches.size == problem.targets.size
+  claim @are_for(problem)
+  claim every journey, reach in reaches {
+    if (old self).match_reach(problem, journey, reach)
+        or changed.count(run => run.has(journey)) > 0 {
+      @match_reach(problem, journey, reach)
+    }
+  }
+
   for run in changed {
     for journey in run.start..run.end {
       target = problem.targets[journey]
@@ -142,8 +154,14 @@ fn Reach.keeps_no_sign(self, target: Target) -> Bool {
 
 fn Reach.keeps_no_sign_at_best(self, target: Target) -> Bool { @least.lost == target.posted.size }
 
-// No rounding in the region has a lower rank than this.
 fn Region.least_rank(self, problem: Problem) -> Rank {
+  proved require @is_up_to_date(problem)
+  claim every rival: List<Steps> {
+    if fits(rival, @intervals) { problem.is_no_better(rival, result) }
+  } by {
+    bounds_hold(problem, self, rival)
+  }
+
   Rank {
     ..problem.rank(@bound, @needs.by_most_accurate.money(problem.prices)),
     over_budget: problem.over_budget(@needs.by_all.money(problem.prices)),

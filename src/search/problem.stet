@@ -3,8 +3,8 @@ import /src/lengths { Steps, nearest_steps }
 import /src/money { Money, Prices }
 import /src/park { Park, PostId, Segment }
 import /src/routes { Journey, Routes }
-import ./cost { Cost, Rank, Score, Target }
-import ./tally { Tally }
+import ./cost { Cost, Rank, Score, Standing, Target }
+import ./tally { Slot, Tally, money_for }
 
 part scoring
 
@@ -15,7 +15,7 @@ pub data Problem {
   posts: List<Size>,  // Where each journey's sign goes.
   always_visited: List<Bool>,  // For each post, whether it has work whatever the rounding.
   prices: Prices?,
-}
+} where posts.size == targets.size
 
 pub data Choice { allowed: Interval, nearest: Steps, journeys: List<Run>, ends: [PostId; 2] }
 
@@ -161,6 +161,12 @@ pub fn Problem.cost(self, totals: [Int]) -> Cost {
 }
 
 pub fn Problem.tally(self, totals: [Int]) -> Tally {
+  require totals.size == @targets.size
+  claim result.is_for(@posts, @always_visited)
+  claim every journey, total in totals {
+    result.slots[journey].is_new == (@targets[journey].posted.count_of(total) == 0)
+  }
+
   var tally = Tally(@posts, @always_visited)
   for journey, total in totals { tally.set(journey, not @targets[journey].posted.has(total)) }
 
@@ -189,9 +195,13 @@ pub fn Candidate.rank(self, problem: Problem) -> Rank { problem.rank(@cost, @mon
 
 pub fn Problem.candidate(self, take rounding: List<Steps>) -> Candidate {
   claim result.rounding == rounding, result.cost.score() == @score(rounding, @targets.size)
+  claim result.money.units == @money(rounding)
 
   totals = @totals(rounding)
-  Candidate { rounding, cost: @cost(totals), money: @tally(totals).money(@prices) }
+  tally = @tally(totals)
+  prove tally.slots == @slots(rounding)
+  proof tally.has_the_money(@posts, @always_visited, @prices)
+  Candidate { rounding, cost: @cost(totals), money: tally.money(@prices) }
 }
 
 // Whether a candidate's lengths are allowed, and its cost and money are what they come to.
@@ -199,6 +209,7 @@ pub fn Problem.confirms(self, candidate: Candidate) -> Bool {
   claim if result {
     @allows(candidate.rounding)
       and candidate.cost.score() == @score(candidate.rounding, @targets.size)
+      and candidate.money.units == @money(candidate.rounding)
   }
 
   if candidate.rounding.size != @choices.size { return false }

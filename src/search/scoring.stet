@@ -37,20 +37,40 @@ pub spec fn Problem.allows(self, rounding: [Steps]) -> Bool {
     and every segment, steps in rounding { @choices[segment].allowed.has(steps) }
 }
 
-pub spec fn Problem.is_no_better(self, rounding: [Steps], cost: Cost) -> Bool {
-  cost.score().is_at_most(@score(rounding, @targets.size))
+// A journey gets a new sign unless one that's up shows its total.
+pub spec fn Problem.slots(self, rounding: [Steps]) -> [Slot] {
+  range_list(0, @targets.size).map(journey => Slot {
+    post: @posts[journey],
+    is_new: @targets[journey].posted.count_of(@total(rounding, journey, @choices.size)) == 0,
+  })
 }
 
-pub spec fn Problem.has_nothing_better(self, cost: Cost) -> Bool {
+pub spec fn Problem.money(self, rounding: [Steps]) -> Int {
+  money_for(@slots(rounding), @always_visited, @prices)
+}
+
+pub spec fn Problem.standing(self, rounding: [Steps]) -> Standing {
+  money = @money(rounding)
+  over_budget = if @prices is some(prices) { prices.exact_over_budget(money) } else { 0 }
+  Standing { over_budget, money, score: @score(rounding, @targets.size) }
+}
+
+pub spec fn Problem.is_no_better(self, rounding: [Steps], rank: Rank) -> Bool {
+  rank.standing().is_at_most(@standing(rounding))
+}
+
+pub spec fn Problem.has_nothing_better(self, rank: Rank) -> Bool {
   every rival: List<Steps> {
-    if @allows(rival) { @is_no_better(rival, cost) }
+    if @allows(rival) { @is_no_better(rival, rank) }
   }
+}
+
+pub spec fn Problem.is_as_good(self, rounding: [Steps], rival: [Steps]) -> Bool {
+  @standing(rounding).is_at_most(@standing(rival))
 }
 
 pub spec fn Problem.cannot_beat(self, rounding: [Steps]) -> Bool {
   every rival: List<Steps> {
-    if @allows(rival) {
-      @score(rounding, @targets.size).is_at_most(@score(rival, @targets.size))
-    }
+    if @allows(rival) { @is_as_good(rounding, rival) }
   }
 }

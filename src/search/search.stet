@@ -10,6 +10,8 @@ import ./exact
 import ./polish
 import ./problem { Candidate, Problem }
 
+part proofs/search
+
 // A multiple of the usual limits. They count work and not time, so that a park gets the same
 // plan on every run.
 pub type Effort = Int where 1 <= it <= 1_000_000
@@ -36,12 +38,17 @@ pub fn find_rounding(
   claim Problem(park, routes).allows(result.rounding)
   claim if result.is_best { Problem(park, routes).cannot_beat(result.rounding) }
 
-  search_at_prices(Problem(park, routes), park.prices, routes, Limits { effort, exact_limit })
+  problem = Problem(park, routes)
+  prove identical(problem.at(problem.prices), problem)
+  search_at_prices(problem, problem.prices, routes, Limits { effort, exact_limit })
 }
 
 // A search can miss what another found. So this first makes the plans that the park gets without
 // its price line and without its budget line, and each later search starts from those.
 fn search_at_prices(problem: Problem, prices: Prices?, routes: Routes, limits: Limits) -> Outcome {
+  claim problem.at(prices).allows(result.rounding)
+  claim if result.is_best { problem.at(prices).cannot_beat(result.rounding) }
+
   plain = search(problem.at(none), routes, [], limits)
   given = prices else return plain
 
@@ -54,11 +61,13 @@ fn search_at_prices(problem: Problem, prices: Prices?, routes: Routes, limits: L
 
   priced = search(problem.at(given.with_budget(none)), routes, [plain], later)
   budget = given.budget else return priced
+  proof same_score_and_money(problem.at(given), problem.at(given.with_budget(none)))
   if priced.is_best and priced.money <= budget { return priced }
 
   // This is the same plan whatever the budget. No cheaper one is ever quoted, even if the last
   // search stumbles on one, since a budget equal to that quote wouldn't be met.
   cheapest = search(problem.at(given.with_budget(0)), routes, [plain, priced], later)
+  proof same_score_and_money(problem.at(given), problem.at(given.with_budget(0)))
   if cheapest.money >= budget { return cheapest }
 
   earlier = [plain, priced, cheapest]
@@ -68,6 +77,8 @@ fn search_at_prices(problem: Problem, prices: Prices?, routes: Routes, limits: L
 }
 
 fn best_of(problem: Problem, outcomes: [Outcome]) -> Candidate {
+  claim any outcome in outcomes { outcome.rounding == result.rounding }
+
   outcomes
       .map(outcome => problem.candidate(outcome.rounding))
       .min_by(candidate => candidate.rank(problem))
@@ -75,6 +86,9 @@ fn best_of(problem: Problem, outcomes: [Outcome]) -> Candidate {
 }
 
 fn search(problem: Problem, routes: Routes, earlier: [Outcome], limits: Limits) -> Outcome {
+  claim problem.allows(result.rounding), result.money.units == problem.money(result.rounding)
+  claim if result.is_best { problem.cannot_beat(result.rounding) }
+
   Limits { effort, exact_limit } = limits
   as_signed = problem.as_signed(routes)
   var starts: List<Candidate> = [as_signed, problem.by_running_totals(routes)]
@@ -88,7 +102,7 @@ fn search(problem: Problem, routes: Routes, earlier: [Outcome], limits: Limits) 
   // Some parks need more attempts and others a slower one, so each takes twice as long as the last.
   var spent = 0, is_best = false
   while spent < effort and not is_best {
-    invariant if is_best { problem.has_nothing_better(best.cost) }
+    invariant if is_best { problem.has_nothing_better(best.rank(problem)) }
 
     patience = min(spent + 1, effort - spent)
     anneal.improve(problem, as_signed.rounding, edit best, patience, edit rng)

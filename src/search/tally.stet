@@ -1,6 +1,8 @@
 // Counts the new signs and the visits that a rounding needs, as the search changes it.
 import /src/money { Money, Prices }
 
+part proofs/tally
+
 pub type Tally {
   pub readonly slots: List<Slot>,  // One for each journey.
   pub readonly stops: List<Stop>,  // One for each post.
@@ -20,14 +22,50 @@ pub data Stop { is_always_visited: Bool, new_signs: Int }
 
 pub fn Stop.is_visited(self) -> Bool { @is_always_visited or @new_signs > 0 }
 
+// How many of the first `count` posts are visited.
+pub spec fn visits_for(slots: [Slot], always_visited: [Bool], count: Int) -> Int {
+  claim result >= 0
+  decreases count
+
+  if not 0 < count <= always_visited.size { return 0 }
+  post = count - 1
+  is_visited = always_visited[post] or slots.count(slot => slot.is_new and slot.post == post) > 0
+  visits_for(slots, always_visited, post) + if is_visited { 1 } else { 0 }
+}
+
+pub spec fn money_for(slots: [Slot], always_visited: [Bool], prices: Prices?) -> Int {
+  opaque
+
+  claim result >= 0, if prices is none { result == 0 }
+
+  given = prices else return 0
+  visits = visits_for(slots, always_visited, always_visited.size)
+  given.exact_charge(slots.count(slot => slot.is_new), visits)
+}
+
+pub spec fn Tally.is_for(self, posts: [Size], always_visited: [Bool]) -> Bool {
+  @slots.size == posts.size
+    and @stops.size == always_visited.size
+    and (every journey, slot in @slots { slot.post == posts[journey] })
+    and every post, stop in @stops { stop.is_always_visited == always_visited[post] }
+}
+
 // At first, no sign is new. `posts` has each journey's post.
 pub fn Tally.new(posts: [Size], always_visited: [Bool]) -> Tally {
+  claim result.is_for(posts, always_visited)
+
   slots = posts.map(post => Slot { post, is_new: false })
   stops = always_visited.map(is_always_visited => Stop { is_always_visited, new_signs: 0 })
   Tally { slots, stops, new_signs: 0, visits: stops.count(stop => stop.is_visited()) }
 }
 
 pub fn Tally.set(edit self, journey: Size, is_new: Bool) {
+  claim @slots == (old @slots).with_item_at(journey, Slot { ..(old @slots)[journey], is_new })
+  claim @stops.size == (old @stops).size
+  claim every post, stop in @stops {
+    stop.is_always_visited == (old @stops)[post].is_always_visited
+  }
+
   edit slot = @slots[journey]
   if slot.is_new == is_new { return }
   slot.is_new = is_new

@@ -15,6 +15,7 @@ spec fn Reach.spans(self, problem: Problem, intervals: [Interval], journey: Int)
 spec fn Reach.has_moved(self, earlier: Reach, from: Interval, to: Interval, times: Int) -> Bool {
   @low == earlier.low + times * (to.low - from.low)
     and @high == earlier.high + times * (to.high - from.high)
+    and (times > 0 or @least == earlier.least)
 }
 
 spec fn sum_of_least(reaches: [Reach]) -> Score {
@@ -33,9 +34,27 @@ spec fn Region.has_true_bounds(self, problem: Problem) -> Bool {
     }
 }
 
+spec fn Needs.are_for(self, problem: Problem) -> Bool {
+  @by_all.is_for(problem.posts, problem.always_visited)
+    and @by_most_accurate.is_for(problem.posts, problem.always_visited)
+}
+
+spec fn Needs.match_reach(self, problem: Problem, journey: Int, reach: Reach) -> Bool {
+  target = problem.targets.get(journey) else return false
+  by_all = @by_all.slots.get(journey) else return false
+  by_most_accurate = @by_most_accurate.slots.get(journey) else return false
+  (not by_all.is_new or every steps in target.posted { not reach.low <= steps <= reach.high })
+    and (not by_most_accurate.is_new or reach.least.lost == target.posted.size)
+}
+
+spec fn Needs.are_up_to_date(self, problem: Problem, reaches: [Reach]) -> Bool {
+  @are_for(problem) and every journey, reach in reaches { @match_reach(problem, journey, reach) }
+}
+
 spec fn Region.is_up_to_date(self, problem: Problem) -> Bool {
   @intervals.size == problem.choices.size
     and @has_true_bounds(problem)
+    and (problem.prices is none or @needs.are_up_to_date(problem, @reaches))
     and every journey, reach in @reaches { reach.spans(problem, @intervals, journey) }
 }
 
@@ -114,23 +133,71 @@ proof fn first_bounds_hold(problem: Problem, region: Region, rounding: [Steps], 
     fits(rounding, region.intervals),
     count <= problem.targets.size
   claim sum_of_least(region.reaches[..count]).is_at_most(problem.score(rounding, count))
+
+  // To be as accurate as the bound, a rounding has to be as accurate on every journey.
+  claim if sum_of_least(region.reaches[..count]).is_as_accurate_as(problem.score(rounding, count)) {
+    every journey in 0..count {
+      region.reaches[journey].least.lost
+        <= problem.targets[journey].score(problem.total(rounding, journey, rounding.size)).lost
+    }
+  }
+
   decreases count
 
   if count > 0 {
     first_bounds_hold(problem, region, rounding, count - 1)
-    total_grows(problem, lows_of(region.intervals), rounding, count - 1, rounding.size)
-    total_grows(problem, rounding, highs_of(region.intervals), count - 1, rounding.size)
+    total_is_in_reach(problem, region, rounding, count - 1)
     prove region.reaches[count - 1].least.score().is_at_most(
       problem.targets[count - 1].score(problem.total(rounding, count - 1, rounding.size))
     )
   }
 }
 
-proof fn bound_holds(problem: Problem, region: Region) {
-  require region.is_up_to_date(problem)
-  claim every rival: List<Steps> {
-    if fits(rival, region.intervals) { problem.is_no_better(rival, region.bound) }
-  } by {
-    first_bounds_hold(problem, region, rival, problem.targets.size)
+proof fn total_is_in_reach(problem: Problem, region: Region, rounding: [Steps], journey: Size) {
+  require region.is_up_to_date(problem),
+    fits(rounding, region.intervals),
+    journey < problem.targets.size
+  claim region.reaches[journey].low
+    <= problem.total(rounding, journey, rounding.size)
+    <= region.reaches[journey].high
+
+  total_grows(problem, lows_of(region.intervals), rounding, journey, rounding.size)
+  total_grows(problem, rounding, highs_of(region.intervals), journey, rounding.size)
+}
+
+proof fn bounds_hold(problem: Problem, region: Region, rival: [Steps]) {
+  require region.is_up_to_date(problem), fits(rival, region.intervals)
+  claim region.bound.score().is_at_most(problem.score(rival, problem.targets.size))
+  claim costs_at_most(region.needs.by_all, problem, rival)
+  claim if region.bound.score().is_as_accurate_as(problem.score(rival, problem.targets.size)) {
+    costs_at_most(region.needs.by_most_accurate, problem, rival)
   }
+
+  first_bounds_hold(problem, region, rival, problem.targets.size)
+  if problem.prices is not none {
+    prove every journey, slot in region.needs.by_all.slots {
+      if slot.is_new { problem.slots(rival)[journey] == slot }
+    } by {
+      total_is_in_reach(problem, region, rival, journey)
+    }
+
+    needed_signs_are_paid_for(region.needs.by_all, problem, rival)
+    if region.bound.score().is_as_accurate_as(problem.score(rival, problem.targets.size)) {
+      needed_signs_are_paid_for(region.needs.by_most_accurate, problem, rival)
+    }
+  }
+}
+
+spec fn costs_at_most(tally: Tally, problem: Problem, rounding: [Steps]) -> Bool {
+  prices = problem.prices else return true
+  prices.exact_charge(tally.new_signs, tally.visits) <= problem.money(rounding)
+}
+
+proof fn needed_signs_are_paid_for(tally: Tally, problem: Problem, rounding: [Steps]) {
+  require tally.is_for(problem.posts, problem.always_visited),
+    are_among(tally.slots, problem.slots(rounding))
+  claim costs_at_most(tally, problem, rounding)
+
+  tally.has_the_money(problem.posts, problem.always_visited, problem.prices)
+  fewer_cost_less(tally.slots, problem.slots(rounding), problem.always_visited, problem.prices)
 }
