@@ -29,6 +29,7 @@ type Branch { depth: Size, interval: Interval }
 // better in anything but the total error.
 pub fn improve(problem: Problem, edit best: Candidate, work_limit: Int) -> Bool {
   claim if result { problem.has_nothing_better(best.rank(problem)) }
+  claim best.rank(problem).standing().is_at_most((old best).rank(problem).standing())
 
   // Settling the busiest segments first narrows the most journeys.
   order = problem.open_segments().sorted_by(segment => -problem.choices[segment].traffic())
@@ -40,6 +41,7 @@ pub fn improve(problem: Problem, edit best: Candidate, work_limit: Int) -> Bool 
   var branches: List<Branch> = [Branch { depth: 0, interval: allowed[0] }]
   while branches.pop() is some(Branch { depth, interval }) {
     invariant region.is_up_to_date(problem), region.is_open_after(problem, order, deepest)
+    invariant best.rank(problem).standing().is_at_most((old best).rank(problem).standing())
     invariant are_shallowest_first(branches, order.size)
     invariant every rival: List<Steps> {
       if problem.allows(rival) {

@@ -241,6 +241,9 @@ pub fn Problem.by_running_totals(self, routes: Routes) -> Candidate {
 // Gives each segment the length that the signs at its ends most often give it. In a park that's
 // fully signed by an earlier plan, that's the plan itself, which a search might not find again.
 pub fn Problem.as_signed(self, routes: Routes) -> Candidate {
+  claim result.cost.score() == @score(result.rounding, @targets.size)
+  claim result.money.units == @money(result.rounding)
+
   @candidate(@choices.map(choice => {
     var votes = Map<Steps, Int>()
     for run in choice.journeys {

@@ -2,7 +2,7 @@
 // search then tries to beat, or to show is the best. What each of them finds is polished.
 import random
 import /src/lengths { Steps }
-import /src/money { Money, Prices }
+import /src/money { Amount, Money, Prices }
 import /src/park { Park }
 import /src/routes { Routes }
 import ./anneal
@@ -10,7 +10,7 @@ import ./exact
 import ./polish
 import ./problem { Candidate, Problem }
 
-part proofs/search
+part promises, proofs/search
 
 // A multiple of the usual limits. They count work and not time, so that a park gets the same
 // plan on every run.
@@ -26,7 +26,7 @@ fn Outcome.new(best: Candidate, is_best: Bool) -> Outcome {
   Outcome { rounding: best.rounding, money: best.money, is_best }
 }
 
-type Limits { effort: Effort, exact_limit: Int }
+pub data Limits { effort: Effort, exact_limit: Int }
 
 // Tests pass a small `exact_limit`, to have the search give up on a small park.
 pub fn find_rounding(
@@ -47,6 +47,7 @@ pub fn find_rounding(
 // its price line and without its budget line, and each later search starts from those.
 fn search_at_prices(problem: Problem, prices: Prices?, routes: Routes, limits: Limits) -> Outcome {
   claim problem.at(prices).allows(result.rounding)
+  claim result.money.units == problem.at(prices).money(result.rounding)
   claim if result.is_best { problem.at(prices).cannot_beat(result.rounding) }
 
   plain = search(problem.at(none), routes, [], limits)
@@ -78,6 +79,9 @@ fn search_at_prices(problem: Problem, prices: Prices?, routes: Routes, limits: L
 
 fn best_of(problem: Problem, outcomes: [Outcome]) -> Candidate {
   claim any outcome in outcomes { outcome.rounding == result.rounding }
+  claim every outcome in outcomes { problem.is_no_better(outcome.rounding, result.rank(problem)) }
+  claim result.money.units == problem.money(result.rounding)
+  claim result.rank(problem).standing() == problem.standing(result.rounding)
 
   outcomes
       .map(outcome => problem.candidate(outcome.rounding))
@@ -88,6 +92,8 @@ fn best_of(problem: Problem, outcomes: [Outcome]) -> Candidate {
 fn search(problem: Problem, routes: Routes, earlier: [Outcome], limits: Limits) -> Outcome {
   claim problem.allows(result.rounding), result.money.units == problem.money(result.rounding)
   claim if result.is_best { problem.cannot_beat(result.rounding) }
+  claim every outcome in earlier { problem.is_as_good(result.rounding, outcome.rounding) }
+  claim problem.is_as_good(result.rounding, problem.as_signed(routes).rounding)
 
   Limits { effort, exact_limit } = limits
   as_signed = problem.as_signed(routes)
@@ -95,14 +101,18 @@ fn search(problem: Problem, routes: Routes, earlier: [Outcome], limits: Limits) 
   if not earlier.is_empty() { starts.push(best_of(problem, earlier)) }
 
   var best = problem.nearest(), rng = random.new(1)
-  for start in starts {
+  for at, start in starts {
+    invariant every seen in starts[..at] { best.rank(problem) <= seen.rank(problem) }
+
     if start.rank(problem) < best.rank(problem) { best = copy start }
   }
 
   // Some parks need more attempts and others a slower one, so each takes twice as long as the last.
+  spec at_first = best.rank(problem).standing()
   var spent = 0, is_best = false
   while spent < effort and not is_best {
     invariant if is_best { problem.has_nothing_better(best.rank(problem)) }
+    invariant best.rank(problem).standing().is_at_most(at_first)
 
     patience = min(spent + 1, effort - spent)
     anneal.improve(problem, as_signed.rounding, edit best, patience, edit rng)

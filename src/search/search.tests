@@ -1,7 +1,9 @@
 import /src/lengths { Length }
 import /src/money { Money, Prices }
 import /src/park { PostId }
-import /src/sample_parks { park_of, random_park, random_priced_park }
+import /src/plan { Plan }
+import /src/replacements { Replacements }
+import /src/sample_parks { park_of, planned_signs, random_park, random_priced_park }
 
 fn rounding_of(lines: Str) -> List<Steps> {
   park = park_of(lines)
@@ -254,4 +256,28 @@ test "a problem prices roundings as the model does" (seed: u32) {
     (over_budget, _, _, money, _) = priced_score(park, routes, candidate.rounding)
     expect candidate.rank(problem).over_budget == over_budget and candidate.money == money
   }
+}
+
+test "once any plan is up, a budget of 0 changes nothing" (seed: u32) {
+  var park = random_park(seed, 8), rng = random.new(seed)
+  first_routes = Routes(park)
+  lengths = park.segments.map(segment => lengths_for(park, segment.measured))
+  rounding = lengths.map(choices => choices[rng.below(choices.size)])
+  park.signs = planned_signs(first_routes, Plan(park, first_routes, rounding))
+  rng.shuffle(edit park.signs)
+  park.prices = Prices { sign: 0.01, budget: 0 }
+
+  // The exact search gets no time, as it would be no help on a large park.
+  routes = Routes(park)
+  outcome = find_rounding(park, routes, Effort(rng.between(1, 2)), exact_limit: 0)
+  work = Replacements(park, routes, Plan(park, routes, outcome.rounding))
+  expect work.jobs(park, routes).is_empty()
+}
+
+// The proofs that compare two runs take both to have the same routes and the same Problem.
+test "the price and budget lines change nothing else that the search is given" (seed: u32) {
+  park = random_priced_park(seed, 30)
+  unpriced = Park { ..park, prices: none }
+  expect Routes(park).journeys == Routes(unpriced).journeys
+  expect Problem(park, Routes(park)) == Problem(unpriced, Routes(unpriced)).at(park.prices)
 }
