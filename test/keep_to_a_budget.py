@@ -1,5 +1,6 @@
 #!/usr/bin/env python3
-"""Adds a price and then budgets to parks that are too large for the search to settle.
+"""Adds a price and then budgets to parks that are too large for the search to settle, and to
+small ones that it has to.
 
 Each plan is priced from its printed replacement list, as a ranger would check a quote.
 """
@@ -35,6 +36,7 @@ class Quote:
         lines = lines + [f"price {SIGN}, visit {VISIT}"] * has_price
         code, report = run(lines + [f"budget {budget}"] * (budget is not None))
         self.signs, self.inaccuracy = read_signs(report), inaccuracy(report)
+        self.is_best = report["SUMMARY"][-1] == ["No rounding does better."]
         jobs, made = report["REPLACEMENT LIST"][1:], {}
         for post, work, *_ in jobs:
             made[post] = made.get(post, 0) + (work != "remove")
@@ -78,5 +80,13 @@ def check(park):
     assert later.cost == 0 and later.signs == quote.signs
 
 
+def check_settled(seed):
+    lines = sum(make_park(seed, 5, 5, wear=0.1), [])
+    priced, cheapest = Quote(lines), Quote(lines, budget=0)
+    between = Quote(lines, budget=(priced.cost + cheapest.cost) // 2)
+    assert priced.is_best and cheapest.is_best and between.is_best
+
+
 with ThreadPoolExecutor(2) as pool:
     list(pool.map(check, [make_park(1, 9, 4, wear=0), make_park(2, 9, 4, wear=0.1)]))
+    list(pool.map(check_settled, range(6)))

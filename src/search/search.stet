@@ -18,6 +18,7 @@ pub type Effort = Int where 1 <= it <= 1_000_000
 
 const polish_limit = 100_000_000
 const usual_exact_limit = 40_000_000
+const most_segments_when_small = 80
 
 // If `is_best`, no rounding is better in anything but the total error.
 pub data Outcome { rounding: List<Steps>, money: Money, is_best: Bool }
@@ -53,13 +54,7 @@ fn search_at_prices(problem: Problem, prices: Prices?, routes: Routes, limits: L
   plain = search(problem.at(none), routes, [], limits)
   given = prices else return plain
 
-  // Money seldom makes a park easier to settle, so little time goes on one that wasn't settled.
-  later = if plain.is_best {
-    limits
-  } else {
-    Limits { ..limits, exact_limit: limits.exact_limit / 8 }
-  }
-
+  later = limits.for_later_searches(problem, plain)
   priced = search(problem.at(given.with_budget(none)), routes, [plain], later)
   budget = given.budget else return priced
   proof same_score_and_money(problem.at(given), problem.at(given.with_budget(none)))
@@ -77,16 +72,21 @@ fn search_at_prices(problem: Problem, prices: Prices?, routes: Routes, limits: L
   Outcome(best_of(problem.at(given), earlier), is_best: false)
 }
 
+// Up to three searches follow the first, and together they should take about twice as long as it.
+// So they only get the whole limit on a small park, which they're likely to settle.
+fn Limits.for_later_searches(self, problem: Problem, first: Outcome) -> Limits {
+  if first.is_best and problem.choices.size <= most_segments_when_small { return self }
+  Limits { ..self, exact_limit: @exact_limit / 8 }
+}
+
 fn best_of(problem: Problem, outcomes: [Outcome]) -> Candidate {
   claim any outcome in outcomes { outcome.rounding == result.rounding }
   claim every outcome in outcomes { problem.is_no_better(outcome.rounding, result.rank(problem)) }
   claim result.money.units == problem.money(result.rounding)
   claim result.rank(problem).standing() == problem.standing(result.rounding)
 
-  outcomes
-      .map(outcome => problem.candidate(outcome.rounding))
-      .min_by(candidate => candidate.rank(problem))
-    else panic("there's an outcome")
+  candidates = outcomes.map(outcome => problem.candidate(outcome.rounding))
+  candidates.min_by(candidate => candidate.rank(problem)) else panic("there's an outcome")
 }
 
 fn search(problem: Problem, routes: Routes, earlier: [Outcome], limits: Limits) -> Outcome {
