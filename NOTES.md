@@ -1,7 +1,11 @@
 # Notes
 
 ## Open questions
-None.
+- A plan can show a distance above 400,000, which a sign line can't give. So such a plan can't be
+  entered again, as rule 11 needs: the file is refused. Should sign lines allow more?
+- Does "a budget equal to the cost that I was just quoted is always met" cover a quote made under
+  another budget? It's taken to. To keep that true, a plan is passed over if it happens to undercut
+  the cheapest that a budget of 0 finds, which can only be when that search isn't settled.
 
 ## Rules that must always hold
 1. As I follow the signs to a place, the distance falls at each post by exactly the rounded length

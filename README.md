@@ -20,7 +20,8 @@ of the signs to replace, remove and add:
       Trailhead says Summit 3.0 mi, but further on Footbridge says Summit 3.0 mi.
 
 Any signs left outside the permitted error are listed right after the summary, and the exit code is
-then 1. It's 2 for bad input, and 3 if the report couldn't be written.
+then 1. It's 2 for bad input, and 3 if the report couldn't be written. It's 4 if the plan is over the
+budget, even if signs are outside too.
 
 ## The park file
 Name the file, or pass it on standard input. Its lines may come in any order.
@@ -33,6 +34,8 @@ Name the file, or pass it on standard input. Its lines may come in any order.
     destination Summit               # Shown on every post.
     destination Gate, from Summit    # Shown along the routes from the posts listed.
     sign Gate, Summit, 3, via Fork   # The post Gate says "Summit 3" today.
+    price 40, visit 120              # Optional: what a new sign and a visit to a post cost.
+    budget 2000                      # Optional: the most to spend. It needs a price.
 
 A tolerance is a length, a percentage of the measured distance, or both, and then the larger counts.
 Numbers may have four decimal places, and go up to 400,000. Names can't contain commas. Their case
@@ -47,19 +50,38 @@ Posts aren't declared, so a misspelled name in a segment makes a new post. The r
 post that the file names only once, under NAMES USED ONLY ONCE. A true dead end may be there too, so
 the list changes neither the plan nor the exit code. A slip made twice isn't caught.
 
+## Prices and budgets
+Each sign that's replaced or added costs the price. Each post on the replacement list costs one
+visit, even for a removal alone, and visits are free if `, visit …` is left out. Amounts go from 0
+to 100000000, with at most two decimals and no commas, and a sign's price is above 0. The summary
+then gives the cost, and a last section, COST BY POST, breaks it down:
+
+    Cost 1,242.50, for 1 new sign and 2 visits.
+    Over the budget of 1,000.00 by 242.50.
+
+Money never buys half a plan. If nothing found fits the budget, the cheapest plan found is printed
+whole. Once a plan is up and its signs are entered with their arrows, `budget 0` keeps it as it is.
+
+At the same effort, adding either line never gives a worse plan, by 1 to 4 below, and a budget equal
+to any cost that you were quoted is met. On a park that the search can't settle, a larger budget may
+happen to get a less accurate plan than a smaller one.
+
 ## How the rounding is chosen
 Routes are the shortest as measured. A segment may be rounded up or down, or further if it stays
 within the permitted error, but never to zero. Among those roundings, the search wants, in order:
 
-1. the fewest signs outside the permitted error, and then the fewest whole steps outside it
-2. the most existing signs kept
-3. the least error, added up over all the signs
+1. the least amount over the budget, if there is one
+2. the fewest signs outside the permitted error, and then the fewest whole steps outside it
+3. the lowest cost, if there's a price
+4. the most existing signs kept
+5. the least error, added up over all the signs
 
-"No rounding does better" means that the search settled 1 and 2 for these routes, as it usually does
+"No rounding does better" means that the search settled 1 to 4 for these routes, as it usually does
 with up to about 30 posts. Otherwise the report says that this is the best found, and `--effort 10`
 searches up to ten times as long. That's worth doing before you order signs for a large park, since
-a later run that finds a more accurate rounding will ask to replace new signs too. At the usual
-effort, 1,000 signs take 2 to 7 seconds, and 27,000 take up to about 20.
+a later run that finds a more accurate rounding will ask to replace new signs too, as far as any
+budget allows. At the usual effort, 1,000 signs take 2 to 7 seconds, and 27,000 take up to about 20.
+A price makes that up to twice as long, and with a budget too it's about three times.
 
 ## What's proved, and what's only tested
 Most proofs begin with the park as it was read, and end with the plan and the replacement list
@@ -78,19 +100,30 @@ before they're printed. They cover runs that finish. These hold whatever roundin
 - An existing sign is kept exactly when the plan has a sign with its post, destination, distance and
   arrow. If it has no `via`, its arrow is assumed to be right. Every other sign of the plan is made
   once, and nothing else is. A replacement has the old sign's post and destination.
+- The cost is the price of each row of the replacement list that makes a sign, plus one visit for
+  each post on it, and so is each post's share. The amount over the budget is exact. Laying the work
+  out as rows, and the exit code, are only tested.
 
 Two things are proved of any file that's accepted:
 - If a sign has no `via`, all the shortest routes to its destination leave its post by one segment.
 - Once the lines are split at their commas, no destination or post after `from` is dropped, nor any
   sign's post. Splitting them, and which spellings are one name, are only tested.
 
-When the search says that no rounding does better, it's proved that none beats it on 1 and 2 above.
-That proof is about the search's own table of the park: each segment's allowed lengths, the signs
-that depend on it, and what each should show. Building that table is only tested.
+When the search says that no rounding does better, it's proved that none beats it on 1 to 4 above.
+These are proved too, whether it settles the park or not, at any one effort:
+- Adding the price line, the budget line or both never gives a plan that's worse on 1 to 4.
+- A budget that covers a quoted cost is met, whether the quote had another budget or none.
+- With a budget of 0, the plan costs no more than the rounding that's read from the existing signs.
+  That this is the plan that was put up, so that nothing changes, is only tested.
+
+Those proofs are about the search's own table of the park: each segment's allowed lengths, the signs
+that depend on it, what each should show, and which posts need a visit. It's only tested that the
+table is built rightly, that it's the same whatever the prices, and that its cost is the report's.
 
 These are checked on every run, which stops with a panic if one fails:
 - The chosen rounding has only allowed lengths, and scores what the search says. The proof of "No
   rounding does better" relies on this.
+- When the search has narrowed down to one rounding, its estimate is that rounding's score.
 - No post gets two signs for one destination, or one for itself.
 - If one end of a segment has a route to a destination, so has the other.
 - When a route is changed so that the way back matches, each new way is a shortest one.
@@ -103,14 +136,17 @@ These are only tested:
 - How ties between routes are settled. On grids of 16 posts with two destinations, no route turns
   fewer arrows. With up to six, part of a plan's arrows have to be followed in full.
 - The search's table scores roundings as a plain model does, on parks of up to 30 posts. The whole
-  search is compared with that model's best on parks of up to 9.
+  search is compared with that model's best on parks of up to 9, or up to 4 with prices. Six
+  priced parks of 25 posts have to be settled, with and without budgets.
 - How good the answer is when the search gives up. On four parks of 100 to 324 posts that are built
   around a known good rounding, the usual effort has to do as well as that, and on the largest
   `--effort 3` has to save more signs. On four trails of 1,500 to 4,000 posts with no old signs,
-  none may be left outside. Other parks may do worse, above all larger ones.
+  none may be left outside. Other parks may do worse, above all larger ones. On one park of 81
+  posts, three budgets have to buy all the accuracy that they can.
 - The contradictions, which are compared with a model. Wherever two routes' signs give a stretch
   different lengths, a contradiction on that stretch has to be named.
 - The reason that's given for each replacement, reading the file and printing the report. A script
   walks the printed signs of parks of up to 900 posts. It also works through the printed replacement
   list, which on parks of 64 posts starts from missing, wrong, doubled and turned signs. Another
-  checks that each of 6,000 starts is printed, with its sign or as having no route.
+  checks that each of 6,000 starts is printed, with its sign or as having no route. A third prices
+  the printed replacement lists of parks of 81 posts, and checks the cost lines and the exit code.
