@@ -199,7 +199,6 @@ pub fn Problem.candidate(self, take rounding: List<Steps>) -> Candidate {
 
   totals = @totals(rounding)
   tally = @tally(totals)
-  prove tally.slots == @slots(rounding)
   proof tally.has_the_money(@posts, @always_visited, @prices)
   Candidate { rounding, cost: @cost(totals), money: tally.money(@prices) }
 }

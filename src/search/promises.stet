@@ -55,6 +55,4 @@ pub proof fn a_standing_plan_is_free(
   claim if search_at_prices(problem, prices, routes, limits) returns plan {
     if problem.at(prices).as_signed(routes) returns standing { plan.money <= standing.money }
   }
-
-  same_score_and_money(problem.at(prices), problem.at(prices.with_budget(none)))
 }

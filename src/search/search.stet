@@ -40,7 +40,6 @@ pub fn find_rounding(
   claim if result.is_best { Problem(park, routes).cannot_beat(result.rounding) }
 
   problem = Problem(park, routes)
-  prove identical(problem.at(problem.prices), problem)
   search_at_prices(problem, problem.prices, routes, Limits { effort, exact_limit })
 }
 

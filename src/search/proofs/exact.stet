@@ -113,21 +113,6 @@ proof fn total_after_change(
   }
 }
 
-proof fn total_grows(
-  problem: Problem,
-  shorter: [Steps],
-  longer: [Steps],
-  journey: Int,
-  count: Size,
-) {
-  require shorter.size == problem.choices.size, longer.size == shorter.size, count <= shorter.size
-  require every segment, steps in shorter { steps <= longer[segment] }
-  claim problem.total(shorter, journey, count) <= problem.total(longer, journey, count)
-  decreases count
-
-  if count > 0 { total_grows(problem, shorter, longer, journey, count - 1) }
-}
-
 proof fn first_bounds_hold(problem: Problem, region: Region, rounding: [Steps], count: Size) {
   require region.is_up_to_date(problem),
     fits(rounding, region.intervals),
@@ -160,9 +145,6 @@ proof fn total_is_in_reach(problem: Problem, region: Region, rounding: [Steps], 
   claim region.reaches[journey].low
     <= problem.total(rounding, journey, rounding.size)
     <= region.reaches[journey].high
-
-  total_grows(problem, lows_of(region.intervals), rounding, journey, rounding.size)
-  total_grows(problem, rounding, highs_of(region.intervals), journey, rounding.size)
 }
 
 proof fn bounds_hold(problem: Problem, region: Region, rival: [Steps]) {
@@ -181,6 +163,8 @@ proof fn bounds_hold(problem: Problem, region: Region, rival: [Steps]) {
       total_is_in_reach(problem, region, rival, journey)
     }
 
+    // The first tally bounds the amount over the budget. The second bounds the cost, which only
+    // matters between roundings that are equally accurate.
     needed_signs_are_paid_for(region.needs.by_all, problem, rival)
     if region.bound.score().is_as_accurate_as(problem.score(rival, problem.targets.size)) {
       needed_signs_are_paid_for(region.needs.by_most_accurate, problem, rival)
@@ -198,6 +182,5 @@ proof fn needed_signs_are_paid_for(tally: Tally, problem: Problem, rounding: [St
     are_among(tally.slots, problem.slots(rounding))
   claim costs_at_most(tally, problem, rounding)
 
-  tally.has_the_money(problem.posts, problem.always_visited, problem.prices)
   fewer_cost_less(tally.slots, problem.slots(rounding), problem.always_visited, problem.prices)
 }

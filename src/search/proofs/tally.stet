@@ -1,35 +1,16 @@
 // A tally comes to the money for its signs, and fewer new signs never cost more.
 part of tally
 
-proof fn Tally.has_first_visits(self, posts: [Size], always_visited: [Bool], count: Size) {
-  require @is_for(posts, always_visited), count <= @stops.size
-  claim @stops[..count].count(stop => stop.is_visited())
-    == visits_for(@slots, always_visited, count)
-  decreases count
-
-  if count > 0 { @has_first_visits(posts, always_visited, count - 1) }
-}
-
 pub proof fn Tally.has_the_money(self, posts: [Size], always_visited: [Bool], prices: Prices?) {
   require @is_for(posts, always_visited)
   claim money_for(@slots, always_visited, prices)
     == if prices is some(given) { given.exact_charge(@new_signs, @visits) } else { 0 }
-
-  @has_first_visits(posts, always_visited, @stops.size)
 }
 
 pub spec fn are_among(fewer: [Slot], more: [Slot]) -> Bool {
   fewer.size == more.size and every journey, slot in fewer {
     if slot.is_new { more[journey] == slot }
   }
-}
-
-proof fn fewer_signs(fewer: [Slot], more: [Slot], count: Int) {
-  require are_among(fewer, more), 0 <= count <= fewer.size
-  claim fewer[..count].count(slot => slot.is_new) <= more[..count].count(slot => slot.is_new)
-  decreases count
-
-  if count > 0 { fewer_signs(fewer, more, count - 1) }
 }
 
 proof fn fewer_visits(fewer: [Slot], more: [Slot], always_visited: [Bool], count: Int) {
@@ -44,6 +25,5 @@ pub proof fn fewer_cost_less(fewer: [Slot], more: [Slot], always_visited: [Bool]
   require are_among(fewer, more)
   claim money_for(fewer, always_visited, prices) <= money_for(more, always_visited, prices)
 
-  fewer_signs(fewer, more, fewer.size)
   fewer_visits(fewer, more, always_visited, always_visited.size)
 }
