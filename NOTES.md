@@ -1,11 +1,12 @@
 # Notes
 
 ## Open questions
-- A plan can show a distance above 400,000, which a sign line can't give. So such a plan can't be
-  entered again, as rule 11 needs: the file is refused. Should sign lines allow more?
-- Does "a budget equal to the cost that I was just quoted is always met" cover a quote made under
-  another budget? It's taken to. To keep that true, a plan is passed over if it happens to undercut
-  the cheapest that a budget of 0 finds, which can only be when that search isn't settled.
+- With `nearest`, may a post show more than that many destinations? It does where rule 4 needs it.
+  On a trail from Gate past Bench to a distant Lake, with `nearest 1`, Gate shows Lake. So Bench
+  shows Lake too, though Gate is its nearest, and an existing sign for Lake there isn't removed.
+- Does "signs that aren't in the plan don't affect the rounding" cover what it costs to remove them?
+  It's taken not to, since rules 7 and 10 are about the whole cost. The visit uses up budget, and
+  other work at that post then needs no visit of its own.
 
 ## Rules that must always hold
 1. As I follow the signs to a place, the distance falls at each post by exactly the rounded length
@@ -20,11 +21,11 @@
 8. Where two ways from a post are equally short, the program never guesses which way my sign there
    points.
 9. Every post that should show a destination gets its sign, unless no trail leads there, and then
-   I'm told.
+   I'm told. With `nearest`, every post shows each of its nearest destinations.
 10. The cost is exactly what the printed replacement list comes to. It's within my budget, or else
     I'm told by how much it's over and the exit code is 4.
 11. Once I've put up a plan and entered its signs with their arrows, a budget of 0 changes nothing,
-    in a park of any size and at any effort.
+    in a park of any size and at any effort. A plan with a distance above 400,000 can't be entered.
 12. At the same effort, adding the price line or the budget line never gives me a worse plan than I
     got without it, by the order that then applies, leaving aside the total error.
 13. Money never buys half a plan: rules 1 to 9 hold whatever the budget.
@@ -51,7 +52,11 @@
 - If a post has two arrows for one destination, along equally short ways, the one that's earlier in
   the file is followed.
 - A post's signs are grouped by their arrows, with the nearest destination first.
-- An existing sign starts a signed route, even if its destination's `from` leaves that post out.
+- An existing sign starts a signed route, even if its destination's `from` leaves that post out. A
+  sign for one of a post's farther destinations doesn't. Unless a route to that destination passes
+  the post, the sign is removed as "not among the nearest", and is left out of the contradictions.
+- A sign that's removed as not among the nearest still needs its `via` at a tie, but its arrow
+  settles no ties, since those affect the rounding.
 - `via` is required at ties alone, where shortest routes to a sign's destination leave its post by
   two or more segments. The file is refused for the first sign that lacks one there, if it has no
   other mistake. Anywhere else, a sign with no `via` is taken to point along the shortest route.

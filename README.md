@@ -61,6 +61,7 @@ then gives the cost, and a last section, COST BY POST, breaks it down:
 
 Money never buys half a plan. If nothing found fits the budget, the cheapest plan found is printed
 whole. Once a plan is up and its signs are entered with their arrows, `budget 0` keeps it as it is.
+A plan that shows a distance above 400,000 can't be entered again, since a sign line can't give one.
 
 At the same effort, adding either line never gives a worse plan, by 1 to 4 below, and a budget equal
 to any cost that you were quoted is met. On a park that the search can't settle, a larger budget may
