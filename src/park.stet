@@ -11,7 +11,11 @@ pub data Park {
   destinations: List<Destination>,
   signs: List<Sign>,
   prices: Prices?,
+  nearest: NearestCount?,
 }
+
+// How many of the destinations with no `from` each post shows.
+pub type NearestCount = Int where 1 <= it <= 1_000_000
 
 pub type PostId = index of Park.posts
 

@@ -2,7 +2,7 @@
 import unicode
 import ./lengths { Given, Hundredths, Length, Percent, Positive, Tolerance }
 import ./money { Amount, Money, Prices, SignPrice }
-import ./park { Destination, Park, Post, PostId, Segment, Sign, either_way }
+import ./park { Destination, NearestCount, Park, Post, PostId, Segment, Sign, either_way }
 import ./ways { first_unknown_arrow }
 
 // The first thing that's wrong with a file. Something that's missing has no line.
@@ -17,6 +17,7 @@ table Keyword | form: Str {
   sign        | "sign POST, DESTINATION, DISTANCE[, via NEXT POST]"
   price       | "price AMOUNT[, visit AMOUNT]"
   budget      | "budget AMOUNT"
+  nearest     | "nearest NUMBER"
 }
 
 type Statement { line: Int, keyword: Keyword, fields: List<Text> }
@@ -31,6 +32,7 @@ type Draft {
   destinations: Map<PostId, Destination> = Map(),
   signs: List<Sign> = [],
   prices: Prices? = none,
+  nearest: NearestCount? = none,
   posts_by_name: Map<Text, PostId> = Map(),
   segment_lines: Map<(PostId, PostId), Int> = Map(),
   sign_lines: List<Int> = [],
@@ -112,6 +114,7 @@ fn Draft.finish(take self) -> Park {
     destinations: @destinations.values(),
     signs: @signs,
     prices: @prices,
+    nearest: @nearest,
   }
 
   // This comes last, since mending any other mistake could change the routes.
@@ -221,6 +224,11 @@ fn Statement.prices(self) -> Prices {
   }
 }
 
+fn Statement.nearest_count(self, field: Str) -> NearestCount {
+  if field.to_int() is some(number) and NearestCount.of(number) is some(count) { return count }
+  fail @mistake("\"{field}\" isn't a whole number from 1 to 1000000")
+}
+
 fn Draft.add(edit self, statement: Statement) {
   claim if succeeds { @has_starts_of(statement) }
   claim every key, post in old @posts_by_name { @posts_by_name.get(key) == post }
@@ -251,6 +259,11 @@ fn Draft.add(edit self, statement: Statement) {
       @prices = statement.prices()
     }
     :budget => @add_budget(statement)
+    :nearest => {
+      [count] = statement.fields else fail statement.malformed()
+      if @nearest is not none { fail statement.repeated() }
+      @nearest = statement.nearest_count(count)
+    }
   }
 }
 

@@ -15,6 +15,7 @@ const every_feature = """
   unit km
   budget 2000
   price 42.5, visit 120
+  nearest 3
   """
 
 const four_lines = "step 1\nsegment A, B, 1\nsegment B, C, 1\ndestination C\n"
@@ -43,6 +44,7 @@ test "reads every kind of line" {
       Sign { post: marker, destination: gate, distance: 1, via: none },
     ],
     prices: Prices { sign: 42.5, visit: 120, budget: 2000 },
+    nearest: 3,
   }
 }
 
@@ -94,6 +96,12 @@ test "amounts go from 0 to 100,000,000" {
     == Prices { sign: 100_000_000, visit: 100_000_000, budget: 100_000_000 }
 }
 
+test "nearest is optional, and goes from 1 to 1,000,000" {
+  expect parse(four_lines).nearest is none
+  expect parse(four_lines + "nearest 1").nearest == 1
+  expect parse(four_lines + "nearest 1000000").nearest == 1_000_000
+}
+
 test "a mistake is reported with its line" {
   (line, start_of_message) = each(
     ("trail A, C, 1", "\"trail\" isn't one of: unit, step,"),
@@ -132,6 +140,14 @@ test "a mistake is reported with its line" {
     ("price 100000000.01", "100000000.01 isn't between 0 and 100,000,000"),
     ("price 40, visit -1", "-1 isn't between 0 and 100,000,000"),
     ("budget 500", "a budget needs a price"),
+    ("nearest", "\"\" isn't a whole number from 1 to 1000000"),
+    ("nearest 0", "\"0\" isn't a whole number"),
+    ("nearest -1", "\"-1\" isn't a whole number"),
+    ("nearest 2.5", "\"2.5\" isn't a whole number"),
+    ("nearest 1.000", "\"1.000\" isn't a whole number"),
+    ("nearest 1000001", "\"1000001\" isn't a whole number"),
+    ("nearest 99999999999999999999", "\"99999999999999999999\" isn't a whole number"),
+    ("nearest 1,000", "expected: nearest NUMBER"),
   )
 
   _ = parse(four_lines + line) catch mistake {
@@ -142,9 +158,10 @@ test "a mistake is reported with its line" {
   panic("the mistake was accepted")
 }
 
-test "a second unit or tolerance is refused, and doesn't replace the first" {
+test "a second unit, tolerance or nearest is refused, and doesn't replace the first" {
   expect parse(four_lines + "unit km\nunit mi") fails Mistake { line: some(6), .. }
   expect parse(four_lines + "tolerance 1\ntolerance 5%") fails Mistake { line: some(6), .. }
+  expect parse(four_lines + "nearest 1\nnearest 2") fails Mistake { line: some(6), .. }
 }
 
 test "a second price or budget is refused, and so is a malformed budget" {
