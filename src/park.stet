@@ -26,7 +26,8 @@ pub data Post { name: Text, line: Int }
 // No two segments join the same pair of posts, so the next post says which way an arrow points.
 pub data Segment { start: PostId, end: PostId, measured: Positive }
 
-// A destination is signed along the routes from `starts`, or from every post if that's none.
+// A destination is signed along the routes from `starts`, or if that's none, from every post that
+// has it among its nearest.
 pub data Destination { post: PostId, starts: List<PostId>? }
 
 // One line on a post as it stands today. If the ranger didn't say which way it points, `via` is

@@ -191,7 +191,13 @@ fn settle(park: Park, take choices: List<Choices>, bargaining_rounds: Int) -> Ro
       invariant routes.are_shortest(park)
 
       choice = choices[index]
-      routes.add(park, destination, choice.chosen, proof_only(choice.survey.distances))
+      routes.add(
+        park,
+        destination,
+        choice.farther,
+        choice.chosen,
+        proof_only(choice.survey.distances),
+      )
     }
 
     pairs = routes.pairs_that_differ(park)
@@ -231,11 +237,12 @@ fn Routes.differs_going_back(self, start: PostId, end: PostId) -> Bool {
 }
 
 // The posts where a signed route begins: those that the ranger asked for, and any that has a sign.
-fn starts_of(park: Park, destination: Destination) -> Set<PostId> {
+fn starts_of(park: Park, destination: Destination, farther: Set<PostId>) -> Set<PostId> {
   claim every post: PostId { result.has(post) == park.should_start(post, destination) }
 
   var starts =
     Set.of(destination.starts else List.filled_by(park.posts.size, index => PostId(index)))
+  starts = starts.difference(farther)
   for sign in park.signs {
     if sign.destination == destination.post { starts.add(sign.post) }
   }
@@ -247,6 +254,7 @@ fn Routes.add(
   edit self,
   park: Park,
   destination: Destination,
+  farther: Set<PostId>,
   ways: Ways,
   distances: ProofOnly<Distances>,
 ) {
@@ -263,7 +271,7 @@ fn Routes.add(
     (old @journeys).has(journey) or journey.destination == destination.post
   }
 
-  starts = starts_of(park, destination).keys()
+  starts = starts_of(park, destination, farther).keys()
   cut_off = starts.filter(start => ways[start] is none and start != destination.post)
   prove every post in cut_off { park.has_no_trail(post, destination.post) } by {
     no_walk_arrives(park, destination.post, distances, post)

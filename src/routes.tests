@@ -219,3 +219,23 @@ test "new arrows are followed even where they change the ranking" {
   _ = park.signs.remove(0)  // This is its only arrow at a tie.
   expect_routes_to_last(park)
 }
+
+const long_trail = """
+  step 1; nearest 1; segment Gate, Bench, 1; segment Bench, Lake, 5; segment Lake, Hut, 1
+  destination Gate; destination Lake;
+  """
+
+test "a post on the way shows a destination that isn't among its nearest" {
+  expect describe(park_of(long_trail)) == [
+    "Bench to Gate via Gate",
+    "Bench to Lake via Lake",
+    "Gate to Lake via Bench",
+    "Hut to Lake via Lake",
+    "Lake to Gate via Bench",
+  ]
+}
+
+test "a nearest line that leaves no destination out changes nothing" (seed: u32) {
+  park = Park { ..random_park(seed, 12), nearest: none }
+  expect Routes(Park { ..park, nearest: each(4, 1_000_000) }) == Routes(park)
+}

@@ -1,5 +1,6 @@
 // Finds which way to walk from each post to each destination, and settles ties.
 import graph
+import ./nearest { farther_posts }
 import ./park { Park, PostId, Segment, Sign }
 
 part proofs/ways
@@ -13,6 +14,8 @@ pub type Distances = SideTable<PostId, Int?>
 // The shortest ways to a destination, and which of them are taken where they tie.
 pub type Choices {
   pub readonly survey: Survey,
+  // The posts for which the destination isn't among the nearest.
+  pub readonly farther: Set<PostId>,
   // Of two routes, the one wins that has the best-ranked segment that the other lacks. That doesn't
   // depend on direction, so the way back is always the way there.
   pub readonly ranked: Ways,
@@ -91,8 +94,9 @@ pub fn find_ways(park: Park) -> List<Choices> {
 
   network = network_of(park)
   surveys = park.destinations.map(destination => Survey(park, network, destination.post))
+  farther = farther_posts(park, surveys)
   ranks = rank_segments(park, surveys)
-  surveys.map(survey => survey.choices(park, ranks))
+  List.filled_by(surveys.size, index => surveys[index].choices(park, farther[index], ranks))
 }
 
 // A sign with no `via`, though a shortest route goes from its post to each of `next_posts`.
@@ -222,7 +226,7 @@ fn Survey.new(park: Park, network: graph.Network, destination: PostId) -> Survey
   Survey { destination, distances, shortest_ways }
 }
 
-fn Survey.choices(self, park: Park, ranks: [Rank]) -> Choices {
+fn Survey.choices(self, park: Park, farther: Set<PostId>, ranks: [Rank]) -> Choices {
   proved require @lists_only_shortest_ways(park)
   claim result.survey == self
   claim all_lead_closer(park, @distances, result.ranked)
@@ -237,7 +241,14 @@ fn Survey.choices(self, park: Park, ranks: [Rank]) -> Choices {
     chosen[sign.post] = way
   }
 
-  Choices { survey: self, ranked, arrows, chosen, changes: SideTable.filled(park.posts, 0) }
+  Choices {
+    survey: self,
+    farther,
+    ranked,
+    arrows,
+    chosen,
+    changes: SideTable.filled(park.posts, 0),
+  }
 }
 
 // The segment that a sign points along, if that's a shortest way to this destination.
