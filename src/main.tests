@@ -970,3 +970,101 @@ test "a nearest line that's malformed or repeated is refused" with scenarios {
       == refusal("line 11: the nearest is given twice")
   })
 }
+
+test "a sign for a farther destination is removed and priced, and contradicts nothing"
+    with scenarios {
+  park = """
+    step 0.5; price 40, visit 120; budget 300; nearest 1
+    segment Gate, Dock, 0.6; segment Dock, Fork, 1.1; segment Fork, Lake, 1.95
+    segment Lake, Summit, 0.9
+    destination Gate; destination Dock; destination Lake; destination Summit
+    sign Gate, Dock, 0.5; sign Dock, Gate, 0.5; sign Fork, Dock, 1; sign Fork, Summit, 1, via Lake
+    sign Lake, Summit, 1; sign Summit, Lake, 1.5; sign Gate, Lake, 3.5
+    """
+  expected = """
+    SUMMARY
+      5 signs on 5 posts, rounded to 0.5 mi.
+      Outside the permitted error of 0.5 mi: none.
+      Keep 4, replace 1, remove 2, add 0.
+      Cost 400.00, for 1 new sign and 3 visits.
+      Over the budget of 300.00 by 100.00.
+      No rounding does better.
+
+    CONTRADICTIONS IN THE EXISTING SIGNS
+      The trail between Summit and Lake has 2 lengths:
+        1.5 mi, as Summit says Lake 1.5 mi
+        1.0 mi, as Lake says Summit 1.0 mi
+
+    SEGMENTS
+      Between  And     Measured  Rounded
+      Gate     Dock      0.6 mi   0.5 mi
+      Dock     Fork      1.1 mi   1.0 mi
+      Fork     Lake     1.95 mi   2.0 mi
+      Lake     Summit    0.9 mi   1.0 mi
+
+    POST WORDING
+      Gate
+        Dock  0.5 mi  via Dock
+      Dock
+        Gate  0.5 mi  via Gate
+      Fork
+        Dock  1.0 mi  via Dock
+      Lake
+        Summit  1.0 mi  via Summit
+      Summit
+        Lake  1.0 mi  via Lake
+
+    REPLACEMENT LIST
+      Post    Work     Old sign                New sign              Why
+      Gate    remove   Lake 3.5 mi             -                     not among the nearest
+      Fork    remove   Summit 1.0 mi via Lake  -                     not among the nearest
+      Summit  replace  Lake 1.5 mi             Lake 1.0 mi via Lake  outside the permitted error
+
+    COST BY POST
+      Post    New signs    Cost
+      Gate            0  120.00
+      Fork            0  120.00
+      Summit          1  160.00
+
+    """
+
+  with_tool(() => {
+    expect run_on(park) == CommandResult { exit_code: 4, stdout: expected }
+  })
+}
+
+test "a sign for a farther destination still needs its via at a tie" with scenarios {
+  park = tie_at_a + "sign A, D, 2; destination C; nearest 1"
+  with_tool(() => {
+    expect run_on(park) == refusal("line 7: {needs_via}")
+    expect run_on(park.replace("A, D, 2", "A, D, 2, via B")).stdout
+      .contains("not among the nearest")
+  })
+}
+
+test "a farther destination's sign stays on a post that a route to it passes" with scenarios {
+  park = """
+    step 1; nearest 1; tolerance 0; destination Gate; destination Lake
+    segment Gate, Bench, 1; segment Bench, Lake, 5; segment Bench, Well, 1
+    sign Gate, Lake, 6; sign Bench, Gate, 1; sign Lake, Gate, 6; sign Well, Gate, 2
+    sign Bench, Lake, 5; sign Well, Lake, 6
+    """
+  summary = """
+    Outside the permitted error of 0 mi: none.
+    Keep 5, replace 0, remove 1, add 0.
+    No rounding does better.
+    """
+  work = """
+    REPLACEMENT LIST
+      Post  Work    Old sign   New sign  Why
+      Well  remove  Lake 6 mi  -         not among the nearest
+
+    """
+
+  with_tool(() => {
+    expect_plan(park, 0, summary, work)
+    wrong = run_on(park.replace("sign Bench, Lake, 5", "sign Bench, Lake, 6")).stdout
+    expect wrong.contains("Gate says Lake 6 mi, but further on Bench says Lake 6 mi.")
+    expect wrong.contains("Keep 4, replace 1, remove 1, add 0.")
+  })
+}

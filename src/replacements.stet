@@ -5,6 +5,7 @@ import ./routes { Routes }
 
 pub table Reason | explanation: Str {
   no_route       | "no trail leads there"
+  not_nearest    | "not among the nearest"
   repeated       | "the post has another sign for it"
   wrong_way      | "points off the route"
   too_far_off    | "outside the permitted error"
@@ -118,7 +119,11 @@ pub fn Replacements.jobs(self, park: Park, routes: Routes) -> List<Job> {
 }
 
 fn judge(park: Park, routes: Routes, plan: Plan, sign: Sign, edit has_sign: [Bool]) -> Verdict {
-  journey = routes.find(sign.post, sign.destination) else return :remove(:no_route)
+  journey = routes.find(sign.post, sign.destination) else {
+    is_farther = routes.is_farther(sign.post, sign.destination)
+    return :remove(if is_farther { :not_nearest } else { :no_route })
+  }
+
   reason = fault(park, routes, plan, sign, journey) else return :keep
   if has_sign[journey] { return :remove(:repeated) }
   has_sign[journey] = true

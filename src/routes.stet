@@ -31,6 +31,8 @@ pub type Routes {
   pub readonly journeys: List<Journey> = [],
   pub readonly cut_off: List<CutOff> = [],
   by_ends: Map<(PostId, PostId), Size> = Map(),
+  // For each destination, the posts that don't have it among their nearest.
+  farther: Map<PostId, Set<PostId>> = Map(),
 }
   // No post on the way leaves the destination out, and a journey only stops when it has arrived.
   claim every index, journey in @journeys {
@@ -73,6 +75,12 @@ pub fn Routes.find(self, post: PostId, destination: PostId) -> Size? {
   claim if result is some(index) { index < @journeys.size }
 
   @by_ends.get((post, destination))
+}
+
+// The destination isn't among the post's nearest. It may have a journey all the same, as the rest
+// of a longer one.
+pub fn Routes.is_farther(self, post: PostId, destination: PostId) -> Bool {
+  @farther.get(destination) is some(posts) and posts.has(post)
 }
 
 // The segments that a hiker walks by following the arrows from a journey's first post.
@@ -165,7 +173,16 @@ pub fn Routes.new(park: Park) -> Routes {
   choices = find_ways(park)
   bargained = settle(park, choices, rounds_of_bargaining)
   ranked = settle(park, choices, 0)
-  if bargained.arrows_followed(park) > ranked.arrows_followed(park) { bargained } else { ranked }
+  routes = if bargained.arrows_followed(park) > ranked.arrows_followed(park) {
+    bargained
+  } else {
+    ranked
+  }
+
+  Routes {
+    ..routes,
+    farther: Map.of(choices, choice => (choice.survey.destination, choice.farther)),
+  }
 }
 
 fn Routes.arrows_followed(self, park: Park) -> Int {
@@ -236,17 +253,18 @@ fn Routes.differs_going_back(self, start: PostId, end: PostId) -> Bool {
   @segments_of(there) != @segments_of(back).reversed()
 }
 
-// The posts where a signed route begins: those that the ranger asked for, and any that has a sign.
+// The posts where a signed route begins: those that the ranger asked for, and any that has a sign,
+// unless it has enough nearer destinations.
 fn starts_of(park: Park, destination: Destination, farther: Set<PostId>) -> Set<PostId> {
   claim every post: PostId { result.has(post) == park.should_start(post, destination) }
 
   var starts =
     Set.of(destination.starts else List.filled_by(park.posts.size, index => PostId(index)))
-  starts = starts.difference(farther)
   for sign in park.signs {
     if sign.destination == destination.post { starts.add(sign.post) }
   }
 
+  starts.retain(post => not farther.has(post))
   starts
 }
 
