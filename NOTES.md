@@ -7,6 +7,9 @@
 - Does "signs that aren't in the plan don't affect the rounding" cover what it costs to remove them?
   It's taken not to, since rules 7 and 10 are about the whole cost. The visit uses up budget, and
   other work at that post then needs no visit of its own.
+- May a removed sign ever affect which tied route is taken? The final routes are laid out without
+  it. But whether it's removed depends on the routes, and where tied arrows conflict, two layouts
+  can each be true to the signs that they keep. Rarely, a removed sign decides between them.
 
 ## Rules that must always hold
 1. As I follow the signs to a place, the distance falls at each post by exactly the rounded length
@@ -56,7 +59,8 @@
   sign for one of a post's farther destinations doesn't. Unless a route to that destination passes
   the post, the sign is removed as "not among the nearest", and is left out of the contradictions.
 - A sign that's removed as not among the nearest still needs its `via` at a tie, but its arrow
-  settles no ties, since those affect the rounding.
+  settles no ties, since those affect the rounding. If a route passes such a post, the arrow there
+  is followed like any other, but isn't counted toward other ties.
 - `via` is required at ties alone, where shortest routes to a sign's destination leave its post by
   two or more segments. The file is refused for the first sign that lacks one there, if it has no
   other mistake. Anywhere else, a sign with no `via` is taken to point along the shortest route.

@@ -22,7 +22,7 @@ pub fn find_contradictions(park: Park, routes: Routes) -> List<Contradiction> {
   var signs_by_journey = List.filled(routes.journeys.size, List<Sign>())
   for sign in park.signs {
     match routes.find(sign.post, sign.destination) {
-      none if routes.is_farther(sign.post, sign.destination) => {}
+      none if routes.drops_as_farther(sign) => {}
       none => found.push(:leads_nowhere(sign))
       some(index) if routes.journeys[index].matches_arrow(sign) =>
         signs_by_journey[index].push(sign)

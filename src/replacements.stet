@@ -119,11 +119,8 @@ pub fn Replacements.jobs(self, park: Park, routes: Routes) -> List<Job> {
 }
 
 fn judge(park: Park, routes: Routes, plan: Plan, sign: Sign, edit has_sign: [Bool]) -> Verdict {
-  journey = routes.find(sign.post, sign.destination) else {
-    is_farther = routes.is_farther(sign.post, sign.destination)
-    return :remove(if is_farther { :not_nearest } else { :no_route })
-  }
-
+  if routes.drops_as_farther(sign) { return :remove(:not_nearest) }
+  journey = routes.find(sign.post, sign.destination) else return :remove(:no_route)
   reason = fault(park, routes, plan, sign, journey) else return :keep
   if has_sign[journey] { return :remove(:repeated) }
   has_sign[journey] = true

@@ -77,10 +77,11 @@ pub fn Routes.find(self, post: PostId, destination: PostId) -> Size? {
   @by_ends.get((post, destination))
 }
 
-// The destination isn't among the post's nearest. It may have a journey all the same, as the rest
-// of a longer one.
-pub fn Routes.is_farther(self, post: PostId, destination: PostId) -> Bool {
-  @farther.get(destination) is some(posts) and posts.has(post)
+// The sign's destination isn't among its post's nearest, and no route there passes the post.
+pub fn Routes.drops_as_farther(self, sign: Sign) -> Bool {
+  @farther.get(sign.destination) is some(posts)
+    and posts.has(sign.post)
+    and @find(sign.post, sign.destination) is none
 }
 
 // The segments that a hiker walks by following the arrows from a journey's first post.
@@ -162,6 +163,10 @@ pub spec fn Routes.cut_off_rightly(self, park: Park) -> Bool {
 // Bargaining needn't ever settle, so later rounds take the ranked routes, which always do.
 const rounds_of_bargaining = 40
 
+// A route may pass a sign only while its arrow is ignored, and then the two never agree. So after
+// this many rounds, an arrow that has been left out stays out.
+const rounds_of_second_chances = 8
+
 // Follows the existing arrows, but has the way back between two destinations be the way there,
 // since two routes could round to different distances.
 pub fn Routes.new(park: Park) -> Routes {
@@ -169,24 +174,30 @@ pub fn Routes.new(park: Park) -> Routes {
   claim every destination in park.destinations { result.leave_no_post_out(park, destination) }
   claim result.cut_off_rightly(park)
 
-  // Bargaining usually saves arrows, but it can lose more where a great many of them conflict.
-  choices = find_ways(park)
-  bargained = settle(park, choices, rounds_of_bargaining)
-  ranked = settle(park, choices, 0)
-  routes = if bargained.arrows_followed(park) > ranked.arrows_followed(park) {
-    bargained
-  } else {
-    ranked
-  }
-
-  Routes {
-    ..routes,
-    farther: Map.of(choices, choice => (choice.survey.destination, choice.farther)),
+  // The arrow of a sign that's dropped mustn't sway the routes, but the routes decide which signs
+  // are dropped. So they're laid out again until the two agree.
+  var signs = copy park.signs, round = 0
+  loop {
+    routes = lay_out(park, signs)
+    candidates = if round < rounds_of_second_chances { park.signs } else { signs }
+    remaining = candidates.filter(sign => not routes.drops_as_farther(sign))
+    if remaining == signs { return routes }
+    signs = remaining
+    round += 1
   }
 }
 
-fn Routes.arrows_followed(self, park: Park) -> Int {
-  park.signs.count(sign => {
+// Only the arrows of these signs settle ties.
+fn lay_out(park: Park, signs: [Sign]) -> Routes {
+  // Bargaining usually saves arrows, but it can lose more where a great many of them conflict.
+  choices = find_ways(park, signs)
+  bargained = settle(park, choices, rounds_of_bargaining)
+  ranked = settle(park, choices, 0)
+  if bargained.arrows_followed(signs) > ranked.arrows_followed(signs) { bargained } else { ranked }
+}
+
+fn Routes.arrows_followed(self, signs: [Sign]) -> Int {
+  signs.count(sign => {
     @find(sign.post, sign.destination) is some(index) and sign.via == @journeys[index].via
   })
 }
@@ -289,6 +300,7 @@ fn Routes.add(
     (old @journeys).has(journey) or journey.destination == destination.post
   }
 
+  @farther[destination.post] = farther
   starts = starts_of(park, destination, farther).keys()
   cut_off = starts.filter(start => ways[start] is none and start != destination.post)
   prove every post in cut_off { park.has_no_trail(post, destination.post) } by {

@@ -201,7 +201,7 @@ test "when only some of a plan's arrows are up, they're all followed" {
 test "the routes settle, however soon the bargaining is cut short" (seed: u32) {
   var rng = random.new(seed)
   park = grid_with_arrows(edit rng, 8)
-  expect settle(park, find_ways(park), each(0..4)).journeys.size == 8 * 15
+  expect settle(park, find_ways(park, park.signs), each(0..4)).journeys.size == 8 * 15
 }
 
 fn expect_routes_to_last(take park: Park) {
@@ -238,4 +238,42 @@ test "a post on the way shows a destination that isn't among its nearest" {
 test "a nearest line that leaves no destination out changes nothing" (seed: u32) {
   park = Park { ..random_park(seed, 12), nearest: none }
   expect Routes(Park { ..park, nearest: each(4, 1_000_000) }) == Routes(park)
+}
+
+// The way from Gate to Lake ties at Bench, which is nearer to Gate.
+const long_tie = """
+  step 1; nearest 1; destination Gate; destination Lake; segment Gate, Bench, 1
+  segment Bench, B, 1; segment B, Lake, 5; segment Bench, C, 1; segment C, Lake, 5;
+  """
+
+test "a farther destination's arrow is followed where a route to it passes" {
+  routes = describe(park_of(long_tie + "sign Bench, Lake, 6, via C"))
+  expect routes.has("Bench to Lake via C") and routes.has("Lake to Gate via C")
+}
+
+test "the arrow of a sign that's removed doesn't settle another tie" {
+  park = square + "segment D, E, 9; destination D; destination E; sign A, E, 12, via C;"
+  expect describe(park_of(park)).has("A to D via C")
+  expect describe(park_of(park + "nearest 1")).has("A to D via B")
+}
+
+test "a route doesn't go around a farther destination's arrow, which would lose its sign" {
+  park = park_of("""
+    step 1; nearest 1; destination Gate; destination Lake; segment Bench, B, 1; segment B, Lake, 5
+    segment Gate, Lake, 7; segment Gate, Bench, 1; segment Bench, C, 1; segment C, Lake, 5
+    sign Bench, Lake, 6, via C
+    """)
+  expect describe(park).has("Bench to Lake via C")
+}
+
+// The routes come from a heuristic, so this is a standard on fixed parks.
+test "the routes are the same without some or all of the signs that they drop" {
+  var rng = random.new(each(0..300))
+  (destination_count, nearest) = each((2, 1), (3, 1), (6, 3))
+  var park = Park { ..grid_with_arrows(edit rng, destination_count), nearest }
+  routes = Routes(park)
+  for share_left in [0.5, 0.0] {
+    park.signs.retain(sign => not routes.drops_as_farther(sign) or rng.chance(share_left))
+    expect Routes(park).journeys == routes.journeys
+  }
 }

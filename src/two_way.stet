@@ -38,7 +38,13 @@ Price is Ordered
 // Adds what it takes to send `post` along `way`.
 fn Price.with_way(self, choices: Choices, post: PostId, way: Size) -> Price {
   var price = self
-  if choices.arrows[post] is some(arrow) and arrow != way { price.upset += changes_per_arrow }
+  if choices.arrows[post] is some(arrow) {
+    if arrow != way { price.upset += changes_per_arrow }
+
+    // Every route that misses this post loses its sign too, so there's no gain in going around it.
+    if choices.farther.has(post) { price.upset -= changes_per_arrow }
+  }
+
   if choices.chosen[post] != way { price.upset += choices.changes[post] }
   if choices.ranked[post] != way { price.unranked_ways += 1 }
   price

@@ -89,14 +89,15 @@ pub spec fn are_choices_for(park: Park, choices: [Choices]) -> Bool {
   }
 }
 
-pub fn find_ways(park: Park) -> List<Choices> {
+// Ties are settled by the arrows of `signs`.
+pub fn find_ways(park: Park, signs: [Sign]) -> List<Choices> {
   claim are_choices_for(park, result)
 
   network = network_of(park)
   surveys = park.destinations.map(destination => Survey(park, network, destination.post))
   farther = farther_posts(park, surveys)
-  ranks = rank_segments(park, surveys)
-  List.filled_by(surveys.size, index => surveys[index].choices(park, farther[index], ranks))
+  ranks = rank_segments(park, signs, surveys, farther)
+  List.filled_by(surveys.size, index => surveys[index].choices(park, signs, farther[index], ranks))
 }
 
 // A sign with no `via`, though a shortest route goes from its post to each of `next_posts`.
@@ -226,7 +227,7 @@ fn Survey.new(park: Park, network: graph.Network, destination: PostId) -> Survey
   Survey { destination, distances, shortest_ways }
 }
 
-fn Survey.choices(self, park: Park, farther: Set<PostId>, ranks: [Rank]) -> Choices {
+fn Survey.choices(self, park: Park, signs: [Sign], farther: Set<PostId>, ranks: [Rank]) -> Choices {
   proved require @lists_only_shortest_ways(park)
   claim result.survey == self
   claim all_lead_closer(park, @distances, result.ranked)
@@ -235,7 +236,7 @@ fn Survey.choices(self, park: Park, farther: Set<PostId>, ranks: [Rank]) -> Choi
 
   ranked = @choose_ways(park, ranks)
   var arrows = Ways.filled(park.posts, none), chosen = ranked
-  for _, sign in reverse park.signs {
+  for _, sign in reverse signs {
     way = @way_of_arrow(park, sign) else continue
     arrows[sign.post] = way
     chosen[sign.post] = way
@@ -261,11 +262,18 @@ fn Survey.way_of_arrow(self, park: Park, sign: Sign) -> Size? {
 // an equally short way, and then the segment's position in the file.
 type Rank = (Int, Int)
 
-fn rank_segments(park: Park, surveys: [Survey]) -> List<Rank> {
+// A sign that isn't among the nearest has no say, since it may be about to come down.
+fn rank_segments(
+  park: Park,
+  signs: [Sign],
+  surveys: [Survey],
+  farther: [Set<PostId>],
+) -> List<Rank> {
   var arrows = List.filled(park.segments.size, 0)
-  for survey in surveys {
-    for sign in park.signs {
+  for index, survey in surveys {
+    for sign in signs {
       way = survey.way_of_arrow(park, sign) else continue
+      if farther[index].has(sign.post) { continue }
       if survey.shortest_ways[sign.post].size > 1 { arrows[way] += 1 }
     }
   }
