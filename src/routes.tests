@@ -1,5 +1,5 @@
 import random
-import ./sample_parks { park_of, random_grid, random_park, shortest_distances }
+import ./sample_parks { park_of, random_grid, random_nearest_park, random_park, shortest_distances }
 
 fn describe(park: Park) -> List<Text> {
   Routes(park).journeys
@@ -106,7 +106,7 @@ test "a post that should show a destination has a journey, or is cut off" (seed:
 }
 
 test "the way back between two destinations is the way there" (seed: u32) {
-  routes = Routes(random_park(seed, 16))
+  routes = Routes(each(random_park(seed, 16), random_nearest_park(seed, 16)))
   for there in routes.journeys {
     back = routes.find(there.destination, there.post) else continue
     expect posts_along(routes, there) == posts_along(routes, routes.journeys[back]).reversed()
@@ -211,7 +211,7 @@ fn expect_routes_to_last(take park: Park) {
 }
 
 test "once the arrows are up, the routes don't change" (seed: u32) {
-  expect_routes_to_last(random_park(seed, 12))
+  expect_routes_to_last(each(random_park(seed, 12), random_nearest_park(seed, 12)))
 }
 
 test "new arrows are followed even where they change the ranking" {

@@ -2,7 +2,7 @@
 import random
 import ./lengths { Given, Length, Steps, nearest_steps }
 import ./money { Money, Prices }
-import ./park { Park, PostId, Sign }
+import ./park { Destination, NearestCount, Park, PostId, Sign }
 import ./park_file
 import ./plan { Plan }
 import ./routes { Routes }
@@ -49,10 +49,28 @@ pub fn random_park(seed: u32, most_posts: Int) -> Park {
   park_file.parse(with_needed_vias(random_park_text(seed, most_posts), seed))
 }
 
-// A random park that also has most of the signs of a careless plan, so that accuracy and money pull
-// in different ways. It usually has a budget, which some amount of work would spend exactly.
-pub fn random_priced_park(seed: u32, most_posts: Int) -> Park {
+// A random park in which many posts have more destinations than they're to show.
+pub fn random_nearest_park(seed: u32, most_posts: Int) -> Park {
   var park = random_park(seed, most_posts), rng = random.new(seed)
+  for post: PostId, _ in park.posts {
+    if rng.chance(0.2) and park.destinations.all(destination => destination.post != post) {
+      park.destinations.push(Destination { post, starts: none })
+    }
+  }
+
+  rng.shuffle(edit park.destinations)
+  park.nearest = NearestCount(pick(edit rng, [1, 1, 2, 3]))
+  park
+}
+
+pub fn random_priced_park(seed: u32, most_posts: Int) -> Park {
+  with_prices(random_park(seed, most_posts), seed)
+}
+
+// The park also gets most of the signs of a careless plan, so that accuracy and money pull in
+// different ways. It usually has a budget, which some amount of work would spend exactly.
+pub fn with_prices(take park: Park, seed: u32) -> Park {
+  var rng = random.new(seed)
   routes = Routes(park)
   careless = park.segments.map(segment => {
     Steps(max(1, nearest_steps(segment.measured, park.step) + rng.between(-1, 1)))

@@ -3,7 +3,9 @@ import /src/money { Money, Prices }
 import /src/park { PostId }
 import /src/plan { Plan }
 import /src/replacements { Replacements }
-import /src/sample_parks { park_of, planned_signs, random_park, random_priced_park }
+import /src/sample_parks {
+  park_of, planned_signs, random_nearest_park, random_park, random_priced_park, with_prices,
+}
 
 fn rounding_of(lines: Str) -> List<Steps> {
   park = park_of(lines)
@@ -232,7 +234,7 @@ fn priced_score(park: Park, routes: Routes, rounding: [Steps]) -> (Money, Int, I
 }
 
 test "with prices and any budget, a small park gets the best of all roundings" (seed: u32) {
-  park = random_priced_park(seed, 4)
+  park = each(random_priced_park(seed, 4), with_prices(random_nearest_park(seed, 4), seed))
   routes = Routes(park)
   least = every_rounding(park).map(rounding => priced_score(park, routes, rounding)).min()
   outcome = find_rounding(park, routes, 1)
@@ -249,7 +251,7 @@ test "with prices and any budget, a small park gets the best of all roundings" (
 }
 
 test "a problem prices roundings as the model does" (seed: u32) {
-  park = random_priced_park(seed, 30)
+  park = each(random_priced_park(seed, 30), with_prices(random_nearest_park(seed, 30), seed))
   routes = Routes(park)
   problem = Problem(park, routes)
   for candidate in [problem.nearest(), problem.as_signed(routes)] {
@@ -259,7 +261,7 @@ test "a problem prices roundings as the model does" (seed: u32) {
 }
 
 test "once any plan is up, a budget of 0 changes nothing" (seed: u32) {
-  var park = random_park(seed, 8), rng = random.new(seed)
+  var park = each(random_park(seed, 8), random_nearest_park(seed, 8)), rng = random.new(seed)
   first_routes = Routes(park)
   lengths = park.segments.map(segment => lengths_for(park, segment.measured))
   rounding = lengths.map(choices => choices[rng.below(choices.size)])
@@ -280,4 +282,11 @@ test "the price and budget lines change nothing else that the search is given" (
   unpriced = Park { ..park, prices: none }
   expect Routes(park).journeys == Routes(unpriced).journeys
   expect Problem(park, Routes(park)) == Problem(unpriced, Routes(unpriced)).at(park.prices)
+}
+
+test "signs that aren't among the nearest don't affect the rounding" (seed: u32) {
+  park = random_nearest_park(seed, 8)
+  routes = Routes(park)
+  others = Park { ..park, signs: park.signs.filter(sign => not routes.drops_as_farther(sign)) }
+  expect find_rounding(park, routes, 1) == find_rounding(others, routes, 1)
 }
