@@ -139,6 +139,38 @@ pub spec fn Park.should_start(self, post: PostId, destination: Destination) -> B
   is_asked_for or any sign in @signs { sign.post == post and sign.destination == destination.post }
 }
 
+// The destination at this position in the list can be one of the post's nearest.
+pub spec fn Park.counts(self, post: PostId, index: Int) -> Bool {
+  @destinations.get(index) is some(destination)
+    and destination.starts is none
+    and destination.post != post
+    and not @has_no_trail(post, destination.post)
+}
+
+// Some walk to the first destination is shorter than any to the second, or as short if the first's
+// line is earlier.
+pub spec fn Park.comes_before(self, post: PostId, first: Int, second: Int) -> Bool {
+  opaque
+  (some(one), some(other)) = (@destinations.get(first), @destinations.get(second)) else return false
+  margin = if first < second { 0 } else { 1 }
+  any walk: List<Size> {
+    @leads(post, walk, one.post) and @has_no_shorter_walk(post, other.post, @measure(walk) + margin)
+  }
+}
+
+// At least `nearest` of the destinations that the post counts come before this one.
+pub spec fn Park.is_beyond_the_nearest(self, post: PostId, index: Int) -> Bool {
+  nearer = range_list(0, @destinations.size)
+    .count(rival => @counts(post, rival) and @comes_before(post, rival, index))
+  @counts(post, index) and @nearest is some(count) and nearer >= count
+}
+
+pub spec fn Park.is_farther(self, post: PostId, destination: PostId) -> Bool {
+  any index, place in @destinations {
+    place.post == destination and @is_beyond_the_nearest(post, index)
+  }
+}
+
 // A key for a pair of posts that's the same in both directions.
 pub fn either_way(a: PostId, b: PostId) -> (PostId, PostId) {
   if a < b { (a, b) } else { (b, a) }

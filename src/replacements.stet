@@ -56,6 +56,13 @@ pub fn Replacements.new(park: Park, routes: Routes, plan: Plan) -> Replacements 
     (result.verdicts[index] is :keep) == is_already_right(sign, routes, plan)
   }
 
+  // A sign is only said to be "not among the nearest" if that's so.
+  claim every index, sign in park.signs {
+    if routes.drop_rightly(park) and result.verdicts[index] is :remove(:not_nearest) {
+      park.is_farther(sign.post, sign.destination)
+    }
+  }
+
   // Each sign of the plan is made once, unless it's up already.
   claim every journey, _ in routes.journeys {
     times_replaced(result.verdicts, journey) + result.additions.count_of(journey)

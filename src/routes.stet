@@ -136,10 +136,11 @@ pub spec fn Routes.are_shortest(self, park: Park) -> Bool {
   }
 }
 
-// Each post that should start a route has its journey, or is listed as cut off.
+// Each post that should start a route has its journey, or is listed as cut off, unless it has
+// enough nearer destinations.
 pub spec fn Routes.leave_no_post_out(self, park: Park, destination: Destination) -> Bool {
   every post: PostId {
-    if park.should_start(post, destination) {
+    if park.should_start(post, destination) and not park.is_farther(post, destination.post) {
       @reach(post, destination.post) or @list_as_cut_off(post, destination.post)
     }
   }
@@ -160,6 +161,13 @@ pub spec fn Routes.cut_off_rightly(self, park: Park) -> Bool {
   }
 }
 
+// No destination is taken to be farther from a post if it's one of its nearest.
+pub spec fn Routes.drop_rightly(self, park: Park) -> Bool {
+  every destination, posts in @farther {
+    every post in posts { park.is_farther(post, destination) }
+  }
+}
+
 // Bargaining needn't ever settle, so later rounds take the ranked routes, which always do.
 const rounds_of_bargaining = 40
 
@@ -172,7 +180,7 @@ const rounds_of_second_chances = 8
 pub fn Routes.new(park: Park) -> Routes {
   claim result.follow_the_trails(park), result.retrace_their_steps(), result.are_shortest(park)
   claim every destination in park.destinations { result.leave_no_post_out(park, destination) }
-  claim result.cut_off_rightly(park)
+  claim result.cut_off_rightly(park), result.drop_rightly(park)
 
   // The arrow of a sign that's dropped mustn't sway the routes, but the routes decide which signs
   // are dropped. So they're laid out again until the two agree.
@@ -189,6 +197,10 @@ pub fn Routes.new(park: Park) -> Routes {
 
 // Only the arrows of these signs settle ties.
 fn lay_out(park: Park, signs: [Sign]) -> Routes {
+  claim result.follow_the_trails(park), result.retrace_their_steps(), result.are_shortest(park)
+  claim every destination in park.destinations { result.leave_no_post_out(park, destination) }
+  claim result.cut_off_rightly(park), result.drop_rightly(park)
+
   // Bargaining usually saves arrows, but it can lose more where a great many of them conflict.
   choices = find_ways(park, signs)
   bargained = settle(park, choices, rounds_of_bargaining)
@@ -207,7 +219,7 @@ fn settle(park: Park, take choices: List<Choices>, bargaining_rounds: Int) -> Ro
   proved require are_choices_for(park, choices)
   claim result.follow_the_trails(park), result.retrace_their_steps(), result.are_shortest(park)
   claim every destination in park.destinations { result.leave_no_post_out(park, destination) }
-  claim result.cut_off_rightly(park)
+  claim result.cut_off_rightly(park), result.drop_rightly(park)
 
   var round = 0
   loop {
@@ -267,7 +279,9 @@ fn Routes.differs_going_back(self, start: PostId, end: PostId) -> Bool {
 // The posts where a signed route begins: those that the ranger asked for, and any that has a sign,
 // unless it has enough nearer destinations.
 fn starts_of(park: Park, destination: Destination, farther: Set<PostId>) -> Set<PostId> {
-  claim every post: PostId { result.has(post) == park.should_start(post, destination) }
+  claim every post: PostId {
+    result.has(post) == (park.should_start(post, destination) and not farther.has(post))
+  }
 
   var starts =
     Set.of(destination.starts else List.filled_by(park.posts.size, index => PostId(index)))
@@ -275,6 +289,7 @@ fn starts_of(park: Park, destination: Destination, farther: Set<PostId>) -> Set<
     if sign.destination == destination.post { starts.add(sign.post) }
   }
 
+  prove every post: PostId { starts.has(post) == park.should_start(post, destination) }
   starts.retain(post => not farther.has(post))
   starts
 }
@@ -290,7 +305,9 @@ fn Routes.add(
   proved require has_no_shortcut(park, destination.post, distances),
     all_lead_closer(park, distances, ways),
     strand_nobody(destination.post, distances, ways)
+  proved require every post in farther { park.is_farther(post, destination.post) }
   claim @leave_no_post_out(park, destination)
+  claim if (old self).drop_rightly(park) { @drop_rightly(park) }
   claim every ends, _ in old @by_ends { @by_ends.has(ends) }
   claim every group in old @cut_off { @cut_off.has(group) }
   claim if (old self).cut_off_rightly(park) { @cut_off_rightly(park) }

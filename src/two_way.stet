@@ -13,8 +13,12 @@ pub type Rule =
 // Picks one route between two destinations, and has both directions follow it.
 pub fn agree(park: Park, edit there: Choices, edit back: Choices, rule: Rule) {
   proved require there.are_shortest(park), back.are_shortest(park)
-  claim there.are_shortest(park), there.survey == (old there).survey
-  claim back.are_shortest(park), back.survey == (old back).survey
+  claim there.are_shortest(park),
+    there.survey == (old there).survey,
+    there.farther == (old there).farther
+  claim back.are_shortest(park),
+    back.survey == (old back).survey,
+    back.farther == (old back).farther
 
   ways = match rule {
     :bargain => cheapest_ways(park, there, back)

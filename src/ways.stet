@@ -85,7 +85,15 @@ pub spec fn strand_nobody(destination: PostId, distances: Distances, ways: Ways)
 // There's one for each of the park's destinations, in order.
 pub spec fn are_choices_for(park: Park, choices: [Choices]) -> Bool {
   choices.size == park.destinations.size and every index, choice in choices {
-    choice.survey.destination == park.destinations[index].post and choice.are_shortest(park)
+    choice.survey.destination == park.destinations[index].post
+      and choice.are_shortest(park)
+      and every post in choice.farther { park.is_farther(post, choice.survey.destination) }
+  }
+}
+
+pub spec fn are_surveys_for(park: Park, surveys: [Survey]) -> Bool {
+  surveys.size == park.destinations.size and every index, survey in surveys {
+    survey.destination == park.destinations[index].post and survey.is_exact(park)
   }
 }
 
@@ -166,7 +174,7 @@ spec fn Survey.lists_every_shortest_way(self, park: Park) -> Bool {
   }
 }
 
-spec fn Survey.is_exact(self, park: Park) -> Bool {
+pub spec fn Survey.is_exact(self, park: Park) -> Bool {
   has_no_shortcut(park, @destination, @distances)
     and @lists_only_shortest_ways(park)
     and @lists_every_shortest_way(park)
@@ -229,7 +237,7 @@ fn Survey.new(park: Park, network: graph.Network, destination: PostId) -> Survey
 
 fn Survey.choices(self, park: Park, signs: [Sign], farther: Set<PostId>, ranks: [Rank]) -> Choices {
   proved require @lists_only_shortest_ways(park)
-  claim result.survey == self
+  claim result.survey == self, result.farther == farther
   claim all_lead_closer(park, @distances, result.ranked)
   claim all_lead_closer(park, @distances, result.chosen)
   claim if @has_a_way_on(park) { strand_nobody(@destination, @distances, result.chosen) }

@@ -131,3 +131,18 @@ proof fn Survey.one_way_is_no_tie(self, park: Park, post: PostId) {
     @lists_first_segment(park, post, walk)
   }
 }
+
+// A survey's distance is the length of a walk, and no other is shorter.
+pub proof fn Survey.has_the_shortest_walk(self, park: Park, post: PostId) {
+  require @is_exact(park)
+  claim (@distances.get(post) is some(some(_))) == not park.has_no_trail(post, @destination)
+  claim if @distances.get(post) is some(some(distance)) {
+    park.has_no_shorter_walk(post, @destination, distance) and any walk: List<Size> {
+      park.leads(post, walk, @destination) and park.measure(walk) == distance
+    }
+  }
+
+  no_walk_arrives(park, @destination, @distances, post)
+  no_walk_is_shorter(park, @destination, @distances, post)
+  if @distances.get(post) is some(some(_)) { @first_walk_arrives(park, post, park.posts.size) }
+}
