@@ -42,8 +42,6 @@ pub fn farther_posts(park: Park, surveys: [Survey]) -> List<Set<PostId>> {
     every post: PostId {
       if park.counts(post, index) { Int(post) < park.posts.size }
     }
-  } by {
-    surveys_say_which_count(park, surveys, post, index)
   }
 
   farther

@@ -82,15 +82,8 @@ proof fn surveys_count_the_nearer(park: Park, surveys: [Survey], post: PostId, i
       (park.counts(post, rival) and park.comes_before(post, rival, index))
         == (nearness(park, surveys, post, rival) is some(item) and item < limit)
     } by {
-      surveys_say_which_count(park, surveys, post, rival)
       surveys_say_which_is_first(park, surveys, post, rival, index)
     }
-
-    count_same(
-      range_list(0, surveys.size),
-      rival => park.counts(post, rival) and park.comes_before(post, rival, index),
-      rival => nearness(park, surveys, post, rival) is some(item) and item < limit,
-    )
   }
 }
 
@@ -106,9 +99,6 @@ proof fn sorted_once_each_is_rising(ranking: [Nearness]) {
 
   prove every later in 0..ranking.size {
     every earlier in 0..later { ranking[earlier] != ranking[later] }
-  } by {
-    count_of_concat(ranking[..later], ranking[later..], ranking[later])
-    prove ranking[..later].has(ranking[earlier]) and ranking[later..].has(ranking[later])
   }
 }
 
@@ -116,8 +106,4 @@ proof fn place_is_a_count(ranking: [Nearness], place: Size) {
   require place < ranking.size
   require is_rising(ranking)
   claim ranking.count(item => item < ranking[place]) == place
-
-  count_join(ranking[..place], ranking[place..], item => item < ranking[place])
-  prove ranking[..place].count(item => item < ranking[place]) == place
-  prove ranking[place..].count(item => item < ranking[place]) == 0
 }

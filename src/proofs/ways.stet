@@ -143,6 +143,5 @@ pub proof fn Survey.has_the_shortest_walk(self, park: Park, post: PostId) {
   }
 
   no_walk_arrives(park, @destination, @distances, post)
-  no_walk_is_shorter(park, @destination, @distances, post)
   if @distances.get(post) is some(some(_)) { @first_walk_arrives(park, post, park.posts.size) }
 }
