@@ -50,8 +50,8 @@
   settled before any rounding, even where the other route would round better.
 - Where routes tie, existing arrows are followed, unless that makes the way back between two
   destinations differ from the way there. The two then share a route that turns few arrows: the
-  fewest, if the park has only those two destinations. Other ties go to the segments that most
-  arrows choose, and then to the one that's earliest in the file.
+  fewest, if the park has only those two destinations and no `nearest`. Other ties go to the
+  segments that most arrows choose, and then to the one that's earliest in the file.
 - If a post has two arrows for one destination, along equally short ways, the one that's earlier in
   the file is followed.
 - A post's signs are grouped by their arrows, with the nearest destination first.

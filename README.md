@@ -31,9 +31,10 @@ Name the file, or pass it on standard input. Its lines may come in any order.
     tolerance 0.3, 5%                # The permitted error. It's one step if left out.
     segment Gate, Fork, 1.2          # A measured trail, with a post at each end.
     segment Fork, Summit, 1.7
-    destination Summit               # Shown on every post.
+    destination Summit               # Shown on every post, unless `nearest` is given.
     destination Gate, from Summit    # Shown along the routes from the posts listed.
     sign Gate, Summit, 3, via Fork   # The post Gate says "Summit 3" today.
+    nearest 3                        # Optional: each post shows its 3 nearest destinations.
     price 40, visit 120              # Optional: what a new sign and a visit to a post cost.
     budget 2000                      # Optional: the most to spend. It needs a price.
 
@@ -49,6 +50,20 @@ check this, so give the `via` of any sign that may point another way.
 Posts aren't declared, so a misspelled name in a segment makes a new post. The report lists each
 post that the file names only once, under NAMES USED ONLY ONCE. A true dead end may be there too, so
 the list changes neither the plan nor the exit code. A slip made twice isn't caught.
+
+## Showing only the nearest
+With `nearest 3`, each post shows the three that are nearest to it of the destinations with no
+`from`. The number is a whole one, from 1 to 1000000. Nearness is the measured length of the
+shortest route, and of two that are equally near, the earlier destination line comes first. A post
+doesn't count itself, or a place that no trail leads to, which is still reported. Destinations with
+a `from` are signed as usual, and aren't among the three.
+
+A post may show more, since a signed route never has a gap. With `nearest 1`, if the destination
+Gate shows a distant Lake, so does every post on the way, even one whose own nearest is Gate.
+
+Any other sign for a farther destination is removed, as "not among the nearest". It's priced like
+any removal, and is left out of the contradictions. It still needs its `via` at a tie, but the
+routes are laid out without its arrow, and its distance doesn't affect the rounding.
 
 ## Prices and budgets
 Each sign that's replaced or added costs the price. Each post on the replacement list costs one
@@ -89,7 +104,9 @@ Most proofs begin with the park as it was read, and end with the plan and the re
 before they're printed. They cover runs that finish. These hold whatever rounding the search picks:
 - Each post that should show a destination gets its sign, or is listed as having no route. Those are
   the posts after `from`, or all if there's no `from`, and any that has a sign for it today. A post
-  is only listed if no walk leads there.
+  is only listed if no walk leads there. With `nearest`, the one exception is a post that has at
+  least that many nearer destinations, so every post shows each of its nearest.
+- A sign is only removed as "not among the nearest" if its post has that many nearer destinations.
 - Following a sign's arrows takes you along real segments to its destination. Every post on the way
   shows that destination, and no other walk is shorter as measured.
 - A sign shows the next sign's distance plus the rounded segment between them, and the last sign
@@ -136,6 +153,11 @@ These are only tested:
 - The names used only once, which are compared with a count of the file's words.
 - How ties between routes are settled. On grids of 16 posts with two destinations, no route turns
   fewer arrows. With up to six, part of a plan's arrows have to be followed in full.
+- With `nearest`, a post only shows a farther destination on the way from another post, and its
+  other signs for farther ones get that reason and aren't among the contradictions. That's compared
+  with a model on parks of up to 14 posts, and a script checks the printed signs and removals of one
+  of 900. On 900 grids of 16 posts, the routes have to be the same without the removed signs, though
+  NOTES.md has a rare exception.
 - The search's table scores roundings as a plain model does, on parks of up to 30 posts. The whole
   search is compared with that model's best on parks of up to 9, or up to 4 with prices. Six
   priced parks of 25 posts have to be settled, with and without budgets.

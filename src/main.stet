@@ -17,11 +17,16 @@ import ./search/search { Effort, find_rounding }
 //     destination Summit
 //     destination Gate, from Summit
 //     sign Gate, Summit, 3, via Fork
+//     nearest 3
 //     price 40, visit 120
 //     budget 2000
 //
-// The last two lines are optional. `price` is what each new sign costs, and `visit` is for each
-// post that needs work. A `budget` needs a price, and comes before accuracy.
+// The last three lines are optional. With `nearest 3`, each post shows its three nearest of the
+// destinations with no `from`. Its signs for the others are removed, unless it's on the way to one
+// from another post that shows it.
+//
+// `price` is what each new sign costs, and `visit` is for each post that needs work. A `budget`
+// needs a price, and comes before accuracy.
 //
 // It exits with 4 if the plan is over the budget, or else with 1 if a sign is left outside the
 // permitted error. It exits with 2 for bad input.

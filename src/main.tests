@@ -1068,3 +1068,9 @@ test "a farther destination's sign stays on a post that a route to it passes" wi
     expect wrong.contains("Keep 4, replace 1, remove 1, add 0.")
   })
 }
+
+test "the help explains the nearest line" with scenarios {
+  with_tool(() => {
+    expect run_command("--help").stdout.contains("With `nearest 3`, each post")
+  })
+}
