@@ -104,9 +104,10 @@ Most proofs begin with the park as it was read, and end with the plan and the re
 before they're printed. They cover runs that finish. These hold whatever rounding the search picks:
 - Each post that should show a destination gets its sign, or is listed as having no route. Those are
   the posts after `from`, or all if there's no `from`, and any that has a sign for it today. A post
-  is only listed if no walk leads there. With `nearest`, the one exception is a post that has at
-  least that many nearer destinations, so every post shows each of its nearest.
-- A sign is only removed as "not among the nearest" if its post has that many nearer destinations.
+  is only listed if no walk leads there.
+- With `nearest 3`, a post may go without a destination, but only if three others come before it
+  there. So every post shows each of its three nearest, and a sign for one of those is never removed
+  as "not among the nearest". The same goes for any other number.
 - Following a sign's arrows takes you along real segments to its destination. Every post on the way
   shows that destination, and no other walk is shorter as measured.
 - A sign shows the next sign's distance plus the rounded segment between them, and the last sign
@@ -123,20 +124,27 @@ before they're printed. They cover runs that finish. These hold whatever roundin
   out as rows, and the exit code, are only tested.
 
 Two things are proved of any file that's accepted:
-- If a sign has no `via`, all the shortest routes to its destination leave its post by one segment.
-- Once the lines are split at their commas, no destination or post after `from` is dropped, nor any
-  sign's post. Splitting them, and which spellings are one name, are only tested.
+- No sign at a tie lacks its `via`, so the program never guesses between equally short ways.
+- Once its lines are split into names, no destination is lost, nor any post that's listed after
+  `from` or has a sign for it. The rest of reading is only tested: splitting the lines, matching
+  names, the segments, every number and arrow, and a post's second sign for one destination.
 
-When the search says that no rounding does better, it's proved that none beats it on 1 to 4 above.
-These are proved too, whether it settles the park or not, at any one effort:
-- Adding the price line, the budget line or both never gives a plan that's worse on 1 to 4.
-- A budget that covers a quoted cost is met, whether the quote had another budget or none.
-- With a budget of 0, the plan costs no more than the rounding that's read from the existing signs.
-  That this is the plan that was put up, so that nothing changes, is only tested.
+When the report says "No rounding does better", it's proved that no allowed rounding beats the plan
+on 1 to 4 above. That's for the routes that were chosen. Where routes tie, another choice may be
+more accurate, or keep more signs.
 
-Those proofs are about the search's own table of the park: each segment's allowed lengths, the signs
-that depend on it, what each should show, and which posts need a visit. It's only tested that the
-table is built rightly, that it's the same whatever the prices, and that its cost is the report's.
+These are proved even when the search gives up, as long as the effort stays the same:
+- Adding the price line, the budget line or both never gives a worse plan, with both plans judged
+  on 1 to 4 as they apply once it's added. So a tight budget may still cost accuracy.
+- At the same prices, a budget that covers a quoted cost is met, whether the quote had another
+  budget or none.
+- With `budget 0`, the plan costs no more than it would with the segment lengths that the existing
+  signs suggest. That nothing changes once a plan is up is only tested.
+
+These proofs about the search share a gap. The search works from its own table of the park: each
+segment's allowed lengths, the signs that depend on it, what each should show, and which posts need
+a visit. It's only tested that the table is built rightly, that it's the same whatever the prices,
+and that the cost worked out from it is the one in the report.
 
 These are checked on every run, which stops with a panic if one fails:
 - The chosen rounding has only allowed lengths, and scores what the search says. The proof of "No
