@@ -1074,3 +1074,41 @@ test "the help explains the nearest line" with scenarios {
     expect run_command("--help").stdout.contains("With `nearest 3`, each post")
   })
 }
+
+test "a tolerance with a decimal comma is refused, with both of its meanings" with scenarios {
+  park = "step 0.5; tolerance 2,5%; segment Gate, Lake, 1.2; destination Lake; sign Gate, Lake, 3"
+  message =
+    `line 2: a comma between two digits is unclear, so write "tolerance 2.5%" for one number`
+      + ` or "tolerance 2, 5%" for a length and a percentage`
+  with_tool(() => { expect run_on(park) == refusal(message) })
+}
+
+test "a comma needs no space after a length with a decimal point" with scenarios {
+  park = """
+    step 0.5; tolerance 0.3,5%; segment Gate, Lake, 1.2; destination Lake; sign Gate, Lake, 3
+    """
+  expected = """
+    SUMMARY
+      1 sign on 1 post, rounded to 0.5 mi.
+      Outside the permitted error of 0.3 mi or 5%, whichever is more: none.
+      Keep 0, replace 1, remove 0, add 0.
+      No rounding does better.
+
+    SEGMENTS
+      Between  And   Measured  Rounded
+      Gate     Lake    1.2 mi   1.0 mi
+
+    POST WORDING
+      Gate
+        Lake  1.0 mi  via Lake
+
+    REPLACEMENT LIST
+      Post  Work     Old sign     New sign              Why
+      Gate  replace  Lake 3.0 mi  Lake 1.0 mi via Lake  outside the permitted error
+
+    """
+
+  with_tool(() => {
+    expect run_on(park) == CommandResult { exit_code: 0, stdout: expected }
+  })
+}
