@@ -202,3 +202,25 @@ test "a file is refused until each sign at a tie has its via, and no longer" (se
 
   expect mistake_in(lines) is none
 }
+
+test "no number with a decimal comma is ever read as something else" (whole: u8, fraction: u8) {
+  line = each(
+    "step N",
+    "tolerance N",
+    "tolerance N%",
+    "tolerance N, 5%",
+    "tolerance N,5%",
+    "tolerance 1, N%",
+    "tolerance 0.5,N%",
+    "segment A, C, N",
+    "sign A, C, N",
+    "sign A, C, N, via B",
+    "price N",
+    "price 40, visit N",
+    "budget N\nprice 40",
+    "nearest N",
+  )
+
+  text = line.replace("N", "{whole},{fraction}") + "\n" + four_lines
+  expect parse(text) fails Mistake { line: some(1), .. }
+}
