@@ -43,6 +43,8 @@
 - A budget equal to any quoted cost is met at the same effort, even if that quote was made under
   another budget, or was over it.
 - Amounts in the file have nothing between thousands: `budget 2,000` and `budget 2.000` are refused.
+- A tolerance's comma with a digit directly on each side is refused, unless the length has a decimal
+  point, as in `0.3,5%`. The message shows how to write each meaning that's a valid tolerance.
 - Visits are counted in the summary, and get their rows in COST BY POST, even when they're free.
 - The permitted error is one step unless it's given. It limits segments too, even where stretching
   one would save a sign, though rounding up or down is always allowed.

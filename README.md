@@ -39,8 +39,11 @@ Name the file, or pass it on standard input. Its lines may come in any order.
     budget 2000                      # Optional: the most to spend. It needs a price.
 
 A tolerance is a length, a percentage of the measured distance, or both, and then the larger counts.
-Numbers may have four decimal places, and go up to 400,000. Names can't contain commas. Their case
-doesn't matter, and nor do extra spaces, unusual ones or invisible characters.
+Numbers may have four decimal places, and go up to 400,000. Decimals take a point, so
+`tolerance 2,5%` is refused: write `2.5%`, or `2, 5%` for a length and a percentage.
+
+Names can't contain commas. Their case doesn't matter, and nor do extra spaces, unusual ones or
+invisible characters.
 
 `via` names the next post that the sign points to. A sign needs one where shortest routes to its
 destination leave its post by two or more segments, and the file is refused until it has one.

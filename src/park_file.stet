@@ -20,7 +20,8 @@ table Keyword | form: Str {
   nearest     | "nearest NUMBER"
 }
 
-type Statement { line: Int, keyword: Keyword, fields: List<Text> }
+// `fields` are the parts of `text` between its commas.
+type Statement { line: Int, keyword: Keyword, text: Text, fields: List<Text> }
 
 // The part of a park that has been read so far.
 type Draft {
@@ -150,11 +151,11 @@ fn parse_statement(line: Int, text: Str) -> Statement? {
     fail Mistake { line, message: "\"{word}\" isn't one of: {known}" }
   }
 
-  Statement {
-    line,
-    keyword,
-    fields: (rest else "").split(',').map(field => copy unicode.trim(field)),
-  }
+  Statement(line, keyword, rest else "")
+}
+
+fn Statement.new(line: Int, keyword: Keyword, text: Str) -> Statement {
+  Statement { line, keyword, text, fields: text.split(',').map(field => copy unicode.trim(field)) }
 }
 
 // Makes each run of spaces one plain space, or names that look alike would be different posts.
@@ -193,6 +194,45 @@ fn Statement.percent(self, field: Str) -> Percent {
 }
 
 fn Statement.tolerance(self) -> Tolerance {
+  if @may_have_decimal_comma() { fail @unclear_comma() }
+  @plain_tolerance()
+}
+
+// A comma has a digit on each side, and the number before it doesn't have its point already.
+fn Statement.may_have_decimal_comma(self) -> Bool {
+  parts = @text.split(',').list()
+  for index in 1..parts.size {
+    (some(before), some(after)) =
+      (parts[index - 1].bytes.last(), parts[index].bytes.first()) else continue
+    if before.is_digit() and after.is_digit() and not parts[index - 1].has('.') { return true }
+  }
+
+  false
+}
+
+// Shows each tolerance that the line may mean. At most one of its commas comes before a percentage,
+// and the others are decimal points.
+fn Statement.unclear_comma(self) -> Mistake {
+  parts = @text.split(',').list()
+  if parts.size > 4 { return @malformed() }  // Two numbers can only make four parts.
+
+  var meanings: List<(Text, Text)> = [(parts.join("."), "one number")]
+  for index in 1..parts.size {
+    (length, percent) = (parts[..index].join("."), parts[index..].join("."))
+    meanings.push(("{length}, {percent.trim()}", "a length and a percentage"))
+  }
+
+  var advice = List<Text>()
+  for (text, meaning) in meanings {
+    _ = Statement(@line, :tolerance, text).plain_tolerance() catch _ { continue }
+    advice.push("\"tolerance {text}\" for {meaning}")
+  }
+
+  if advice.is_empty() { return @malformed() }
+  @mistake("a comma between two digits is unclear, so write {advice.join(" or ")}")
+}
+
+fn Statement.plain_tolerance(self) -> Tolerance {
   match @fields {
     [percent] if percent.ends_with("%") => Tolerance { percent: @percent(percent) }
     [fixed] => Tolerance { fixed: @length(fixed) }
