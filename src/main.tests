@@ -1112,3 +1112,97 @@ test "a comma needs no space after a length with a decimal point" with scenarios
     expect run_on(park) == CommandResult { exit_code: 0, stdout: expected }
   })
 }
+
+test "two kinds of apostrophe make one post" with scenarios {
+  park = """
+    step 1; segment Gate, Devil's Gap, 1; segment Devil's Gap, Hut, 3; segment Hut, Ford, 2
+    segment Ford, Devil’s Gap, 2; segment Devil’s Gap, Lake, 1; destination Lake; destination Gate
+    """
+  expected = """
+    SUMMARY
+      8 signs on 5 posts, rounded to 1 mi.
+      Outside the permitted error of 1 mi: none.
+      Keep 0, replace 0, remove 0, add 8.
+      No rounding does better.
+
+    SEGMENTS
+      Between      And          Measured  Rounded
+      Gate         Devil's Gap      1 mi     1 mi
+      Devil's Gap  Hut              3 mi     3 mi
+      Hut          Ford             2 mi     2 mi
+      Ford         Devil's Gap      2 mi     2 mi
+      Devil's Gap  Lake             1 mi     1 mi
+
+    POST WORDING
+      Gate
+        Lake  2 mi  via Devil's Gap
+      Devil's Gap
+        Gate  1 mi  via Gate
+        Lake  1 mi  via Lake
+      Hut
+        Lake  4 mi  via Devil's Gap
+        Gate  4 mi  via Devil's Gap
+      Ford
+        Lake  3 mi  via Devil's Gap
+        Gate  3 mi  via Devil's Gap
+      Lake
+        Gate  2 mi  via Devil's Gap
+
+    REPLACEMENT LIST
+      Post         Work  Old sign  New sign                   Why
+      Gate         add   -         Lake 2 mi via Devil's Gap
+      Devil's Gap  add   -         Lake 1 mi via Lake
+      Devil's Gap  add   -         Gate 1 mi via Gate
+      Hut          add   -         Lake 4 mi via Devil's Gap
+      Hut          add   -         Gate 4 mi via Devil's Gap
+      Ford         add   -         Lake 3 mi via Devil's Gap
+      Ford         add   -         Gate 3 mi via Devil's Gap
+      Lake         add   -         Gate 2 mi via Devil's Gap
+
+    """
+
+  with_tool(() => {
+    expect run_on(park) == CommandResult { exit_code: 0, stdout: expected }
+  })
+}
+
+test "look-alike marks match in every kind of line, and the first spelling is printed"
+    with scenarios {
+  park = """
+    step 0.5; segment Hawaiʻi Point, East–West Fork, 1.1; segment East-West Fork, The “Notch”, 0.6
+    destination Hawai'i Point; destination The "Notch"
+    sign East—West Fork, Hawai‘i Point, 1, via Hawaiʼi Point
+    """
+  expected = """
+    SUMMARY
+      4 signs on 3 posts, rounded to 0.5 mi.
+      Outside the permitted error of 0.5 mi: none.
+      Keep 1, replace 0, remove 0, add 3.
+      No rounding does better.
+
+    SEGMENTS
+      Between         And             Measured  Rounded
+      Hawaiʻi Point   East–West Fork    1.1 mi   1.0 mi
+      East–West Fork  The “Notch”       0.6 mi   0.5 mi
+
+    POST WORDING
+      Hawaiʻi Point
+        The “Notch”  1.5 mi  via East–West Fork
+      East–West Fork
+        Hawaiʻi Point  1.0 mi  via Hawaiʻi Point
+        The “Notch”    0.5 mi  via The “Notch”
+      The “Notch”
+        Hawaiʻi Point  1.5 mi  via East–West Fork
+
+    REPLACEMENT LIST
+      Post            Work  Old sign  New sign                                 Why
+      Hawaiʻi Point   add   -         The “Notch” 1.5 mi via East–West Fork
+      East–West Fork  add   -         The “Notch” 0.5 mi via The “Notch”
+      The “Notch”     add   -         Hawaiʻi Point 1.5 mi via East–West Fork
+
+    """
+
+  with_tool(() => {
+    expect run_on(park) == CommandResult { exit_code: 0, stdout: expected }
+  })
+}
