@@ -243,3 +243,25 @@ test "a comma that can't be a decimal point comes between a length and a percent
   line = each("2, 5%", "2 ,5%", "2.0,5%")
   expect parse(four_lines + "tolerance {line}").tolerance == Tolerance { fixed: 2, percent: 5 }
 }
+
+const look_alikes: List<Text> = ["'‘’ʻʼ", "\"“”", "-‐‑–—"]
+
+test "two marks in a name are the same just when they're in one group, in any line" {
+  marks = look_alikes.join("").char_list()
+  (first, second) = (each(marks), each(marks))
+  is_same = look_alikes.any(group => group.contains("{first}") and group.contains("{second}"))
+  (name, other) = ("{first}Hawk{first}s Gap", "{second}Hawk{second}s Gap")
+  start = four_lines + "segment A, {name}, 1\n"
+  expect parse(start + "segment {other}, C, 1").posts.size == if is_same { 4 } else { 5 }
+
+  lines = """
+    segment NAME, C, 1
+    destination NAME
+    destination A, from NAME, NAME
+    sign NAME, C, 1
+    sign A, NAME, 1, via NAME
+    """
+  if is_same {
+    expect parse(start + lines.replace("NAME", other)) == parse(start + lines.replace("NAME", name))
+  }
+}
