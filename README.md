@@ -43,7 +43,11 @@ Numbers may have four decimal places, and go up to 400,000. Decimals take a poin
 `tolerance 2,5%` is refused: write `2.5%`, or `2, 5%` for a length and a percentage.
 
 Names can't contain commas. Their case doesn't matter, and nor do extra spaces, unusual ones or
-invisible characters.
+invisible characters. There are two exceptions: Turkish `ı` doesn't match `I`, and a line with an
+invisible direction mark, such as U+200E, is refused. The marks within each of these groups count as
+the same, and the report spells a post as its first segment line does:
+
+    ' ‘ ’ ʻ ʼ        " “ ”        - ‐ ‑ – —
 
 `via` names the next post that the sign points to. A sign needs one where shortest routes to its
 destination leave its post by two or more segments, and the file is refused until it has one.

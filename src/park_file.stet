@@ -376,10 +376,22 @@ fn Draft.add_budget(edit self, statement: Statement) {
   prices.budget = statement.amount(budget)
 }
 
-// Names that differ only in their case, or in characters that can't be seen, are one post.
+// Names that differ only in their case, in characters that can't be seen, or in marks that look
+// alike are one post.
 fn post_key(name: Str) -> Text {
   visible = unicode.split_where(name, unicode.is_default_ignorable).join("")
-  unicode.name_key(single_spaced(visible))
+  var key = ""
+  for char in unicode.name_key(single_spaced(visible)).chars { key.push_char(plain_mark(char)) }
+  key
+}
+
+fn plain_mark(char: Char) -> Char {
+  match char {
+    '‘' | '’' | 'ʻ' | 'ʼ' => '\''
+    '“' | '”' => '"'
+    '‐' | '‑' | '–' | '—' => '-'
+    else => char
+  }
 }
 
 fn Draft.find_or_add_post(edit self, statement: Statement, name: Str) -> PostId {

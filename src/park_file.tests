@@ -265,3 +265,9 @@ test "two marks in a name are the same just when they're in one group, in any li
     expect parse(start + lines.replace("NAME", other)) == parse(start + lines.replace("NAME", name))
   }
 }
+
+test "a Turkish dotless i doesn't match I, and a direction mark is refused" {
+  expect parse(four_lines + "segment A, Işık, 1\nsegment IŞIK, C, 1").posts.size == 5
+  mark = each("\u{200E}", "\u{200F}", "\u{61C}", "\u{202A}", "\u{2066}")
+  expect parse(four_lines + "destination A{mark}") fails Mistake { line: some(5), .. }
+}
