@@ -1,7 +1,10 @@
 import random
-import ./lengths { Steps, nearest_steps }
+import ./lengths { Given, Steps, nearest_steps }
 import ./plan { Plan }
-import ./sample_parks { park_of, planned_signs, random_park }
+import ./sample_parks {
+  next_posts, park_of, planned_signs, random_grid, random_nearest_park, random_park,
+  shortest_distances,
+}
 
 const trail = "step 0.5; segment A, B, 1; segment B, C, 1; segment C, D, 1; destination D;"
 
@@ -188,4 +191,39 @@ test "wherever two routes give a stretch different lengths, something on it is n
       expect named.any(((_, part)) => part.all(segment => stretch.has(segment)))
     }
   }
+}
+
+// Some of the signs of one rounding, along any shortest ways. The program's routes play no part.
+fn with_true_signs(take park: Park, edit rng: random.Rng) -> Park {
+  lengths = Map.of(park.segments, each => (either_way(each.start, each.end), rng.between(1, 4)))
+  park.signs = []
+  for destination in park.destinations.map(place => place.post) {
+    var shown = Map.of_pairs([(destination, 0)])
+    distances = shortest_distances(park, destination)
+    for post in distances.keys().sorted_by(post => distances[post])[1..] {
+      via = rng.choice(next_posts(park, post, destination)) else panic("the post has a route")
+      shown[post] = shown[via] + lengths[either_way(post, via)]
+      distance = Given(Length(shown[post]))
+
+      // A journey between two destinations has to be as long going back.
+      differs_going_back = park.signs.any(back => {
+        (back.post, back.destination) == (destination, post) and back.distance != distance
+      })
+
+      if rng.chance(0.5) and not differs_going_back {
+        park.signs.push(Sign { post, destination, distance, via })
+      }
+    }
+  }
+
+  park
+}
+
+test "distances that can all be right never contradict each other" (seed: u32) {
+  var rng = random.new(seed)
+  unsigned = each(random_grid(edit rng, 4, 4), random_park(seed, 12), random_nearest_park(seed, 12))
+  park = with_true_signs(unsigned, edit rng)
+  expect find_contradictions(park, Routes(park))
+      .filter(found => found is not :points_off_route(_, _))
+    == []
 }

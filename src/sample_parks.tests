@@ -146,7 +146,8 @@ pub fn signs_needing_via(lines: [Text]) -> List<(Size, List<Text>)> {
   found
 }
 
-fn next_posts(park: Park, post: PostId, destination: PostId) -> List<PostId> {
+// The posts that a shortest route goes to next.
+pub fn next_posts(park: Park, post: PostId, destination: PostId) -> List<PostId> {
   distances = shortest_distances(park, destination)
   here = distances.get(post) else return []
   var next = List<PostId>()
