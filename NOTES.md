@@ -10,6 +10,9 @@
 - May a removed sign ever affect which tied route is taken? The final routes are laid out without
   it. But whether it's removed depends on the routes, and where tied arrows conflict, two layouts
   can each be true to the signs that they keep. Rarely, a removed sign decides between them.
+- Do two destinations' signs for each other contradict, if they differ and an open tie lies between?
+  A hiker could go out one way and back the other, but rule 3 says that the two are as long. So
+  they're still reported.
 
 ## Rules that must always hold
 1. As I follow the signs to a place, the distance falls at each post by exactly the rounded length
@@ -32,6 +35,7 @@
 12. At the same effort, adding the price line or the budget line never gives me a worse plan than I
     got without it, by the order that then applies, leaving aside the total error.
 13. Money never buys half a plan: rules 1 to 9 hold whatever the budget.
+14. Distances that can all be right are never reported as contradicting each other.
 
 ## Other rules
 - The same park file and effort always give the same report.
@@ -76,6 +80,9 @@
 - The contradictions reported are a distance that doesn't fall, a stretch of trail that's given two
   lengths, an arrow off the route, and a sign that leads nowhere. Two routes are compared from each
   post that shows both to the next.
+- A tie is open if no sign there points along a shortest way, or if one that does isn't followed. A
+  sign is only read against those that a hiker passes whichever way they go at open ties. Routes to
+  two destinations aren't compared across an open tie, since each may take its own side.
 - A conflict that only shows across several stretches needn't be named. The replacement list still
   resolves it.
 - A segment that no signed route takes is rounded to the nearest step, with a half going up.

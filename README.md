@@ -54,6 +54,9 @@ destination leave its post by two or more segments, and the file is refused unti
 Anywhere else, a sign without `via` is taken to point along the shortest route. The program can't
 check this, so give the `via` of any sign that may point another way.
 
+Where no arrow settles a tie, a hiker may take either way. Distances are only reported as
+contradicting each other if they do so whichever way that is.
+
 Posts aren't declared, so a misspelled name in a segment makes a new post. The report lists each
 post that the file names only once, under NAMES USED ONLY ONCE. A true dead end may be there too, so
 the list changes neither the plan nor the exit code. A slip made twice isn't caught.
@@ -181,8 +184,10 @@ These are only tested:
   `--effort 3` has to save more signs. On four trails of 1,500 to 4,000 posts with no old signs,
   none may be left outside. Other parks may do worse, above all larger ones. On one park of 81
   posts, three budgets have to buy all the accuracy that they can.
-- The contradictions, which are compared with a model. Wherever two routes' signs give a stretch
-  different lengths, a contradiction on that stretch has to be named.
+- The contradictions, which are compared with a model that tries every way at an open tie. Wherever
+  two routes' signs give a stretch with no open tie different lengths, a contradiction on that
+  stretch has to be named. No distances may be named that come from one rounding, along any shortest
+  ways, on parks of up to 16 posts.
 - The reason that's given for each replacement, reading the file and printing the report. A script
   walks the printed signs of parks of up to 900 posts. It also works through the printed replacement
   list, which on parks of 64 posts starts from missing, wrong, doubled and turned signs. Another

@@ -1,5 +1,7 @@
-// Finds where the existing signs contradict each other, or the trails.
+// Finds where the existing signs contradict each other, or the trails. Distances only contradict
+// each other if they do so whichever way a hiker goes at an open tie.
 import ./lengths { Length }
+import ./open_ties { OpenTies, find_open_ties }
 import ./park { Park, PostId, Sign, either_way }
 import ./routes { Routes }
 
@@ -30,7 +32,12 @@ pub fn find_contradictions(park: Park, routes: Routes) -> List<Contradiction> {
     }
   }
 
-  signage = Signage { routes, by_journey: signs_by_journey }
+  signage = Signage {
+    routes,
+    by_journey: signs_by_journey,
+    open_ties: find_open_ties(park, routes),
+  }
+
   var by_ends = Map<(PostId, PostId), List<Reading>>()
   for reading in signage.readings(park) {
     if reading.length() <= 0 {
@@ -40,41 +47,56 @@ pub fn find_contradictions(park: Park, routes: Routes) -> List<Contradiction> {
     }
   }
 
-  for _, readings in by_ends { found.append(compare_lengths(routes, readings)) }
+  for _, readings in by_ends { found.append(signage.compare_lengths(readings)) }
 
   found
 }
 
+// The existing signs that point along each journey.
+type Signage { routes: read Routes, by_journey: [List<Sign>], open_ties: OpenTies }
+
 // Compares readings between the same two posts. Where routes tie, they may be about different
 // trails, which needn't round alike.
-fn compare_lengths(routes: Routes, readings: [Reading]) -> List<Contradiction> {
+fn Signage.compare_lengths(self, readings: [Reading]) -> List<Contradiction> {
   if readings.all(reading => reading.length() == readings[0].length()) { return [] }
 
-  var by_trail = Map<List<Size>, List<Reading>>()
-  for reading in readings {
-    edit distinct = by_trail.get_or_insert(reading.segments(routes).sorted(), [])
+  // The way back between two destinations is the way there, whichever that is.
+  var trails = readings.map(reading => @trail(reading))
+  whole = List.filled_by(readings.size, index => index).filter(at => readings[at].later is none)
+  if whole.map(at => trails[at]).min_by(trail => trail.chosen_for is not none) is some(shared) {
+    for at in whole { trails[at] = shared }
+  }
+
+  var by_trail = Map<Trail, List<Reading>>()
+  for at, reading in readings {
+    edit distinct = by_trail.get_or_insert(trails[at], [])
     if distinct.all(other => other.length() != reading.length()) { distinct.push(reading) }
   }
 
   by_trail.values().filter(group => group.size > 1).map(group => :unequal_lengths(group))
 }
 
-fn Reading.segments(self, routes: Routes) -> List<Size> {
-  var segments = List<Size>(), post = @sign.post
-  while post != @end() {
-    index = routes.find(post, @sign.destination) else panic("a reading follows a route")
-    segments.push(routes.journeys[index].segment)
-    post = routes.journeys[index].via
+// The planned segments between two posts. If they pass an open tie, they're only one choice for a
+// destination, and a hiker to any other may choose differently.
+type Trail { segments: List<Size>, chosen_for: PostId? }
+
+fn Signage.trail(self, reading: Reading) -> Trail {
+  destination = reading.sign.destination
+  var trail = Trail { segments: [], chosen_for: none }, post = reading.sign.post
+  while post != reading.end() {
+    if post != reading.sign.post and @is_open(post, destination) { trail.chosen_for = destination }
+    index = @routes.find(post, destination) else panic("a reading follows a route")
+    trail.segments.push(@routes.journeys[index].segment)
+    post = @routes.journeys[index].via
   }
 
-  segments
+  trail.segments.sort()
+  trail
 }
 
-// The existing signs that point along each journey.
-type Signage { routes: read Routes, by_journey: [List<Sign>] }
-
-// Reads each sign alone, and against the next post that shows its destination. It's also read
-// against the next post that it shares with each other route, so that the two can be compared.
+// Reads each sign alone, and against the next post that a hiker is sure to pass and that shows its
+// destination. It's also read against the next post that it shares with each other route, so that
+// the two can be compared.
 fn Signage.readings(self, park: Park) -> List<Reading> {
   var all = List<Reading>()
   for index, signs in @by_journey {
@@ -104,14 +126,26 @@ fn Signage.next_shared(self, index: Size, other: PostId) -> Size? {
   if not @shows(journey.post, other) { return none }
 
   is_same_way = @leaves_by(journey.post, other, journey.segment)
+  var sure_next = journey.via
   while journey.onward is some(next) {
     start = if is_same_way { journey.post } else { journey.via }
     if not @leaves_by(start, other, journey.segment) { return none }
-    if @shows(journey.via, journey.destination) and @shows(journey.via, other) { return next }
+    is_sure = journey.via == sure_next
+    if is_sure and @shows(journey.via, journey.destination) and @shows(journey.via, other) {
+      return next
+    }
+
     journey = @routes.journeys[next]
+    if is_sure {
+      sure_next = @open_ties.get((journey.post, journey.destination)) else journey.via
+    }
   }
 
   none
+}
+
+fn Signage.is_open(self, post: PostId, destination: PostId) -> Bool {
+  @open_ties.has((post, destination))
 }
 
 // Arriving counts as a sign that says 0.

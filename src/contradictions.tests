@@ -89,11 +89,62 @@ fn posts_passed(all: [(Reading, List<Size>)], reading: Reading, stretch: [Size])
   Set.of(shorter.map(other => other.0.end()))
 }
 
+// Every walk that a hiker may take from a post, as far as `end`, or else to the destination.
+fn walks_from(
+  park: Park,
+  routes: Routes,
+  post: PostId,
+  destination: PostId,
+  end: PostId,
+) -> List<List<PostId>> {
+  if post == end or post == destination { return [[post]] }
+
+  shortest = next_posts(park, post, destination)
+  signed = shortest.filter(next => park.signs.any(sign => {
+    (sign.post, sign.destination) == (post, destination)
+      and sign.via == next
+      and not routes.drops_as_farther(sign)
+  }))
+
+  planned = routes.find(post, destination).map(index => routes.journeys[index].via)
+  shortest
+    .filter(next => signed.is_empty() or signed.has(next) or planned == next)
+    .flat_map(next => walks_from(park, routes, next, destination, end).map(rest => [post] + rest))
+}
+
+fn walks_of(park: Park, routes: Routes, reading: Reading) -> List<List<PostId>> {
+  sign = reading.sign
+  via = sign.via else next_posts(park, sign.post, sign.destination)[0]
+  walks_from(park, routes, via, sign.destination, reading.end())
+}
+
+// Readings are about one trail if they have the same segments and the same answer here. It's none
+// if a hiker has no choice, and otherwise it's who chooses: hikers to one destination, or those who
+// go there and back between two.
+fn chooser(park: Park, routes: Routes, reading: Reading) -> List<PostId>? {
+  if walks_of(park, routes, reading).size == 1 { return none }
+
+  sign = reading.sign
+  back = park.signs.first_where(other => {
+    (other.post, other.destination) == (sign.destination, sign.post)
+      and trail_from(routes, other) is not none
+      and other.distance > 0
+  })
+
+  (none, some(coming)) = (reading.later, back) else return [sign.destination]
+  if walks_of(park, routes, Reading { sign: coming, later: none }).size == 1 { return none }
+  [sign.post, sign.destination].sorted()
+}
+
 // A model of which readings are compared.
 fn compared_readings(park: Park, routes: Routes) -> List<(Reading, List<Size>)> {
   all = every_reading(park, routes)
-  all.filter(((reading, stretch)) => {
-    passed = posts_passed(all, reading, stretch)
+  sure = all.filter(((reading, _)) => {
+    walks_of(park, routes, reading).all(walk => walk.last() == reading.end())
+  })
+
+  sure.filter(((reading, stretch)) => {
+    passed = posts_passed(sure, reading, stretch)
     if reading.later is none or passed.is_empty() { return true }
 
     // Another route is read over the same stretch, and no post on it shows both.
@@ -121,16 +172,17 @@ fn every_finding(park: Park, routes: Routes) -> List<Finding> {
     }))
   }
 
-  var lengths_given = Map<List<Size>, List<Length>>()
+  var lengths_given = Map<(List<Size>, List<PostId>?), List<Length>>()
   for (reading, stretch) in compared_readings(park, routes) {
     if drop_of(reading) > 0 {
-      lengths_given.get_or_insert(stretch, []).push_unique(drop_of(reading))
+      subject = (stretch, chooser(park, routes, reading))
+      lengths_given.get_or_insert(subject, []).push_unique(drop_of(reading))
     } else {
       findings.push(:about_signs(:does_not_fall(reading)))
     }
   }
 
-  for stretch, lengths in lengths_given {
+  for (stretch, _), lengths in lengths_given {
     if lengths.size > 1 { findings.push(:about_stretch(stretch, lengths.sorted())) }
   }
 
@@ -138,7 +190,13 @@ fn every_finding(park: Park, routes: Routes) -> List<Finding> {
 }
 
 test "each contradiction in the existing signs is reported, and nothing else" (seed: u32) {
-  park = each(random_park(seed, 4), random_park(seed, 12), park_signed_route_by_route(seed))
+  park = each(
+    random_park(seed, 4),
+    random_park(seed, 12),
+    park_signed_route_by_route(seed),
+    grid_with_slips(seed),
+  )
+
   routes = Routes(park)
   stretches = every_reading(park, routes)
 
@@ -182,12 +240,13 @@ test "wherever two routes give a stretch different lengths, something on it is n
   routes = Routes(park)
   readings = every_reading(park, routes)
   found = find_contradictions(park, routes)
+  no_choice = readings.filter(((reading, _)) => walks_of(park, routes, reading).size == 1)
   named = readings.filter(((reading, _)) => {
     found.any(each => each is :unequal_lengths(evidence) and evidence.has(reading))
   })
 
-  for (reading, stretch) in readings {
-    if readings.any(other => other.1 == stretch and drop_of(other.0) != drop_of(reading)) {
+  for (reading, stretch) in no_choice {
+    if no_choice.any(other => other.1 == stretch and drop_of(other.0) != drop_of(reading)) {
       expect named.any(((_, part)) => part.all(segment => stretch.has(segment)))
     }
   }
@@ -226,4 +285,52 @@ test "distances that can all be right never contradict each other" (seed: u32) {
   expect find_contradictions(park, Routes(park))
       .filter(found => found is not :points_off_route(_, _))
     == []
+}
+
+// Some signs have a twin with another distance, which may point along another shortest way.
+fn grid_with_slips(seed: u32) -> Park {
+  var rng = random.new(seed)
+  var park = with_true_signs(random_grid(edit rng, 4, 3), edit rng)
+  for sign in park.signs.filter(_ => rng.chance(0.3)) {
+    via = rng.choice(next_posts(park, sign.post, sign.destination))
+    park.signs.push(Sign { ..sign, distance: Given(Length(rng.between(1, 9))), via })
+  }
+
+  park
+}
+
+const open_tie = """
+  step 1; segment Gate, Fork, 1; segment Fork, East, 1; segment East, Lake, 1
+  segment Fork, West, 1; segment West, Lake, 1; segment Lake, Peak, 1
+  destination Gate; destination Lake; destination Peak;
+  """
+
+fn count_contradictions(lines: Str) -> Int {
+  park = park_of(lines)
+  find_contradictions(park, Routes(park)).size
+}
+
+test "a sign on one side of a tie only counts once an arrow sends hikers that way" {
+  side = each("East", "West")
+  park = open_tie + "sign Gate, Lake, 3; sign {side}, Lake, 3;"
+  expect count_contradictions(park) == 0
+  expect count_contradictions(park + "sign Fork, Lake, 2, via {side}") == 1
+}
+
+test "a sign beyond a tie is read past one that a hiker may miss" {
+  park = park_of(
+    open_tie + "sign Gate, Peak, 4; sign {each("East", "West")}, Peak, 5; sign Lake, Peak, 4"
+  )
+  expect find_contradictions(park, Routes(park))
+    == [:does_not_fall(Reading { sign: park.signs[0], later: park.signs[2] })]
+}
+
+test "hikers to two destinations may take different sides of a tie" {
+  park = open_tie + "sign Gate, Lake, 3; sign Gate, Peak, 5; sign Lake, Peak, 1"
+  expect count_contradictions(park) == 0
+}
+
+test "signs that have to be about one route are compared, though it passes a tie" {
+  second = each("sign Gate, Lake, 4", "sign Lake, Gate, 4, via East")
+  expect count_contradictions(open_tie + "sign Gate, Lake, 3; " + second) == 1
 }

@@ -136,7 +136,7 @@ pub fn first_unknown_arrow(park: Park) -> UnknownArrow? {
   none
 }
 
-fn network_of(park: Park) -> graph.Network {
+pub fn network_of(park: Park) -> graph.Network {
   ends = park.segments.map(segment => (Int(segment.start), Int(segment.end)))
   graph.Network.undirected(park.posts.size, ends) else panic("segments end at posts")
 }
@@ -192,7 +192,7 @@ spec fn has_every_segment(park: Park, network: graph.Network) -> Bool {
   }
 }
 
-fn Survey.new(park: Park, network: graph.Network, destination: PostId) -> Survey {
+pub fn Survey.new(park: Park, network: graph.Network, destination: PostId) -> Survey {
   proved require has_every_segment(park, network), has_only_segments(park, network)
   claim result.destination == destination, has_no_shortcut(park, destination, result.distances)
   claim result.lists_only_shortest_ways(park), result.has_a_way_on(park)
@@ -261,7 +261,7 @@ fn Survey.choices(self, park: Park, signs: [Sign], farther: Set<PostId>, ranks: 
 }
 
 // The segment that a sign points along, if that's a shortest way to this destination.
-fn Survey.way_of_arrow(self, park: Park, sign: Sign) -> Size? {
+pub fn Survey.way_of_arrow(self, park: Park, sign: Sign) -> Size? {
   if sign.destination != @destination { return none }
   @shortest_ways[sign.post].first_where(way => sign.via == park.segments[way].other_end(sign.post))
 }
@@ -294,10 +294,7 @@ fn Survey.choose_ways(self, park: Park, ranks: [Rank]) -> Ways {
   claim if @has_a_way_on(park) { strand_nobody(@destination, @distances, result) }
 
   var ways = Ways.filled(park.posts, none)
-  posts = List.filled_by(park.posts.size, index => PostId(index))
-  nearest_first =
-    posts.filter(post => @distances[post] is not none).sorted_by(post => @distance(post))
-
+  nearest_first = @nearest_first(park)
   for at, post in nearest_first {
     invariant every done in nearest_first[..at] {
       @shortest_ways[done].is_empty() or ways[done] is not none
@@ -312,7 +309,13 @@ fn Survey.choose_ways(self, park: Park, ranks: [Rank]) -> Ways {
   ways
 }
 
-fn Survey.distance(self, post: PostId) -> Int {
+// The posts that have a route, beginning with the destination.
+pub fn Survey.nearest_first(self, park: Park) -> List<PostId> {
+  posts = List.filled_by(park.posts.size, index => PostId(index))
+  posts.filter(post => @distances[post] is not none).sorted_by(post => @distance(post))
+}
+
+pub fn Survey.distance(self, post: PostId) -> Int {
   @distances[post] else panic("the post has a route")
 }
 
