@@ -1,15 +1,6 @@
 # Notes
 
 ## Open questions
-- With `nearest`, may a post show more than that many destinations? It does where rule 4 needs it.
-  On a trail from Gate past Bench to a distant Lake, with `nearest 1`, Gate shows Lake. So Bench
-  shows Lake too, though Gate is its nearest, and an existing sign for Lake there isn't removed.
-- Does "signs that aren't in the plan don't affect the rounding" cover what it costs to remove them?
-  It's taken not to, since rules 7 and 10 are about the whole cost. The visit uses up budget, and
-  other work at that post then needs no visit of its own.
-- May a removed sign ever affect which tied route is taken? The final routes are laid out without
-  it. But whether it's removed depends on the routes, and where tied arrows conflict, two layouts
-  can each be true to the signs that they keep. Rarely, a removed sign decides between them.
 - Do two destinations' signs for each other contradict, if they differ and an open tie lies between?
   A hiker could go out one way and back the other, but rule 3 says that the two are as long. So
   they're still reported.
@@ -66,7 +57,10 @@
   the post, the sign is removed as "not among the nearest", and is left out of the contradictions.
 - A sign that's removed as not among the nearest still needs its `via` at a tie, but its arrow
   settles no ties, since those affect the rounding. If a route passes such a post, the arrow there
-  is followed like any other, but isn't counted toward other ties.
+  is followed like any other, but isn't counted toward other ties. Rarely, a removed sign still
+  decides a tie: where tied arrows conflict, two layouts can each be true to the signs they keep.
+- What it costs to remove a sign counts in a priced rounding. The visit uses up budget, and other
+  work at that post then needs no visit of its own.
 - `via` is required at ties alone, where shortest routes to a sign's destination leave its post by
   two or more segments. The file is refused for the first sign that lacks one there, if it has no
   other mistake. Anywhere else, a sign with no `via` is taken to point along the shortest route.

@@ -106,8 +106,11 @@ within the permitted error, but never to zero. Among those roundings, the search
 with up to about 30 posts. Otherwise the report says that this is the best found, and `--effort 10`
 searches up to ten times as long. That's worth doing before you order signs for a large park, since
 a later run that finds a more accurate rounding will ask to replace new signs too, as far as any
-budget allows. At the usual effort, 1,000 signs take 2 to 7 seconds, and 27,000 take up to about 20.
-A price makes that up to twice as long, and with a budget too it's about three times.
+budget allows. A higher effort may happen to cost more, though, and so miss a budget that a lower
+one met.
+
+At the usual effort, 1,000 signs take 2 to 7 seconds, and 27,000 take up to about 20. A price makes
+that up to twice as long, and with a budget too it's about three times.
 
 ## What's proved, and what's only tested
 Most proofs begin with the park as it was read, and end with the plan and the replacement list
