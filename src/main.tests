@@ -1300,3 +1300,104 @@ test "a distance that doesn't fall is named across a tie, if every way passes bo
     expect run_on(park) == CommandResult { exit_code: 0, stdout: expected }
   })
 }
+
+test "an arrow that has no part in a conflict stays" with scenarios {
+  park = """
+    step 1; segment Lake, Hut, 1; segment Bench, East, 1; segment Lake, Fork, 1
+    segment Camp, Lake, 1; segment Fork, East, 1; segment Fork, West, 1; segment East, Gate, 1
+    segment West, Gate, 1; segment Lake, Bench, 1; destination Hut; destination Gate
+    destination Camp; destination Lake; sign Gate, Lake, 3, via East; sign Gate, Camp, 4, via West
+    sign Gate, Hut, 4, via West; sign Fork, Gate, 2, via West; sign East, Lake, 2, via Fork
+    sign East, Camp, 3, via Fork; sign East, Hut, 3, via Fork
+    """
+  expected = """
+    SUMMARY
+      28 signs on 8 posts, rounded to 1 mi.
+      Outside the permitted error of 1 mi: none.
+      Keep 6, replace 1, remove 0, add 21.
+      No rounding does better.
+
+    CONTRADICTIONS IN THE EXISTING SIGNS
+      Gate says Lake 3 mi via East, but the route is via West.
+
+    SEGMENTS
+      Between  And    Measured  Rounded
+      Lake     Hut        1 mi     1 mi
+      Bench    East       1 mi     1 mi
+      Lake     Fork       1 mi     1 mi
+      Camp     Lake       1 mi     1 mi
+      Fork     East       1 mi     1 mi
+      Fork     West       1 mi     1 mi
+      East     Gate       1 mi     1 mi
+      West     Gate       1 mi     1 mi
+      Lake     Bench      1 mi     1 mi
+
+    POST WORDING
+      Lake
+        Hut   1 mi  via Hut
+        Gate  3 mi  via Fork
+        Camp  1 mi  via Camp
+      Hut
+        Lake  1 mi  via Lake
+        Camp  2 mi  via Lake
+        Gate  4 mi  via Lake
+      Bench
+        Lake  1 mi  via Lake
+        Hut   2 mi  via Lake
+        Camp  2 mi  via Lake
+        Gate  2 mi  via East
+      East
+        Lake  2 mi  via Fork
+        Hut   3 mi  via Fork
+        Camp  3 mi  via Fork
+        Gate  1 mi  via Gate
+      Fork
+        Lake  1 mi  via Lake
+        Hut   2 mi  via Lake
+        Camp  2 mi  via Lake
+        Gate  2 mi  via West
+      Camp
+        Lake  1 mi  via Lake
+        Hut   2 mi  via Lake
+        Gate  4 mi  via Lake
+      West
+        Lake  2 mi  via Fork
+        Hut   3 mi  via Fork
+        Camp  3 mi  via Fork
+        Gate  1 mi  via Gate
+      Gate
+        Lake  3 mi  via West
+        Hut   4 mi  via West
+        Camp  4 mi  via West
+
+    REPLACEMENT LIST
+      Post   Work     Old sign            New sign            Why
+      Lake   add      -                   Hut 1 mi via Hut
+      Lake   add      -                   Gate 3 mi via Fork
+      Lake   add      -                   Camp 1 mi via Camp
+      Hut    add      -                   Gate 4 mi via Lake
+      Hut    add      -                   Camp 2 mi via Lake
+      Hut    add      -                   Lake 1 mi via Lake
+      Bench  add      -                   Hut 2 mi via Lake
+      Bench  add      -                   Gate 2 mi via East
+      Bench  add      -                   Camp 2 mi via Lake
+      Bench  add      -                   Lake 1 mi via Lake
+      East   add      -                   Gate 1 mi via Gate
+      Fork   add      -                   Hut 2 mi via Lake
+      Fork   add      -                   Camp 2 mi via Lake
+      Fork   add      -                   Lake 1 mi via Lake
+      Camp   add      -                   Hut 2 mi via Lake
+      Camp   add      -                   Gate 4 mi via Lake
+      Camp   add      -                   Lake 1 mi via Lake
+      West   add      -                   Hut 3 mi via Fork
+      West   add      -                   Gate 1 mi via Gate
+      West   add      -                   Camp 3 mi via Fork
+      West   add      -                   Lake 2 mi via Fork
+      Gate   replace  Lake 3 mi via East  Lake 3 mi via West  points off the route
+
+    """
+
+  with_tool(() => {
+    expect run_on(park) == CommandResult { exit_code: 0, stdout: expected }
+  })
+}
