@@ -1,5 +1,8 @@
 import random
-import ./sample_parks { park_of, random_grid, random_nearest_park, random_park, shortest_distances }
+import ./park { NearestCount }
+import ./sample_parks {
+  next_posts, park_of, random_grid, random_nearest_park, random_park, shortest_distances,
+}
 
 fn describe(park: Park) -> List<Text> {
   Routes(park).journeys
@@ -276,4 +279,114 @@ test "the routes are the same without some or all of the signs that they drop" {
     park.signs.retain(sign => not routes.drops_as_farther(sign) or rng.chance(share_left))
     expect Routes(park).journeys == routes.journeys
   }
+}
+
+// The next post from a post toward a destination.
+type Arrows = Map<(PostId, PostId), PostId>
+
+// A model of the plans that a park allows. They're given as arrows, and all start from `starts`.
+type Plans { park: read Park, starts: List<(PostId, PostId)> }
+
+fn Plans.new(park: Park, routes: Routes) -> Plans {
+  var starts = List<(PostId, PostId)>()
+  for destination in park.destinations {
+    wanted = starts_of(park, destination, routes.farther[destination.post]).keys()
+    ends = wanted.map(post => (post, destination.post))
+    starts.append(ends.filter(((post, end)) => routes.find(post, end) is not none))
+  }
+
+  Plans { park, starts }
+}
+
+// The posts from `start`, for as long as there are arrows to follow.
+fn follow(arrows: Arrows, start: PostId, destination: PostId) -> List<PostId> {
+  next = arrows.get((start, destination)) else return [start]
+  [start] + follow(arrows, next, destination)
+}
+
+// Whether a plan has a sign at `needed`, and none that's against the `fixed` arrows. It tries every
+// way at each post that a route reaches and that has no arrow yet.
+fn Plans.allow(self, edit fixed: Arrows, needed: (PostId, PostId)) -> Bool {
+  var signed = Set<(PostId, PostId)>(), missing = List<(PostId, PostId)>()
+  for (start, destination) in @starts {
+    for post in follow(fixed, start, destination) {
+      if post == destination or not signed.add((post, destination)) { continue }
+      if not fixed.has((post, destination)) { missing.push((post, destination)) }
+    }
+  }
+
+  for (start, end) in signed {
+    if not signed.has((end, start)) { continue }
+    there = follow(fixed, start, end)
+    if there.last() != end { continue }
+    if not there.reversed().starts_with(follow(fixed, end, start)) { return false }
+  }
+
+  (post, destination) = missing.first() else return signed.has(needed)
+  for next in next_posts(@park, post, destination) {
+    fixed[(post, destination)] = next
+    if @allow(edit fixed, needed) { return true }
+  }
+
+  _ = fixed.swap_remove((post, destination))
+  false
+}
+
+// The turned arrows that some plan follows, with no other existing arrow turned. Only new signs
+// that `may_change` allows can point another way, given their destination and the turned arrow's.
+fn needlessly_turned(park: Park, may_change: fn(PostId, PostId) -> Bool) -> List<Sign> {
+  routes = Routes(park)
+  plans = Plans(park, routes)
+  planned = Map.of(routes.journeys, journey => ((journey.post, journey.destination), journey.via))
+  var existing = Map<(PostId, PostId), List<PostId>>()
+  for sign in park.signs {
+    via = sign.via else continue
+    if next_posts(park, sign.post, sign.destination).has(via) {
+      existing.get_or_insert((sign.post, sign.destination), []).push(via)
+    }
+  }
+
+  park.signs.filter(sign => {
+    ends = (sign.post, sign.destination)
+    (some(via), some(arrows), some(next)) =
+      (sign.via, existing.get(ends), planned.get(ends)) else return false
+    if arrows.has(next) or not arrows.has(via) { return false }
+
+    var fixed = Arrows()
+    for place, vias in existing {
+      if not planned.has(place) { fixed[place] = vias[0] }
+    }
+
+    for place, way in planned {
+      is_kept = existing.get(place) is some(vias) and vias.has(way)
+      if is_kept or not may_change(place.1, sign.destination) { fixed[place] = way }
+    }
+
+    fixed[ends] = via
+    plans.allow(edit fixed, ends)
+  })
+}
+
+// Some of its destinations may have a `from`, it may show only the nearest, and some of its posts
+// have two arrows for one destination.
+fn varied_grid(seed: Int) -> Park {
+  var rng = random.new(seed)
+  var park = grid_with_arrows(edit rng, Size(rng.between(3, 7)))
+  if rng.chance(0.5) { park.nearest = NearestCount(rng.between(1, 3)) }
+
+  share_with_from = if rng.chance(0.5) { 0.5 } else { 0.0 }
+  for edit destination in park.destinations {
+    if rng.chance(share_with_from) { destination.starts = [PostId(rng.below(16))] }
+  }
+
+  for sign in park.signs.filter(_ => rng.chance(0.1)) {
+    park.signs.push(Sign { ..sign, via: rng.choice(next_posts(park, sign.post, sign.destination)) })
+  }
+
+  park
+}
+
+test "no arrow is turned that could stay, with only its own destination's new signs changed" {
+  park = varied_grid(each(0..400))
+  expect needlessly_turned(park, (destination, own) => destination == own) == []
 }
