@@ -27,6 +27,7 @@
     got without it, by the order that then applies, leaving aside the total error.
 13. Money never buys half a plan: rules 1 to 9 hold whatever the budget.
 14. Distances that can all be right are never reported as contradicting each other.
+15. No arrow is turned that could simply have been left.
 
 ## Other rules
 - The same park file and effort always give the same report.

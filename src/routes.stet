@@ -1,6 +1,7 @@
 // Lays out the signed routes, as a journey for each sign that the park needs.
 import ./lengths { Length }
 import ./park { Destination, Park, PostId, Sign }
+import ./put_back { put_back_arrows }
 import ./two_way { Rule, agree }
 import ./ways {
   Choices, Distances, Ways, all_lead_closer, are_choices_for, fewer_are_nearer, find_ways,
@@ -182,30 +183,60 @@ pub fn Routes.new(park: Park) -> Routes {
   claim every destination in park.destinations { result.leave_no_post_out(park, destination) }
   claim result.cut_off_rightly(park), result.drop_rightly(park)
 
-  // The arrow of a sign that's dropped mustn't sway the routes, but the routes decide which signs
-  // are dropped. So they're laid out again until the two agree.
+  layout = lay_out_for_staying_signs(park)
+  better = put_back_arrows(park, layout.choices, layout.routes) else return take layout.routes
+  var choices = take layout.choices
+  for index, ways in better {
+    invariant are_choices_for(park, choices)
+
+    choices[index].choose_all(park, ways)
+  }
+
+  settle(park, choices, 0).routes
+}
+
+// Routes, and the choices that they follow.
+type Layout { choices: List<Choices>, routes: Routes }
+
+spec fn Layout.keeps_the_rules(self, park: Park) -> Bool {
+  are_choices_for(park, @choices)
+    and @routes.follow_the_trails(park)
+    and @routes.retrace_their_steps()
+    and @routes.are_shortest(park)
+    and (every destination in park.destinations { @routes.leave_no_post_out(park, destination) })
+    and @routes.cut_off_rightly(park)
+    and @routes.drop_rightly(park)
+}
+
+// The arrow of a sign that's dropped mustn't sway the routes, but the routes decide which signs are
+// dropped. So they're laid out again until the two agree.
+fn lay_out_for_staying_signs(park: Park) -> Layout {
+  claim result.keeps_the_rules(park)
+
   var signs = copy park.signs, round = 0
   loop {
-    routes = lay_out(park, signs)
+    layout = lay_out(park, signs)
     candidates = if round < rounds_of_second_chances { park.signs } else { signs }
-    remaining = candidates.filter(sign => not routes.drops_as_farther(sign))
-    if remaining == signs { return routes }
+    remaining = candidates.filter(sign => not layout.routes.drops_as_farther(sign))
+    if remaining == signs { return layout }
     signs = remaining
     round += 1
   }
 }
 
 // Only the arrows of these signs settle ties.
-fn lay_out(park: Park, signs: [Sign]) -> Routes {
-  claim result.follow_the_trails(park), result.retrace_their_steps(), result.are_shortest(park)
-  claim every destination in park.destinations { result.leave_no_post_out(park, destination) }
-  claim result.cut_off_rightly(park), result.drop_rightly(park)
+fn lay_out(park: Park, signs: [Sign]) -> Layout {
+  claim result.keeps_the_rules(park)
 
   // Bargaining usually saves arrows, but it can lose more where a great many of them conflict.
   choices = find_ways(park, signs)
   bargained = settle(park, choices, rounds_of_bargaining)
   ranked = settle(park, choices, 0)
-  if bargained.arrows_followed(signs) > ranked.arrows_followed(signs) { bargained } else { ranked }
+  if bargained.routes.arrows_followed(signs) > ranked.routes.arrows_followed(signs) {
+    bargained
+  } else {
+    ranked
+  }
 }
 
 fn Routes.arrows_followed(self, signs: [Sign]) -> Int {
@@ -215,11 +246,9 @@ fn Routes.arrows_followed(self, signs: [Sign]) -> Int {
 }
 
 // In each round, any two destinations whose routes differ agree on one.
-fn settle(park: Park, take choices: List<Choices>, bargaining_rounds: Int) -> Routes {
+fn settle(park: Park, take choices: List<Choices>, bargaining_rounds: Int) -> Layout {
   proved require are_choices_for(park, choices)
-  claim result.follow_the_trails(park), result.retrace_their_steps(), result.are_shortest(park)
-  claim every destination in park.destinations { result.leave_no_post_out(park, destination) }
-  claim result.cut_off_rightly(park), result.drop_rightly(park)
+  claim result.keeps_the_rules(park)
 
   var round = 0
   loop {
@@ -241,7 +270,7 @@ fn settle(park: Park, take choices: List<Choices>, bargaining_rounds: Int) -> Ro
     }
 
     pairs = routes.pairs_that_differ(park)
-    if pairs.is_empty() { return routes }
+    if pairs.is_empty() { return Layout { choices, routes } }
     rule = if round < bargaining_rounds { Rule.bargain } else { Rule.rank }
     for (first, second) in pairs {
       choices.edit_two(first, second, (there, back) => agree(park, edit there, edit back, rule))
@@ -278,7 +307,7 @@ fn Routes.differs_going_back(self, start: PostId, end: PostId) -> Bool {
 
 // The posts where a signed route begins: those that the ranger asked for, and any that has a sign,
 // unless it has enough nearer destinations.
-fn starts_of(park: Park, destination: Destination, farther: Set<PostId>) -> Set<PostId> {
+pub fn starts_of(park: Park, destination: Destination, farther: Set<PostId>) -> Set<PostId> {
   claim every post: PostId {
     result.has(post) == (park.should_start(post, destination) and not farther.has(post))
   }

@@ -204,7 +204,7 @@ test "when only some of a plan's arrows are up, they're all followed" {
 test "the routes settle, however soon the bargaining is cut short" (seed: u32) {
   var rng = random.new(seed)
   park = grid_with_arrows(edit rng, 8)
-  expect settle(park, find_ways(park, park.signs), each(0..4)).journeys.size == 8 * 15
+  expect settle(park, find_ways(park, park.signs), each(0..4)).routes.journeys.size == 8 * 15
 }
 
 fn expect_routes_to_last(take park: Park) {

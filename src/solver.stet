@@ -75,6 +75,11 @@ pub fn Solver.add_clause(edit self, literals: [Literal]) {
   if clause.size == 1 { @set(clause[0], none) } else { _ = @watch(clause) }
 }
 
+// Whenever the condition holds, so must one of the outcomes.
+pub fn Solver.imply(edit self, condition: Literal, outcomes: [Literal]) {
+  @add_clause([condition.opposite()] + outcomes)
+}
+
 // Moves to a solution in which `wanted` holds. Returns false, and keeps the last solution, if there
 // is none or the steps have run out.
 pub fn Solver.solve(edit self, wanted: Literal) -> Bool {

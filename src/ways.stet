@@ -43,6 +43,15 @@ pub fn Choices.choose(edit self, post: PostId, way: Size) {
   @chosen[post] = way
 }
 
+pub fn Choices.choose_all(edit self, park: Park, ways: Ways) {
+  proved require @are_shortest(park)
+  claim @are_shortest(park), @survey == (old self).survey, @farther == (old self).farther
+
+  for post: PostId, _ in park.posts {
+    if ways[post] is some(way) { @choose(post, way) }
+  }
+}
+
 // No segment is a shortcut, so no walk to the destination is shorter than its start's distance.
 pub spec fn has_no_shortcut(park: Park, destination: PostId, distances: Distances) -> Bool {
   distances.get(destination) is some(some(0))
