@@ -390,3 +390,41 @@ test "no arrow is turned that could stay, with only its own destination's new si
   park = varied_grid(each(0..400))
   expect needlessly_turned(park, (destination, own) => destination == own) == []
 }
+
+// A grid with a part of its unsigned plan up. That plan may have had a nearest line, which may
+// since have been deleted.
+fn partly_signed_grid(seed: Int) -> Park {
+  var rng = random.new(seed)
+  var park = random_grid(edit rng, 10, 25)
+  if rng.chance(0.3) {
+    for edit destination in park.destinations[..12] {
+      destination.starts = [PostId(rng.below(100))]
+    }
+  }
+
+  if rng.chance(0.5) { park.nearest = NearestCount(rng.between(1, 6)) }
+  share = if park.nearest is none { 0.1 } else { rng.float() }
+  park.signs = planned_arrows(park).filter(_ => rng.chance(share))
+  if rng.chance(0.5) { park.nearest = none }
+  park
+}
+
+test "no arrow from an unsigned park's plan is turned or dropped, whichever of them are up" {
+  expect arrows_turned(partly_signed_grid(each(0..100))) == 0
+}
+
+test "no arrow from any plan is turned, whichever of them are up" {
+  var rng = random.new(each(0..150))
+  (side, destination_count, share) = each((5, 15, 0.2), (8, 16, 0.15))
+  var park = random_grid(edit rng, side, destination_count)
+
+  // Ties go by the order of the segments, so this is a plan that the park wouldn't get by itself.
+  var reordered = copy park
+  rng.shuffle(edit reordered.segments)
+  park.signs = planned_arrows(reordered).filter(_ => rng.chance(share))
+  expect arrows_turned(park) == 0
+}
+
+test "on a small park, no arrow is turned that any plan follows along with those that stay" {
+  expect needlessly_turned(varied_grid(each(0..400)), (_, _) => true) == []
+}
