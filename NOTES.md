@@ -28,6 +28,8 @@
 13. Money never buys half a plan: rules 1 to 9 hold whatever the budget.
 14. Distances that can all be right are never reported as contradicting each other.
 15. No arrow is turned that could simply have been left.
+16. If I put up any part of an unsigned park's plan and enter those signs, the next run turns none
+    of their arrows, in a park of any size, and even if I've deleted its `nearest` line.
 
 ## Other rules
 - The same park file and effort always give the same report.

@@ -228,20 +228,28 @@ fn lay_out_for_staying_signs(park: Park) -> Layout {
 fn lay_out(park: Park, signs: [Sign]) -> Layout {
   claim result.keeps_the_rules(park)
 
-  // Bargaining usually saves arrows, but it can lose more where a great many of them conflict.
+  // With no arrow at a tie, there's only one layout.
   choices = find_ways(park, signs)
+  if not choices.any(choice => choice.has_arrow_at_a_tie()) { return settle(park, choices, 0) }
+
+  // Bargaining usually saves arrows, but it can lose more where a great many of them conflict.
   bargained = settle(park, choices, rounds_of_bargaining)
-  ranked = settle(park, choices, 0)
-  if bargained.routes.arrows_followed(signs) > ranked.routes.arrows_followed(signs) {
-    bargained
-  } else {
-    ranked
-  }
+  best = better_for(signs, settle(park, choices, 0), bargained)
+  if best.arrows_followed(signs) == signs.size { return best }
+
+  // The signs may be a part of the plan that the park gets with none, which then follows them all.
+  better_for(signs, best, settle(park, find_ways(park, []), 0))
 }
 
-fn Routes.arrows_followed(self, signs: [Sign]) -> Int {
+// The layout that follows more of these signs' arrows, or else the first.
+fn better_for(signs: [Sign], take first: Layout, take second: Layout) -> Layout {
+  if second.arrows_followed(signs) > first.arrows_followed(signs) { second } else { first }
+}
+
+fn Layout.arrows_followed(self, signs: [Sign]) -> Int {
   signs.count(sign => {
-    @find(sign.post, sign.destination) is some(index) and sign.via == @journeys[index].via
+    @routes.find(sign.post, sign.destination) is some(index)
+      and @routes.journeys[index].matches_arrow(sign)
   })
 }
 

@@ -3,6 +3,7 @@ import ./park { NearestCount }
 import ./sample_parks {
   next_posts, park_of, random_grid, random_nearest_park, random_park, shortest_distances,
 }
+import ./ways { Survey, network_of }
 
 fn describe(park: Park) -> List<Text> {
   Routes(park).journeys
@@ -411,6 +412,18 @@ fn partly_signed_grid(seed: Int) -> Park {
 
 test "no arrow from an unsigned park's plan is turned or dropped, whichever of them are up" {
   expect arrows_turned(partly_signed_grid(each(0..100))) == 0
+}
+
+// The search for turned arrows has a limit, so this has to hold without it.
+test "the first layout already follows any part of an unsigned plan, even with few vias" {
+  var park = partly_signed_grid(each(0..100))
+  network = network_of(park)
+  surveys = Map.of(park.destinations, place => (place.post, Survey(park, network, place.post)))
+  for edit sign in park.signs {
+    if surveys[sign.destination].shortest_ways[sign.post].size == 1 { sign.via = none }
+  }
+
+  expect lay_out(park, park.signs).arrows_followed(park.signs) == park.signs.size
 }
 
 test "no arrow from any plan is turned, whichever of them are up" {

@@ -36,6 +36,14 @@ pub spec fn Choices.are_shortest(self, park: Park) -> Bool {
     and strand_nobody(@survey.destination, @survey.distances, @chosen)
 }
 
+pub fn Choices.has_arrow_at_a_tie(self) -> Bool {
+  for post, arrow in @arrows.items {
+    if arrow is not none and @survey.shortest_ways.items[post].size > 1 { return true }
+  }
+
+  false
+}
+
 pub fn Choices.choose(edit self, post: PostId, way: Size) {
   require @survey.shortest_ways[post].has(way)
 
