@@ -4,6 +4,12 @@ import ./routes { Routes, starts_of }
 import ./solver { Literal, Solver }
 import ./ways { Choices, Survey, Ways }
 
+// Changing every destination's signs together can take exponential time. So in a park with more
+// posts than this, that search has a limit on its size and on its steps. README.md gives all three.
+const most_posts_with_no_limit = 30
+const variable_limit = 1_000_000
+const step_limit = 200_000_000
+
 // Returns each destination's new ways, for the posts that have its signs. It's none if the routes
 // turn no arrow that points along a shortest way.
 pub fn put_back_arrows(park: Park, choices: [Choices], routes: Routes) -> List<Ways>? {
@@ -18,6 +24,9 @@ pub fn put_back_arrows(park: Park, choices: [Choices], routes: Routes) -> List<W
   var trees = List<Tree>()
   for index, choice in choices { trees.push(Tree(park, routes, index, choice)) }
 
+  // The first pass changes the least. The last is for a search that stopped at its limit.
+  put_back_separately(park, edit trees)
+  put_back_together(park, edit trees)
   put_back_separately(park, edit trees)
   trees.map(tree => tree.ways)
 }
@@ -34,18 +43,24 @@ type Tree {
 
 fn Tree.new(park: Park, routes: Routes, index: Size, choices: Choices) -> Tree {
   destination = park.destinations[index]
+  survey = choices.survey
   var ways = Ways.filled(park.posts, none), arrows = Map<PostId, List<Size>>()
   for post: PostId, _ in park.posts {
     if routes.find(post, destination.post) is not none { ways[post] = choices.chosen[post] }
   }
 
   for sign in park.signs {
-    way = choices.survey.way_of_arrow(park, sign) else continue
+    if sign.destination != destination.post { continue }
+    way = match sign.via {
+      some(_) => survey.way_of_arrow(park, sign) else continue
+      none => survey.shortest_ways[sign.post].first() else continue
+    }
+
     arrows.get_or_insert(sign.post, []).push_unique(way)
   }
 
   starts = starts_of(park, destination, choices.farther)
-  Tree { survey: choices.survey, starts, ways, arrows }
+  Tree { survey, starts, ways, arrows }
 }
 
 fn Tree.is_turned(self, post: PostId) -> Bool {
@@ -82,6 +97,35 @@ fn put_back_separately(park: Park, edit trees: [Tree]) {
   }
 }
 
+// Lets the new signs for every destination change at once. If the search finishes, no plan follows
+// a turned arrow along with all those that stay.
+fn put_back_together(park: Park, edit trees: [Tree]) {
+  if count_turned(trees) == 0 { return }
+
+  has_limits = park.posts.size > most_posts_with_no_limit
+  var solver = Solver(if has_limits { step_limit } else { none }), all = List<Options>()
+  for tree in trees {
+    options = Options(park, tree, edit solver)
+    for other in all {
+      options.share_a_route(other, edit solver)
+      if has_limits and solver.variable_count() > variable_limit { return }
+    }
+
+    all.push(options)
+  }
+
+  // Going around a farther destination's sign would save one arrow only by losing another.
+  for index, tree in trees {
+    for post in tree.arrows.keys() {
+      if tree.ways[post] is none or tree.is_turned(post) { continue }
+      solver.add_clause([all[index].by_post[post].is_passed])
+    }
+  }
+
+  for index, options in all { options.put_back(trees[index], edit solver) }
+  for index, options in all { trees[index].ways = options.solution(park, solver) }
+}
+
 fn count_turned(trees: [Tree]) -> Int { trees.sum(tree => tree.turned_posts().size) }
 
 // What may become of one destination's signs, as a solver's variables.
@@ -91,6 +135,10 @@ type Options { destination: PostId, by_post: Map<PostId, Stop> }
 type Stop { is_passed: Literal, exits: List<Exit> }
 
 type Exit { way: Size, next: PostId, is_taken: Literal }
+
+fn Stop.exit_taken(self, solver: Solver) -> Exit? {
+  @exits.first_where(exit => solver.holds(exit.is_taken))
+}
 
 // The solutions are the ways to route every start, and the solver begins at the tree's own.
 fn Options.new(park: Park, tree: Tree, edit solver: Solver) -> Options {
@@ -150,13 +198,70 @@ fn Options.retrace(self, park: Park, other: Tree, edit solver: Solver) {
   }
 }
 
-// Has a route follow each turned arrow that it can. Once an arrow is back, it isn't turned again.
+// If there's a route each way between two destinations, some walk from one to the other has to be
+// both of them.
+fn Options.share_a_route(self, back: Options, edit solver: Solver) {
+  (start, end) = (back.destination, @destination)
+  goes = @by_post.get(start)?.is_passed else return
+  comes = back.by_post.get(end)?.is_passed else return
+  is_shared = solver.holds(goes) and solver.holds(comes)
+  walk = if is_shared { @route_from(start, solver) } else { Set<PostId>() }
+  if is_shared and walk.all(post => @has_no_choice(post) and back.has_no_choice(post)) { return }
+
+  var is_on_walk = Map.of_pairs([(start, solver.add_variable(is_shared))])
+  solver.imply(goes, [comes.opposite(), is_on_walk[start]])
+
+  var entrances = Map<PostId, List<Literal>>(), waiting: List<PostId> = [start]
+  while waiting.pop() is some(post) {
+    if post == end { continue }
+
+    var exits = List<Literal>()
+    for exit in @by_post[post].exits {
+      is_retraced = back.is_taken(exit.next, exit.way) else continue
+      if not is_on_walk.has(exit.next) {
+        is_on_walk[exit.next] = solver.add_variable(walk.has(exit.next))
+        waiting.push(exit.next)
+      }
+
+      is_walked = solver.add_variable(walk.has(post) and solver.holds(exit.is_taken))
+      for needed in [exit.is_taken, is_retraced, is_on_walk[post], is_on_walk[exit.next]] {
+        solver.imply(is_walked, [needed])
+      }
+
+      exits.push(is_walked)
+      entrances.get_or_insert(exit.next, []).push(is_walked)
+    }
+
+    solver.imply(is_on_walk[post], exits)
+  }
+
+  // These let the solver work from both ends, and find dead ends sooner.
+  for post, ways_in in entrances { solver.imply(is_on_walk[post], ways_in) }
+  if is_on_walk.get(end) is some(arrives) { solver.imply(is_on_walk[start], [arrives]) }
+}
+
+fn Options.has_no_choice(self, post: PostId) -> Bool {
+  post == @destination or @by_post[post].exits.size == 1
+}
+
+// The posts of a route in the solver's last solution, including both ends.
+fn Options.route_from(self, start: PostId, solver: Solver) -> Set<PostId> {
+  var posts = Set.of([start]), post = start
+  while @by_post.get(post)?.exit_taken(solver) is some(exit) {
+    post = exit.next
+    posts.add(post)
+  }
+
+  posts
+}
+
+// Has a route follow each turned arrow that it can. Once an arrow is back, it stays.
 fn Options.put_back(self, tree: Tree, edit solver: Solver) {
   for post in tree.turned_posts() {
     for arrow in tree.arrows[post] {
       is_taken = @is_taken(post, arrow) else panic("a turned sign may point any shortest way")
       if solver.solve(is_taken) {
-        solver.imply(@by_post[post].is_passed, [is_taken])
+        solver.add_clause([is_taken])
         break
       }
     }
@@ -165,9 +270,6 @@ fn Options.put_back(self, tree: Tree, edit solver: Solver) {
 
 fn Options.solution(self, park: Park, solver: Solver) -> Ways {
   var ways = Ways.filled(park.posts, none)
-  for post, stop in @by_post {
-    ways[post] = stop.exits.first_where(exit => solver.holds(exit.is_taken))?.way
-  }
-
+  for post, stop in @by_post { ways[post] = stop.exit_taken(solver)?.way }
   ways
 }

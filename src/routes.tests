@@ -296,7 +296,8 @@ fn Plans.new(park: Park, routes: Routes) -> Plans {
     starts.append(ends.filter(((post, end)) => routes.find(post, end) is not none))
   }
 
-  Plans { park, starts }
+  // Routes between destinations are tried first, since they're the ones that can fail.
+  Plans { park, starts: starts.sorted_by(((post, _)) => not routes.farther.has(post)) }
 }
 
 // The posts from `start`, for as long as there are arrows to follow.
@@ -305,9 +306,9 @@ fn follow(arrows: Arrows, start: PostId, destination: PostId) -> List<PostId> {
   [start] + follow(arrows, next, destination)
 }
 
-// Whether a plan has a sign at `needed`, and none that's against the `fixed` arrows. It tries every
+// Whether a plan has each `needed` sign, and none that's against the `fixed` arrows. It tries every
 // way at each post that a route reaches and that has no arrow yet.
-fn Plans.allow(self, edit fixed: Arrows, needed: (PostId, PostId)) -> Bool {
+fn Plans.allow(self, edit fixed: Arrows, needed: [(PostId, PostId)]) -> Bool {
   var signed = Set<(PostId, PostId)>(), missing = List<(PostId, PostId)>()
   for (start, destination) in @starts {
     for post in follow(fixed, start, destination) {
@@ -323,7 +324,7 @@ fn Plans.allow(self, edit fixed: Arrows, needed: (PostId, PostId)) -> Bool {
     if not there.reversed().starts_with(follow(fixed, end, start)) { return false }
   }
 
-  (post, destination) = missing.first() else return signed.has(needed)
+  (post, destination) = missing.first() else return needed.all(ends => signed.has(ends))
   for next in next_posts(@park, post, destination) {
     fixed[(post, destination)] = next
     if @allow(edit fixed, needed) { return true }
@@ -333,9 +334,12 @@ fn Plans.allow(self, edit fixed: Arrows, needed: (PostId, PostId)) -> Bool {
   false
 }
 
-// The turned arrows that some plan follows, with no other existing arrow turned. Only new signs
-// that `may_change` allows can point another way, given their destination and the turned arrow's.
-fn needlessly_turned(park: Park, may_change: fn(PostId, PostId) -> Bool) -> List<Sign> {
+// Which new signs may change to save an arrow. If all may, the signs that are kept have to stay on
+// their routes too.
+type Scope = its_destination | whole_park
+
+// The turned arrows that some plan follows, with no other existing arrow turned.
+fn needlessly_turned(park: Park, scope: Scope) -> List<Sign> {
   routes = Routes(park)
   plans = Plans(park, routes)
   planned = Map.of(routes.journeys, journey => ((journey.post, journey.destination), journey.via))
@@ -353,26 +357,30 @@ fn needlessly_turned(park: Park, may_change: fn(PostId, PostId) -> Bool) -> List
       (sign.via, existing.get(ends), planned.get(ends)) else return false
     if arrows.has(next) or not arrows.has(via) { return false }
 
-    var fixed = Arrows()
+    var fixed = Arrows(), needed: List<(PostId, PostId)> = [ends]
     for place, vias in existing {
       if not planned.has(place) { fixed[place] = vias[0] }
     }
 
     for place, way in planned {
       is_kept = existing.get(place) is some(vias) and vias.has(way)
-      if is_kept or not may_change(place.1, sign.destination) { fixed[place] = way }
+      if is_kept or (scope is :its_destination and place.1 != sign.destination) {
+        fixed[place] = way
+      }
+
+      if is_kept and scope is :whole_park { needed.push(place) }
     }
 
     fixed[ends] = via
-    plans.allow(edit fixed, ends)
+    plans.allow(edit fixed, needed)
   })
 }
 
 // Some of its destinations may have a `from`, it may show only the nearest, and some of its posts
 // have two arrows for one destination.
-fn varied_grid(seed: Int) -> Park {
+fn varied_grid(seed: Int, most_destinations: Size) -> Park {
   var rng = random.new(seed)
-  var park = grid_with_arrows(edit rng, Size(rng.between(3, 7)))
+  var park = grid_with_arrows(edit rng, Size(rng.between(3, most_destinations)))
   if rng.chance(0.5) { park.nearest = NearestCount(rng.between(1, 3)) }
 
   share_with_from = if rng.chance(0.5) { 0.5 } else { 0.0 }
@@ -388,8 +396,8 @@ fn varied_grid(seed: Int) -> Park {
 }
 
 test "no arrow is turned that could stay, with only its own destination's new signs changed" {
-  park = varied_grid(each(0..400))
-  expect needlessly_turned(park, (destination, own) => destination == own) == []
+  park = varied_grid(each(0..400), 7)
+  expect needlessly_turned(park, :its_destination) == []
 }
 
 // A grid with a part of its unsigned plan up. That plan may have had a nearest line, which may
@@ -439,5 +447,5 @@ test "no arrow from any plan is turned, whichever of them are up" {
 }
 
 test "on a small park, no arrow is turned that any plan follows along with those that stay" {
-  expect needlessly_turned(varied_grid(each(0..400)), (_, _) => true) == []
+  expect needlessly_turned(varied_grid(each(0..400), 5), :whole_park) == []
 }

@@ -1,5 +1,7 @@
 #!/usr/bin/env python3
 """Puts up part of the plan of a large park where most routes tie, and runs the command again."""
+import random
+
 from parks import read_signs, run, sign_lines
 
 
@@ -24,3 +26,6 @@ def expect_all_kept(lines, signs):
 
 park = equal_grid(20, 13)
 expect_all_kept(park, plan_of(park)[::9])
+
+# Ties go by the order of the segments, so this is a plan that the park wouldn't get by itself.
+expect_all_kept(park, plan_of(random.Random(1).sample(park, len(park)))[::9])
