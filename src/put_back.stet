@@ -8,7 +8,10 @@ import ./ways { Choices, Survey, Ways }
 // posts than this, that search has a limit on its size and on its steps. README.md gives all three.
 const most_posts_with_no_limit = 30
 const variable_limit = 1_000_000
-const step_limit = 200_000_000
+const step_limit = 100_000_000
+
+// Each arrow gets this many steps in turn, so that a hard one can't use up those of the easy ones.
+const rounds_of_patience: List<Int?> = [20_000, 200_000, 2_000_000, 20_000_000, none]
 
 // Returns each destination's new ways, for the posts that have its signs. It's none if the routes
 // turn no arrow that points along a shortest way.
@@ -122,7 +125,10 @@ fn put_back_together(park: Park, edit trees: [Tree]) {
     }
   }
 
-  for index, options in all { options.put_back(trees[index], edit solver) }
+  for patience in rounds_of_patience {
+    for index, options in all { options.put_back(trees[index], edit solver, patience) }
+  }
+
   for index, options in all { trees[index].ways = options.solution(park, solver) }
 }
 
@@ -256,11 +262,11 @@ fn Options.route_from(self, start: PostId, solver: Solver) -> Set<PostId> {
 }
 
 // Has a route follow each turned arrow that it can. Once an arrow is back, it stays.
-fn Options.put_back(self, tree: Tree, edit solver: Solver) {
+fn Options.put_back(self, tree: Tree, edit solver: Solver, patience: Int? = none) {
   for post in tree.turned_posts() {
     for arrow in tree.arrows[post] {
       is_taken = @is_taken(post, arrow) else panic("a turned sign may point any shortest way")
-      if solver.solve(is_taken) {
+      if solver.solve(is_taken, patience) {
         solver.add_clause([is_taken])
         break
       }

@@ -21,8 +21,10 @@ type Variable {
   // How many guesses it took to give it its value, and the clause that forced it, if any did.
   depth: Size = 0,
   reason: Size? = none,
-  // Where it last appears in the queue.
-  place: Size,
+  // The step at which it last had a part in a dead end. The latest are guessed first.
+  urgency: Int = 0,
+  // The given clauses that it's in.
+  clauses: List<Size> = [],
 }
 
 pub type Solver {
@@ -36,10 +38,10 @@ pub type Solver {
   trail: List<Literal> = [],
   guesses: List<Size> = [],
   followed: Size = 0,
-  // Variables are guessed from the end of the queue, and a dead end moves its own to the end. All
-  // those from `open` on have values.
-  queue: List<Size> = [],
-  open: Size = 0,
+  // Only the variables near a change need guessing, since the last solution will do for the others.
+  // Those that have no value are waiting, by their urgency.
+  disturbed: Set<Size> = Set(),
+  waiting: Heap<(Int, Size)> = Heap(),
   // The work that all the searches together have done, and the most that they may do.
   steps: Int = 0,
   step_limit: Int?,
@@ -53,9 +55,7 @@ pub fn Solver.variable_count(self) -> Size { @variables.size }
 pub fn Solver.add_variable(edit self, value: Bool) -> Literal {
   literal = Literal { code: 2 * @variables.size }
   usual = if value { literal } else { literal.opposite() }
-  @variables.push(Variable { usual, place: @queue.size })
-  @queue.push(literal.variable())
-  @open = @queue.size
+  @variables.push(Variable { usual })
   @holding.grow_by(2, false)
   @watches.grow_by(2, [])
   literal
@@ -72,7 +72,9 @@ pub fn Solver.add_clause(edit self, literals: [Literal]) {
 
   if literals.any(literal => @is_set(literal)) { return }
   clause = literals.filter(literal => not @is_set(literal.opposite()))
-  if clause.size == 1 { @set(clause[0], none) } else { _ = @watch(clause) }
+  if clause.size == 1 { return @set(clause[0], none) }
+  for literal in clause { @variables[literal.variable()].clauses.push(@clauses.size) }
+  _ = @watch(clause)
 }
 
 // Whenever the condition holds, so must one of the outcomes.
@@ -81,21 +83,23 @@ pub fn Solver.imply(edit self, condition: Literal, outcomes: [Literal]) {
 }
 
 // Moves to a solution in which `wanted` holds. Returns false, and keeps the last solution, if there
-// is none or the steps have run out.
-pub fn Solver.solve(edit self, wanted: Literal) -> Bool {
+// is none or the steps have run out. `patience` is how many of them this search may take.
+pub fn Solver.solve(edit self, wanted: Literal, patience: Int? = none) -> Bool {
   if @holds(wanted) { return true }
 
-  is_solved = @search(wanted)
+  is_solved = @search(wanted, patience.map(steps => @steps + steps))
   if is_solved {
-    for literal in @trail { @variables[literal.variable()].usual = literal }
+    for literal in @trail[@guesses[0]..] { @variables[literal.variable()].usual = literal }
   }
 
+  @disturbed = Set()
+  @waiting.clear()
   @undo_guesses(0)
   is_solved
 }
 
-fn Solver.search(edit self, wanted: Literal) -> Bool {
-  while not (@step_limit is some(limit) and @steps > limit) {
+fn Solver.search(edit self, wanted: Literal, last_step: Int?) -> Bool {
+  while @is_within(last_step) and @is_within(@step_limit) {
     if @draw_consequences() is some(broken) {
       @learn(broken)
     } else if @is_set(wanted.opposite()) {
@@ -109,6 +113,8 @@ fn Solver.search(edit self, wanted: Literal) -> Bool {
 
   false
 }
+
+fn Solver.is_within(self, limit: Int?) -> Bool { @steps <= (limit else @steps) }
 
 fn Solver.is_set(self, literal: Literal) -> Bool { @holding[literal.code] }
 
@@ -127,12 +133,27 @@ fn Solver.watch(edit self, take clause: Clause) -> Size {
   index
 }
 
-fn Solver.next_guess(edit self) -> Literal? {
-  while @open > 0 {
+// The clauses that relied on a usual literal may now need something else to change.
+fn Solver.disturb(edit self, lost: Literal) {
+  for index in @variables[lost.variable()].clauses {
     @steps += 1
-    literal = @variables[@queue[@open - 1]].usual
+    if not @clauses[index].has(lost) { continue }
+    for literal in @clauses[index] {
+      variable = literal.variable()
+      if @disturbed.add(variable) {
+        @waiting.push((@variables[variable].urgency, variable), is_more_urgent)
+      }
+    }
+  }
+}
+
+fn is_more_urgent(first: (Int, Size), second: (Int, Size)) -> Bool { first > second }
+
+fn Solver.next_guess(edit self) -> Literal? {
+  while @waiting.pop(is_more_urgent) is some((_, variable)) {
+    @steps += 1
+    literal = @variables[variable].usual
     if not @is_set(literal) and not @is_set(literal.opposite()) { return literal }
-    @open -= 1
   }
 
   none
@@ -142,7 +163,10 @@ fn Solver.undo_guesses(edit self, depth: Size) {
   start = @guesses.get(depth) else return
   for literal in @trail[start..] {
     @holding[literal.code] = false
-    @open = max(@open, @variables[literal.variable()].place + 1)
+    variable = literal.variable()
+    if @disturbed.has(variable) {
+      @waiting.push((@variables[variable].urgency, variable), is_more_urgent)
+    }
   }
 
   @trail.truncate(start)
@@ -154,6 +178,7 @@ fn Solver.undo_guesses(edit self, depth: Size) {
 fn Solver.draw_consequences(edit self) -> Size? {
   while @trail.get(@followed) is some(literal) {
     @followed += 1
+    if not @holds(literal) { @disturb(literal.opposite()) }
     if @rule_out(literal.opposite()) is some(broken) { return broken }
   }
 
@@ -204,10 +229,9 @@ fn Solver.learn(edit self, broken: Size) {
     reason = @variables[@trail[at].variable()].reason else panic("only a guess has no reason")
   }
 
-  for variable in involved.keys().sorted_by(variable => @variables[variable].place) {
-    @steps += 1
-    @variables[variable].place = @queue.size
-    @queue.push(variable)
+  for variable in involved {
+    @variables[variable].urgency = @steps
+    @disturbed.add(variable)
   }
 
   forced = @trail[at].opposite()

@@ -39,10 +39,26 @@ test "a new solution only changes what it has to" {
   expect literals.count(literal => solver.holds(literal)) == 2 and not solver.holds(literals[3])
 }
 
+// Each of the literals needs one of the next two, and none holds yet.
+fn add_chain(edit solver: Solver, size: Size) -> List<Literal> {
+  chain = List.filled_by(size, _ => solver.add_variable(false))
+  for at in 2..size { solver.imply(chain[at - 2], chain[at - 1..at + 1]) }
+  chain
+}
+
 test "a search that runs out of steps keeps the last solution" {
-  step_limit = each(10, 1000)
+  (step_limit, patience) = each((10, 10_000), (10_000, 10))
   var solver = Solver(step_limit)
-  literals = List.filled_by(100, _ => solver.add_variable(false))
-  expect solver.solve(literals[0]) == (step_limit > literals.size)
-  expect literals.count(literal => solver.holds(literal)) == Int(step_limit > literals.size)
+  chain = add_chain(edit solver, 100)
+  expect not solver.solve(chain[0], patience)
+  expect not chain.any(literal => solver.holds(literal))
+
+  // Only the limit on all searches is final.
+  expect solver.solve(chain[0]) == (step_limit > patience)
+}
+
+test "a small change takes few steps, however many variables there are" {
+  var solver = Solver(100)
+  chains = List.filled_by(1000, _ => add_chain(edit solver, 5))
+  expect solver.solve(chains[0][0])
 }
