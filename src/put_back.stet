@@ -4,18 +4,21 @@ import ./routes { Routes, starts_of }
 import ./solver { Literal, Solver }
 import ./ways { Choices, Survey, Ways }
 
-// Changing every destination's signs together can take exponential time. So in a park with more
-// posts than this, that search has a limit on its size and on its steps. README.md gives all three.
-const most_posts_with_no_limit = 30
-const variable_limit = 1_000_000
-const step_limit = 100_000_000
+// Changing every destination's signs together can take exponential time, so that search has limits
+// on its size and its steps. They only apply to a park with more than `exempt_posts`.
+pub data Limits { exempt_posts: Int = 30, variables: Int = 1_000_000, steps: Int = 100_000_000 }
 
 // Each arrow gets this many steps in turn, so that a hard one can't use up those of the easy ones.
 const rounds_of_patience: List<Int?> = [20_000, 200_000, 2_000_000, 20_000_000, none]
 
 // Returns each destination's new ways, for the posts that have its signs. It's none if the routes
 // turn no arrow that points along a shortest way.
-pub fn put_back_arrows(park: Park, choices: [Choices], routes: Routes) -> List<Ways>? {
+pub fn put_back_arrows(
+  park: Park,
+  choices: [Choices],
+  routes: Routes,
+  limits: Limits,
+) -> List<Ways>? {
   is_any_turned = park.signs.any(sign => {
     routes.find(sign.post, sign.destination) is some(index)
       and not routes.journeys[index].matches_arrow(sign)
@@ -27,11 +30,14 @@ pub fn put_back_arrows(park: Park, choices: [Choices], routes: Routes) -> List<W
   var trees = List<Tree>()
   for index, choice in choices { trees.push(Tree(park, routes, index, choice)) }
 
-  // The first pass changes the least. The last is for a search that stopped at its limit.
-  put_back_separately(park, edit trees)
-  put_back_together(park, edit trees)
-  put_back_separately(park, edit trees)
-  trees.map(tree => tree.ways)
+  // The second pass may lose a farther destination's sign, which can free more arrows.
+  has_limits = park.posts.size > limits.exempt_posts
+  loop {
+    put_back_together(park, edit trees, if has_limits { limits } else { none })
+    left = count_turned(trees)
+    put_back_separately(park, edit trees)
+    if has_limits or count_turned(trees) == left { return trees.map(tree => tree.ways) }
+  }
 }
 
 // The signs for one destination.
@@ -102,16 +108,13 @@ fn put_back_separately(park: Park, edit trees: [Tree]) {
 
 // Lets the new signs for every destination change at once. If the search finishes, no plan follows
 // a turned arrow along with all those that stay.
-fn put_back_together(park: Park, edit trees: [Tree]) {
-  if count_turned(trees) == 0 { return }
-
-  has_limits = park.posts.size > most_posts_with_no_limit
-  var solver = Solver(if has_limits { step_limit } else { none }), all = List<Options>()
+fn put_back_together(park: Park, edit trees: [Tree], limits: Limits?) {
+  var solver = Solver(limits?.steps), all = List<Options>()
   for tree in trees {
     options = Options(park, tree, edit solver)
     for other in all {
       options.share_a_route(other, edit solver)
-      if has_limits and solver.variable_count() > variable_limit { return }
+      if limits is some(most) and solver.variable_count() > most.variables { return }
     }
 
     all.push(options)

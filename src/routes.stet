@@ -1,7 +1,7 @@
 // Lays out the signed routes, as a journey for each sign that the park needs.
 import ./lengths { Length }
 import ./park { Destination, Park, PostId, Sign }
-import ./put_back { put_back_arrows }
+import ./put_back { Limits, put_back_arrows }
 import ./two_way { Rule, agree }
 import ./ways {
   Choices, Distances, Ways, all_lead_closer, are_choices_for, fewer_are_nearer, find_ways,
@@ -178,13 +178,14 @@ const rounds_of_second_chances = 8
 
 // Follows the existing arrows, but has the way back between two destinations be the way there,
 // since two routes could round to different distances.
-pub fn Routes.new(park: Park) -> Routes {
+pub fn Routes.new(park: Park, limits: Limits = Limits {}) -> Routes {
   claim result.follow_the_trails(park), result.retrace_their_steps(), result.are_shortest(park)
   claim every destination in park.destinations { result.leave_no_post_out(park, destination) }
   claim result.cut_off_rightly(park), result.drop_rightly(park)
 
   layout = lay_out_for_staying_signs(park)
-  better = put_back_arrows(park, layout.choices, layout.routes) else return take layout.routes
+  better =
+    put_back_arrows(park, layout.choices, layout.routes, limits) else return take layout.routes
   var choices = take layout.choices
   for index, ways in better {
     invariant are_choices_for(park, choices)

@@ -339,8 +339,7 @@ fn Plans.allow(self, edit fixed: Arrows, needed: [(PostId, PostId)]) -> Bool {
 type Scope = its_destination | whole_park
 
 // The turned arrows that some plan follows, with no other existing arrow turned.
-fn needlessly_turned(park: Park, scope: Scope) -> List<Sign> {
-  routes = Routes(park)
+fn needlessly_turned(park: Park, routes: Routes, scope: Scope) -> List<Sign> {
   plans = Plans(park, routes)
   planned = Map.of(routes.journeys, journey => ((journey.post, journey.destination), journey.via))
   var existing = Map<(PostId, PostId), List<PostId>>()
@@ -397,7 +396,13 @@ fn varied_grid(seed: Int, most_destinations: Size) -> Park {
 
 test "no arrow is turned that could stay, with only its own destination's new signs changed" {
   park = varied_grid(each(0..400), 7)
-  expect needlessly_turned(park, :its_destination) == []
+  limits = each(
+    Limits {},
+    Limits { exempt_posts: 0, variables: 0 },
+    Limits { exempt_posts: 0, steps: 100 },
+  )
+
+  expect needlessly_turned(park, Routes(park, limits), :its_destination) == []
 }
 
 // A grid with a part of its unsigned plan up. That plan may have had a nearest line, which may
@@ -447,5 +452,7 @@ test "no arrow from any plan is turned, whichever of them are up" {
 }
 
 test "on a small park, no arrow is turned that any plan follows along with those that stay" {
-  expect needlessly_turned(varied_grid(each(0..400), 5), :whole_park) == []
+  park = varied_grid(each(0..400), 5)
+  routes = Routes(park, Limits { variables: 0, steps: 0 })  // These don't apply to it.
+  expect needlessly_turned(park, routes, :whole_park) == []
 }
