@@ -6,7 +6,7 @@ import ./ways { Choices, Survey, Ways }
 
 // Changing every destination's signs together can take exponential time, so that search has limits
 // on its size and its steps. They only apply to a park with more than `exempt_posts`.
-pub data Limits { exempt_posts: Int = 30, variables: Int = 1_000_000, steps: Int = 100_000_000 }
+pub data Limits { exempt_posts: Int = 30, variables: Int = 1_000_000, steps: Int = 200_000_000 }
 
 // Each arrow gets this many steps in turn, so that a hard one can't use up those of the easy ones.
 const rounds_of_patience: List<Int?> = [20_000, 200_000, 2_000_000, 20_000_000, none]
