@@ -4,6 +4,8 @@
 - Do two destinations' signs for each other contradict, if they differ and an open tie lies between?
   A hiker could go out one way and back the other, but rule 3 says that the two are as long. So
   they're still reported.
+- May new signs change so that an arrow can "simply be left"? It's taken that they may. Those for
+  its own destination always can, and the others can within README.md's limits on the search.
 
 ## Rules that must always hold
 1. As I follow the signs to a place, the distance falls at each post by exactly the rounded length
@@ -27,7 +29,8 @@
     got without it, by the order that then applies, leaving aside the total error.
 13. Money never buys half a plan: rules 1 to 9 hold whatever the budget.
 14. Distances that can all be right are never reported as contradicting each other.
-15. No arrow is turned that could simply have been left.
+15. No arrow is turned that could simply have been left. Within README.md's limits, arrows that can
+    all be followed are.
 16. If I put up any part of an unsigned park's plan and enter those signs, the next run turns none
     of their arrows, in a park of any size, and even if I've deleted its `nearest` line.
 
@@ -51,7 +54,11 @@
 - Where routes tie, existing arrows are followed, unless that makes the way back between two
   destinations differ from the way there. The two then share a route that turns few arrows: the
   fewest, if the park has only those two destinations and no `nearest`. Other ties go to the
-  segments that most arrows choose, and then to the one that's earliest in the file.
+  segments that most arrows choose, and then to the one that's earliest in the file. But the routes
+  that the park has with no signs are taken if they follow more arrows, and any tie may change so
+  that a turned arrow can be put back.
+- A farther destination's sign that no route passes is removed, which doesn't count as turning it.
+  That may happen to one that was only passed because another arrow was turned.
 - If a post has two arrows for one destination, along equally short ways, the one that's earlier in
   the file is followed.
 - A post's signs are grouped by their arrows, with the nearest destination first.

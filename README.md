@@ -54,12 +54,34 @@ destination leave its post by two or more segments, and the file is refused unti
 Anywhere else, a sign without `via` is taken to point along the shortest route. The program can't
 check this, so give the `via` of any sign that may point another way.
 
-Where no arrow settles a tie, a hiker may take either way. Distances are only reported as
-contradicting each other if they do so whichever way that is.
-
 Posts aren't declared, so a misspelled name in a segment makes a new post. The report lists each
 post that the file names only once, under NAMES USED ONLY ONCE. A true dead end may be there too, so
 the list changes neither the plan nor the exit code. A slip made twice isn't caught.
+
+## Where routes tie
+The way back between two destinations is always the way there, so arrows along equally short ways
+can conflict, and then some have to be turned. These two hold in a park of any size:
+- If you put up any part of the plan that a park gets with no signs, the next run keeps all of those
+  arrows. That's so even if the plan had a `nearest` line that you've since deleted.
+- No arrow is turned if it could be put back by itself, or by changing only new signs for its own
+  destination.
+
+In a park of up to 30 posts, arrows that can all be followed always are. Where they can't, no plan
+follows one more without turning or removing a sign that's kept. A larger park gets the same search,
+but with two limits, whatever the effort:
+- It stops after 200 million steps, which take up to about 40 seconds. Grids of equal segments with
+  400 posts and 31 destinations have needed under 10. Some with 900 posts reach the limit.
+- It isn't begun if there are over a million posts and segments to consider, counting each once for
+  every destination, and once for every pair of destinations whose tied routes may use it. A grid of
+  900 posts is within that with 30 destinations, but not with 100.
+
+Past those limits, arrows may be turned that could all have been followed, and the report doesn't
+say so. A later run may also route the missing signs differently. So in a park that large, take each
+stage of the work from the first plan.
+
+Where no arrow settles a tie, a hiker may take either way. Distances are only reported as
+contradicting each other if they do so whichever way that is. Two destinations' signs for each other
+always have to agree.
 
 ## Showing only the nearest
 With `nearest 3`, each post shows the three that are nearest to it of the destinations with no
@@ -173,7 +195,9 @@ These are only tested:
   That's compared with a model on parks of up to 16 posts.
 - The names used only once, which are compared with a count of the file's words.
 - How ties between routes are settled. On grids of 16 posts with two destinations, no route turns
-  fewer arrows. With up to six, part of a plan's arrows have to be followed in full.
+  fewer arrows. Part of a plan's arrows have to be followed in full, on grids of up to 400 posts.
+  On grids of 16, a model tries to put back each turned arrow: by every plan, with up to five
+  destinations, and by every change to its own destination's signs, with the search cut short too.
 - With `nearest`, a post only shows a farther destination on the way from another post, and its
   other signs for farther ones get that reason and aren't among the contradictions. That's compared
   with a model on parks of up to 14 posts, and a script checks the printed signs and removals of one
