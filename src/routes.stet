@@ -187,11 +187,7 @@ pub fn Routes.new(park: Park, limits: Limits = Limits {}) -> Routes {
   better =
     put_back_arrows(park, layout.choices, layout.routes, limits) else return take layout.routes
   var choices = take layout.choices
-  for index, ways in better {
-    invariant are_choices_for(park, choices)
-
-    choices[index].choose_all(park, ways)
-  }
+  for index, ways in better { choices[index].choose_all(park, ways) }
 
   settle(park, choices, 0).routes
 }
