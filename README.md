@@ -67,10 +67,12 @@ can conflict, and then some have to be turned. These two hold in a park of any s
   destination.
 
 In a park of up to 30 posts, arrows that can all be followed always are. Where they can't, no plan
-follows one more without turning or removing a sign that's kept. A larger park gets the same search,
-but with two limits, whatever the effort:
+follows one more without turning or removing a sign that's kept. That leaves aside the signs that
+are removed as not among the nearest, since no route is bent to pass one.
+
+A larger park gets the same search, but with two limits, whatever the effort:
 - It stops after 200 million steps, which take up to about 40 seconds. Grids of equal segments with
-  400 posts and 31 destinations have needed under 10. Some with 900 posts reach the limit.
+  400 posts and 31 destinations have needed under 10 seconds. Some with 900 reach the limit.
 - It isn't begun if there are over a million posts and segments to consider, counting each once for
   every destination, and once for every pair of destinations whose tied routes may use it. A grid of
   900 posts is within that with 30 destinations, but not with 100.
