@@ -1,11 +1,7 @@
 # Notes
 
 ## Open questions
-- Do two destinations' signs for each other contradict, if they differ and an open tie lies between?
-  A hiker could go out one way and back the other, but rule 3 says that the two are as long. So
-  they're still reported.
-- May new signs change so that an arrow can "simply be left"? It's taken that they may. Those for
-  its own destination always can, and the others can within README.md's limits on the search.
+There are none.
 
 ## Rules that must always hold
 1. As I follow the signs to a place, the distance falls at each post by exactly the rounded length
@@ -28,68 +24,54 @@
 12. At the same effort, adding the price line or the budget line never gives me a worse plan than I
     got without it, by the order that then applies, leaving aside the total error.
 13. Money never buys half a plan: rules 1 to 9 hold whatever the budget.
-14. Distances that can all be right are never reported as contradicting each other.
-15. No arrow is turned that could simply have been left. Within README.md's limits, arrows that can
-    all be followed are.
+14. Distances that can all be right are never reported as contradicting each other. By rule 3, two
+    destinations' signs for each other can't both be right if they differ, even across an open tie.
+15. No arrow is turned that could simply have been left, and new signs may change so that it can
+    stay. Within README.md's limits, arrows that can all be followed are.
 16. If I put up any part of an unsigned park's plan and enter those signs, the next run turns none
     of their arrows, in a park of any size, and even if I've deleted its `nearest` line.
 
 ## Other rules
-- The same park file and effort always give the same report.
-- A sign is one line of a post: a destination, an arrow and a distance. Replacements are counted
-  that way.
-- Accuracy comes before cost and keeping signs, on a second run too. As far as any budget allows, a
-  sign is replaced whenever that brings another inside the permitted error, or takes a whole step
-  off how far outside it is.
-- A budget equal to any quoted cost is met at the same effort, even if that quote was made under
-  another budget, or was over it.
-- Amounts in the file have nothing between thousands: `budget 2,000` and `budget 2.000` are refused.
-- A tolerance's comma with a digit directly on each side is refused, unless the length has a decimal
-  point, as in `0.3,5%`. The message shows how to write each meaning that's a valid tolerance.
-- Visits are counted in the summary, and get their rows in COST BY POST, even when they're free.
-- The permitted error is one step unless it's given. It limits segments too, even where stretching
-  one would save a sign, though rounding up or down is always allowed.
-- Routes are the shortest as measured, so a sign that points along a longer way comes down. Ties are
-  settled before any rounding, even where the other route would round better.
-- Where routes tie, existing arrows are followed, unless that makes the way back between two
-  destinations differ from the way there. The two then share a route that turns few arrows: the
-  fewest, if the park has only those two destinations and no `nearest`. Other ties go to the
-  segments that most arrows choose, and then to the one that's earliest in the file. But the routes
-  that the park has with no signs are taken if they follow more arrows, and any tie may change so
-  that a turned arrow can be put back.
-- A farther destination's sign that no route passes is removed, which doesn't count as turning it.
-  That may happen to one that was only passed because another arrow was turned.
-- If a post has two arrows for one destination, along equally short ways, the one that's earlier in
-  the file is followed.
-- A post's signs are grouped by their arrows, with the nearest destination first.
-- An existing sign starts a signed route, even if its destination's `from` leaves that post out. A
-  sign for one of a post's farther destinations doesn't. Unless a route to that destination passes
-  the post, the sign is removed as "not among the nearest", and is left out of the contradictions.
-- A sign that's removed as not among the nearest still needs its `via` at a tie, but its arrow
-  settles no ties, since those affect the rounding. If a route passes such a post, the arrow there
-  is followed like any other, but isn't counted toward other ties. Rarely, a removed sign still
+These are the ones that neither SPEC.md nor README.md gives.
+
+### Reading the file
+- A `#` starts a comment at the start of a line, or with a space on each side.
+- The file is refused, with one mistake and its line, if two segments join the same posts, if a name
+  isn't the end of any segment, or if a sign names a place that has no destination line. A missing
+  `via` is only reported if there's no other mistake, and then it's the first.
+- A tolerance's comma may have a digit directly on each side if the length has a decimal point, as
+  in `0.3,5%`. Where such a comma is refused, the message shows how to write each valid meaning.
+
+### Ties
+- Ties are settled before any rounding. An existing arrow along a shortest way is followed, and if a
+  post has two for one destination, it's the one that's earlier in the file. Other ties go to the
+  segments that most arrows choose, and then to the one that's earliest in the file.
+- If that makes the way back between two destinations differ from the way there, the two share a
+  route that turns few arrows: the fewest, if the park has only those two destinations and no
+  `nearest`. But the routes that the park has with no signs are taken if they follow more arrows,
+  and any tie may change so that a turned arrow can be put back.
+- Where a route passes a farther destination's sign, its arrow is followed like any other, but isn't
+  counted toward other ties. Removing one that no route passes doesn't count as turning it, and may
+  happen to one that was only passed because another arrow was turned. Rarely, a removed sign still
   decides a tie: where tied arrows conflict, two layouts can each be true to the signs they keep.
-- What it costs to remove a sign counts in a priced rounding. The visit uses up budget, and other
-  work at that post then needs no visit of its own.
-- `via` is required at ties alone, where shortest routes to a sign's destination leave its post by
-  two or more segments. The file is refused for the first sign that lacks one there, if it has no
-  other mistake. Anywhere else, a sign with no `via` is taken to point along the shortest route.
-- Posts aren't declared. Each that the whole file names only once is listed, in the file's order,
-  which changes neither the plan nor the exit code. Every mention in a segment, destination or sign
-  line counts, and comments don't.
-- If a post has several signs for one destination, the right ones stay and the others are removed.
-  If none is right, the first is replaced.
-- A post with no trail to a destination is listed, and its sign for it is removed. That and
-  contradictions don't change the exit code.
+
+### Contradictions
 - The contradictions reported are a distance that doesn't fall, a stretch of trail that's given two
-  lengths, an arrow off the route, and a sign that leads nowhere. Two routes are compared from each
-  post that shows both to the next.
+  lengths, an arrow off the route, and a sign that leads nowhere.
+- Two routes are compared from each post that shows both to the next. A conflict that only shows
+  across several stretches needn't be named, though the replacement list resolves it.
 - A tie is open if no sign there points along a shortest way, or if one that does isn't followed. A
   sign is only read against those that a hiker passes whichever way they go at open ties. Routes to
   two destinations aren't compared across an open tie, since each may take its own side.
-- A conflict that only shows across several stretches needn't be named. The replacement list still
-  resolves it.
+
+### The plan and the report
+- The same park file and effort always give the same report.
 - A segment that no signed route takes is rounded to the nearest step, with a half going up.
-- The file is refused, with one mistake and its line, if two segments join the same posts, if a name
-  isn't the end of any segment, or if a sign names a place that has no destination line.
-- A `#` starts a comment at the start of a line, or with a space on each side.
+- A post's signs are grouped by their arrows, with the nearest destination first.
+- If a post has several signs for one destination, the right ones stay and the others are removed.
+  If none is right, the first is replaced.
+- A sign for a destination that no trail leads to is removed. Neither that, nor a post with no
+  route, nor a contradiction changes the exit code.
+- A visit for a removal counts in a priced rounding: it uses up budget, and other work at that post
+  then needs no visit of its own.
+- Visits are counted in the summary, and get their rows in COST BY POST, even when they're free.

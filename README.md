@@ -3,6 +3,7 @@
 Rounds the distances on a park's signposts together. Each trail segment gets one rounded length, and
 every sign shows the sum along its route, so the numbers count down properly in both directions. The
 lengths are chosen to keep long journeys accurate, and to keep as many existing signs as possible.
+A sign is one line of a post: a destination, an arrow and a distance.
 
     stet release -o out/trail-signs
     out/trail-signs examples/cedar-ridge.txt
@@ -55,8 +56,9 @@ Anywhere else, a sign without `via` is taken to point along the shortest route. 
 check this, so give the `via` of any sign that may point another way.
 
 Posts aren't declared, so a misspelled name in a segment makes a new post. The report lists each
-post that the file names only once, under NAMES USED ONLY ONCE. A true dead end may be there too, so
-the list changes neither the plan nor the exit code. A slip made twice isn't caught.
+post that's named only once outside comments, in the file's order, under NAMES USED ONLY ONCE. A
+true dead end may be there too, so the list changes neither the plan nor the exit code. A slip made
+twice isn't caught.
 
 ## Where routes tie
 The way back between two destinations is always the way there, so arrows along equally short ways
