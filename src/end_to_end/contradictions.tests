@@ -122,3 +122,63 @@ test "a distance that doesn't fall is named across a tie, if every way passes bo
     expect run_on(park) == CommandResult { exit_code: 0, stdout: expected }
   })
 }
+
+test "two destinations' signs for each other have to agree, even across an open tie"
+    with scenarios {
+  park = """
+    step 1; tolerance 0; segment Gate, Fork, 1; segment Fork, East, 1; segment Fork, West, 1
+    segment East, Bench, 1; segment West, Bench, 1; segment Bench, Lake, 1
+    destination Gate, from Lake; destination Lake, from Gate; sign Gate, Lake, 4; sign Lake, Gate, 5
+    """
+  expected = """
+    SUMMARY
+      8 signs on 5 posts, rounded to 1 mi.
+      Outside the permitted error of 0 mi: none.
+      Keep 1, replace 1, remove 0, add 6.
+      No rounding does better.
+
+    CONTRADICTIONS IN THE EXISTING SIGNS
+      The trail between Lake and Gate has 2 lengths:
+        5 mi, as Lake says Gate 5 mi
+        4 mi, as Gate says Lake 4 mi
+
+    SEGMENTS
+      Between  And    Measured  Rounded
+      Gate     Fork       1 mi     1 mi
+      Fork     East       1 mi     1 mi
+      Fork     West       1 mi     1 mi
+      East     Bench      1 mi     1 mi
+      West     Bench      1 mi     1 mi
+      Bench    Lake       1 mi     1 mi
+
+    POST WORDING
+      Gate
+        Lake  4 mi  via Fork
+      Fork
+        Gate  1 mi  via Gate
+        Lake  3 mi  via East
+      East
+        Gate  2 mi  via Fork
+        Lake  2 mi  via Bench
+      Bench
+        Gate  3 mi  via East
+        Lake  1 mi  via Lake
+      Lake
+        Gate  4 mi  via Bench
+
+    REPLACEMENT LIST
+      Post   Work     Old sign   New sign             Why
+      Fork   add      -          Gate 1 mi via Gate
+      Fork   add      -          Lake 3 mi via East
+      East   add      -          Gate 2 mi via Fork
+      East   add      -          Lake 2 mi via Bench
+      Bench  add      -          Gate 3 mi via East
+      Bench  add      -          Lake 1 mi via Lake
+      Lake   replace  Gate 5 mi  Gate 4 mi via Bench  outside the permitted error
+
+    """
+
+  with_tool(() => {
+    expect run_on(park) == CommandResult { exit_code: 0, stdout: expected }
+  })
+}

@@ -88,3 +88,41 @@ test "the replacement list gives the work post by post" with scenarios {
       .ends_with("Nothing needs changing.\n")
   })
 }
+
+test "a sign that's off the step or says 0 is replaced, with the reason" with scenarios {
+  park = """
+    step 0.5; tolerance 0.2; segment Gate, Ford, 1.1; segment Ford, Falls, 0.5; destination Falls
+    sign Gate, Falls, 1.6; sign Ford, Falls, 0
+    """
+  expected = """
+    SUMMARY
+      2 signs on 2 posts, rounded to 0.5 mi.
+      Outside the permitted error of 0.2 mi: none.
+      Keep 0, replace 2, remove 0, add 0.
+      No rounding does better.
+
+    CONTRADICTIONS IN THE EXISTING SIGNS
+      Ford says Falls 0.0 mi, but there's still a way to go.
+
+    SEGMENTS
+      Between  And    Measured  Rounded
+      Gate     Ford     1.1 mi   1.0 mi
+      Ford     Falls    0.5 mi   0.5 mi
+
+    POST WORDING
+      Gate
+        Falls  1.5 mi  via Ford
+      Ford
+        Falls  0.5 mi  via Falls
+
+    REPLACEMENT LIST
+      Post  Work     Old sign      New sign                Why
+      Gate  replace  Falls 1.6 mi  Falls 1.5 mi via Ford   not a multiple of the step
+      Ford  replace  Falls 0.0 mi  Falls 0.5 mi via Falls  outside the permitted error
+
+    """
+
+  with_tool(() => {
+    expect run_on(park) == CommandResult { exit_code: 0, stdout: expected }
+  })
+}

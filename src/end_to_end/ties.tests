@@ -229,3 +229,44 @@ test "arrows that can all be followed are" with scenarios {
     expect run_on(park) == CommandResult { exit_code: 0, stdout: expected }
   })
 }
+
+test "of a post's two arrows along equally short ways, the later one is removed" with scenarios {
+  park = """
+    step 1; tolerance 0; segment Gate, East, 1; segment East, Lake, 2; segment Gate, West, 2
+    segment West, Lake, 1; destination Lake, from Gate
+    sign Gate, Lake, 3, via West; sign Gate, Lake, 3, via East
+    """
+  expected = """
+    SUMMARY
+      2 signs on 2 posts, rounded to 1 mi.
+      Outside the permitted error of 0 mi: none.
+      Keep 1, replace 0, remove 1, add 1.
+      No rounding does better.
+
+    CONTRADICTIONS IN THE EXISTING SIGNS
+      Gate says Lake 3 mi via East, but the route is via West.
+
+    SEGMENTS
+      Between  And   Measured  Rounded
+      Gate     East      1 mi     1 mi
+      East     Lake      2 mi     2 mi
+      Gate     West      2 mi     2 mi
+      West     Lake      1 mi     1 mi
+
+    POST WORDING
+      Gate
+        Lake  3 mi  via West
+      West
+        Lake  1 mi  via Lake
+
+    REPLACEMENT LIST
+      Post  Work    Old sign            New sign            Why
+      Gate  remove  Lake 3 mi via East  -                   the post has another sign for it
+      West  add     -                   Lake 1 mi via Lake
+
+    """
+
+  with_tool(() => {
+    expect run_on(park) == CommandResult { exit_code: 0, stdout: expected }
+  })
+}
