@@ -1,6 +1,6 @@
 // Works out which destinations the `nearest` line leaves off each post.
 import ./park { Park, PostId }
-import ./ways { Survey, are_surveys_for }
+import ./survey { Survey, are_surveys_for }
 
 part proofs/nearest
 

@@ -1,7 +1,7 @@
 // Finds the ties where the existing arrows don't hold a hiker to the planned route.
 import ./park { Park, PostId }
 import ./routes { Routes }
-import ./ways { Survey, network_of }
+import ./survey { Survey, network_of }
 
 // For a post and a destination, the first post where all the ways that a hiker may take meet again.
 pub type OpenTies = Map<(PostId, PostId), PostId>

@@ -3,7 +3,7 @@ import unicode
 import ./lengths { Given, Hundredths, Length, Percent, Positive, Tolerance }
 import ./money { Amount, Money, Prices, SignPrice }
 import ./park { Destination, NearestCount, Park, Post, PostId, Segment, Sign, either_way }
-import ./ways { first_unknown_arrow }
+import ./park_file/missing_via { first_unknown_arrow }
 
 // The first thing that's wrong with a file. Something that's missing has no line.
 pub data Mistake { line: Int?, message: Text }

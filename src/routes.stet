@@ -1,12 +1,13 @@
 // Lays out the signed routes, as a journey for each sign that the park needs.
 import ./lengths { Length }
 import ./park { Destination, Park, PostId, Sign }
-import ./put_back { Limits, put_back_arrows }
-import ./two_way { Rule, agree }
-import ./ways {
-  Choices, Distances, Ways, all_lead_closer, are_choices_for, fewer_are_nearer, find_ways,
-  has_no_shortcut, leads_closer, no_walk_arrives, no_walk_is_shorter, posts_nearer, strand_nobody,
+import ./survey {
+  Distances, Ways, all_lead_closer, fewer_are_nearer, has_no_shortcut, leads_closer,
+  no_walk_arrives, no_walk_is_shorter, posts_nearer, strand_nobody,
 }
+import ./ties/choices { Choices, are_choices_for, find_choices }
+import ./ties/put_back { Limits, put_back_arrows }
+import ./ties/two_way { Rule, agree }
 
 part proofs/routes
 
@@ -226,7 +227,7 @@ fn lay_out(park: Park, signs: [Sign]) -> Layout {
   claim result.keeps_the_rules(park)
 
   // With no arrow at a tie, there's only one layout.
-  choices = find_ways(park, signs)
+  choices = find_choices(park, signs)
   if not choices.any(choice => choice.has_arrow_at_a_tie()) { return settle(park, choices, 0) }
 
   // Bargaining usually saves arrows, but it can lose more where a great many of them conflict.
@@ -235,7 +236,7 @@ fn lay_out(park: Park, signs: [Sign]) -> Layout {
   if best.arrows_followed(signs) == signs.size { return best }
 
   // The signs may be a part of the plan that the park gets with none, which then follows them all.
-  better_for(signs, best, settle(park, find_ways(park, []), 0))
+  better_for(signs, best, settle(park, find_choices(park, []), 0))
 }
 
 // The layout that follows more of these signs' arrows, or else the first.

@@ -3,7 +3,7 @@ import ./park { NearestCount }
 import ./sample_parks {
   next_posts, park_of, random_grid, random_nearest_park, random_park, shortest_distances,
 }
-import ./ways { Survey, network_of }
+import ./survey { Survey, network_of }
 
 fn describe(park: Park) -> List<Text> {
   Routes(park).journeys
@@ -205,7 +205,7 @@ test "when only some of a plan's arrows are up, they're all followed" {
 test "the routes settle, however soon the bargaining is cut short" (seed: u32) {
   var rng = random.new(seed)
   park = grid_with_arrows(edit rng, 8)
-  expect settle(park, find_ways(park, park.signs), each(0..4)).routes.journeys.size == 8 * 15
+  expect settle(park, find_choices(park, park.signs), each(0..4)).routes.journeys.size == 8 * 15
 }
 
 fn expect_routes_to_last(take park: Park) {

@@ -1,6 +1,7 @@
 // Makes the way back between two destinations the same as the way there.
-import ./park { Park, PostId }
-import ./ways { Choices, Ways }
+import /src/park { Park, PostId }
+import /src/survey { Ways }
+import ./choices { Choices }
 
 // Routes that share a post can undo each other's choice there. Each change makes the next cost
 // more, so that one of them finds another way or, after this many, would sooner turn an arrow.

@@ -1,8 +1,9 @@
 // Puts back the existing arrows that a layout has turned, where that turns no other.
-import ./park { Park, PostId }
-import ./routes { Routes, starts_of }
+import /src/park { Park, PostId }
+import /src/routes { Routes, starts_of }
+import /src/survey { Survey, Ways }
+import ./choices { Choices }
 import ./solver { Literal, Solver }
-import ./ways { Choices, Survey, Ways }
 
 // Changing every destination's signs together can take exponential time, so that search has limits
 // on its size and its steps. They only apply to a park with more than `exempt_posts`.

@@ -1,5 +1,5 @@
 // What a survey's distances say about the walks that a hiker could take.
-part of ways
+part of survey
 
 // This falls with each way that leads closer, so a walk along those ways comes to an end.
 pub spec fn posts_nearer(distances: Distances, post: PostId) -> Int {
@@ -119,7 +119,7 @@ proof fn Survey.lists_first_segment(self, park: Park, post: PostId, walk: [Size]
   }
 }
 
-proof fn Survey.one_way_is_no_tie(self, park: Park, post: PostId) {
+pub proof fn Survey.one_way_is_no_tie(self, park: Park, post: PostId) {
   require @is_exact(park), @shortest_ways.get(post) is some(ways) and ways.size <= 1
   claim park.has_no_tie(post, @destination)
 
