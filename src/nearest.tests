@@ -2,11 +2,31 @@ import ./contradictions { find_contradictions }
 import ./lengths { Length }
 import ./plan { Plan }
 import ./replacements { Replacements }
-import ./routes { Routes }
-import ./sample_parks { random_nearest_park, shortest_distances }
+import ./routes { Routes, describe }
+import ./sample_parks { park_of, random_nearest_park, random_park, shortest_distances }
 
-// A model from the ticket's words. Each pair is a post, and a destination that isn't among its
-// nearest.
+const long_trail = """
+  step 1; nearest 1; segment Gate, Bench, 1; segment Bench, Lake, 5; segment Lake, Hut, 1
+  destination Gate; destination Lake;
+  """
+
+test "a post on the way shows a destination that isn't among its nearest" {
+  expect describe(park_of(long_trail)) == [
+    "Bench to Gate via Gate",
+    "Bench to Lake via Lake",
+    "Gate to Lake via Bench",
+    "Hut to Lake via Lake",
+    "Lake to Gate via Bench",
+  ]
+}
+
+test "a nearest line that leaves no destination out changes nothing" (seed: u32) {
+  park = Park { ..random_park(seed, 12), nearest: none }
+  expect Routes(Park { ..park, nearest: each(4, 1_000_000) }) == Routes(park)
+}
+
+// A model of the `nearest` line, as README.md describes it. Each pair is a post, and a destination
+// that isn't among its nearest.
 fn farther_pairs(park: Park) -> Set<(PostId, PostId)> {
   count = park.nearest else return Set()
   places = park.destinations.filter(place => place.starts is none).map(place => place.post)

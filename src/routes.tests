@@ -4,8 +4,11 @@ import ./sample_parks {
   next_posts, park_of, random_grid, random_nearest_park, random_park, shortest_distances,
 }
 import ./survey { Survey, network_of }
+import ./ties/tied_parks {
+  arrows_turned, grid_with_arrows, partly_signed_grid, planned_arrows, square,
+}
 
-fn describe(park: Park) -> List<Text> {
+pub fn describe(park: Park) -> List<Text> {
   Routes(park).journeys
     .map(journey => {
       "{park.name(journey.post)} to {park.name(journey.destination)} via {park.name(journey.via)}"
@@ -13,14 +16,7 @@ fn describe(park: Park) -> List<Text> {
     .sorted()
 }
 
-// Every post of a journey, including both ends.
-fn posts_along(routes: Routes, journey: Journey) -> List<PostId> {
-  onward = journey.onward else return [journey.post, journey.via]
-  [journey.post] + posts_along(routes, routes.journeys[onward])
-}
-
 const fork = "step 1; segment A, B, 1; segment B, C, 1; segment B, D, 1; segment A, C, 2.1;"
-const square = "step 1; segment A, B, 1; segment B, D, 2; segment A, C, 2; segment C, D, 1;"
 
 test "a destination is signed from every post, by the shortest way" {
   expect describe(park_of(fork + "destination C"))
@@ -109,91 +105,6 @@ test "a post that should show a destination has a journey, or is cut off" (seed:
   }
 }
 
-test "the way back between two destinations is the way there" (seed: u32) {
-  routes = Routes(each(random_park(seed, 16), random_nearest_park(seed, 16)))
-  for there in routes.journeys {
-    back = routes.find(there.destination, there.post) else continue
-    expect posts_along(routes, there) == posts_along(routes, routes.journeys[back]).reversed()
-  }
-}
-
-test "arrows that go out one way and back another can't both stay" {
-  arrows = "destination D, from A; destination A, from D; sign A, D, 3, via B; sign D, A, 3, via C"
-  expect describe(park_of(square + arrows))
-    == ["A to D via B", "B to A via A", "B to D via D", "D to A via B"]
-}
-
-test "the way back follows a lone arrow, whichever way other destinations' arrows point" {
-  park = park_of(
-    square + """
-      segment D, E, 1; destination D, from A; destination A, from D; destination E, from A
-      sign A, D, 3, via C; sign A, E, 4, via B
-      """
-  )
-  for line in ["A to D via C", "D to A via C", "A to E via B"] { expect describe(park).has(line) }
-}
-
-// Every shortest walk, as its posts. `distances` are to the post where it ends.
-fn every_route(park: Park, distances: Map<PostId, Length>, start: PostId) -> List<List<PostId>> {
-  here = distances.get(start) else return []
-  if here == 0 { return [[start]] }
-
-  var routes = List<List<PostId>>()
-  for segment in park.segments {
-    for (post, next) in [(segment.start, segment.end), (segment.end, segment.start)] {
-      if post == start and distances.get(next) == here - segment.measured {
-        routes.append(every_route(park, distances, next).map(rest => [start] + rest))
-      }
-    }
-  }
-
-  routes
-}
-
-// About half of the posts have an arrow for each destination, along one of the shortest ways.
-fn grid_with_arrows(edit rng: random.Rng, destination_count: Size) -> Park {
-  var park = random_grid(edit rng, 4, destination_count)
-  for destination in park.destinations.map(destination => destination.post) {
-    distances = shortest_distances(park, destination)
-    for post in distances.keys() {
-      if post == destination or rng.chance(0.5) { continue }
-      routes = every_route(park, distances, post)
-      via = routes[rng.below(routes.size)][1]
-      park.signs.push(Sign { post, destination, distance: 1, via })
-    }
-  }
-
-  park
-}
-
-// How many arrows have to be turned if this route is signed in both directions.
-fn arrows_against(park: Park, route: List<PostId>) -> Int {
-  [route, route.reversed()].sum(posts => park.signs.count(sign => {
-    sign.destination == posts.last()
-      and posts.find(sign.post) is some(at)
-      and sign.via != posts[at + 1]
-  }))
-}
-
-fn arrows_turned(park: Park) -> Int {
-  planned = planned_arrows(park)
-  park.signs.count(sign => not planned.has(sign))
-}
-
-fn planned_arrows(park: Park) -> List<Sign> {
-  Routes(park).journeys.map(journey => {
-    Sign { post: journey.post, destination: journey.destination, distance: 1, via: journey.via }
-  })
-}
-
-test "with two destinations, no route between them turns fewer arrows" (seed: u32) {
-  var rng = random.new(seed)
-  park = grid_with_arrows(edit rng, 2)
-  (start, end) = (park.destinations[0].post, park.destinations[1].post)
-  routes = every_route(park, shortest_distances(park, end), start)
-  expect routes.map(route => arrows_against(park, route)).min() == arrows_turned(park)
-}
-
 // With more destinations the routes come from a heuristic, so this is a standard on fixed parks.
 test "when only some of a plan's arrows are up, they're all followed" {
   var rng = random.new(each(0..100))
@@ -222,26 +133,6 @@ test "new arrows are followed even where they change the ranking" {
   var park = random_park(17, 12)
   _ = park.signs.remove(0)  // This is its only arrow at a tie.
   expect_routes_to_last(park)
-}
-
-const long_trail = """
-  step 1; nearest 1; segment Gate, Bench, 1; segment Bench, Lake, 5; segment Lake, Hut, 1
-  destination Gate; destination Lake;
-  """
-
-test "a post on the way shows a destination that isn't among its nearest" {
-  expect describe(park_of(long_trail)) == [
-    "Bench to Gate via Gate",
-    "Bench to Lake via Lake",
-    "Gate to Lake via Bench",
-    "Hut to Lake via Lake",
-    "Lake to Gate via Bench",
-  ]
-}
-
-test "a nearest line that leaves no destination out changes nothing" (seed: u32) {
-  park = Park { ..random_park(seed, 12), nearest: none }
-  expect Routes(Park { ..park, nearest: each(4, 1_000_000) }) == Routes(park)
 }
 
 // The way from Gate to Lake ties at Bench, which is nearer to Gate.
@@ -403,24 +294,6 @@ test "no arrow is turned that could stay, with only its own destination's new si
   )
 
   expect needlessly_turned(park, Routes(park, limits), :its_destination) == []
-}
-
-// A grid with a part of its unsigned plan up. That plan may have had a nearest line, which may
-// since have been deleted.
-fn partly_signed_grid(seed: Int) -> Park {
-  var rng = random.new(seed)
-  var park = random_grid(edit rng, 10, 25)
-  if rng.chance(0.3) {
-    for edit destination in park.destinations[..12] {
-      destination.starts = [PostId(rng.below(100))]
-    }
-  }
-
-  if rng.chance(0.5) { park.nearest = NearestCount(rng.between(1, 6)) }
-  share = if park.nearest is none { 0.1 } else { rng.float() }
-  park.signs = planned_arrows(park).filter(_ => rng.chance(share))
-  if rng.chance(0.5) { park.nearest = none }
-  park
 }
 
 test "no arrow from an unsigned park's plan is turned or dropped, whichever of them are up" {
