@@ -34,7 +34,7 @@ pub type Routes {
   pub readonly cut_off: List<CutOff> = [],
   by_ends: Map<(PostId, PostId), Size> = Map(),
   // For each destination, the posts that don't have it among their nearest.
-  farther: Map<PostId, Set<PostId>> = Map(),
+  pub readonly farther: Map<PostId, Set<PostId>> = Map(),
 }
   // No post on the way leaves the destination out, and a journey only stops when it has arrived.
   claim every index, journey in @journeys {
