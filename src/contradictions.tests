@@ -5,19 +5,20 @@ import ./sample_parks {
   next_posts, park_of, planned_signs, random_grid, random_nearest_park, random_park,
   shortest_distances,
 }
+import ./ties/ties { find_routes }
 
 const trail = "step 0.5; segment A, B, 1; segment B, C, 1; segment C, D, 1; destination D;"
 
 test "a distance that rises is found past a post with no sign" {
   park = park_of(trail + "sign A, D, 2; sign C, D, 2.5")
-  expect find_contradictions(park, Routes(park))
+  expect find_contradictions(park, find_routes(park))
     == [:does_not_fall(Reading { sign: park.signs[0], later: park.signs[1] })]
 }
 
 test "two signs on one post contradict each other only if they differ" {
   park = park_of(trail + "sign A, D, 3; sign A, D, 3; sign A, D, 3.5")
   alone = park.signs.map(sign => Reading { sign, later: none })
-  expect find_contradictions(park, Routes(park)) == [:unequal_lengths([alone[0], alone[2]])]
+  expect find_contradictions(park, find_routes(park)) == [:unequal_lengths([alone[0], alone[2]])]
 }
 
 test "two equally short trails between the same posts may be given different lengths" {
@@ -26,30 +27,30 @@ test "two equally short trails between the same posts may be given different len
     segment D, E, 1; destination D; destination E
     sign A, D, 3, via B; sign A, E, 4.5, via C; sign D, E, 1
     """)
-  expect find_contradictions(park, Routes(park)) == []
+  expect find_contradictions(park, find_routes(park)) == []
 }
 
 test "a stretch that's given two lengths is found, though one route has a sign halfway" {
   park = park_of(trail + "destination A; sign A, D, 3; sign B, D, 2; sign C, D, 1; sign C, A, 2.5")
   going = Reading { sign: park.signs[0], later: park.signs[2] }
   coming = Reading { sign: park.signs[3], later: none }
-  expect find_contradictions(park, Routes(park)) == [:unequal_lengths([going, coming])]
+  expect find_contradictions(park, find_routes(park)) == [:unequal_lengths([going, coming])]
 }
 
 test "the signs of a plan never contradict each other" (seed: u32) {
   var park = random_park(seed, 12)
-  routes = Routes(park)
+  routes = find_routes(park)
   plan =
     Plan(park, routes, park.segments.map(segment => nearest_steps(segment.measured, park.step)))
   park.signs = planned_signs(routes, plan)
 
-  expect find_contradictions(park, Routes(park)) == []
+  expect find_contradictions(park, find_routes(park)) == []
 }
 
 test "a sign is compared with each of the next post's signs" {
   park = park_of(trail + "sign A, D, 3; sign B, D, 2; sign B, D, 3")
   (first, twin, other_twin) = (park.signs[0], park.signs[1], park.signs[2])
-  expect find_contradictions(park, Routes(park)) == [
+  expect find_contradictions(park, find_routes(park)) == [
     :does_not_fall(Reading { sign: first, later: other_twin }),
     :unequal_lengths([
       Reading { sign: twin, later: none },
@@ -197,7 +198,7 @@ test "each contradiction in the existing signs is reported, and nothing else" (s
     grid_with_slips(seed),
   )
 
-  routes = Routes(park)
+  routes = find_routes(park)
   stretches = every_reading(park, routes)
 
   var found = List<Finding>()
@@ -223,7 +224,7 @@ test "each contradiction in the existing signs is reported, and nothing else" (s
 // other destinations.
 fn park_signed_route_by_route(seed: u32) -> Park {
   park = Park { ..random_park(seed, 20), signs: [] }
-  routes = Routes(park)
+  routes = find_routes(park)
   var signs = List<Sign>(), rng = random.new(seed)
   for destination in park.destinations {
     plan = Plan(park, routes, park.segments.map(_ => Steps(if rng.chance(0.1) { 2 } else { 1 })))
@@ -237,7 +238,7 @@ fn park_signed_route_by_route(seed: u32) -> Park {
 
 test "wherever two routes give a stretch different lengths, something on it is named" (seed: u32) {
   park = park_signed_route_by_route(seed)
-  routes = Routes(park)
+  routes = find_routes(park)
   readings = every_reading(park, routes)
   found = find_contradictions(park, routes)
   no_choice = readings.filter(((reading, _)) => walks_of(park, routes, reading).size == 1)
@@ -282,7 +283,7 @@ test "distances that can all be right never contradict each other" (seed: u32) {
   var rng = random.new(seed)
   unsigned = each(random_grid(edit rng, 4, 4), random_park(seed, 12), random_nearest_park(seed, 12))
   park = with_true_signs(unsigned, edit rng)
-  expect find_contradictions(park, Routes(park))
+  expect find_contradictions(park, find_routes(park))
       .filter(found => found is not :points_off_route(_, _))
     == []
 }
@@ -307,7 +308,7 @@ const open_tie = """
 
 fn count_contradictions(lines: Str) -> Int {
   park = park_of(lines)
-  find_contradictions(park, Routes(park)).size
+  find_contradictions(park, find_routes(park)).size
 }
 
 test "a sign on one side of a tie only counts once an arrow sends hikers that way" {
@@ -321,7 +322,7 @@ test "a sign beyond a tie is read past one that a hiker may miss" {
   park = park_of(
     open_tie + "sign Gate, Peak, 4; sign {each("East", "West")}, Peak, 5; sign Lake, Peak, 4"
   )
-  expect find_contradictions(park, Routes(park))
+  expect find_contradictions(park, find_routes(park))
     == [:does_not_fall(Reading { sign: park.signs[0], later: park.signs[2] })]
 }
 

@@ -4,8 +4,8 @@ import system
 import ./park_file
 import ./plan { Plan }
 import ./report { Report }
-import ./routes { Routes }
 import ./search/search { Effort, find_rounding }
+import ./ties/ties { find_routes }
 
 // Rounds the distances on a park's signposts so that they agree. It reads FILE, or standard input:
 //
@@ -63,7 +63,7 @@ fn main() -> u8 {
     return complain(:bad_input, place + mistake.message)
   }
 
-  routes = Routes(park)
+  routes = find_routes(park)
   outcome = find_rounding(park, routes, options.effort)
   plan = Plan(park, routes, outcome.rounding)
   report = Report(park, routes, plan, outcome.is_best)

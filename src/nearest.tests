@@ -2,8 +2,9 @@ import ./contradictions { find_contradictions }
 import ./lengths { Length }
 import ./plan { Plan }
 import ./replacements { Replacements }
-import ./routes { Routes, describe }
+import ./routes { describe }
 import ./sample_parks { park_of, random_nearest_park, random_park, shortest_distances }
+import ./ties/ties { find_routes }
 
 const long_trail = """
   step 1; nearest 1; segment Gate, Bench, 1; segment Bench, Lake, 5; segment Lake, Hut, 1
@@ -22,7 +23,7 @@ test "a post on the way shows a destination that isn't among its nearest" {
 
 test "a nearest line that leaves no destination out changes nothing" (seed: u32) {
   park = Park { ..random_park(seed, 12), nearest: none }
-  expect Routes(Park { ..park, nearest: each(4, 1_000_000) }) == Routes(park)
+  expect find_routes(Park { ..park, nearest: each(4, 1_000_000) }) == find_routes(park)
 }
 
 // A model of the `nearest` line, as README.md describes it. Each pair is a post, and a destination
@@ -53,8 +54,8 @@ fn farther_pairs(park: Park) -> Set<(PostId, PostId)> {
 
 test "a post shows its nearest, and a farther one only on the way from another post" (seed: u32) {
   park = random_nearest_park(seed, 14)
-  (routes, farther) = (Routes(park), farther_pairs(park))
-  as_before = Routes(Park { ..park, nearest: none })
+  (routes, farther) = (find_routes(park), farther_pairs(park))
+  as_before = find_routes(Park { ..park, nearest: none })
   expect routes.cut_off == as_before.cut_off
 
   for destination in park.destinations.filter(place => place.starts is none) {
@@ -71,7 +72,7 @@ test "a post shows its nearest, and a farther one only on the way from another p
 
 test "a sign is removed as not among the nearest just when it's farther and unplanned" (seed: u32) {
   park = random_nearest_park(seed, 14)
-  (routes, farther) = (Routes(park), farther_pairs(park))
+  (routes, farther) = (find_routes(park), farther_pairs(park))
   work = Replacements(park, routes, Plan(park, routes, park.segments.map(_ => 1)))
   var others = Park { ..park, signs: [] }
   for index, sign in park.signs {

@@ -1,5 +1,6 @@
 import ./lengths { nearest_steps }
 import ./sample_parks { park_of, planned_signs, random_park }
+import ./ties/ties { find_routes }
 
 fn nearest_plan(park: Park, routes: Routes) -> Plan {
   Plan(park, routes, park.segments.map(segment => nearest_steps(segment.measured, park.step)))
@@ -11,7 +12,7 @@ fn work_for(signs: Str) -> Replacements {
     "step 0.5; segment A, B, 1; segment B, C, 1; segment A, C, 5; segment Y, Z, 1;"
       + "destination C, from A; {signs}"
   )
-  routes = Routes(park)
+  routes = find_routes(park)
   Replacements(park, routes, nearest_plan(park, routes))
 }
 
@@ -39,7 +40,7 @@ fn is_twin(a: Sign, b: Sign) -> Bool { a.post == b.post and a.destination == b.d
 
 test "after the work, the posts say what the plan says, and no sign was made twice" (seed: u32) {
   park = random_park(seed, 8)
-  routes = Routes(park)
+  routes = find_routes(park)
   plan = nearest_plan(park, routes)
   work = Replacements(park, routes, plan)
   wanted = planned_signs(routes, plan)

@@ -1,13 +1,11 @@
-// Lays out the signed routes, as a journey for each sign that the park needs.
+// The signed routes, as a journey for each sign that the park needs. ties/ties.stet chooses which
+// ways they take.
 import ./lengths { Length }
 import ./park { Destination, Park, PostId, Sign }
 import ./survey {
   Distances, Ways, all_lead_closer, fewer_are_nearer, has_no_shortcut, leads_closer,
   no_walk_arrives, no_walk_is_shorter, posts_nearer, strand_nobody,
 }
-import ./ties/choices { Choices, are_choices_for, find_choices }
-import ./ties/put_back { Limits, put_back_arrows }
-import ./ties/two_way { Rule, agree }
 
 part proofs/routes
 
@@ -170,147 +168,6 @@ pub spec fn Routes.drop_rightly(self, park: Park) -> Bool {
   }
 }
 
-// Bargaining needn't ever settle, so later rounds take the ranked routes, which always do.
-const rounds_of_bargaining = 40
-
-// A route may pass a sign only while its arrow is ignored, and then the two never agree. So after
-// this many rounds, an arrow that has been left out stays out.
-const rounds_of_second_chances = 8
-
-// Follows the existing arrows, but has the way back between two destinations be the way there,
-// since two routes could round to different distances.
-pub fn Routes.new(park: Park, limits: Limits = Limits {}) -> Routes {
-  claim result.follow_the_trails(park), result.retrace_their_steps(), result.are_shortest(park)
-  claim every destination in park.destinations { result.leave_no_post_out(park, destination) }
-  claim result.cut_off_rightly(park), result.drop_rightly(park)
-
-  layout = lay_out_for_staying_signs(park)
-  better =
-    put_back_arrows(park, layout.choices, layout.routes, limits) else return take layout.routes
-  var choices = take layout.choices
-  for index, ways in better { choices[index].choose_all(park, ways) }
-
-  settle(park, choices, 0).routes
-}
-
-// Routes, and the choices that they follow.
-type Layout { choices: List<Choices>, routes: Routes }
-
-spec fn Layout.keeps_the_rules(self, park: Park) -> Bool {
-  are_choices_for(park, @choices)
-    and @routes.follow_the_trails(park)
-    and @routes.retrace_their_steps()
-    and @routes.are_shortest(park)
-    and (every destination in park.destinations { @routes.leave_no_post_out(park, destination) })
-    and @routes.cut_off_rightly(park)
-    and @routes.drop_rightly(park)
-}
-
-// The arrow of a sign that's dropped mustn't sway the routes, but the routes decide which signs are
-// dropped. So they're laid out again until the two agree.
-fn lay_out_for_staying_signs(park: Park) -> Layout {
-  claim result.keeps_the_rules(park)
-
-  var signs = copy park.signs, round = 0
-  loop {
-    layout = lay_out(park, signs)
-    candidates = if round < rounds_of_second_chances { park.signs } else { signs }
-    remaining = candidates.filter(sign => not layout.routes.drops_as_farther(sign))
-    if remaining == signs { return layout }
-    signs = remaining
-    round += 1
-  }
-}
-
-// Only the arrows of these signs settle ties.
-fn lay_out(park: Park, signs: [Sign]) -> Layout {
-  claim result.keeps_the_rules(park)
-
-  // With no arrow at a tie, there's only one layout.
-  choices = find_choices(park, signs)
-  if not choices.any(choice => choice.has_arrow_at_a_tie()) { return settle(park, choices, 0) }
-
-  // Bargaining usually saves arrows, but it can lose more where a great many of them conflict.
-  bargained = settle(park, choices, rounds_of_bargaining)
-  best = better_for(signs, settle(park, choices, 0), bargained)
-  if best.arrows_followed(signs) == signs.size { return best }
-
-  // The signs may be a part of the plan that the park gets with none, which then follows them all.
-  better_for(signs, best, settle(park, find_choices(park, []), 0))
-}
-
-// The layout that follows more of these signs' arrows, or else the first.
-fn better_for(signs: [Sign], take first: Layout, take second: Layout) -> Layout {
-  if second.arrows_followed(signs) > first.arrows_followed(signs) { second } else { first }
-}
-
-fn Layout.arrows_followed(self, signs: [Sign]) -> Int {
-  signs.count(sign => {
-    @routes.find(sign.post, sign.destination) is some(index)
-      and @routes.journeys[index].matches_arrow(sign)
-  })
-}
-
-// In each round, any two destinations whose routes differ agree on one.
-fn settle(park: Park, take choices: List<Choices>, bargaining_rounds: Int) -> Layout {
-  proved require are_choices_for(park, choices)
-  claim result.keeps_the_rules(park)
-
-  var round = 0
-  loop {
-    invariant are_choices_for(park, choices)
-
-    var routes = Routes {}
-    for index, destination in park.destinations {
-      invariant every journey in routes.journeys { park.has_destination(journey.destination) }
-      invariant routes.are_shortest(park)
-
-      choice = choices[index]
-      routes.add(
-        park,
-        destination,
-        choice.farther,
-        choice.chosen,
-        proof_only(choice.survey.distances),
-      )
-    }
-
-    pairs = routes.pairs_that_differ(park)
-    if pairs.is_empty() { return Layout { choices, routes } }
-    rule = if round < bargaining_rounds { Rule.bargain } else { Rule.rank }
-    for (first, second) in pairs {
-      choices.edit_two(first, second, (there, back) => agree(park, edit there, edit back, rule))
-    }
-
-    round += 1
-  }
-}
-
-// The destinations whose way back isn't the way there, as pairs of positions in the park's list.
-fn Routes.pairs_that_differ(self, park: Park) -> List<(Size, Size)> {
-  claim if result.is_empty() {
-    every end in park.destinations {
-      every start in park.destinations { @is_retraced(start.post, end.post) }
-    }
-  }
-
-  var pairs = List<(Size, Size)>()
-  for first, end in park.destinations {
-    for second, start in park.destinations[..first] {
-      if @differs_going_back(start.post, end.post) { pairs.push((first, second)) }
-    }
-  }
-
-  pairs
-}
-
-fn Routes.differs_going_back(self, start: PostId, end: PostId) -> Bool {
-  claim result == not @is_retraced(start, end)
-
-  (some(there), some(back)) = (@find(start, end), @find(end, start)) else return false
-  @segments_of(there) != @segments_of(back).reversed()
-}
-
 // The posts where a signed route begins: those that the ranger asked for, and any that has a sign,
 // unless it has enough nearer destinations.
 pub fn starts_of(park: Park, destination: Destination, farther: Set<PostId>) -> Set<PostId> {
@@ -329,7 +186,10 @@ pub fn starts_of(park: Park, destination: Destination, farther: Set<PostId>) -> 
   starts
 }
 
-fn Routes.add(
+pub fn Routes.empty() -> Routes { Routes {} }
+
+// Signs the routes to one more destination, along the given ways.
+pub fn Routes.add(
   edit self,
   park: Park,
   destination: Destination,

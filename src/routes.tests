@@ -1,15 +1,8 @@
-import random
-import ./park { NearestCount }
-import ./sample_parks {
-  next_posts, park_of, random_grid, random_nearest_park, random_park, shortest_distances,
-}
-import ./survey { Survey, network_of }
-import ./ties/tied_parks {
-  arrows_turned, grid_with_arrows, partly_signed_grid, planned_arrows, square,
-}
+import ./sample_parks { park_of, random_park, shortest_distances }
+import ./ties/ties { find_routes }
 
 pub fn describe(park: Park) -> List<Text> {
-  Routes(park).journeys
+  find_routes(park).journeys
     .map(journey => {
       "{park.name(journey.post)} to {park.name(journey.destination)} via {park.name(journey.via)}"
     })
@@ -38,13 +31,13 @@ test "the longest segments that a file may have are routed, and told apart" {
 }
 
 test "posts with no trail to a destination are named" {
-  routes = Routes(park_of(fork + "segment E, F, 1; destination A"))
+  routes = find_routes(park_of(fork + "segment E, F, 1; destination A"))
   expect routes.cut_off == [CutOff { destination: PostId(0), posts: [PostId(4), PostId(5)] }]
 }
 
 test "every journey is a shortest walk along segments, and is signed to its end" (seed: u32) {
   park = random_park(seed, 12)
-  routes = Routes(park)
+  routes = find_routes(park)
   for index, journey in routes.journeys {
     segment = park.segments[journey.segment]
     distances = shortest_distances(park, journey.destination)
@@ -63,7 +56,7 @@ test "a post that should show a destination has a journey, or is cut off" (seed:
   scale = each(1, 100_000)
   for edit segment in park.segments { segment.measured = segment.measured * scale }
 
-  routes = Routes(park)
+  routes = find_routes(park)
   for destination in park.destinations {
     reachable = shortest_distances(park, destination.post)
     for post: PostId, _ in park.posts {
@@ -78,22 +71,4 @@ test "a post that should show a destination has a journey, or is cut off" (seed:
       }
     }
   }
-}
-
-test "the routes settle, however soon the bargaining is cut short" (seed: u32) {
-  var rng = random.new(seed)
-  park = grid_with_arrows(edit rng, 8)
-  expect settle(park, find_choices(park, park.signs), each(0..4)).routes.journeys.size == 8 * 15
-}
-
-// The search for turned arrows has a limit, so this has to hold without it.
-test "the first layout already follows any part of an unsigned plan, even with few vias" {
-  var park = partly_signed_grid(each(0..100))
-  network = network_of(park)
-  surveys = Map.of(park.destinations, place => (place.post, Survey(park, network, place.post)))
-  for edit sign in park.signs {
-    if surveys[sign.destination].shortest_ways[sign.post].size == 1 { sign.via = none }
-  }
-
-  expect lay_out(park, park.signs).arrows_followed(park.signs) == park.signs.size
 }

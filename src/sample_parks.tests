@@ -6,6 +6,7 @@ import ./park { Destination, NearestCount, Park, PostId, Sign }
 import ./park_file
 import ./plan { Plan }
 import ./routes { Routes }
+import ./ties/ties { find_routes }
 
 // Reads a park whose lines are separated by semicolons.
 pub fn park_of(lines: Str) -> Park { park_file.parse(lines.replace(";", "\n")) }
@@ -71,7 +72,7 @@ pub fn random_priced_park(seed: u32, most_posts: Int) -> Park {
 // different ways. It usually has a budget, which some amount of work would spend exactly.
 pub fn with_prices(take park: Park, seed: u32) -> Park {
   var rng = random.new(seed)
-  routes = Routes(park)
+  routes = find_routes(park)
   careless = park.segments.map(segment => {
     Steps(max(1, nearest_steps(segment.measured, park.step) + rng.between(-1, 1)))
   })

@@ -1,7 +1,7 @@
 import /src/lengths { Length }
 import /src/park { Park }
-import /src/routes { Routes }
 import /src/sample_parks { park_of, random_park, random_priced_park }
+import /src/ties/ties { find_routes }
 
 fn annealed(problem: Problem) -> Candidate {
   var best = problem.nearest(), rng = random.new(1)
@@ -27,7 +27,7 @@ fn well_signed_park(seed: Int, step: Str) -> Park {
 
 test "signs that already agree are all kept, even when the step is much finer" {
   park = well_signed_park(each(0..3), each("0.5", "0.01"))
-  problem = Problem(park, Routes(park))
+  problem = Problem(park, find_routes(park))
   best = annealed(problem)
   expect problem.nearest().cost.lost > 0
   expect best.cost.outside == 0 and best.cost.lost == 0
@@ -35,7 +35,7 @@ test "signs that already agree are all kept, even when the step is much finer" {
 
 test "the walk stays among the allowed lengths, and knows what its best costs" (seed: u32) {
   park = random_park(seed, 5)
-  problem = Problem(park, Routes(park))
+  problem = Problem(park, find_routes(park))
   best = annealed(problem)
   expect best == problem.candidate(best.rounding)
   for segment, choice in problem.choices {
@@ -61,12 +61,12 @@ fn trails_with_short_signs(prices: Str) -> Park {
 test "the walk gets all the accuracy that a budget can buy" {
   new_signs = each(5, 15, 30)
   park = trails_with_short_signs("price 40, visit 120; budget {160 * new_signs}")
-  best = annealed(Problem(park, Routes(park)))
+  best = annealed(Problem(park, find_routes(park)))
   expect best.money == Money(160) * new_signs and best.cost.outside == 40 - new_signs
 }
 
 test "with prices, the walk knows what its best costs" (seed: u32) {
   park = random_priced_park(seed, 5)
-  problem = Problem(park, Routes(park))
+  problem = Problem(park, find_routes(park))
   expect problem.confirms(annealed(problem))
 }

@@ -1,9 +1,9 @@
-import /src/routes { Routes }
 import /src/sample_parks { random_park }
+import /src/ties/ties { find_routes }
 
 test "afterwards, no segment is better a step longer or shorter" (seed: u32) {
   park = random_park(seed, 12)
-  problem = Problem(park, Routes(park))
+  problem = Problem(park, find_routes(park))
   var best = problem.candidate(problem.choices.map(choice => choice.allowed.high))
   improve(problem, edit best, 1_000_000)
 

@@ -3,6 +3,7 @@ import /src/bill { Bill }
 import /src/plan { Plan }
 import /src/replacements { Replacements }
 import /src/sample_parks { park_of, planned_signs, random_park }
+import /src/ties/ties { find_routes }
 
 fn allowed(measured: Str, tolerance: Str) -> Interval {
   park = park_of("step 1; tolerance {tolerance}; segment A, B, {measured}; destination B")
@@ -18,7 +19,7 @@ test "a segment may round either way, or as far as the permitted error, but neve
 
 test "the cost of a rounding is what its plan and replacement list come to" (seed: u32) {
   park = random_park(seed, 12)
-  routes = Routes(park)
+  routes = find_routes(park)
   problem = Problem(park, routes)
   var rng = random.new(seed)
   rounding =
@@ -34,15 +35,15 @@ test "the cost of a rounding is what its plan and replacement list come to" (see
 
 test "a rounding's tally has the new signs and the visits of its bill" (seed: u32) {
   var park = random_park(seed, 12), rng = random.new(seed)
-  allowed = Problem(park, Routes(park)).choices.map(choice => choice.allowed)
+  allowed = Problem(park, find_routes(park)).choices.map(choice => choice.allowed)
   rounding = allowed.map(interval => Steps(rng.between(interval.low, interval.high)))
 
   // Most of its signs are up already, so many posts have no work, or only a wrong twin to remove.
-  planned = planned_signs(Routes(park), Plan(park, Routes(park), rounding))
+  planned = planned_signs(find_routes(park), Plan(park, find_routes(park), rounding))
   park.signs += planned.filter(_ => rng.chance(0.8))
   rng.shuffle(edit park.signs)
 
-  routes = Routes(park)
+  routes = find_routes(park)
   problem = Problem(park, routes)
   tally = problem.tally(problem.totals(rounding))
   work = Replacements(park, routes, Plan(park, routes, rounding))
@@ -52,11 +53,11 @@ test "a rounding's tally has the new signs and the visits of its bill" (seed: u3
 
 test "a plan's rounding is read back from its signs" (seed: u32) {
   var park = random_park(seed, 12)
-  routes = Routes(park)
+  routes = find_routes(park)
   longest = Problem(park, routes).choices.map(choice => choice.allowed.high)
   park.signs = planned_signs(routes, Plan(park, routes, longest))
 
-  later_routes = Routes(park)
+  later_routes = find_routes(park)
   found = Problem(park, later_routes).as_signed(later_routes)
   expect found.cost.lost == 0
   expect routes.journeys.all(journey => found.rounding[journey.segment] == longest[journey.segment])
@@ -64,14 +65,14 @@ test "a plan's rounding is read back from its signs" (seed: u32) {
 
 test "running totals give each segment an allowed length" (seed: u32) {
   park = random_park(seed, 12)
-  routes = Routes(park)
+  routes = find_routes(park)
   problem = Problem(park, routes)
   expect problem.confirms(problem.by_running_totals(routes))
 }
 
 test "a candidate isn't confirmed if its cost is off, or a length isn't allowed" {
   park = park_of("step 1; segment A, B, 1.4; destination B")
-  problem = Problem(park, Routes(park))
+  problem = Problem(park, find_routes(park))
   expect problem.confirms(problem.candidate([2]))
   expect not problem.confirms(Candidate { rounding: [2], cost: problem.candidate([1]).cost })
   expect not problem.confirms(problem.candidate([3]))

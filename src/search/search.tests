@@ -6,10 +6,11 @@ import /src/replacements { Replacements }
 import /src/sample_parks {
   park_of, planned_signs, random_nearest_park, random_park, random_priced_park, with_prices,
 }
+import /src/ties/ties { find_routes }
 
 fn rounding_of(lines: Str) -> List<Steps> {
   park = park_of(lines)
-  outcome = find_rounding(park, Routes(park), 1)
+  outcome = find_rounding(park, find_routes(park), 1)
   expect outcome.is_best
   outcome.rounding
 }
@@ -40,14 +41,14 @@ test "a segment on no signed route is rounded to the nearest step" {
 
 test "the search stops once it has the best, whatever the effort" {
   park = park_of(trail)
-  expect find_rounding(park, Routes(park), 1_000_000).is_best
+  expect find_rounding(park, find_routes(park), 1_000_000).is_best
 }
 
 test "a search that runs out of budget says so, and more effort settles the same park" {
   // Either sign could stay, and it takes some searching to show that both can't.
   park = park_of(trail + "sign B, D, 2; sign A, D, 5")
-  expect not find_rounding(park, Routes(park), 1, exact_limit: 2).is_best
-  expect find_rounding(park, Routes(park), 100, exact_limit: 2).is_best
+  expect not find_rounding(park, find_routes(park), 1, exact_limit: 2).is_best
+  expect find_rounding(park, find_routes(park), 100, exact_limit: 2).is_best
 }
 
 // The model follows README.md's words, and tries every rounding. Lower is better.
@@ -107,7 +108,7 @@ fn best_score(park: Park, routes: Routes) -> Score {
 
 test "a small park gets the best of all roundings" (seed: u32) {
   park = random_park(seed, 4)
-  routes = Routes(park)
+  routes = find_routes(park)
   outcome = find_rounding(park, routes, 1)
   expect outcome.is_best and every_rounding(park).has(outcome.rounding)
   expect score(park, routes, outcome.rounding) == best_score(park, routes)
@@ -115,7 +116,7 @@ test "a small park gets the best of all roundings" (seed: u32) {
 
 test "on any budget, the exact search only says that it's done if it is" (seed: u32) {
   park = random_park(seed, 4)
-  routes = Routes(park)
+  routes = find_routes(park)
   problem = Problem(park, routes)
   (outside, excess, lost, _) = best_score(park, routes)
   for budget in [0, 10, 30, 100, 300, 1_000_000] {
@@ -161,14 +162,14 @@ fn can_be_beaten(park: Park, routes: Routes, rounding: [Steps]) -> Bool {
 
 test "the model sees when a rounding can be beaten" {
   park = park_of(trail + "sign B, D, 2")
-  expect can_be_beaten(park, Routes(park), [1, 1, 1])
-    and can_be_beaten(park, Routes(park), [1, 2, 1])
-  expect not can_be_beaten(park, Routes(park), [2, 1, 1])
+  expect can_be_beaten(park, find_routes(park), [1, 1, 1])
+    and can_be_beaten(park, find_routes(park), [1, 2, 1])
+  expect not can_be_beaten(park, find_routes(park), [2, 1, 1])
 }
 
 test "on a larger park, no rounding beats one that's called the best" (seed: u32) {
   park = random_park(seed, 9)
-  routes = Routes(park)
+  routes = find_routes(park)
   outcome = find_rounding(park, routes, 1)
   expect outcome.is_best and not can_be_beaten(park, routes, outcome.rounding)
 
@@ -182,7 +183,7 @@ test "on a larger park, no rounding beats one that's called the best" (seed: u32
 // The proof that nothing does better is about a Problem, so this is what ties it to the park.
 test "a problem has the model's lengths, and ranks roundings as the model does" (seed: u32) {
   park = random_park(seed, 30)
-  routes = Routes(park)
+  routes = find_routes(park)
   problem = Problem(park, routes)
   lengths = park.segments.map(segment => lengths_for(park, segment.measured))
   for segment, choice in problem.choices {
@@ -235,7 +236,7 @@ fn priced_score(park: Park, routes: Routes, rounding: [Steps]) -> (Money, Int, I
 
 test "with prices and any budget, a small park gets the best of all roundings" (seed: u32) {
   park = each(random_priced_park(seed, 4), with_prices(random_nearest_park(seed, 4), seed))
-  routes = Routes(park)
+  routes = find_routes(park)
   least = every_rounding(park).map(rounding => priced_score(park, routes, rounding)).min()
   outcome = find_rounding(park, routes, 1)
   expect outcome.is_best and least == priced_score(park, routes, outcome.rounding)
@@ -252,7 +253,7 @@ test "with prices and any budget, a small park gets the best of all roundings" (
 
 test "a problem prices roundings as the model does" (seed: u32) {
   park = each(random_priced_park(seed, 30), with_prices(random_nearest_park(seed, 30), seed))
-  routes = Routes(park)
+  routes = find_routes(park)
   problem = Problem(park, routes)
   for candidate in [problem.nearest(), problem.as_signed(routes)] {
     (over_budget, _, _, money, _) = priced_score(park, routes, candidate.rounding)
@@ -262,7 +263,7 @@ test "a problem prices roundings as the model does" (seed: u32) {
 
 test "once any plan is up, a budget of 0 changes nothing" (seed: u32) {
   var park = each(random_park(seed, 8), random_nearest_park(seed, 8)), rng = random.new(seed)
-  first_routes = Routes(park)
+  first_routes = find_routes(park)
   lengths = park.segments.map(segment => lengths_for(park, segment.measured))
   rounding = lengths.map(choices => choices[rng.below(choices.size)])
   park.signs = planned_signs(first_routes, Plan(park, first_routes, rounding))
@@ -270,7 +271,7 @@ test "once any plan is up, a budget of 0 changes nothing" (seed: u32) {
   park.prices = Prices { sign: 0.01, budget: 0 }
 
   // The exact search gets no time, as it would be no help on a large park.
-  routes = Routes(park)
+  routes = find_routes(park)
   outcome = find_rounding(park, routes, Effort(rng.between(1, 2)), exact_limit: 0)
   work = Replacements(park, routes, Plan(park, routes, outcome.rounding))
   expect work.jobs(park, routes).is_empty()
@@ -280,13 +281,14 @@ test "once any plan is up, a budget of 0 changes nothing" (seed: u32) {
 test "the price and budget lines change nothing else that the search is given" (seed: u32) {
   park = random_priced_park(seed, 30)
   unpriced = Park { ..park, prices: none }
-  expect Routes(park).journeys == Routes(unpriced).journeys
-  expect Problem(park, Routes(park)) == Problem(unpriced, Routes(unpriced)).at(park.prices)
+  expect find_routes(park).journeys == find_routes(unpriced).journeys
+  expect Problem(park, find_routes(park))
+    == Problem(unpriced, find_routes(unpriced)).at(park.prices)
 }
 
 test "signs that aren't among the nearest don't affect the rounding" (seed: u32) {
   park = random_nearest_park(seed, 8)
-  routes = Routes(park)
+  routes = find_routes(park)
   others = Park { ..park, signs: park.signs.filter(sign => not routes.drops_as_farther(sign)) }
   expect find_rounding(park, routes, 1) == find_rounding(others, routes, 1)
 }

@@ -3,7 +3,9 @@ import /src/park { Park, PostId }
 import /src/routes { Routes, starts_of }
 import /src/survey { Survey, Ways }
 import ./choices { Choices }
+import ./layout { Layout }
 import ./solver { Literal, Solver }
+import ./two_way { settle }
 
 // Changing every destination's signs together can take exponential time, so that search has limits
 // on its size and its steps. They only apply to a park with more than `exempt_posts`.
@@ -12,14 +14,21 @@ pub data Limits { exempt_posts: Int = 30, variables: Int = 1_000_000, steps: Int
 // Each arrow gets this many steps in turn, so that a hard one can't use up those of the easy ones.
 const rounds_of_patience: List<Int?> = [20_000, 200_000, 2_000_000, 20_000_000, none]
 
+pub fn put_back_arrows(park: Park, take layout: Layout, limits: Limits) -> Layout {
+  proved require layout.keeps_the_rules(park)
+  claim result.keeps_the_rules(park)
+
+  better = better_ways(park, layout.choices, layout.routes, limits) else return layout
+  var choices = take layout.choices
+  for index, ways in better { choices[index].choose_all(park, ways) }
+
+  // The search keeps each way back the way there, but that isn't proved, and `settle` is.
+  settle(park, choices, :rank)
+}
+
 // Returns each destination's new ways, for the posts that have its signs. It's none if the routes
 // turn no arrow that points along a shortest way.
-pub fn put_back_arrows(
-  park: Park,
-  choices: [Choices],
-  routes: Routes,
-  limits: Limits,
-) -> List<Ways>? {
+fn better_ways(park: Park, choices: [Choices], routes: Routes, limits: Limits) -> List<Ways>? {
   is_any_turned = park.signs.any(sign => {
     routes.find(sign.post, sign.destination) is some(index)
       and not routes.journeys[index].matches_arrow(sign)

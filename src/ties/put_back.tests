@@ -2,6 +2,7 @@ import random
 import /src/park { NearestCount, Sign }
 import /src/sample_parks { next_posts, random_grid }
 import ./tied_parks { arrows_turned, grid_with_arrows, planned_arrows }
+import ./ties { find_routes }
 
 // The next post from a post toward a destination.
 type NextPosts = Map<(PostId, PostId), PostId>
@@ -123,12 +124,12 @@ test "no arrow is turned that could stay, with only its own destination's new si
     Limits { exempt_posts: 0, steps: 100 },
   )
 
-  expect needlessly_turned(park, Routes(park, limits), :its_destination) == []
+  expect needlessly_turned(park, find_routes(park, limits), :its_destination) == []
 }
 
 test "on a small park, no arrow is turned that any plan follows along with those that stay" {
   park = varied_grid(each(0..400), 5)
-  routes = Routes(park, Limits { variables: 0, steps: 0 })  // These don't apply to it.
+  routes = find_routes(park, Limits { variables: 0, steps: 0 })  // These don't apply to it.
   expect needlessly_turned(park, routes, :whole_park) == []
 }
 

@@ -2,8 +2,8 @@
 import random
 import /src/lengths { Given, Length }
 import /src/park { NearestCount, Park, PostId, Sign }
-import /src/routes { Routes }
 import /src/sample_parks { random_grid, shortest_distances }
+import ./ties { find_routes }
 
 // Routes don't depend on what a sign's distance is. With the same one on every sign, `==` compares
 // just their posts, destinations and arrows.
@@ -51,7 +51,7 @@ pub fn grid_with_arrows(edit rng: random.Rng, destination_count: Size) -> Park {
 
 // A sign for each of the planned journeys, of which only the arrow matters.
 pub fn planned_arrows(park: Park) -> List<Sign> {
-  Routes(park).journeys.map(journey => {
+  find_routes(park).journeys.map(journey => {
     Sign {
       post: journey.post,
       destination: journey.destination,

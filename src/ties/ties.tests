@@ -1,7 +1,7 @@
 import random
-import /src/park { Park }
-import /src/routes { Routes, describe }
+import /src/routes { describe }
 import /src/sample_parks { park_of, random_nearest_park, random_park }
+import /src/survey { Survey, network_of }
 import ./tied_parks { arrows_turned, grid_with_arrows, partly_signed_grid, planned_arrows, square }
 
 test "a tie goes to the earlier segment, unless an arrow points the other way" {
@@ -49,6 +49,18 @@ test "no arrow from an unsigned park's plan is turned or dropped, whichever of t
   expect arrows_turned(partly_signed_grid(each(0..100))) == 0
 }
 
+// The search for turned arrows has a limit, so this has to hold without it.
+test "the first layout already follows any part of an unsigned plan, even with few vias" {
+  var park = partly_signed_grid(each(0..100))
+  network = network_of(park)
+  surveys = Map.of(park.destinations, place => (place.post, Survey(park, network, place.post)))
+  for edit sign in park.signs {
+    if surveys[sign.destination].shortest_ways[sign.post].size == 1 { sign.via = none }
+  }
+
+  expect best_layout(park, park.signs).arrows_followed(park.signs) == park.signs.size
+}
+
 // The way from Gate to Lake ties at Bench, which is nearer to Gate.
 const long_tie = """
   step 1; nearest 1; destination Gate; destination Lake; segment Gate, Bench, 1
@@ -80,9 +92,9 @@ test "the routes are the same without some or all of the signs that they drop" {
   var rng = random.new(each(0..300))
   (destination_count, nearest) = each((2, 1), (3, 1), (6, 3))
   var park = Park { ..grid_with_arrows(edit rng, destination_count), nearest }
-  routes = Routes(park)
+  routes = find_routes(park)
   for share_left in [0.5, 0.0] {
     park.signs.retain(sign => not routes.drops_as_farther(sign) or rng.chance(share_left))
-    expect Routes(park).journeys == routes.journeys
+    expect find_routes(park).journeys == routes.journeys
   }
 }

@@ -1,7 +1,9 @@
 import random
-import /src/routes { Journey, Routes, describe }
+import /src/routes { Journey, describe }
 import /src/sample_parks { park_of, random_nearest_park, random_park, shortest_distances }
+import ./choices { find_choices }
 import ./tied_parks { arrows_turned, every_route, grid_with_arrows, square }
+import ./ties { find_routes }
 
 // Every post of a journey, including both ends.
 fn posts_along(routes: Routes, journey: Journey) -> List<PostId> {
@@ -10,7 +12,7 @@ fn posts_along(routes: Routes, journey: Journey) -> List<PostId> {
 }
 
 test "the way back between two destinations is the way there" (seed: u32) {
-  routes = Routes(each(random_park(seed, 16), random_nearest_park(seed, 16)))
+  routes = find_routes(each(random_park(seed, 16), random_nearest_park(seed, 16)))
   for there in routes.journeys {
     back = routes.find(there.destination, there.post) else continue
     expect posts_along(routes, there) == posts_along(routes, routes.journeys[back]).reversed()
@@ -48,4 +50,11 @@ test "with two destinations, no route between them turns fewer arrows" (seed: u3
   (start, end) = (park.destinations[0].post, park.destinations[1].post)
   routes = every_route(park, shortest_distances(park, end), start)
   expect routes.map(route => arrows_against(park, route)).min() == arrows_turned(park)
+}
+
+test "the routes settle, however soon the bargaining is cut short" (seed: u32) {
+  var rng = random.new(seed)
+  park = grid_with_arrows(edit rng, 8)
+  expect settle(park, find_choices(park, park.signs), :bargain, each(0..4)).routes.journeys.size
+    == 8 * 15
 }
