@@ -55,6 +55,13 @@ pub spec fn are_surveys_for(park: Park, surveys: [Survey]) -> Bool {
   }
 }
 
+pub fn survey_destinations(park: Park) -> List<Survey> {
+  claim are_surveys_for(park, result)
+
+  network = network_of(park)
+  park.destinations.map(destination => Survey(park, network, destination.post))
+}
+
 pub fn network_of(park: Park) -> graph.Network {
   ends = park.segments.map(segment => (Int(segment.start), Int(segment.end)))
   graph.Network.undirected(park.posts.size, ends) else panic("segments end at posts")

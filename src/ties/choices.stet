@@ -1,12 +1,14 @@
 // Which of the shortest ways to a destination each post takes.
 import /src/nearest { farther_posts }
 import /src/park { Park, PostId, Sign }
-import /src/survey { Survey, Ways, all_lead_closer, has_no_shortcut, network_of, strand_nobody }
+import /src/survey {
+  Survey, Ways, all_lead_closer, are_surveys_for, has_no_shortcut, strand_nobody,
+}
 import ./ranking { Rank, rank_segments, ranked_ways }
 
 // The shortest ways to a destination, and which of them are taken where they tie.
 pub type Choices {
-  pub readonly survey: Survey,
+  pub readonly survey: read Survey,
   // The posts for which the destination isn't among the nearest.
   pub readonly farther: Set<PostId>,
   // The ways that the ranking of the segments gives.
@@ -62,11 +64,11 @@ pub spec fn are_choices_for(park: Park, choices: [Choices]) -> Bool {
 }
 
 // Ties are settled by the arrows of `signs`.
-pub fn find_choices(park: Park, signs: [Sign]) -> List<Choices> {
+pub fn find_choices(park: Park, surveys: [Survey], signs: [Sign]) -> List<Choices> {
+  from surveys
+  proved require are_surveys_for(park, surveys)
   claim are_choices_for(park, result)
 
-  network = network_of(park)
-  surveys = park.destinations.map(destination => Survey(park, network, destination.post))
   farther = farther_posts(park, surveys)
   ranks = rank_segments(park, signs, surveys, farther)
   List.filled_by(surveys.size, index => Choices(park, surveys[index], signs, farther[index], ranks))
@@ -79,6 +81,7 @@ fn Choices.new(
   farther: Set<PostId>,
   ranks: [Rank],
 ) -> Choices {
+  from survey
   proved require survey.lists_only_shortest_ways(park)
   claim result.survey == survey, result.farther == farther
   claim all_lead_closer(park, survey.distances, result.ranked)

@@ -13,6 +13,7 @@
 //    ensures that none is turned that could simply have been left.
 import /src/park { Park, Sign }
 import /src/routes { Routes }
+import /src/survey { Survey, are_surveys_for, survey_destinations }
 import ./choices { find_choices }
 import ./layout { Layout }
 import ./put_back { Limits, put_back_arrows }
@@ -27,18 +28,21 @@ pub fn find_routes(park: Park, limits: Limits = Limits {}) -> Routes {
   claim every destination in park.destinations { result.leave_no_post_out(park, destination) }
   claim result.cut_off_rightly(park), result.drop_rightly(park)
 
-  layout = layout_for_staying_signs(park)
+  surveys = survey_destinations(park)
+  layout = layout_for_staying_signs(park, surveys)
   put_back_arrows(park, layout, limits).routes
 }
 
 // The arrow of a sign that's dropped mustn't sway the routes, but the routes decide which signs are
 // dropped. So they're laid out again until the two agree.
-fn layout_for_staying_signs(park: Park) -> Layout {
+fn layout_for_staying_signs(park: Park, surveys: [Survey]) -> Layout {
+  from surveys, park
+  proved require are_surveys_for(park, surveys)
   claim result.keeps_the_rules(park)
 
   var signs = copy park.signs, round = 0
   loop {
-    layout = best_layout(park, signs)
+    layout = best_layout(park, surveys, signs)
     candidates = if round < rounds_of_second_chances { park.signs } else { signs }
     remaining = candidates.filter(sign => not layout.routes.drops_as_farther(sign))
     if remaining == signs { return layout }
@@ -48,11 +52,13 @@ fn layout_for_staying_signs(park: Park) -> Layout {
 }
 
 // Only the arrows of these signs settle ties.
-fn best_layout(park: Park, signs: [Sign]) -> Layout {
+fn best_layout(park: Park, surveys: [Survey], signs: [Sign]) -> Layout {
+  from surveys, park
+  proved require are_surveys_for(park, surveys)
   claim result.keeps_the_rules(park)
 
   // With no arrow at a tie, there's only one layout.
-  choices = find_choices(park, signs)
+  choices = find_choices(park, surveys, signs)
   if not choices.any(each => each.has_arrow_at_a_tie()) { return settle(park, choices, :rank) }
 
   // Bargaining usually saves arrows, but it can lose more where a great many of them conflict.
@@ -61,7 +67,7 @@ fn best_layout(park: Park, signs: [Sign]) -> Layout {
   if best.arrows_followed(signs) == signs.size { return best }
 
   // The signs may be a part of the plan that the park gets with none, which then follows them all.
-  better_for(signs, best, settle(park, find_choices(park, []), :rank))
+  better_for(signs, best, settle(park, find_choices(park, surveys, []), :rank))
 }
 
 // The layout that follows more of these signs' arrows, or else the first.

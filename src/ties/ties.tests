@@ -1,7 +1,6 @@
 import random
 import /src/routes { describe }
 import /src/sample_parks { park_of, random_nearest_park, random_park }
-import /src/survey { Survey, network_of }
 import ./tied_parks { arrows_turned, grid_with_arrows, partly_signed_grid, planned_arrows, square }
 
 test "a tie goes to the earlier segment, unless an arrow points the other way" {
@@ -52,13 +51,13 @@ test "no arrow from an unsigned park's plan is turned or dropped, whichever of t
 // The search for turned arrows has a limit, so this has to hold without it.
 test "the first layout already follows any part of an unsigned plan, even with few vias" {
   var park = partly_signed_grid(each(0..100))
-  network = network_of(park)
-  surveys = Map.of(park.destinations, place => (place.post, Survey(park, network, place.post)))
+  surveys = survey_destinations(park)
+  ways_to = Map.of(surveys, survey => (survey.destination, survey.shortest_ways))
   for edit sign in park.signs {
-    if surveys[sign.destination].shortest_ways[sign.post].size == 1 { sign.via = none }
+    if ways_to[sign.destination][sign.post].size == 1 { sign.via = none }
   }
 
-  expect best_layout(park, park.signs).arrows_followed(park.signs) == park.signs.size
+  expect best_layout(park, surveys, park.signs).arrows_followed(park.signs) == park.signs.size
 }
 
 // The way from Gate to Lake ties at Bench, which is nearer to Gate.

@@ -1,6 +1,7 @@
 import random
 import /src/routes { Journey, describe }
 import /src/sample_parks { park_of, random_nearest_park, random_park, shortest_distances }
+import /src/survey { survey_destinations }
 import ./choices { find_choices }
 import ./tied_parks { arrows_turned, every_route, grid_with_arrows, square }
 import ./ties { find_routes }
@@ -55,6 +56,7 @@ test "with two destinations, no route between them turns fewer arrows" (seed: u3
 test "the routes settle, however soon the bargaining is cut short" (seed: u32) {
   var rng = random.new(seed)
   park = grid_with_arrows(edit rng, 8)
-  expect settle(park, find_choices(park, park.signs), :bargain, each(0..4)).routes.journeys.size
-    == 8 * 15
+  surveys = survey_destinations(park)
+  choices = find_choices(park, surveys, park.signs)
+  expect settle(park, choices, :bargain, rounds: each(0..4)).routes.journeys.size == 8 * 15
 }
