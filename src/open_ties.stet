@@ -1,4 +1,5 @@
 // Finds the ties where the existing arrows don't hold a hiker to the planned route.
+import ./arrows { Arrows }
 import ./park { Park, PostId }
 import ./routes { Routes }
 import ./survey { Survey, network_of }
@@ -15,19 +16,10 @@ pub fn find_open_ties(park: Park, routes: Routes) -> OpenTies {
     survey = Survey(park, network, destination)
     if survey.shortest_ways.items.all(ways => ways.size <= 1) { continue }
 
-    // An arrow that's to be turned leaves both its own way and the plan's.
-    var signed_ways = SideTable<PostId, List<Size>>.filled(park.posts, [])
-    for sign in its_signs {
-      way = survey.way_of_arrow(park, sign) else continue
-      journey = routes.find(sign.post, destination) else panic("a sign that stays starts a route")
-      signed_ways[sign.post].push_unique(way)
-      signed_ways[sign.post].push_unique(routes.journeys[journey].segment)
-    }
-
+    arrows = Arrows(park, survey, its_signs)
     var sure_next = SureNext()
     for post in survey.nearest_first(park) {
-      signed = signed_ways[post]
-      ways = if signed.is_empty() { survey.shortest_ways[post] } else { signed }
+      ways = signed_ways(routes, arrows, post) else survey.shortest_ways[post]
       first = ways.first() else continue
       var met = park.segments[first].other_end(post)
       for way in ways[1..] {
@@ -40,6 +32,16 @@ pub fn find_open_ties(park: Park, routes: Routes) -> OpenTies {
   }
 
   ties
+}
+
+// The ways that a post's signs send a hiker, or none if it has no arrow. An arrow that's to be
+// turned leaves both its own way and the plan's.
+fn signed_ways(routes: Routes, arrows: Arrows, post: PostId) -> List<Size>? {
+  var ways = (try arrows.by_post.get(post)).map(arrow => arrow.way)
+  ways.push_unique(
+    routes.way_from(post, arrows.destination) else panic("a sign that stays starts a route")
+  )
+  ways
 }
 
 // From each post, the first other that a hiker is sure to pass.

@@ -77,6 +77,11 @@ pub fn Routes.find(self, post: PostId, destination: PostId) -> Size? {
   @by_ends.get((post, destination))
 }
 
+// The segment by which the route to a destination leaves a post. It's none if no route passes.
+pub fn Routes.way_from(self, post: PostId, destination: PostId) -> Size? {
+  @journeys[try @find(post, destination)].segment
+}
+
 // The sign's destination isn't among its post's nearest, and no route there passes the post.
 pub fn Routes.drops_as_farther(self, sign: Sign) -> Bool {
   @farther.get(sign.destination) is some(posts)

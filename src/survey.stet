@@ -1,6 +1,6 @@
 // Finds how far each post is from a destination, and every shortest way to set out.
 import graph
-import ./park { Park, PostId, Segment, Sign }
+import ./park { Park, PostId, Segment }
 
 part proofs/survey
 
@@ -161,11 +161,8 @@ pub fn Survey.new(park: Park, network: graph.Network, destination: PostId) -> Su
   Survey { destination, distances, shortest_ways }
 }
 
-// The segment that a sign points along, if that's a shortest way to this destination.
-pub fn Survey.way_of_arrow(self, park: Park, sign: Sign) -> Size? {
-  if sign.destination != @destination { return none }
-  @shortest_ways[sign.post].first_where(way => sign.via == park.segments[way].other_end(sign.post))
-}
+// Shortest routes leave the post by two or more segments.
+pub fn Survey.is_tie(self, post: PostId) -> Bool { @shortest_ways[post].size > 1 }
 
 // The posts that have a route, beginning with the destination.
 pub fn Survey.nearest_first(self, park: Park) -> List<PostId> {

@@ -1,6 +1,7 @@
 // Which of the shortest ways to a destination each post takes.
+import /src/arrows { Arrows, are_arrows_for }
 import /src/nearest { farther_posts }
-import /src/park { Park, PostId, Sign }
+import /src/park { Park, PostId }
 import /src/survey {
   Survey, Ways, all_lead_closer, are_surveys_for, has_no_shortcut, strand_nobody,
 }
@@ -13,9 +14,9 @@ pub type Choices {
   pub readonly farther: Set<PostId>,
   // The ways that the ranking of the segments gives.
   pub readonly ranked: Ways,
-  // Each post's first existing arrow along a shortest way, if it has one.
-  pub readonly arrows: Ways,
-  // At first, these are the arrows, or else the ranked ways.
+  // The arrows that have a say in the ties.
+  pub readonly arrows: Arrows,
+  // At first, each post has its first arrow, or else its ranked way.
   pub readonly chosen: Ways,
   // How often each post's chosen way has changed since then.
   pub readonly changes: SideTable<PostId, Int>,
@@ -31,11 +32,7 @@ pub spec fn Choices.are_shortest(self, park: Park) -> Bool {
 }
 
 pub fn Choices.has_arrow_at_a_tie(self) -> Bool {
-  for post, arrow in @arrows.items {
-    if arrow is not none and @survey.shortest_ways.items[post].size > 1 { return true }
-  }
-
-  false
+  @arrows.by_post.any((post, _) => @survey.is_tie(post))
 }
 
 pub fn Choices.choose(edit self, post: PostId, way: Size) {
@@ -63,26 +60,28 @@ pub spec fn are_choices_for(park: Park, choices: [Choices]) -> Bool {
   }
 }
 
-// Ties are settled by the arrows of `signs`.
-pub fn find_choices(park: Park, surveys: [Survey], signs: [Sign]) -> List<Choices> {
+// Only these arrows settle ties.
+pub fn find_choices(park: Park, surveys: [Survey], arrows: [Arrows]) -> List<Choices> {
   from surveys
-  proved require are_surveys_for(park, surveys)
+  proved require are_surveys_for(park, surveys), are_arrows_for(surveys, arrows)
   claim are_choices_for(park, result)
 
   farther = farther_posts(park, surveys)
-  ranks = rank_segments(park, signs, surveys, farther)
-  List.filled_by(surveys.size, index => Choices(park, surveys[index], signs, farther[index], ranks))
+  ranks = rank_segments(park, surveys, arrows, farther)
+  List.filled_by(surveys.size, index => {
+    Choices(park, surveys[index], arrows[index], farther[index], ranks)
+  })
 }
 
 fn Choices.new(
   park: Park,
   survey: Survey,
-  signs: [Sign],
+  arrows: Arrows,
   farther: Set<PostId>,
   ranks: [Rank],
 ) -> Choices {
   from survey
-  proved require survey.lists_only_shortest_ways(park)
+  proved require survey.lists_only_shortest_ways(park), arrows.are_shortest(survey)
   claim result.survey == survey, result.farther == farther
   claim all_lead_closer(park, survey.distances, result.ranked)
   claim all_lead_closer(park, survey.distances, result.chosen)
@@ -91,12 +90,8 @@ fn Choices.new(
   }
 
   ranked = ranked_ways(park, survey, ranks)
-  var arrows = Ways.filled(park.posts, none), chosen = ranked
-  for _, sign in reverse signs {
-    way = survey.way_of_arrow(park, sign) else continue
-    arrows[sign.post] = way
-    chosen[sign.post] = way
-  }
+  var chosen = ranked
+  for post, its_arrows in arrows.by_post { chosen[post] = its_arrows[0].way }
 
   Choices { survey, farther, ranked, arrows, chosen, changes: SideTable.filled(park.posts, 0) }
 }

@@ -1,5 +1,6 @@
 // What each stage of settling ties hands to the next.
-import /src/park { Park, Sign }
+import /src/arrows { Arrows }
+import /src/park { Park }
 import /src/routes { Routes }
 import ./choices { Choices, are_choices_for }
 
@@ -16,9 +17,15 @@ pub spec fn Layout.keeps_the_rules(self, park: Park) -> Bool {
     and @routes.drop_rightly(park)
 }
 
-pub fn Layout.arrows_followed(self, signs: [Sign]) -> Int {
-  signs.count(sign => {
-    @routes.find(sign.post, sign.destination) is some(index)
-      and @routes.journeys[index].matches_arrow(sign)
-  })
+// How many signs have their arrows followed. `all` has each destination's arrows.
+pub fn Layout.signs_followed(self, all: [Arrows]) -> Int {
+  all.sum(arrows => arrows.by_post.keys().sum(post => {
+    arrows.followed(post, @routes.way_from(post, arrows.destination))?.signs else 0
+  }))
+}
+
+pub fn Layout.turns_any(self, all: [Arrows]) -> Bool {
+  all.any(arrows => arrows.by_post.any((post, _) => {
+    arrows.are_turned(post, @routes.way_from(post, arrows.destination))
+  }))
 }

@@ -1,8 +1,8 @@
 // Puts back the existing arrows that a layout has turned, where that turns no other.
+import /src/arrows { Arrows }
 import /src/park { Park, PostId }
-import /src/routes { Routes, starts_of }
+import /src/routes { starts_of }
 import /src/survey { Survey, Ways }
-import ./choices { Choices }
 import ./layout { Layout }
 import ./solver { Literal, Solver }
 import ./two_way { settle }
@@ -14,11 +14,18 @@ pub data Limits { exempt_posts: Int = 30, variables: Int = 1_000_000, steps: Int
 // Each arrow gets this many steps in turn, so that a hard one can't use up those of the easy ones.
 const rounds_of_patience: List<Int?> = [20_000, 200_000, 2_000_000, 20_000_000, none]
 
-pub fn put_back_arrows(park: Park, take layout: Layout, limits: Limits) -> Layout {
+// `arrows` has those of all the park's signs, including any that had no say in the layout.
+pub fn put_back_arrows(
+  park: Park,
+  take layout: Layout,
+  arrows: [Arrows],
+  limits: Limits,
+) -> Layout {
   proved require layout.keeps_the_rules(park)
   claim result.keeps_the_rules(park)
 
-  better = better_ways(park, layout.choices, layout.routes, limits) else return layout
+  if not layout.turns_any(arrows) { return layout }
+  better = better_ways(park, layout, arrows, limits)
   var choices = take layout.choices
   for index, ways in better { choices[index].choose_all(park, ways) }
 
@@ -26,19 +33,10 @@ pub fn put_back_arrows(park: Park, take layout: Layout, limits: Limits) -> Layou
   settle(park, choices, :rank)
 }
 
-// Returns each destination's new ways, for the posts that have its signs. It's none if the routes
-// turn no arrow that points along a shortest way.
-fn better_ways(park: Park, choices: [Choices], routes: Routes, limits: Limits) -> List<Ways>? {
-  is_any_turned = park.signs.any(sign => {
-    routes.find(sign.post, sign.destination) is some(index)
-      and not routes.journeys[index].matches_arrow(sign)
-      and choices.any(choice => choice.survey.way_of_arrow(park, sign) is not none)
-  })
-
-  if not is_any_turned { return none }
-
+// Returns each destination's new ways, for the posts that have its signs.
+fn better_ways(park: Park, layout: Layout, arrows: [Arrows], limits: Limits) -> List<Ways> {
   var trees = List<Tree>()
-  for index, choice in choices { trees.push(Tree(park, routes, index, choice)) }
+  for index, its_arrows in arrows { trees.push(Tree(park, layout, index, its_arrows)) }
 
   // The second pass may lose a farther destination's sign, which can free more arrows.
   has_limits = park.posts.size > limits.exempt_posts
@@ -53,45 +51,30 @@ fn better_ways(park: Park, choices: [Choices], routes: Routes, limits: Limits) -
 // The signs for one destination.
 type Tree {
   survey: read Survey,
+  arrows: read Arrows,
   starts: Set<PostId>,
   // It's none at a post that no route passes.
   ways: Ways,
-  // The existing arrows that point along shortest ways, in the file's order.
-  arrows: Map<PostId, List<Size>>,
 }
 
-fn Tree.new(park: Park, routes: Routes, index: Size, choices: Choices) -> Tree {
+// `index` is the destination's position in the park's list.
+fn Tree.new(park: Park, layout: Layout, index: Size, arrows: Arrows) -> Tree {
   destination = park.destinations[index]
-  survey = choices.survey
-  var ways = Ways.filled(park.posts, none), arrows = Map<PostId, List<Size>>()
-  for post: PostId, _ in park.posts {
-    if routes.find(post, destination.post) is not none { ways[post] = choices.chosen[post] }
-  }
+  var ways = Ways.filled(park.posts, none)
+  for post: PostId, _ in park.posts { ways[post] = layout.routes.way_from(post, destination.post) }
 
-  for sign in park.signs {
-    if sign.destination != destination.post { continue }
-    way = match sign.via {
-      some(_) => survey.way_of_arrow(park, sign) else continue
-      none => survey.shortest_ways[sign.post].first() else continue
-    }
-
-    arrows.get_or_insert(sign.post, []).push_unique(way)
-  }
-
-  starts = starts_of(park, destination, choices.farther)
-  Tree { survey, starts, ways, arrows }
+  starts = starts_of(park, destination, layout.choices[index].farther)
+  Tree { survey: layout.choices[index].survey, arrows, starts, ways }
 }
 
-fn Tree.is_turned(self, post: PostId) -> Bool {
-  @ways[post] is some(way) and @arrows.get(post) is some(arrows) and not arrows.has(way)
+fn Tree.turned_posts(self) -> List<PostId> {
+  @arrows.by_post.keys().filter(post => @arrows.are_turned(post, @ways[post]))
 }
-
-fn Tree.turned_posts(self) -> List<PostId> { @arrows.keys().filter(post => @is_turned(post)) }
 
 // The ways that a post's sign may point without turning another arrow.
 fn Tree.open_ways(self, post: PostId) -> List<Size> {
-  if @arrows.get(post) is some(arrows) and not @is_turned(post) {
-    return [@ways[post] else arrows[0]]
+  if not @arrows.are_turned(post, @ways[post]) and @arrows.first(post) is some(first) {
+    return [@ways[post] else first.way]
   }
 
   @survey.shortest_ways[post]
@@ -132,8 +115,8 @@ fn put_back_together(park: Park, edit trees: [Tree], limits: Limits?) {
 
   // Going around a farther destination's sign would save one arrow only by losing another.
   for index, tree in trees {
-    for post in tree.arrows.keys() {
-      if tree.ways[post] is none or tree.is_turned(post) { continue }
+    for post, _ in tree.arrows.by_post {
+      if tree.arrows.followed(post, tree.ways[post]) is none { continue }
       solver.add_clause([all[index].by_post[post].is_passed])
     }
   }
@@ -277,8 +260,8 @@ fn Options.route_from(self, start: PostId, solver: Solver) -> Set<PostId> {
 // Has a route follow each turned arrow that it can. Once an arrow is back, it stays.
 fn Options.put_back(self, tree: Tree, edit solver: Solver, patience: Int? = none) {
   for post in tree.turned_posts() {
-    for arrow in tree.arrows[post] {
-      is_taken = @is_taken(post, arrow) else panic("a turned sign may point any shortest way")
+    for arrow in tree.arrows.by_post[post] {
+      is_taken = @is_taken(post, arrow.way) else panic("a turned sign may point any shortest way")
       if solver.solve(is_taken, patience) {
         solver.add_clause([is_taken])
         break

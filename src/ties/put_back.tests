@@ -1,5 +1,6 @@
 import random
 import /src/park { NearestCount, Sign }
+import /src/routes { Routes }
 import /src/sample_parks { next_posts, random_grid }
 import ./tied_parks { arrows_turned, grid_with_arrows, planned_arrows }
 import ./ties { find_routes }

@@ -1,30 +1,30 @@
 // Settles ties by one ranking of the park's segments. Of two routes, the one wins that has the
 // best-ranked segment that the other lacks. That doesn't depend on direction, so the way back is
 // always the way there.
-import /src/park { Park, PostId, Sign }
+import /src/arrows { Arrows }
+import /src/park { Park, PostId }
 import /src/survey { Survey, Ways, all_lead_closer, strand_nobody }
 
-// A lower rank is better. It's the negated number of existing arrows that choose the segment over
+// A lower rank is better. It's the negated number of existing signs that choose the segment over
 // an equally short way, and then the segment's position in the file.
 pub type Rank = (Int, Int)
 
 // A sign that isn't among the nearest has no say, since it may be about to come down.
 pub fn rank_segments(
   park: Park,
-  signs: [Sign],
   surveys: [Survey],
+  arrows: [Arrows],
   farther: [Set<PostId>],
 ) -> List<Rank> {
-  var arrows = List.filled(park.segments.size, 0)
+  var votes = List.filled(park.segments.size, 0)
   for index, survey in surveys {
-    for sign in signs {
-      way = survey.way_of_arrow(park, sign) else continue
-      if farther[index].has(sign.post) { continue }
-      if survey.shortest_ways[sign.post].size > 1 { arrows[way] += 1 }
+    for post, its_arrows in arrows[index].by_post {
+      if farther[index].has(post) or not survey.is_tie(post) { continue }
+      for arrow in its_arrows { votes[arrow.way] += arrow.signs }
     }
   }
 
-  List.filled_by(arrows.size, segment => (-arrows[segment], segment))
+  List.filled_by(votes.size, segment => (-votes[segment], segment))
 }
 
 pub fn ranked_ways(park: Park, survey: Survey, ranks: [Rank]) -> Ways {

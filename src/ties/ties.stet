@@ -11,6 +11,7 @@
 //    their arrows don't sway the routes.
 // 5. `put_back_arrows` searches for a way to follow each arrow that's still turned. It alone
 //    ensures that none is turned that could simply have been left.
+import /src/arrows { Arrows, find_arrows }
 import /src/park { Park, Sign }
 import /src/routes { Routes }
 import /src/survey { Survey, are_surveys_for, survey_destinations }
@@ -30,13 +31,13 @@ pub fn find_routes(park: Park, limits: Limits = Limits {}) -> Routes {
 
   surveys = survey_destinations(park)
   layout = layout_for_staying_signs(park, surveys)
-  put_back_arrows(park, layout, limits).routes
+  put_back_arrows(park, layout, find_arrows(park, surveys, park.signs), limits).routes
 }
 
 // The arrow of a sign that's dropped mustn't sway the routes, but the routes decide which signs are
 // dropped. So they're laid out again until the two agree.
 fn layout_for_staying_signs(park: Park, surveys: [Survey]) -> Layout {
-  from surveys, park
+  from surveys
   proved require are_surveys_for(park, surveys)
   claim result.keeps_the_rules(park)
 
@@ -53,24 +54,29 @@ fn layout_for_staying_signs(park: Park, surveys: [Survey]) -> Layout {
 
 // Only the arrows of these signs settle ties.
 fn best_layout(park: Park, surveys: [Survey], signs: [Sign]) -> Layout {
-  from surveys, park
+  from surveys
   proved require are_surveys_for(park, surveys)
   claim result.keeps_the_rules(park)
 
+  arrows = find_arrows(park, surveys, signs)
+  choices = find_choices(park, surveys, arrows)
+
   // With no arrow at a tie, there's only one layout.
-  choices = find_choices(park, surveys, signs)
   if not choices.any(each => each.has_arrow_at_a_tie()) { return settle(park, choices, :rank) }
 
   // Bargaining usually saves arrows, but it can lose more where a great many of them conflict.
   bargained = settle(park, choices, :bargain)
-  best = better_for(signs, settle(park, choices, :rank), bargained)
-  if best.arrows_followed(signs) == signs.size { return best }
+  best = better_for(arrows, settle(park, choices, :rank), bargained)
+  if best.signs_followed(arrows) == signs.size { return best }
 
   // The signs may be a part of the plan that the park gets with none, which then follows them all.
-  better_for(signs, best, settle(park, find_choices(park, surveys, []), :rank))
+  unsigned = find_choices(park, surveys, find_arrows(park, surveys, []))
+  better_for(arrows, best, settle(park, unsigned, :rank))
 }
 
-// The layout that follows more of these signs' arrows, or else the first.
-fn better_for(signs: [Sign], take first: Layout, take second: Layout) -> Layout {
-  if second.arrows_followed(signs) > first.arrows_followed(signs) { second } else { first }
+// The layout that follows these arrows on more signs, or else the first.
+fn better_for(arrows: [Arrows], take first: Layout, take second: Layout) -> Layout {
+  from first, second
+
+  if second.signs_followed(arrows) > first.signs_followed(arrows) { second } else { first }
 }

@@ -57,7 +57,11 @@ test "the first layout already follows any part of an unsigned plan, even with f
     if ways_to[sign.destination][sign.post].size == 1 { sign.via = none }
   }
 
-  expect best_layout(park, surveys, park.signs).arrows_followed(park.signs) == park.signs.size
+  routes = best_layout(park, surveys, park.signs).routes
+  for sign in park.signs {
+    expect routes.find(sign.post, sign.destination) is some(index)
+      and routes.journeys[index].matches_arrow(sign)
+  }
 }
 
 // The way from Gate to Lake ties at Bench, which is nearer to Gate.
@@ -84,6 +88,17 @@ test "a route doesn't go around a farther destination's arrow, which would lose 
     sign Bench, Lake, 6, via C
     """)
   expect describe(park).has("Bench to Lake via C")
+}
+
+test "where two arrows conflict, a farther sign only draws the route its way if it has a via" {
+  park = """
+    step 1; nearest 2; segment West, Gate, 1; segment Lake, Hut, 1; segment Hut, East, 1
+    segment Bench, Lake, 1; segment Bench, West, 1; segment Gate, East, 1
+    destination Gate; destination Hut; destination Lake
+    sign Gate, Lake, 3, via West; sign Lake, Gate, 3, via Hut;
+    """
+  expect describe(park_of(park + "sign East, Lake, 2")).has("Gate to Lake via West")
+  expect describe(park_of(park + "sign East, Lake, 2, via Hut")).has("Gate to Lake via East")
 }
 
 // NOTES.md has a rare exception, so this is a standard on fixed parks.

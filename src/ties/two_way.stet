@@ -26,6 +26,7 @@ pub fn settle(
   rule: Rule,
   rounds: Int = rounds_of_bargaining,
 ) -> Layout {
+  from choices
   proved require are_choices_for(park, choices)
   claim result.keeps_the_rules(park)
 
@@ -120,11 +121,12 @@ Price is Ordered
 // Adds what it takes to send `post` along `way`.
 fn Price.with_way(self, choices: Choices, post: PostId, way: Size) -> Price {
   var price = self
-  if choices.arrows[post] is some(arrow) {
-    if arrow != way { price.upset += changes_per_arrow }
+  if choices.arrows.first(post) is some(arrow) {
+    if arrow.way != way { price.upset += changes_per_arrow }
 
     // Every route that misses this post loses its sign too, so there's no gain in going around it.
-    if choices.farther.has(post) { price.upset -= changes_per_arrow }
+    // A sign with no `via` may really point anywhere, so it doesn't draw a route its way.
+    if not arrow.is_assumed and choices.farther.has(post) { price.upset -= changes_per_arrow }
   }
 
   if choices.chosen[post] != way { price.upset += choices.changes[post] }

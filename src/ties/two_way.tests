@@ -1,4 +1,5 @@
 import random
+import /src/arrows { find_arrows }
 import /src/routes { Journey, describe }
 import /src/sample_parks { park_of, random_nearest_park, random_park, shortest_distances }
 import /src/survey { survey_destinations }
@@ -57,6 +58,6 @@ test "the routes settle, however soon the bargaining is cut short" (seed: u32) {
   var rng = random.new(seed)
   park = grid_with_arrows(edit rng, 8)
   surveys = survey_destinations(park)
-  choices = find_choices(park, surveys, park.signs)
+  choices = find_choices(park, surveys, find_arrows(park, surveys, park.signs))
   expect settle(park, choices, :bargain, rounds: each(0..4)).routes.journeys.size == 8 * 15
 }
