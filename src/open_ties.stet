@@ -17,13 +17,16 @@ pub fn find_open_ties(park: Park, routes: Routes) -> OpenTies {
     if survey.shortest_ways.items.all(ways => ways.size <= 1) { continue }
 
     arrows = Arrows(park, survey, its_signs)
-    var sure_next = SureNext()
+
+    // From each post, the first other that a hiker is sure to pass.
+    var sure_next = Map<PostId, PostId>()
     for post in survey.nearest_first(park) {
       ways = signed_ways(routes, arrows, post) else survey.shortest_ways[post]
       first = ways.first() else continue
       var met = park.segments[first].other_end(post)
       for way in ways[1..] {
-        met = meeting_post(survey, sure_next, met, park.segments[way].other_end(post))
+        next = park.segments[way].other_end(post)
+        met = survey.meeting_post([met, next], (_, reached) => sure_next[reached])
       }
 
       sure_next[post] = met
@@ -42,18 +45,4 @@ fn signed_ways(routes: Routes, arrows: Arrows, post: PostId) -> List<Size>? {
     routes.way_from(post, arrows.destination) else panic("a sign that stays starts a route")
   )
   ways
-}
-
-// From each post, the first other that a hiker is sure to pass.
-type SureNext = Map<PostId, PostId>
-
-// The first post that hikers from both of these are sure to pass.
-fn meeting_post(survey: Survey, sure_next: SureNext, first: PostId, second: PostId) -> PostId {
-  var reached = [first, second]
-  while reached[0] != reached[1] {
-    behind = if survey.distance(reached[0]) > survey.distance(reached[1]) { 0 } else { 1 }
-    reached[behind] = sure_next[reached[behind]]
-  }
-
-  reached[0]
 }

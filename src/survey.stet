@@ -174,6 +174,19 @@ pub fn Survey.distance(self, post: PostId) -> Int {
   @distances[post] else panic("the post has a route")
 }
 
+// Where walks from two posts toward the destination first meet. The walker who is further from it
+// always moves next. `step` is given that walker, as 0 or 1, and their post, and returns their
+// next.
+pub fn Survey.meeting_post(self, starts: [PostId; 2], step: fn(Size, PostId) -> PostId) -> PostId {
+  var reached = starts
+  while reached[0] != reached[1] {
+    behind = if @distance(reached[0]) > @distance(reached[1]) { 0 } else { 1 }
+    reached[behind] = step(behind, reached[behind])
+  }
+
+  reached[0]
+}
+
 // The posts on any shortest route from `start`, beginning with the nearest to the destination.
 pub fn Survey.posts_ahead(self, park: Park, start: PostId) -> List<PostId> {
   var found = Set.of([start]), waiting: List<PostId> = [start]

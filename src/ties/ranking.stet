@@ -61,14 +61,13 @@ fn wins_tie(
   first: Size,
   second: Size,
 ) -> Bool {
-  var reached = [park.segments[first].other_end(post), park.segments[second].other_end(post)]
+  starts = [park.segments[first].other_end(post), park.segments[second].other_end(post)]
   var best = [ranks[first], ranks[second]]
-  while reached[0] != reached[1] {
-    behind = if survey.distance(reached[0]) > survey.distance(reached[1]) { 0 } else { 1 }
-    way = ways[reached[behind]] else panic("nearer posts are settled first")
-    best[behind] = min(best[behind], ranks[way])
-    reached[behind] = park.segments[way].other_end(reached[behind])
-  }
+  _ = survey.meeting_post(starts, (walker, reached) => {
+    way = ways[reached] else panic("nearer posts are settled first")
+    best[walker] = min(best[walker], ranks[way])
+    park.segments[way].other_end(reached)
+  })
 
   best[0] < best[1]
 }
