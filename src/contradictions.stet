@@ -3,7 +3,7 @@
 import ./lengths { Length }
 import ./open_ties { OpenTies, find_open_ties }
 import ./park { Park, PostId, Sign, either_way }
-import ./routes { Routes }
+import ./routes { Journey, Routes }
 
 // What a hiker learns about a stretch of trail from a sign at its start, and either a later sign
 // for the same destination or the arrival there.
@@ -102,7 +102,7 @@ fn Signage.readings(self, park: Park) -> List<Reading> {
   for index, signs in @by_journey {
     if signs.is_empty() { continue }
     shared = Set.of(park.destinations.filter_map(other => @next_shared(index, other.post)))
-    next_signed = @next_shared(index, @routes.journeys[index].destination)
+    next_signed = @next_showing(index, @routes.journeys[index].destination)
     for sign in signs {
       all.push(Reading { sign, later: none })
       for next in shared {
@@ -122,26 +122,44 @@ fn Signage.readings(self, park: Park) -> List<Reading> {
 // If a journey's post shows `other`, the rest of the journey from the next post that shows both
 // destinations. The route to `other` has to take the trail between them, in either direction.
 fn Signage.next_shared(self, index: Size, other: PostId) -> Size? {
-  var journey = @routes.journeys[index]
+  journey = @routes.journeys[index]
   if not @shows(journey.post, other) { return none }
 
-  is_same_way = @leaves_by(journey.post, other, journey.segment)
-  var sure_next = journey.via
-  while journey.onward is some(next) {
-    start = if is_same_way { journey.post } else { journey.via }
-    if not @leaves_by(start, other, journey.segment) { return none }
-    is_sure = journey.via == sure_next
-    if is_sure and @shows(journey.via, journey.destination) and @shows(journey.via, other) {
-      return next
-    }
+  direction = try Direction.all.first_where(direction => @is_shared(journey, other, direction))
+  next = try @next_showing(index, other)
+  stretch = @routes.stretch(index, @routes.journeys[next].post)
+  if stretch.all(passed => @is_shared(passed, other, direction)) { next } else { none }
+}
 
-    journey = @routes.journeys[next]
-    if is_sure {
-      sure_next = @open_ties.get((journey.post, journey.destination)) else journey.via
-    }
+// Which way another route runs along a journey's segments.
+type Direction = same | opposite
+
+// Whether the route to `other` takes a journey's first segment, in this direction.
+fn Signage.is_shared(self, journey: Journey, other: PostId, direction: Direction) -> Bool {
+  start = match direction {
+    :same => journey.post
+    :opposite => journey.via
   }
 
-  none
+  @routes.way_from(start, other) == journey.segment
+}
+
+// The rest of a journey from the next post that shows both its destination and `other`, of those
+// that a hiker who follows its first arrow is sure to pass.
+fn Signage.next_showing(self, index: Size, other: PostId) -> Size? {
+  var next = try @routes.journeys[index].onward
+  while @by_journey[next].is_empty() or not @shows(@routes.journeys[next].post, other) {
+    next = try @sure_onward(next)
+  }
+
+  next
+}
+
+// The rest of a journey from the next post that a hiker is sure to pass, unless that's its end.
+fn Signage.sure_onward(self, index: Size) -> Size? {
+  journey = @routes.journeys[index]
+  met = @open_ties.get((journey.post, journey.destination)) else return journey.onward
+  @routes.find(met, journey.destination)
 }
 
 fn Signage.is_open(self, post: PostId, destination: PostId) -> Bool {
@@ -152,8 +170,4 @@ fn Signage.is_open(self, post: PostId, destination: PostId) -> Bool {
 fn Signage.shows(self, post: PostId, destination: PostId) -> Bool {
   index = @routes.find(post, destination) else return post == destination
   not @by_journey[index].is_empty()
-}
-
-fn Signage.leaves_by(self, post: PostId, destination: PostId, segment: Size) -> Bool {
-  @routes.find(post, destination) is some(index) and @routes.journeys[index].segment == segment
 }

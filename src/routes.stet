@@ -125,6 +125,22 @@ pub fn Routes.segments_of(self, journey: Size) -> List<Size> {
   segments
 }
 
+// The journeys from each post along a route, beginning with one and stopping short of `end`.
+pub type Stretch { journeys: [Journey], rest: Size?, end: PostId }
+
+pub Stretch is Iterator {
+  fn next(edit self) -> Journey? {
+    journey = @journeys[try @rest]
+    if journey.post == @end { return none }
+    @rest = journey.onward
+    journey
+  }
+}
+
+pub fn Routes.stretch(self, journey: Size, end: PostId) -> Stretch {
+  Stretch { journeys: @journeys, rest: journey, end }
+}
+
 // Where there's a journey each way between two posts, one retraces the other.
 pub spec fn Routes.retrace_their_steps(self) -> Bool {
   every journey in @journeys { @is_retraced(journey.post, journey.destination) }
