@@ -3,7 +3,7 @@
 import ./lengths { Length }
 import ./open_ties { OpenTies, find_open_ties }
 import ./park { Park, PostId, Sign, either_way }
-import ./routes { Journey, Routes }
+import ./routes { Journey, Routes, Stretch }
 
 // What a hiker learns about a stretch of trail from a sign at its start, and either a later sign
 // for the same destination or the arrival there.
@@ -12,6 +12,9 @@ pub data Reading { sign: Sign, later: Sign? }
 pub fn Reading.end(self) -> PostId { @later?.post else @sign.destination }
 
 pub fn Reading.length(self) -> Length { @sign.distance - (@later?.distance else 0) }
+
+// It's about the whole journey from the sign to its destination.
+fn Reading.is_whole(self) -> Bool { @later is none }
 
 pub type Contradiction =
   | leads_nowhere(Sign)
@@ -60,38 +63,45 @@ type Signage { routes: read Routes, by_journey: [List<Sign>], open_ties: OpenTie
 fn Signage.compare_lengths(self, readings: [Reading]) -> List<Contradiction> {
   if readings.all(reading => reading.length() == readings[0].length()) { return [] }
 
-  // The way back between two destinations is the way there, whichever that is.
-  var trails = readings.map(reading => @trail(reading))
-  whole = List.filled_by(readings.size, index => index).filter(at => readings[at].later is none)
-  if whole.map(at => trails[at]).min_by(trail => trail.chosen_for is not none) is some(shared) {
-    for at in whole { trails[at] = shared }
-  }
-
+  whole_chooser = @whole_journey_chooser(readings.filter(reading => reading.is_whole()))
   var by_trail = Map<Trail, List<Reading>>()
-  for at, reading in readings {
-    edit distinct = by_trail.get_or_insert(trails[at], [])
+  for reading in readings {
+    segments = @stretch(reading).map(journey => journey.segment).sorted()
+    chooser = if reading.is_whole() { whole_chooser } else { @chooser(reading) }
+    edit distinct = by_trail.get_or_insert(Trail { segments, chooser }, [])
     if distinct.all(other => other.length() != reading.length()) { distinct.push(reading) }
   }
 
   by_trail.values().filter(group => group.size > 1).map(group => :unequal_lengths(group))
 }
 
-// The planned segments between two posts. If they pass an open tie, they're only one choice for a
-// destination, and a hiker to any other may choose differently.
-type Trail { segments: List<Size>, chosen_for: PostId? }
+// The planned segments between two posts, and who may choose others at an open tie. Hikers who
+// choose separately may not walk the same trail.
+type Trail { segments: List<Size>, chooser: Chooser }
 
-fn Signage.trail(self, reading: Reading) -> Trail {
-  destination = reading.sign.destination
-  var trail = Trail { segments: [], chosen_for: none }, post = reading.sign.post
-  while post != reading.end() {
-    if post != reading.sign.post and @is_open(post, destination) { trail.chosen_for = destination }
-    index = @routes.find(post, destination) else panic("a reading follows a route")
-    trail.segments.push(@routes.journeys[index].segment)
-    post = @routes.journeys[index].via
-  }
+type Chooser = nobody | hikers_to(PostId) | hikers_there_and_back
 
-  trail.segments.sort()
-  trail
+fn Signage.chooser(self, reading: Reading) -> Chooser {
+  if @passes_open_tie(reading) { :hikers_to(reading.sign.destination) } else { :nobody }
+}
+
+// The way back between two destinations is the way there. So the readings of that whole journey
+// share one choice, and have none if the signs leave no tie open in one of its directions.
+fn Signage.whole_journey_chooser(self, readings: [Reading]) -> Chooser {
+  if readings.all(reading => @passes_open_tie(reading)) { :hikers_there_and_back } else { :nobody }
+}
+
+// A tie at the first post doesn't count, since the hiker follows the sign that's being read.
+fn Signage.passes_open_tie(self, reading: Reading) -> Bool {
+  @stretch(reading).any(journey => {
+    journey.post != reading.sign.post and @open_ties.has((journey.post, journey.destination))
+  })
+}
+
+fn Signage.stretch(self, reading: Reading) -> Stretch {
+  index = @routes.find(reading.sign.post, reading.sign.destination)
+    else panic("a reading follows a route")
+  @routes.stretch(index, reading.end())
 }
 
 // Reads each sign alone, and against the next post that a hiker is sure to pass and that shows its
@@ -160,10 +170,6 @@ fn Signage.sure_onward(self, index: Size) -> Size? {
   journey = @routes.journeys[index]
   met = @open_ties.get((journey.post, journey.destination)) else return journey.onward
   @routes.find(met, journey.destination)
-}
-
-fn Signage.is_open(self, post: PostId, destination: PostId) -> Bool {
-  @open_ties.has((post, destination))
 }
 
 // Arriving counts as a sign that says 0.
