@@ -1,7 +1,7 @@
 import cli
 import io
 import system
-import ./park_file
+import ./park_file/park_file
 import ./plan { Plan }
 import ./report { Report }
 import ./search/search { Effort, find_rounding }

@@ -3,7 +3,7 @@ import random
 import ./lengths { Given, Length, Steps, nearest_steps }
 import ./money { Money, Prices }
 import ./park { Destination, NearestCount, Park, PostId, Sign }
-import ./park_file
+import ./park_file/park_file
 import ./plan { Plan }
 import ./routes { Routes }
 import ./ties/ties { find_routes }

@@ -1,27 +1,12 @@
 // Reads a park file. README.md describes the format.
 import unicode
-import ./lengths { Given, Hundredths, Length, Percent, Positive, Tolerance }
-import ./money { Amount, Money, Prices, SignPrice }
-import ./park { Destination, NearestCount, Park, Post, PostId, Segment, Sign, either_way }
-import ./park_file/missing_via { first_unknown_arrow }
-
-// The first thing that's wrong with a file. Something that's missing has no line.
-pub data Mistake { line: Int?, message: Text }
-
-table Keyword | form: Str {
-  unit        | "unit WORD"
-  step        | "step LENGTH"
-  tolerance   | "tolerance LENGTH, PERCENT% (or just one of the two)"
-  segment     | "segment POST, POST, LENGTH"
-  destination | "destination POST[, from POST, POST...]"
-  sign        | "sign POST, DESTINATION, DISTANCE[, via NEXT POST]"
-  price       | "price AMOUNT[, visit AMOUNT]"
-  budget      | "budget AMOUNT"
-  nearest     | "nearest NUMBER"
-}
-
-// `fields` are the parts of `text` between its commas.
-type Statement { line: Int, keyword: Keyword, text: Text, fields: List<Text> }
+import /src/lengths { Positive, Tolerance }
+import /src/money { Prices }
+import /src/park { Destination, NearestCount, Park, Post, PostId, Segment, Sign, either_way }
+import ./missing_via { first_unknown_arrow }
+import ./numbers { read_amount, read_length, read_nearest_count, read_positive_length, read_prices }
+import ./statements { Keyword, Mistake, Statement, single_spaced, split_statements }
+import ./tolerance { read_tolerance }
 
 // The part of a park that has been read so far.
 type Draft {
@@ -42,12 +27,7 @@ type Draft {
 pub fn parse(text: Str) -> Park {
   claim if succeeds { result.has_every_via_at_a_tie() }
 
-  var statements = List<Statement>()
-  for index, line in text.trim_prefix("\u{FEFF}").lines() {
-    if parse_statement(index + 1, line) is some(statement) { statements.push(statement) }
-  }
-
-  Draft(statements).finish()
+  Draft(split_statements(text)).finish()
 }
 
 fn Draft.new(take statements: List<Statement>) -> Draft {
@@ -135,140 +115,6 @@ fn missing_via(park: Park, line: Int, next_posts: [PostId]) -> Mistake {
   Mistake { line, message: "this sign needs a via, since equally short routes go next to {names}" }
 }
 
-// Returns none for a blank line or a comment. A # inside a line only starts a comment if it has a
-// space on each side, so that a post can be called "Marker #4".
-fn parse_statement(line: Int, text: Str) -> Statement? {
-  spaced = single_spaced(text) + " "
-  content = unicode.trim(spaced.cut_text(" # ").0)
-  if content.is_empty() or content.starts_with("#") { return none }
-  if content.chars.any(char => char.is_unsafe_to_print()) {
-    fail Mistake { line, message: "there's a control character in this line" }
-  }
-
-  (word, rest) = content.cut(' ')
-  keyword = Keyword.from_name(word.lower_ascii()) else {
-    known = Keyword.all.map(choice => choice.name).join(", ")
-    fail Mistake { line, message: "\"{word}\" isn't one of: {known}" }
-  }
-
-  Statement(line, keyword, rest else "")
-}
-
-fn Statement.new(line: Int, keyword: Keyword, text: Str) -> Statement {
-  Statement { line, keyword, text, fields: text.split(',').map(field => copy unicode.trim(field)) }
-}
-
-// Makes each run of spaces one plain space, or names that look alike would be different posts.
-// Control characters other than tabs stay, to be refused.
-fn single_spaced(text: Str) -> Text {
-  parts = unicode.split_where(
-    text,
-    char => char == '\t' or (char.is_space() and not char.is_unsafe_to_print()),
-  )
-  parts.filter(part => not part.is_empty()).join(" ")
-}
-
-fn Statement.mistake(self, message: Str) -> Mistake { Mistake { line: @line, message } }
-
-fn Statement.malformed(self) -> Mistake { @mistake("expected: {@keyword.form}") }
-
-fn Statement.repeated(self) -> Mistake { @mistake("the {@keyword.name} is given twice") }
-
-fn Statement.length(self, field: Str) -> Given {
-  length = Length.read(field)
-    else fail @mistake("\"{field}\" isn't a number with at most 4 decimal places")
-  Given.of(length) else fail @mistake("{field} isn't between 0 and 400,000")
-}
-
-fn Statement.positive_length(self, field: Str) -> Positive {
-  Positive.of(@length(field)) else fail @mistake("a {@keyword.name} has to be longer than 0")
-}
-
-fn Statement.percent(self, field: Str) -> Percent {
-  digits = field.strip_suffix("%") else fail @malformed()
-  if Hundredths.read(digits.trim()) is some(number) and Percent.of(number) is some(percent) {
-    return percent
-  }
-
-  fail @mistake("\"{field}\" isn't from 0% to 100%, with at most 2 decimal places")
-}
-
-fn Statement.tolerance(self) -> Tolerance {
-  if @may_have_decimal_comma() { fail @unclear_comma() }
-  @plain_tolerance()
-}
-
-// A comma has a digit on each side, and the number before it doesn't have its point already.
-fn Statement.may_have_decimal_comma(self) -> Bool {
-  parts = @text.split(',').list()
-  for index in 1..parts.size {
-    (some(before), some(after)) =
-      (parts[index - 1].bytes.last(), parts[index].bytes.first()) else continue
-    if before.is_digit() and after.is_digit() and not parts[index - 1].has('.') { return true }
-  }
-
-  false
-}
-
-// Shows each tolerance that the line may mean. At most one of its commas comes before a percentage,
-// and the others are decimal points.
-fn Statement.unclear_comma(self) -> Mistake {
-  parts = @text.split(',').list()
-  if parts.size > 4 { return @malformed() }  // Two numbers can only make four parts.
-
-  var meanings: List<(Text, Text)> = [(parts.join("."), "one number")]
-  for index in 1..parts.size {
-    (length, percent) = (parts[..index].join("."), parts[index..].join("."))
-    meanings.push(("{length}, {percent.trim()}", "a length and a percentage"))
-  }
-
-  var advice = List<Text>()
-  for (text, meaning) in meanings {
-    _ = Statement(@line, :tolerance, text).plain_tolerance() catch _ { continue }
-    advice.push("\"tolerance {text}\" for {meaning}")
-  }
-
-  if advice.is_empty() { return @malformed() }
-  @mistake("a comma between two digits is unclear, so write {advice.join(" or ")}")
-}
-
-fn Statement.plain_tolerance(self) -> Tolerance {
-  match @fields {
-    [percent] if percent.ends_with("%") => Tolerance { percent: @percent(percent) }
-    [fixed] => Tolerance { fixed: @length(fixed) }
-    [fixed, percent] => Tolerance { fixed: @length(fixed), percent: @percent(percent) }
-    else => fail @malformed()
-  }
-}
-
-// Even a third decimal that's zero is refused, since 2.000 may have been meant as two thousand.
-fn Statement.amount(self, field: Str) -> Amount {
-  places = field.cut('.').1?.size else 0
-  (some(money), true) = (Money.read(field), places <= 2)
-    else fail @mistake("\"{field}\" isn't a number with at most 2 decimal places")
-  Amount.of(money) else fail @mistake("{field} isn't between 0 and 100,000,000")
-}
-
-fn Statement.sign_price(self, field: Str) -> SignPrice {
-  SignPrice.of(@amount(field)) else fail @mistake("a sign's price has to be above 0")
-}
-
-fn Statement.prices(self) -> Prices {
-  match @fields {
-    [sign] => Prices { sign: @sign_price(sign) }
-    [sign, second] => {
-      visit = second.strip_prefix("visit ") else fail @malformed()
-      Prices { sign: @sign_price(sign), visit: @amount(visit) }
-    }
-    else => fail @malformed()
-  }
-}
-
-fn Statement.nearest_count(self, field: Str) -> NearestCount {
-  if field.to_int() is some(number) and NearestCount.of(number) is some(count) { return count }
-  fail @mistake("\"{field}\" isn't a whole number from 1 to 1000000")
-}
-
 fn Draft.add(edit self, statement: Statement) {
   claim if succeeds { @has_starts_of(statement) }
   claim every key, post in old @posts_by_name { @posts_by_name.get(key) == post }
@@ -285,24 +131,24 @@ fn Draft.add(edit self, statement: Statement) {
     :step => {
       [step] = statement.fields else fail statement.malformed()
       if @step is not none { fail statement.repeated() }
-      @step = statement.positive_length(step)
+      @step = read_positive_length(statement, step)
     }
     :tolerance => {
       if @tolerance is not none { fail statement.repeated() }
-      @tolerance = statement.tolerance()
+      @tolerance = read_tolerance(statement)
     }
     :segment => @add_segment(statement)
     :destination => @add_destination(statement)
     :sign => @add_sign(statement)
     :price => {
       if @prices is not none { fail statement.repeated() }
-      @prices = statement.prices()
+      @prices = read_prices(statement)
     }
     :budget => @add_budget(statement)
     :nearest => {
       [count] = statement.fields else fail statement.malformed()
       if @nearest is not none { fail statement.repeated() }
-      @nearest = statement.nearest_count(count)
+      @nearest = read_nearest_count(statement, count)
     }
   }
 }
@@ -322,7 +168,7 @@ fn Draft.add_segment(edit self, statement: Statement) {
   }
 
   @segment_lines[either_way(start, end)] = statement.line
-  @segments.push(Segment { start, end, measured: statement.positive_length(length) })
+  @segments.push(Segment { start, end, measured: read_positive_length(statement, length) })
 }
 
 fn Draft.add_destination(edit self, statement: Statement) {
@@ -364,7 +210,7 @@ fn Draft.add_sign(edit self, statement: Statement) {
     via = next
   }
 
-  @signs.push(Sign { post, destination, distance: statement.length(fields[2]), via })
+  @signs.push(Sign { post, destination, distance: read_length(statement, fields[2]), via })
   @sign_lines.push(statement.line)
 }
 
@@ -373,7 +219,7 @@ fn Draft.add_budget(edit self, statement: Statement) {
   edit prices = @prices
     else fail statement.mistake("a budget needs a price, so add a line: {Keyword.price.form}")
   if prices.budget is not none { fail statement.repeated() }
-  prices.budget = statement.amount(budget)
+  prices.budget = read_amount(statement, budget)
 }
 
 // Names that differ only in their case, in characters that can't be seen, or in marks that look

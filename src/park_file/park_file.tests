@@ -1,5 +1,5 @@
 import random
-import ./sample_parks { random_park_text, signs_needing_via }
+import /src/sample_parks { random_park_text, signs_needing_via }
 
 const every_feature = """
   # Lines may come in any order.
@@ -18,7 +18,12 @@ const every_feature = """
   nearest 3
   """
 
-const four_lines = "step 1\nsegment A, B, 1\nsegment B, C, 1\ndestination C\n"
+pub const four_lines = "step 1\nsegment A, B, 1\nsegment B, C, 1\ndestination C\n"
+
+pub fn mistake_in(lines: [Text]) -> Mistake? {
+  _ = parse(lines.join("\n")) catch mistake { return mistake }
+  none
+}
 
 test "reads every kind of line" {
   (gate, marker, peak) = (PostId(0), PostId(1), PostId(2))
@@ -87,19 +92,6 @@ test "the unit is miles and the permitted error is one step, unless they're give
 test "visits are free and there's no budget, unless they're given" {
   expect parse(four_lines).prices is none
   expect parse(four_lines + "price 40").prices == Prices { sign: 40, visit: 0, budget: none }
-}
-
-test "amounts go from 0 to 100,000,000" {
-  expect parse(four_lines + "price 0.01, visit 0\nbudget 0").prices
-    == Prices { sign: 0.01, visit: 0, budget: 0 }
-  expect parse(four_lines + "price 100000000, visit 100000000\nbudget 100000000.00").prices
-    == Prices { sign: 100_000_000, visit: 100_000_000, budget: 100_000_000 }
-}
-
-test "nearest is optional, and goes from 1 to 1,000,000" {
-  expect parse(four_lines).nearest is none
-  expect parse(four_lines + "nearest 1").nearest == 1
-  expect parse(four_lines + "nearest 1000000").nearest == 1_000_000
 }
 
 test "a mistake is reported with its line" {
@@ -184,11 +176,6 @@ test "a damaged file is read or refused, without a panic" (position: u16, new_by
   _ = parse(input.utf8_lossy()) catch mistake { expect not mistake.message.is_empty() }
 }
 
-fn mistake_in(lines: [Text]) -> Mistake? {
-  _ = parse(lines.join("\n")) catch mistake { return mistake }
-  none
-}
-
 test "a file is refused until each sign at a tie has its via, and no longer" (seed: u32) {
   var lines = random_park_text(seed, 16).lines().map(line => copy line), rng = random.new(seed)
   rng.shuffle(edit lines)
@@ -201,47 +188,6 @@ test "a file is refused until each sign at a tie has its via, and no longer" (se
   }
 
   expect mistake_in(lines) is none
-}
-
-test "no number with a decimal comma is ever read as something else" (whole: u8, fraction: u8) {
-  line = each(
-    "step N",
-    "tolerance N",
-    "tolerance N%",
-    "tolerance N, 5%",
-    "tolerance N,5%",
-    "tolerance 1, N%",
-    "tolerance 0.5,N%",
-    "segment A, C, N",
-    "sign A, C, N",
-    "sign A, C, N, via B",
-    "price N",
-    "price 40, visit N",
-    "budget N\nprice 40",
-    "nearest N",
-  )
-
-  text = line.replace("N", "{whole},{fraction}") + "\n" + four_lines
-  expect parse(text) fails Mistake { line: some(1), .. }
-}
-
-test "a comma that could be a decimal point gets a way to write each meaning" {
-  (line, meanings) = each(
-    ("10,25 %", ["10.25 %", "10, 25 %"]),
-    ("2,5.5%", ["2, 5.5%"]),
-    ("0,5", ["0.5"]),
-    ("0,3, 5%", ["0.3, 5%"]),
-    ("0,3,5%", ["0, 3.5%", "0.3, 5%"]),
-  )
-
-  mistake = mistake_in([four_lines + "tolerance {line}"]) else panic("the comma was accepted")
-  expect mistake.message.count("tolerance") == meanings.size
-  expect meanings.all(meaning => mistake.message.contains("\"tolerance {meaning}\""))
-}
-
-test "a comma that can't be a decimal point comes between a length and a percentage" {
-  line = each("2, 5%", "2 ,5%", "2.0,5%")
-  expect parse(four_lines + "tolerance {line}").tolerance == Tolerance { fixed: 2, percent: 5 }
 }
 
 const look_alikes: List<Text> = ["'‘’ʻʼ", "\"“”", "-‐‑–—"]
