@@ -1,11 +1,11 @@
-// Reads a park file. README.md describes the format.
-import unicode
+// Builds a park from a file's statements. README.md describes the format.
 import /src/lengths { Positive, Tolerance }
 import /src/money { Prices }
-import /src/park { Destination, NearestCount, Park, Post, PostId, Segment, Sign, either_way }
+import /src/park { Destination, NearestCount, Park, PostId, Segment, Sign, either_way }
 import ./missing_via { first_unknown_arrow }
+import ./names { Names }
 import ./numbers { read_amount, read_length, read_nearest_count, read_positive_length, read_prices }
-import ./statements { Keyword, Mistake, Statement, single_spaced, split_statements }
+import ./statements { Keyword, Mistake, Statement, split_statements }
 import ./tolerance { read_tolerance }
 
 // The part of a park that has been read so far.
@@ -13,13 +13,12 @@ type Draft {
   unit: Text? = none,
   step: Positive? = none,
   tolerance: Tolerance? = none,
-  posts: List<Post> = [],
+  names: Names = Names(),
   segments: List<Segment> = [],
   destinations: Map<PostId, Destination> = Map(),
   signs: List<Sign> = [],
   prices: Prices? = none,
   nearest: NearestCount? = none,
-  posts_by_name: Map<Text, PostId> = Map(),
   segment_lines: Map<(PostId, PostId), Int> = Map(),
   sign_lines: List<Int> = [],
 }
@@ -58,28 +57,26 @@ spec fn Draft.has_starts_of(self, statement: Statement) -> Bool {
 
 spec fn Draft.has_destination(self, fields: [Text]) -> Bool {
   name = fields.first() else return false
-  post = @post_named(name) else return false
+  post = @names.post_named(name) else return false
   destination = @destinations.get(post) else return false
   if destination.post != post { return false }
   starts = destination.starts else return fields.size == 1
   fields.size == starts.size + 1
     and fields.size > 1
     and fields[1].strip_prefix("from ") is some(first)
-    and @post_named(first) == starts[0]
-    and every index in 1..starts.size { @post_named(fields[index + 1]) == starts[index] }
+    and @names.post_named(first) == starts[0]
+    and every index in 1..starts.size { @names.post_named(fields[index + 1]) == starts[index] }
 }
 
 spec fn Draft.has_sign(self, fields: [Text]) -> Bool {
   fields.size >= 2 and any sign in @signs {
-    @post_named(fields[0]) == sign.post and @post_named(fields[1]) == sign.destination
+    @names.post_named(fields[0]) == sign.post and @names.post_named(fields[1]) == sign.destination
   }
 }
 
-spec fn Draft.post_named(self, name: Str) -> PostId? { @posts_by_name.get(post_key(name)) }
-
 fn Draft.finish(take self) -> Park {
   claim if succeeds {
-    result.posts == @posts
+    result.posts == @names.posts
       and result.signs == @signs
       and result.destinations == @destinations.values()
   }
@@ -90,7 +87,7 @@ fn Draft.finish(take self) -> Park {
     unit: @unit else "mi",
     step,
     tolerance: @tolerance else Tolerance { fixed: step },
-    posts: @posts,
+    posts: @names.posts,
     segments: @segments,
     destinations: @destinations.values(),
     signs: @signs,
@@ -117,7 +114,7 @@ fn missing_via(park: Park, line: Int, next_posts: [PostId]) -> Mistake {
 
 fn Draft.add(edit self, statement: Statement) {
   claim if succeeds { @has_starts_of(statement) }
-  claim every key, post in old @posts_by_name { @posts_by_name.get(key) == post }
+  claim @names.keep_all_of(old @names)
   claim every post, destination in old @destinations { @destinations.get(post) == destination }
   claim every sign in old @signs { @signs.has(sign) }
 
@@ -156,8 +153,8 @@ fn Draft.add(edit self, statement: Statement) {
 fn Draft.add_segment(edit self, statement: Statement) {
   [start_name, end_name, length] = statement.fields else fail statement.malformed()
   if start_name.is_empty() or end_name.is_empty() { fail statement.malformed() }
-  start = @find_or_add_post(statement, start_name)
-  end = @find_or_add_post(statement, end_name)
+  start = @names.find_or_add(statement, start_name)
+  end = @names.find_or_add(statement, end_name)
   if start == end {
     fail statement.mistake("a segment has to join two different posts")
   }
@@ -174,14 +171,14 @@ fn Draft.add_segment(edit self, statement: Statement) {
 fn Draft.add_destination(edit self, statement: Statement) {
   claim if succeeds { @has_destination(statement.fields) }
 
-  post = @find_post(statement, statement.fields[0])
+  post = @names.find(statement, statement.fields[0])
   if @destinations.has(post) { fail statement.repeated() }
 
   var starts: List<PostId>? = none
   if statement.fields.size > 1 {
     var names = copy statement.fields[1..]
     names[0] = statement.fields[1].strip_prefix("from ") else fail statement.malformed()
-    starts = names.map(name => @find_post(statement, name))
+    starts = names.map(name => @names.find(statement, name))
   }
 
   @destinations[post] = Destination { post, starts }
@@ -192,8 +189,8 @@ fn Draft.add_sign(edit self, statement: Statement) {
 
   fields = statement.fields
   if not 3 <= fields.size <= 4 { fail statement.malformed() }
-  post = @find_post(statement, fields[0])
-  destination = @find_post(statement, fields[1])
+  post = @names.find(statement, fields[0])
+  destination = @names.find(statement, fields[1])
   if post == destination { fail statement.mistake("a sign can't point to its own post") }
   if not @destinations.has(destination) {
     fail statement.mistake("\"{fields[1]}\" has no destination line")
@@ -202,7 +199,7 @@ fn Draft.add_sign(edit self, statement: Statement) {
   var via: PostId? = none
   if fields.get(3) is some(field) {
     name = field.strip_prefix("via ") else fail statement.malformed()
-    next = @find_post(statement, name)
+    next = @names.find(statement, name)
     if not @segment_lines.has(either_way(post, next)) {
       fail statement.mistake("no segment joins \"{fields[0]}\" to \"{name}\"")
     }
@@ -220,39 +217,4 @@ fn Draft.add_budget(edit self, statement: Statement) {
     else fail statement.mistake("a budget needs a price, so add a line: {Keyword.price.form}")
   if prices.budget is not none { fail statement.repeated() }
   prices.budget = read_amount(statement, budget)
-}
-
-// Names that differ only in their case, in characters that can't be seen, or in marks that look
-// alike are one post.
-fn post_key(name: Str) -> Text {
-  visible = unicode.split_where(name, unicode.is_default_ignorable).join("")
-  var key = ""
-  for char in unicode.name_key(single_spaced(visible)).chars { key.push_char(plain_mark(char)) }
-  key
-}
-
-fn plain_mark(char: Char) -> Char {
-  match char {
-    '‘' | '’' | 'ʻ' | 'ʼ' => '\''
-    '“' | '”' => '"'
-    '‐' | '‑' | '–' | '—' => '-'
-    else => char
-  }
-}
-
-fn Draft.find_or_add_post(edit self, statement: Statement, name: Str) -> PostId {
-  key = post_key(name)
-  if @posts_by_name.get(key) is some(known) { return known }
-  post = PostId(@posts.size)
-  @posts.push(Post { name, line: statement.line })
-  @posts_by_name[key] = post
-  post
-}
-
-fn Draft.find_post(self, statement: Statement, name: Str) -> PostId {
-  claim if succeeds { @post_named(name) == result }
-
-  if name.is_empty() { fail statement.malformed() }
-  @posts_by_name.get(post_key(name))
-    else fail statement.mistake("no segment starts or ends at \"{name}\"")
 }

@@ -32,9 +32,9 @@ test "reads every kind of line" {
     step: 0.5,
     tolerance: Tolerance { fixed: 0.25, percent: 2.5 },
     posts: [
-      Post { name: "Gate", line: 6 },
-      Post { name: "Marker #4", line: 6 },
-      Post { name: "Devil's Peak", line: 8 },
+      park.Post { name: "Gate", line: 6 },
+      park.Post { name: "Marker #4", line: 6 },
+      park.Post { name: "Devil's Peak", line: 8 },
     ],
     segments: [
       Segment { start: gate, end: marker, measured: 1.2 },
@@ -58,11 +58,6 @@ test "reads a file from Windows, or one with tabs" {
   expect parse(every_feature.replace(" ", "\t")) == parse(every_feature)
 }
 
-test "a no-break space in a name doesn't make a second post" {
-  park = parse(four_lines + "segment A, Mirror Lake, 1\nsegment Mirror\u{A0}Lake, C, 1")
-  expect park.posts.map(post => post.name) == ["A", "B", "C", "Mirror Lake"]
-}
-
 test "the kind and the number of spaces never change what's read" (seed: u32) {
   spaces = [" ", "\t", "\u{A0}", "\u{2009}", "\u{202F}", "\u{3000}"]
   var rng = random.new(seed), text = ""
@@ -72,14 +67,6 @@ test "the kind and the number of spaces never change what's read" (seed: u32) {
   }
 
   expect parse(text) == parse(every_feature)
-}
-
-test "an invisible character never makes a second post" {
-  mark = each("\u{AD}", "\u{200B}", "\u{2060}", "\u{FE0F}", "\u{FEFF}")
-  name = each("{mark}Old Mill", "Old Mi{mark}ll", "Old {mark} Mill", "Old Mill {mark}")
-  lines = "segment A, Old Mill, 1\nsegment NAME, C, 1\nsign NAME, C, 1\nsign A, C, 2, via NAME"
-  expect parse(four_lines + lines.replace("NAME", name))
-    == parse(four_lines + lines.replace("NAME", "Old Mill"))
 }
 
 test "the unit is miles and the permitted error is one step, unless they're given" {
@@ -188,32 +175,4 @@ test "a file is refused until each sign at a tie has its via, and no longer" (se
   }
 
   expect mistake_in(lines) is none
-}
-
-const look_alikes: List<Text> = ["'‘’ʻʼ", "\"“”", "-‐‑–—"]
-
-test "two marks in a name are the same just when they're in one group, in any line" {
-  marks = look_alikes.join("").char_list()
-  (first, second) = (each(marks), each(marks))
-  is_same = look_alikes.any(group => group.contains("{first}") and group.contains("{second}"))
-  (name, other) = ("{first}Hawk{first}s Gap", "{second}Hawk{second}s Gap")
-  start = four_lines + "segment A, {name}, 1\n"
-  expect parse(start + "segment {other}, C, 1").posts.size == if is_same { 4 } else { 5 }
-
-  lines = """
-    segment NAME, C, 1
-    destination NAME
-    destination A, from NAME, NAME
-    sign NAME, C, 1
-    sign A, NAME, 1, via NAME
-    """
-  if is_same {
-    expect parse(start + lines.replace("NAME", other)) == parse(start + lines.replace("NAME", name))
-  }
-}
-
-test "a Turkish dotless i doesn't match I, and a direction mark is refused" {
-  expect parse(four_lines + "segment A, Işık, 1\nsegment IŞIK, C, 1").posts.size == 5
-  mark = each("\u{200E}", "\u{200F}", "\u{61C}", "\u{202A}", "\u{2066}")
-  expect parse(four_lines + "destination A{mark}") fails Mistake { line: some(5), .. }
 }
