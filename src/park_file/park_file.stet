@@ -21,6 +21,7 @@ type Draft {
   nearest: NearestCount? = none,
   segment_lines: Map<(PostId, PostId), Int> = Map(),
   sign_lines: List<Int> = [],
+  given: Set<Keyword> = Set(),  // Of the keywords that can't be repeated.
 }
 
 pub fn parse(text: Str) -> Park {
@@ -118,35 +119,21 @@ fn Draft.add(edit self, statement: Statement) {
   claim every post, destination in old @destinations { @destinations.get(post) == destination }
   claim every sign in old @signs { @signs.has(sign) }
 
+  if not statement.has_its_shape() { fail statement.malformed() }
+  if not statement.keyword.may_repeat() and not @given.add(statement.keyword) {
+    fail statement.repeated()
+  }
+
   match statement.keyword {
-    :unit => {
-      [unit] = statement.fields else fail statement.malformed()
-      if unit.words().count() != 1 { fail statement.malformed() }
-      if @unit is not none { fail statement.repeated() }
-      @unit = unit
-    }
-    :step => {
-      [step] = statement.fields else fail statement.malformed()
-      if @step is not none { fail statement.repeated() }
-      @step = read_positive_length(statement, step)
-    }
-    :tolerance => {
-      if @tolerance is not none { fail statement.repeated() }
-      @tolerance = read_tolerance(statement)
-    }
+    :unit => @unit = statement.fields[0]
+    :step => @step = read_positive_length(statement, statement.fields[0])
+    :tolerance => @tolerance = read_tolerance(statement)
     :segment => @add_segment(statement)
     :destination => @add_destination(statement)
     :sign => @add_sign(statement)
-    :price => {
-      if @prices is not none { fail statement.repeated() }
-      @prices = read_prices(statement)
-    }
+    :price => @prices = read_prices(statement)
     :budget => @add_budget(statement)
-    :nearest => {
-      [count] = statement.fields else fail statement.malformed()
-      if @nearest is not none { fail statement.repeated() }
-      @nearest = read_nearest_count(statement, count)
-    }
+    :nearest => @nearest = read_nearest_count(statement, statement.fields[0])
   }
 }
 
@@ -212,9 +199,7 @@ fn Draft.add_sign(edit self, statement: Statement) {
 }
 
 fn Draft.add_budget(edit self, statement: Statement) {
-  [budget] = statement.fields else fail statement.malformed()
   edit prices = @prices
     else fail statement.mistake("a budget needs a price, so add a line: {Keyword.price.form}")
-  if prices.budget is not none { fail statement.repeated() }
-  prices.budget = read_amount(statement, budget)
+  prices.budget = read_amount(statement, statement.fields[0])
 }

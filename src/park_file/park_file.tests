@@ -1,4 +1,5 @@
 import random
+import /src/park { Post }
 import /src/sample_parks { random_park_text, signs_needing_via }
 
 const every_feature = """
@@ -32,9 +33,9 @@ test "reads every kind of line" {
     step: 0.5,
     tolerance: Tolerance { fixed: 0.25, percent: 2.5 },
     posts: [
-      park.Post { name: "Gate", line: 6 },
-      park.Post { name: "Marker #4", line: 6 },
-      park.Post { name: "Devil's Peak", line: 8 },
+      Post { name: "Gate", line: 6 },
+      Post { name: "Marker #4", line: 6 },
+      Post { name: "Devil's Peak", line: 8 },
     ],
     segments: [
       Segment { start: gate, end: marker, measured: 1.2 },
@@ -149,6 +150,18 @@ test "a second price or budget is refused, and so is a malformed budget" {
   expect parse(priced + "budget 0\nbudget 0") fails Mistake { line: some(7), .. }
   amount = each("", "2,000", "2.000", "-0.01", "0.001", "100000000.01", "lots")
   expect parse(priced + "budget {amount}") fails Mistake { line: some(6), .. }
+}
+
+test "a line that's both repeated and malformed gets one mistake" {
+  (first, second, message) = each(
+    ("unit km", "unit a b", "expected: unit WORD"),
+    ("nearest 1", "nearest 1, 2", "expected: nearest NUMBER"),
+    ("nearest 1", "nearest x", "the nearest is given twice"),
+    ("tolerance 1", "tolerance 1, 2, 3", "the tolerance is given twice"),
+    ("price 40", "price 1, 2, 3", "the price is given twice"),
+  )
+
+  expect mistake_in([four_lines + first, second]) == Mistake { line: 6, message }
 }
 
 test "a park needs a step and a destination" {

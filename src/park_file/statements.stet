@@ -4,17 +4,22 @@ import unicode
 // The first thing that's wrong with a file. Something that's missing has no line.
 pub data Mistake { line: Int?, message: Text }
 
-pub table Keyword | form: Str {
-  unit            | "unit WORD"
-  step            | "step LENGTH"
-  tolerance       | "tolerance LENGTH, PERCENT% (or just one of the two)"
-  segment         | "segment POST, POST, LENGTH"
-  destination     | "destination POST[, from POST, POST...]"
-  sign            | "sign POST, DESTINATION, DISTANCE[, via NEXT POST]"
-  price           | "price AMOUNT[, visit AMOUNT]"
-  budget          | "budget AMOUNT"
-  nearest         | "nearest NUMBER"
+// What comes after a keyword: one word, one field, or fields that their reader checks.
+pub type Shape = word | field | list
+
+pub table Keyword | shape: Shape | form: Str {
+  unit            | :word        | "unit WORD"
+  step            | :field       | "step LENGTH"
+  tolerance       | :list        | "tolerance LENGTH, PERCENT% (or just one of the two)"
+  segment         | :list        | "segment POST, POST, LENGTH"
+  destination     | :list        | "destination POST[, from POST, POST...]"
+  sign            | :list        | "sign POST, DESTINATION, DISTANCE[, via NEXT POST]"
+  price           | :list        | "price AMOUNT[, visit AMOUNT]"
+  budget          | :field       | "budget AMOUNT"
+  nearest         | :field       | "nearest NUMBER"
 }
+
+pub fn Keyword.may_repeat(self) -> Bool { self is :segment | :destination | :sign }
 
 // `fields` are the parts of `text` between its commas.
 pub data Statement { line: Int, keyword: Keyword, text: Text, fields: List<Text> }
@@ -60,6 +65,14 @@ pub fn single_spaced(text: Str) -> Text {
     char => char == '\t' or (char.is_space() and not char.is_unsafe_to_print()),
   )
   parts.filter(part => not part.is_empty()).join(" ")
+}
+
+pub fn Statement.has_its_shape(self) -> Bool {
+  match @keyword.shape {
+    :word => @fields is [word] and word.words().count() == 1
+    :field => @fields.size == 1
+    :list => true
+  }
 }
 
 pub fn Statement.mistake(self, message: Str) -> Mistake { Mistake { line: @line, message } }
