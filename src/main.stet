@@ -37,16 +37,16 @@ data Options {
 
 Options is cli.Cli { file as "FILE" }
 
-table Exit      | code: u8 {
-  accurate      | 0
-  signs_outside | 1
-  bad_input     | 2
-  output_lost   | 3
-  over_budget   | 4
+table ExitStatus | code: u8 {
+  accurate       | 0
+  signs_outside  | 1
+  bad_input      | 2
+  output_lost    | 3
+  over_budget    | 4
 }
 
-fn complain(exit: Exit, message: Str) -> u8 {
-  io.report(exit.code, "trail-signs: {system.unquoted_line(message)}")
+fn complain(status: ExitStatus, message: Str) -> u8 {
+  io.report(status.code, "trail-signs: {system.unquoted_line(message)}")
 }
 
 fn read_input(file: cli.FileOrDash?) -> List<u8> {
@@ -69,6 +69,6 @@ fn main() -> u8 {
   report = Report(park, routes, plan, outcome.is_best)
   io.write_stdout(report.render()) catch e { return complain(:output_lost, "output was lost: {e}") }
 
-  if report.is_over_budget() { return Exit.over_budget.code }
-  if plan.outside.is_empty() { Exit.accurate.code } else { Exit.signs_outside.code }
+  if report.is_over_budget() { return ExitStatus.over_budget.code }
+  if plan.outside.is_empty() { ExitStatus.accurate.code } else { ExitStatus.signs_outside.code }
 }

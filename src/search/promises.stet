@@ -6,7 +6,7 @@ pub proof fn no_line_makes_it_worse(
   problem: Problem,
   prices: Prices,
   routes: Routes,
-  limits: Limits,
+  limits: WorkLimits,
 ) {
   claim if search_at_prices(problem, prices, routes, limits) returns after {
     if search_at_prices(problem, none, routes, limits) returns before {
@@ -30,7 +30,7 @@ pub proof fn any_quote_is_met(
   prices: Prices,
   budget: Amount,
   routes: Routes,
-  limits: Limits,
+  limits: WorkLimits,
 ) {
   claim if search_at_prices(problem, prices, routes, limits) returns quote {
     if search_at_prices(problem, prices.with_budget(budget), routes, limits) returns plan {
@@ -49,7 +49,7 @@ pub proof fn a_standing_plan_is_free(
   problem: Problem,
   prices: Prices,
   routes: Routes,
-  limits: Limits,
+  limits: WorkLimits,
 ) {
   require prices.budget == 0
   claim if search_at_prices(problem, prices, routes, limits) returns plan {

@@ -27,7 +27,7 @@ fn Outcome.new(best: Candidate, is_best: Bool) -> Outcome {
   Outcome { rounding: best.rounding, money: best.money, is_best }
 }
 
-pub data Limits { effort: Effort, exact_limit: Int }
+pub data WorkLimits { effort: Effort, exact_limit: Int }
 
 // Tests pass a small `exact_limit`, to have the search give up on a small park.
 pub fn find_rounding(
@@ -40,12 +40,17 @@ pub fn find_rounding(
   claim if result.is_best { Problem(park, routes).cannot_beat(result.rounding) }
 
   problem = Problem(park, routes)
-  search_at_prices(problem, problem.prices, routes, Limits { effort, exact_limit })
+  search_at_prices(problem, problem.prices, routes, WorkLimits { effort, exact_limit })
 }
 
 // A search can miss what another found. So this first makes the plans that the park gets without
 // its price line and without its budget line, and each later search starts from those.
-fn search_at_prices(problem: Problem, prices: Prices?, routes: Routes, limits: Limits) -> Outcome {
+fn search_at_prices(
+  problem: Problem,
+  prices: Prices?,
+  routes: Routes,
+  limits: WorkLimits,
+) -> Outcome {
   claim problem.at(prices).allows(result.rounding)
   claim result.money.units == problem.at(prices).money(result.rounding)
   claim if result.is_best { problem.at(prices).cannot_beat(result.rounding) }
@@ -73,9 +78,9 @@ fn search_at_prices(problem: Problem, prices: Prices?, routes: Routes, limits: L
 
 // Up to three searches follow the first, and together they should take about twice as long as it.
 // So they only get the whole limit on a small park, which they're likely to settle.
-fn Limits.for_later_searches(self, problem: Problem, first: Outcome) -> Limits {
+fn WorkLimits.for_later_searches(self, problem: Problem, first: Outcome) -> WorkLimits {
   if first.is_best and problem.choices.size <= most_segments_when_small { return self }
-  Limits { ..self, exact_limit: @exact_limit / 8 }
+  WorkLimits { ..self, exact_limit: @exact_limit / 8 }
 }
 
 fn best_of(problem: Problem, outcomes: [Outcome]) -> Candidate {
@@ -88,13 +93,13 @@ fn best_of(problem: Problem, outcomes: [Outcome]) -> Candidate {
   candidates.min_by(candidate => candidate.rank(problem)) else panic("there's an outcome")
 }
 
-fn search(problem: Problem, routes: Routes, earlier: [Outcome], limits: Limits) -> Outcome {
+fn search(problem: Problem, routes: Routes, earlier: [Outcome], limits: WorkLimits) -> Outcome {
   claim problem.allows(result.rounding), result.money.units == problem.money(result.rounding)
   claim if result.is_best { problem.cannot_beat(result.rounding) }
   claim every outcome in earlier { problem.is_as_good(result.rounding, outcome.rounding) }
   claim problem.is_as_good(result.rounding, problem.as_signed(routes).rounding)
 
-  Limits { effort, exact_limit } = limits
+  WorkLimits { effort, exact_limit } = limits
   as_signed = problem.as_signed(routes)
   var starts: List<Candidate> = [as_signed, problem.by_running_totals(routes)]
   if not earlier.is_empty() { starts.push(best_of(problem, earlier)) }

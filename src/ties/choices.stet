@@ -5,7 +5,7 @@ import /src/park { Park, PostId }
 import /src/survey {
   Survey, Ways, all_lead_closer, are_surveys_for, has_no_shortcut, strand_nobody,
 }
-import ./ranking { Rank, rank_segments, ranked_ways }
+import ./ranking { SegmentRank, rank_segments, ranked_ways }
 
 // The shortest ways to a destination, and which of them are taken where they tie.
 pub type Choices {
@@ -78,7 +78,7 @@ fn Choices.new(
   survey: Survey,
   arrows: Arrows,
   farther: Set<PostId>,
-  ranks: [Rank],
+  ranks: [SegmentRank],
 ) -> Choices {
   from survey
   proved require survey.lists_only_shortest_ways(park), arrows.are_shortest(survey)

@@ -9,7 +9,11 @@ import ./two_way { settle }
 
 // Changing every destination's signs together can take exponential time, so that search has limits
 // on its size and its steps. They only apply to a park with more than `exempt_posts`.
-pub data Limits { exempt_posts: Int = 30, variables: Int = 1_000_000, steps: Int = 200_000_000 }
+pub data PutBackLimits {
+  exempt_posts: Int = 30,
+  variables: Int = 1_000_000,
+  steps: Int = 200_000_000,
+}
 
 // Each arrow gets this many steps in turn, so that a hard one can't use up those of the easy ones.
 const rounds_of_patience: List<Int?> = [20_000, 200_000, 2_000_000, 20_000_000, none]
@@ -19,7 +23,7 @@ pub fn put_back_arrows(
   park: Park,
   take layout: Layout,
   arrows: [Arrows],
-  limits: Limits,
+  limits: PutBackLimits,
 ) -> Layout {
   proved require layout.keeps_the_rules(park)
   claim result.keeps_the_rules(park)
@@ -34,7 +38,7 @@ pub fn put_back_arrows(
 }
 
 // Returns each destination's new ways, for the posts that have its signs.
-fn better_ways(park: Park, layout: Layout, arrows: [Arrows], limits: Limits) -> List<Ways> {
+fn better_ways(park: Park, layout: Layout, arrows: [Arrows], limits: PutBackLimits) -> List<Ways> {
   var trees = List<Tree>()
   for index, its_arrows in arrows { trees.push(Tree(park, layout, index, its_arrows)) }
 
@@ -89,10 +93,10 @@ fn put_back_separately(park: Park, edit trees: [Tree]) {
       if trees[index].turned_posts().is_empty() { continue }
 
       var solver = Solver(none)
-      options = Options(park, trees[index], edit solver)
-      for other in trees { options.retrace(park, other, edit solver) }
-      options.put_back(trees[index], edit solver)
-      trees[index].ways = options.solution(park, solver)
+      rerouting = Rerouting(park, trees[index], edit solver)
+      for other in trees { rerouting.retrace(park, other, edit solver) }
+      rerouting.put_back(trees[index], edit solver)
+      trees[index].ways = rerouting.solution(park, solver)
     }
 
     if count_turned(trees) == before { return }
@@ -101,16 +105,16 @@ fn put_back_separately(park: Park, edit trees: [Tree]) {
 
 // Lets the new signs for every destination change at once. If the search finishes, no plan follows
 // a turned arrow along with all those that stay.
-fn put_back_together(park: Park, edit trees: [Tree], limits: Limits?) {
-  var solver = Solver(limits?.steps), all = List<Options>()
+fn put_back_together(park: Park, edit trees: [Tree], limits: PutBackLimits?) {
+  var solver = Solver(limits?.steps), all = List<Rerouting>()
   for tree in trees {
-    options = Options(park, tree, edit solver)
+    rerouting = Rerouting(park, tree, edit solver)
     for other in all {
-      options.share_a_route(other, edit solver)
+      rerouting.share_a_route(other, edit solver)
       if limits is some(most) and solver.variable_count() > most.variables { return }
     }
 
-    all.push(options)
+    all.push(rerouting)
   }
 
   // Going around a farther destination's sign would save one arrow only by losing another.
@@ -122,87 +126,91 @@ fn put_back_together(park: Park, edit trees: [Tree], limits: Limits?) {
   }
 
   for patience in rounds_of_patience {
-    for index, options in all { options.put_back(trees[index], edit solver, patience) }
+    for index, rerouting in all { rerouting.put_back(trees[index], edit solver, patience) }
   }
 
-  for index, options in all { trees[index].ways = options.solution(park, solver) }
+  for index, rerouting in all { trees[index].ways = rerouting.solution(park, solver) }
 }
 
 fn count_turned(trees: [Tree]) -> Int { trees.sum(tree => tree.turned_posts().size) }
 
 // What may become of one destination's signs, as a solver's variables.
-type Options { destination: PostId, by_post: Map<PostId, Stop> }
+type Rerouting { destination: PostId, by_post: Map<PostId, Junction> }
 
 // A post that a route may pass, and the ways that it may leave by.
-type Stop { is_passed: Literal, exits: List<Exit> }
+type Junction { is_passed: Literal, exits: List<Exit> }
 
 type Exit { way: Size, next: PostId, is_taken: Literal }
 
-fn Stop.exit_taken(self, solver: Solver) -> Exit? {
+fn Junction.exit_taken(self, solver: Solver) -> Exit? {
   @exits.first_where(exit => solver.holds(exit.is_taken))
 }
 
 // The solutions are the ways to route every start, and the solver begins at the tree's own.
-fn Options.new(park: Park, tree: Tree, edit solver: Solver) -> Options {
+fn Rerouting.new(park: Park, tree: Tree, edit solver: Solver) -> Rerouting {
   destination = tree.survey.destination
-  var by_post = Map<PostId, Stop>(), entrances = Map<PostId, List<Literal>>()
+  var by_post = Map<PostId, Junction>(), entrances = Map<PostId, List<Literal>>()
   var waiting = tree.starts.keys().filter(start => tree.ways[start] is not none)
   while waiting.pop() is some(post) {
     if post == destination or by_post.has(post) { continue }
 
-    var stop = Stop { is_passed: solver.add_variable(tree.ways[post] is not none), exits: [] }
+    var junction = Junction {
+      is_passed: solver.add_variable(tree.ways[post] is not none),
+      exits: [],
+    }
+
     for way in tree.open_ways(post) {
       next = park.segments[way].other_end(post)
       is_taken = solver.add_variable(tree.ways[post] == way)
-      stop.exits.push(Exit { way, next, is_taken })
+      junction.exits.push(Exit { way, next, is_taken })
       entrances.get_or_insert(next, []).push(is_taken)
       waiting.push(next)
     }
 
-    by_post[post] = stop
+    by_post[post] = junction
   }
 
   // A post is passed just if it's a start or a route enters it, and then one exit is taken.
-  for post, stop in by_post {
+  for post, junction in by_post {
     if tree.starts.has(post) {
-      solver.add_clause([stop.is_passed])
+      solver.add_clause([junction.is_passed])
     } else {
-      solver.imply(stop.is_passed, entrances[post])
+      solver.imply(junction.is_passed, entrances[post])
     }
 
-    solver.imply(stop.is_passed, stop.exits.map(exit => exit.is_taken))
-    for at, exit in stop.exits {
-      solver.imply(exit.is_taken, [stop.is_passed])
+    solver.imply(junction.is_passed, junction.exits.map(exit => exit.is_taken))
+    for at, exit in junction.exits {
+      solver.imply(exit.is_taken, [junction.is_passed])
       if exit.next != destination { solver.imply(exit.is_taken, [by_post[exit.next].is_passed]) }
-      for other in stop.exits[..at] { solver.imply(exit.is_taken, [other.is_taken.opposite()]) }
+      for other in junction.exits[..at] { solver.imply(exit.is_taken, [other.is_taken.opposite()]) }
     }
   }
 
-  Options { destination, by_post }
+  Rerouting { destination, by_post }
 }
 
 // It's none if no route can leave the post that way.
-fn Options.is_taken(self, post: PostId, way: Size) -> Literal? {
+fn Rerouting.is_taken(self, post: PostId, way: Size) -> Literal? {
   (try @by_post.get(post)).exits.first_where(exit => exit.way == way)?.is_taken
 }
 
 // A route from the other tree's destination has to retrace that tree's route from this one.
-fn Options.retrace(self, park: Park, other: Tree, edit solver: Solver) {
-  stop = @by_post.get(other.survey.destination) else return
+fn Rerouting.retrace(self, park: Park, other: Tree, edit solver: Solver) {
+  junction = @by_post.get(other.survey.destination) else return
   var post = @destination
   while other.ways[post] is some(way) {
     post = park.segments[way].other_end(post)
     if @is_taken(post, way) is some(is_taken) {
-      solver.imply(stop.is_passed, [is_taken])
+      solver.imply(junction.is_passed, [is_taken])
     } else {
-      solver.add_clause([stop.is_passed.opposite()])
+      solver.add_clause([junction.is_passed.opposite()])
     }
   }
 }
 
 // If there's a route each way between two destinations, some walk from one to the other has to be
 // both of them.
-fn Options.share_a_route(self, back: Options, edit solver: Solver) {
+fn Rerouting.share_a_route(self, back: Rerouting, edit solver: Solver) {
   (start, end) = (back.destination, @destination)
   goes = @by_post.get(start)?.is_passed else return
   comes = back.by_post.get(end)?.is_passed else return
@@ -242,12 +250,12 @@ fn Options.share_a_route(self, back: Options, edit solver: Solver) {
   if is_on_walk.get(end) is some(arrives) { solver.imply(is_on_walk[start], [arrives]) }
 }
 
-fn Options.has_no_choice(self, post: PostId) -> Bool {
+fn Rerouting.has_no_choice(self, post: PostId) -> Bool {
   post == @destination or @by_post[post].exits.size == 1
 }
 
 // The posts of a route in the solver's last solution, including both ends.
-fn Options.route_from(self, start: PostId, solver: Solver) -> Set<PostId> {
+fn Rerouting.route_from(self, start: PostId, solver: Solver) -> Set<PostId> {
   var posts = Set.of([start]), post = start
   while @by_post.get(post)?.exit_taken(solver) is some(exit) {
     post = exit.next
@@ -258,7 +266,7 @@ fn Options.route_from(self, start: PostId, solver: Solver) -> Set<PostId> {
 }
 
 // Has a route follow each turned arrow that it can. Once an arrow is back, it stays.
-fn Options.put_back(self, tree: Tree, edit solver: Solver, patience: Int? = none) {
+fn Rerouting.put_back(self, tree: Tree, edit solver: Solver, patience: Int? = none) {
   for post in tree.turned_posts() {
     for arrow in tree.arrows.by_post[post] {
       is_taken = @is_taken(post, arrow.way) else panic("a turned sign may point any shortest way")
@@ -270,8 +278,8 @@ fn Options.put_back(self, tree: Tree, edit solver: Solver, patience: Int? = none
   }
 }
 
-fn Options.solution(self, park: Park, solver: Solver) -> Ways {
+fn Rerouting.solution(self, park: Park, solver: Solver) -> Ways {
   var ways = Ways.filled(park.posts, none)
-  for post, stop in @by_post { ways[post] = stop.exit_taken(solver)?.way }
+  for post, junction in @by_post { ways[post] = junction.exit_taken(solver)?.way }
   ways
 }

@@ -120,9 +120,9 @@ fn varied_grid(seed: Int, most_destinations: Size) -> Park {
 test "no arrow is turned that could stay, with only its own destination's new signs changed" {
   park = varied_grid(each(0..400), 7)
   limits = each(
-    Limits {},
-    Limits { exempt_posts: 0, variables: 0 },
-    Limits { exempt_posts: 0, steps: 100 },
+    PutBackLimits {},
+    PutBackLimits { exempt_posts: 0, variables: 0 },
+    PutBackLimits { exempt_posts: 0, steps: 100 },
   )
 
   expect needlessly_turned(park, find_routes(park, limits), :its_destination) == []
@@ -130,7 +130,7 @@ test "no arrow is turned that could stay, with only its own destination's new si
 
 test "on a small park, no arrow is turned that any plan follows along with those that stay" {
   park = varied_grid(each(0..400), 5)
-  routes = find_routes(park, Limits { variables: 0, steps: 0 })  // These don't apply to it.
+  routes = find_routes(park, PutBackLimits { variables: 0, steps: 0 })  // These don't apply to it.
   expect needlessly_turned(park, routes, :whole_park) == []
 }
 

@@ -7,7 +7,7 @@ import /src/survey { Survey, Ways, all_lead_closer, strand_nobody }
 
 // A lower rank is better. It's the negated number of existing signs that choose the segment over
 // an equally short way, and then the segment's position in the file.
-pub type Rank = (Int, Int)
+pub type SegmentRank = (Int, Int)
 
 // A sign that isn't among the nearest has no say, since it may be about to come down.
 pub fn rank_segments(
@@ -15,7 +15,7 @@ pub fn rank_segments(
   surveys: [Survey],
   arrows: [Arrows],
   farther: [Set<PostId>],
-) -> List<Rank> {
+) -> List<SegmentRank> {
   var votes = List.filled(park.segments.size, 0)
   for index, survey in surveys {
     for post, its_arrows in arrows[index].by_post {
@@ -27,7 +27,7 @@ pub fn rank_segments(
   List.filled_by(votes.size, segment => (-votes[segment], segment))
 }
 
-pub fn ranked_ways(park: Park, survey: Survey, ranks: [Rank]) -> Ways {
+pub fn ranked_ways(park: Park, survey: Survey, ranks: [SegmentRank]) -> Ways {
   claim if survey.lists_only_shortest_ways(park) { all_lead_closer(park, survey.distances, result) }
   claim if survey.has_a_way_on(park) { strand_nobody(survey.destination, survey.distances, result) }
 
@@ -55,7 +55,7 @@ pub fn ranked_ways(park: Park, survey: Survey, ranks: [Rank]) -> Ways {
 fn wins_tie(
   park: Park,
   survey: Survey,
-  ranks: [Rank],
+  ranks: [SegmentRank],
   ways: Ways,
   post: PostId,
   first: Size,

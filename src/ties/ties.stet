@@ -17,14 +17,14 @@ import /src/routes { Routes }
 import /src/survey { Survey, are_surveys_for, survey_destinations }
 import ./choices { find_choices }
 import ./layout { Layout }
-import ./put_back { Limits, put_back_arrows }
+import ./put_back { PutBackLimits, put_back_arrows }
 import ./two_way { settle }
 
 // A route may pass a sign only while its arrow is ignored, and then the two never agree. So after
 // this many rounds, an arrow that has been left out stays out.
 const rounds_of_second_chances = 8
 
-pub fn find_routes(park: Park, limits: Limits = Limits {}) -> Routes {
+pub fn find_routes(park: Park, limits: PutBackLimits = PutBackLimits {}) -> Routes {
   claim result.follow_the_trails(park), result.retrace_their_steps(), result.are_shortest(park)
   claim every destination in park.destinations { result.leave_no_post_out(park, destination) }
   claim result.cut_off_rightly(park), result.drop_rightly(park)

@@ -9,8 +9,8 @@ import ./layout { Layout }
 // Bargaining needn't ever settle, so later rounds take the ranked routes, which always do.
 const rounds_of_bargaining = 40
 
-// Routes that share a post can undo each other's choice there. Each change makes the next cost
-// more, so that one of them finds another way or, after this many, would sooner turn an arrow.
+// Routes that share a post can undo each other's choice there. Each change makes the next count
+// for more, so that one of them finds another way or, after this many, would sooner turn an arrow.
 const changes_per_arrow = 10
 
 // How two destinations pick the route that they share.
@@ -100,7 +100,7 @@ fn agree(park: Park, edit there: Choices, edit back: Choices, rule: Rule) {
     back.farther == (old back).farther
 
   ways = match rule {
-    :bargain => cheapest_ways(park, there, back)
+    :bargain => least_disruptive_ways(park, there, back)
     :rank => there.ranked
   }
 
@@ -114,38 +114,38 @@ fn agree(park: Park, edit there: Choices, edit back: Choices, rule: Rule) {
 }
 
 // Lower is better. `upset` is for the arrows and earlier changes that a route undoes.
-type Price { upset: Int = 0, unranked_ways: Int = 0 }
+type Disruption { upset: Int = 0, unranked_ways: Int = 0 }
 
-Price is Ordered
+Disruption is Ordered
 
 // Adds what it takes to send `post` along `way`.
-fn Price.with_way(self, choices: Choices, post: PostId, way: Size) -> Price {
-  var price = self
+fn Disruption.with_way(self, choices: Choices, post: PostId, way: Size) -> Disruption {
+  var disruption = self
   if choices.arrows.first(post) is some(arrow) {
-    if arrow.way != way { price.upset += changes_per_arrow }
+    if arrow.way != way { disruption.upset += changes_per_arrow }
 
     // Every route that misses this post loses its sign too, so there's no gain in going around it.
     // A sign with no `via` may really point anywhere, so it doesn't draw a route its way.
-    if not arrow.is_assumed and choices.farther.has(post) { price.upset -= changes_per_arrow }
+    if not arrow.is_assumed and choices.farther.has(post) { disruption.upset -= changes_per_arrow }
   }
 
-  if choices.chosen[post] != way { price.upset += choices.changes[post] }
-  if choices.ranked[post] != way { price.unranked_ways += 1 }
-  price
+  if choices.chosen[post] != way { disruption.upset += choices.changes[post] }
+  if choices.ranked[post] != way { disruption.unranked_ways += 1 }
+  disruption
 }
 
-// From each post between the two destinations, the shortest way on that has the lowest price, with
-// both directions counted.
-fn cheapest_ways(park: Park, there: Choices, back: Choices) -> Ways {
+// From each post between the two destinations, the shortest way on that is the least disruptive,
+// with both directions counted.
+fn least_disruptive_ways(park: Park, there: Choices, back: Choices) -> Ways {
   var ways = Ways.filled(park.posts, none)
-  var prices = SideTable<PostId, Price>.filled(park.posts, Price {})
+  var least = SideTable<PostId, Disruption>.filled(park.posts, Disruption {})
   for post in there.survey.posts_ahead(park, back.survey.destination) {
     for way in there.survey.shortest_ways[post] {
       next = park.segments[way].other_end(post)
-      price = prices[next].with_way(there, post, way).with_way(back, next, way)
-      if ways[post] is none or price < prices[post] {
+      disruption = least[next].with_way(there, post, way).with_way(back, next, way)
+      if ways[post] is none or disruption < least[post] {
         ways[post] = way
-        prices[post] = price
+        least[post] = disruption
       }
     }
   }
