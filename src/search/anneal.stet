@@ -2,11 +2,11 @@
 import random
 import /src/lengths { Steps }
 import /src/money { Money, Prices }
-import ./cost { Target }
+import ./penalty { Target }
 import ./problem { Candidate, Problem }
 import ./tally { Tally }
 
-// The walk is steered by a weighted sum and not by a Cost's strict order, so that it can leave a
+// The walk is steered by a weighted sum and not by a Penalty's strict order, so that it can leave a
 // sign outside for a while on its way to keeping others. No one set of weights suits every park.
 // `pull` draws a total toward its existing sign, which matters when that's many steps away.
 // `money` weighs what's spent, and `over` weighs the part of it that's over the budget.
@@ -115,10 +115,10 @@ fn Walk.cool(
       }
     }
 
-    cost = problem.cost(@totals)
+    penalty = problem.penalty(@totals)
     money = @tally.money(problem.prices)
-    if problem.rank(cost, money) < best.rank(problem) {
-      best = Candidate { rounding: @rounding, cost, money }
+    if problem.rank(penalty, money) < best.rank(problem) {
+      best = Candidate { rounding: @rounding, penalty, money }
     }
   }
 }

@@ -29,11 +29,11 @@ test "signs that already agree are all kept, even when the step is much finer" {
   park = well_signed_park(each(0..3), each("0.5", "0.01"))
   problem = Problem(park, find_routes(park))
   best = annealed(problem)
-  expect problem.nearest().cost.lost > 0
-  expect best.cost.outside == 0 and best.cost.lost == 0
+  expect problem.nearest().penalty.lost > 0
+  expect best.penalty.outside == 0 and best.penalty.lost == 0
 }
 
-test "the walk stays among the allowed lengths, and knows what its best costs" (seed: u32) {
+test "the walk stays among the allowed lengths, and knows the penalty of its best" (seed: u32) {
   park = random_park(seed, 5)
   problem = Problem(park, find_routes(park))
   best = annealed(problem)
@@ -62,10 +62,10 @@ test "the walk gets all the accuracy that a budget can buy" {
   new_signs = each(5, 15, 30)
   park = trails_with_short_signs("price 40, visit 120; budget {160 * new_signs}")
   best = annealed(Problem(park, find_routes(park)))
-  expect best.money == Money(160) * new_signs and best.cost.outside == 40 - new_signs
+  expect best.money == Money(160) * new_signs and best.penalty.outside == 40 - new_signs
 }
 
-test "with prices, the walk knows what its best costs" (seed: u32) {
+test "with prices, the walk knows the penalty and the money of its best" (seed: u32) {
   park = random_priced_park(seed, 5)
   problem = Problem(park, find_routes(park))
   expect problem.confirms(annealed(problem))

@@ -1,16 +1,16 @@
 // A branch-and-bound search, which either covers every rounding or reaches its limit.
 import /src/lengths { Steps }
-import ./cost { Cost, Rank, Score, Target }
+import ./penalty { Penalty, Rank, Score, Target }
 import ./problem { Candidate, Interval, Problem, Run, fits }
 import ./tally { Tally, are_among, fewer_cost_less }
 
 part proofs/exact
 
-// A set of roundings, with a cost that none of them is below.
+// A set of roundings, with a penalty that none of them is below.
 type Region {
   intervals: List<Interval>,  // One for each segment.
   reaches: List<Reach>,       // One for each journey.
-  bound: Cost,
+  bound: Penalty,
   needs: Needs,
   work: Int = 0,  // How many journeys have been updated so far.
 }
@@ -19,8 +19,8 @@ type Region {
 // as its bound. With no prices, they aren't kept up to date.
 type Needs { by_all: Tally, by_most_accurate: Tally }
 
-// The totals that a journey can still have, and the lowest cost among them.
-type Reach { low: Int, high: Int, least: Cost }
+// The totals that a journey can still have, and the lowest penalty among them.
+type Reach { low: Int, high: Int, least: Penalty }
 
 // A region to explore, where the segments before `depth` keep the lengths that they have now.
 type Branch { depth: Size, interval: Interval }
@@ -75,7 +75,7 @@ pub fn improve(problem: Problem, edit best: Candidate, work_limit: Int) -> Bool 
       branches.push(Branch { depth: depth + 1, interval: allowed[depth + 1] })
     } else {
       for segment in order { best.rounding[segment] = region.intervals[segment].low }
-      best.cost = region.bound
+      best.penalty = region.bound
       best.money = region.needs.by_all.money(problem.prices)
       if best.rank(problem) != least { panic("the bound on a single rounding is its rank") }
     }
@@ -104,7 +104,7 @@ fn Region.new(problem: Problem) -> Region {
   intervals = problem.choices.map(choice => choice.allowed)
   lows = problem.totals(intervals.map(interval => interval.low))
   highs = problem.totals(intervals.map(interval => interval.high))
-  var reaches = List<Reach>(), bound = Cost {}
+  var reaches = List<Reach>(), bound = Penalty {}
   for journey, target in problem.targets {
     invariant reaches.size == journey, bound.score() == sum_of_least(reaches)
     invariant every at, reach in reaches {
@@ -113,7 +113,7 @@ fn Region.new(problem: Problem) -> Region {
         and problem.targets[at].scores_at_least(reach.least, reach.low, reach.high)
     }
 
-    least = target.least_cost(lows[journey], highs[journey])
+    least = target.least_penalty(lows[journey], highs[journey])
     reaches.push(Reach { low: lows[journey], high: highs[journey], least })
     bound = bound.plus(least)
   }
@@ -228,7 +228,7 @@ fn Region.set(edit self, problem: Problem, segment: Size, interval: Interval) {
       edit reach = @reaches[journey]
       reach.low += interval.low - before.low
       reach.high += interval.high - before.high
-      least = problem.targets[journey].least_cost(reach.low, reach.high)
+      least = problem.targets[journey].least_penalty(reach.low, reach.high)
       @bound = @bound.minus(reach.least).plus(least)
       reach.least = least
     }

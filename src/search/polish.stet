@@ -1,6 +1,6 @@
 // Annealing can leave a segment rounded the long way for no reason, which a ranger would notice.
 // This changes one segment at a time, for as long as that lowers the rank.
-import ./cost { Cost }
+import ./penalty { Penalty }
 import ./problem { Candidate, Choice, Problem }
 
 // `work_limit` is roughly how many journeys it may look at.
@@ -15,12 +15,12 @@ pub fn improve(problem: Problem, edit best: Candidate, work_limit: Int) {
       for amount in amounts_up_to(choice.allowed.high - choice.allowed.low) {
         if not choice.allowed.has(best.rounding[segment] + amount) { continue }
         work += choice.traffic()
-        cost = best.cost.plus(cost_of_change(problem, totals, choice, amount))
+        penalty = best.penalty.plus(change_in_penalty(problem, totals, choice, amount))
         problem.retally(edit tally, choice, totals, amount)
         money = tally.money(problem.prices)
-        if problem.rank(cost, money) < best.rank(problem) {
+        if problem.rank(penalty, money) < best.rank(problem) {
           best.rounding[segment] += amount
-          best.cost = cost
+          best.penalty = penalty
           best.money = money
           choice.add_to_journeys(edit totals, amount)
         } else {
@@ -44,13 +44,13 @@ fn amounts_up_to(width: Int) -> List<Int> {
   amounts.reversed()
 }
 
-fn cost_of_change(problem: Problem, totals: [Int], choice: Choice, amount: Int) -> Cost {
-  var change = Cost {}
+fn change_in_penalty(problem: Problem, totals: [Int], choice: Choice, amount: Int) -> Penalty {
+  var change = Penalty {}
   for run in choice.journeys {
     for journey in run.start..run.end {
       target = problem.targets[journey]
       total = totals[journey]
-      change = change.plus(target.cost(total + amount)).minus(target.cost(total))
+      change = change.plus(target.penalty(total + amount)).minus(target.penalty(total))
     }
   }
 

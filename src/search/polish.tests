@@ -14,7 +14,7 @@ test "afterwards, no segment is better a step longer or shorter" (seed: u32) {
       if not choice.allowed.has(steps) { continue }
       var changed = best.rounding
       changed[segment] = steps
-      expect best.cost <= problem.candidate(changed).cost
+      expect best.penalty <= problem.candidate(changed).penalty
     }
   }
 }

@@ -3,7 +3,7 @@ import /src/lengths { Steps, nearest_steps }
 import /src/money { Money, Prices }
 import /src/park { Park, PostId, Segment }
 import /src/routes { Journey, Routes }
-import ./cost { Cost, Rank, Score, Standing, Target }
+import ./penalty { Penalty, Rank, Score, Standing, Target }
 import ./tally { Slot, Tally, money_for }
 
 part scoring
@@ -26,8 +26,8 @@ pub fn Interval.has(self, steps: Int) -> Bool { @low <= steps <= @high }
 // The journeys in `start..end`. Those that take one segment to one destination are side by side.
 pub data Run { start: Size, end: Size }
 
-// A number of steps for each segment, and what that costs.
-pub data Candidate { rounding: List<Steps>, cost: Cost, money: Money = 0 }
+// A number of steps for each segment, with its penalty and what it costs.
+pub data Candidate { rounding: List<Steps>, penalty: Penalty, money: Money = 0 }
 
 pub fn Problem.new(park: Park, routes: Routes) -> Problem {
   var choices = park.segments.map(segment => Choice {
@@ -147,17 +147,17 @@ pub fn Problem.totals(self, rounding: [Steps]) -> List<Int> {
   totals
 }
 
-pub fn Problem.cost(self, totals: [Int]) -> Cost {
+pub fn Problem.penalty(self, totals: [Int]) -> Penalty {
   claim every rounding: List<Steps> {
     if every journey, total in totals { total == @total(rounding, journey, @choices.size) } {
       result.score() == @score(rounding, totals.size)
     }
   }
 
-  var cost = Cost {}
-  for journey, total in totals { cost = cost.plus(@targets[journey].cost(total)) }
+  var penalty = Penalty {}
+  for journey, total in totals { penalty = penalty.plus(@targets[journey].penalty(total)) }
 
-  cost
+  penalty
 }
 
 pub fn Problem.tally(self, totals: [Int]) -> Tally {
@@ -186,28 +186,28 @@ pub fn Problem.retally(self, edit tally: Tally, choice: Choice, totals: [Int], e
 
 pub fn Problem.over_budget(self, money: Money) -> Money { @prices?.over_budget(money) else 0 }
 
-pub fn Problem.rank(self, cost: Cost, money: Money) -> Rank {
-  Cost { outside, excess, lost, error } = cost
+pub fn Problem.rank(self, penalty: Penalty, money: Money) -> Rank {
+  Penalty { outside, excess, lost, error } = penalty
   Rank { over_budget: @over_budget(money), outside, excess, money, lost, error }
 }
 
-pub fn Candidate.rank(self, problem: Problem) -> Rank { problem.rank(@cost, @money) }
+pub fn Candidate.rank(self, problem: Problem) -> Rank { problem.rank(@penalty, @money) }
 
 pub fn Problem.candidate(self, take rounding: List<Steps>) -> Candidate {
-  claim result.rounding == rounding, result.cost.score() == @score(rounding, @targets.size)
+  claim result.rounding == rounding, result.penalty.score() == @score(rounding, @targets.size)
   claim result.money.units == @money(rounding)
 
   totals = @totals(rounding)
   tally = @tally(totals)
   proof tally.has_the_money(@posts, @always_visited, @prices)
-  Candidate { rounding, cost: @cost(totals), money: tally.money(@prices) }
+  Candidate { rounding, penalty: @penalty(totals), money: tally.money(@prices) }
 }
 
-// Whether a candidate's lengths are allowed, and its cost and money are what they come to.
+// Whether a candidate's lengths are allowed, and its penalty and money are what they come to.
 pub fn Problem.confirms(self, candidate: Candidate) -> Bool {
   claim if result {
     @allows(candidate.rounding)
-      and candidate.cost.score() == @score(candidate.rounding, @targets.size)
+      and candidate.penalty.score() == @score(candidate.rounding, @targets.size)
       and candidate.money.units == @money(candidate.rounding)
   }
 
@@ -240,7 +240,7 @@ pub fn Problem.by_running_totals(self, routes: Routes) -> Candidate {
 // Gives each segment the length that the signs at its ends most often give it. In a park that's
 // fully signed by an earlier plan, that's the plan itself, which a search might not find again.
 pub fn Problem.as_signed(self, routes: Routes) -> Candidate {
-  claim result.cost.score() == @score(result.rounding, @targets.size)
+  claim result.penalty.score() == @score(result.rounding, @targets.size)
   claim result.money.units == @money(result.rounding)
 
   @candidate(@choices.map(choice => {

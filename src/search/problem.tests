@@ -17,7 +17,7 @@ test "a segment may round either way, or as far as the permitted error, but neve
   expect allowed("0.1", "2") == Interval { low: 1, high: 2 }
 }
 
-test "the cost of a rounding is what its plan and replacement list come to" (seed: u32) {
+test "the penalty of a rounding is what its plan and replacement list come to" (seed: u32) {
   park = random_park(seed, 12)
   routes = find_routes(park)
   problem = Problem(park, routes)
@@ -26,11 +26,11 @@ test "the cost of a rounding is what its plan and replacement list come to" (see
     problem.choices.map(choice => Steps(rng.between(choice.allowed.low, choice.allowed.high)))
   plan = Plan(park, routes, rounding)
   kept = Replacements(park, routes, plan).verdicts.count(verdict => verdict is :keep)
-  cost = problem.candidate(rounding).cost
+  penalty = problem.candidate(rounding).penalty
 
   expect problem.totals(rounding).map(total => park.step * total) == plan.distances
-  expect cost.outside == plan.outside.size
-  expect cost.lost + kept == problem.targets.sum(target => target.posted.size)
+  expect penalty.outside == plan.outside.size
+  expect penalty.lost + kept == problem.targets.sum(target => target.posted.size)
 }
 
 test "a rounding's tally has the new signs and the visits of its bill" (seed: u32) {
@@ -59,7 +59,7 @@ test "a plan's rounding is read back from its signs" (seed: u32) {
 
   later_routes = find_routes(park)
   found = Problem(park, later_routes).as_signed(later_routes)
-  expect found.cost.lost == 0
+  expect found.penalty.lost == 0
   expect routes.journeys.all(journey => found.rounding[journey.segment] == longest[journey.segment])
 }
 
@@ -70,11 +70,11 @@ test "running totals give each segment an allowed length" (seed: u32) {
   expect problem.confirms(problem.by_running_totals(routes))
 }
 
-test "a candidate isn't confirmed if its cost is off, or a length isn't allowed" {
+test "a candidate isn't confirmed if its penalty is off, or a length isn't allowed" {
   park = park_of("step 1; segment A, B, 1.4; destination B")
   problem = Problem(park, find_routes(park))
   expect problem.confirms(problem.candidate([2]))
-  expect not problem.confirms(Candidate { rounding: [2], cost: problem.candidate([1]).cost })
+  expect not problem.confirms(Candidate { rounding: [2], penalty: problem.candidate([1]).penalty })
   expect not problem.confirms(problem.candidate([3]))
-  expect not problem.confirms(Candidate { rounding: [], cost: Cost {} })
+  expect not problem.confirms(Candidate { rounding: [], penalty: Penalty {} })
 }

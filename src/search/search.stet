@@ -126,10 +126,10 @@ fn search(problem: Problem, routes: Routes, earlier: [Outcome], limits: WorkLimi
     spent += patience
   }
 
-  // Each search keeps a running cost, and one that was too low would have ruled out better
+  // Each search keeps a running penalty, and one that was too low would have ruled out better
   // roundings.
   if not problem.confirms(best) {
-    panic("the best rounding is allowed, and costs what it says")
+    panic("the best rounding is allowed, and has the penalty and money that it says")
   }
 
   Outcome(best, is_best)

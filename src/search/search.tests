@@ -123,7 +123,7 @@ test "on any budget, the exact search only says that it's done if it is" (seed: 
     var best = problem.nearest()
     is_done = exact.improve(problem, edit best, budget)
     found = score(park, routes, best.rounding)
-    expect best == problem.candidate(best.rounding) and best.cost <= problem.nearest().cost
+    expect best == problem.candidate(best.rounding) and best.penalty <= problem.nearest().penalty
     expect is_done or budget < 1_000_000
     if is_done {
       expect (found.0, found.1, found.2) == (outside, excess, lost)
@@ -196,9 +196,9 @@ test "a problem has the model's lengths, and ranks roundings as the model does" 
   for _ in 0..5 {
     rounding = lengths.map(choices => choices[rng.below(choices.size)])
     (outside, excess, lost, error) = score(park, routes, rounding)
-    cost = problem.candidate(rounding).cost
-    expect cost.outside == outside and cost.excess == excess and cost.error == error.units
-    always_lost.add(lost - cost.lost)
+    penalty = problem.candidate(rounding).penalty
+    expect penalty.outside == outside and penalty.excess == excess and penalty.error == error.units
+    always_lost.add(lost - penalty.lost)
   }
 
   expect always_lost.size == 1

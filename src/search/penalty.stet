@@ -3,17 +3,17 @@ import /src/lengths { Length, Positive }
 import /src/money { Money }
 
 // Lower is better, and each field matters more than all those after it.
-pub data Cost {
+pub data Penalty {
   outside: Int = 0,  // Signs outside the permitted error.
   excess: i128 = 0,  // How many whole steps outside it they are. Less isn't worth a sign.
   lost: Int = 0,     // Existing signs that come down, of those that some rounding might keep.
   error: i128 = 0,   // How far all the signs are from their measurements, in a Length's units.
 }
 
-pub Cost is Ordered
+pub Penalty is Ordered
 
-// How good a whole rounding is: its signs' Cost, with its money in among that. Money can't be added
-// up sign by sign, since a post's signs share one visit. With no prices, it's 0.
+// How good a whole rounding is: its signs' Penalty, with its money in among that. Money can't be
+// added up sign by sign, since a post's signs share one visit. With no prices, it's 0.
 pub data Rank {
   over_budget: Money,
   outside: Int,
@@ -41,10 +41,12 @@ pub spec fn Standing.is_at_most(self, other: Standing) -> Bool {
   @score.lost <= other.score.lost
 }
 
-// The same part of a Cost.
+// The same part of a Penalty.
 pub spec data Score { outside: Int, excess: Int, lost: Int }
 
-pub spec fn Cost.score(self) -> Score { Score { outside: @outside, excess: @excess, lost: @lost } }
+pub spec fn Penalty.score(self) -> Score {
+  Score { outside: @outside, excess: @excess, lost: @lost }
+}
 
 pub spec fn Score.is_at_most(self, other: Score) -> Bool {
   if @outside != other.outside { return @outside < other.outside }
@@ -64,8 +66,8 @@ pub spec fn Score.plus(self, other: Score) -> Score {
   }
 }
 
-pub fn Cost.plus(self, other: Cost) -> Cost {
-  Cost {
+pub fn Penalty.plus(self, other: Penalty) -> Penalty {
+  Penalty {
     outside: @outside + other.outside,
     excess: @excess + other.excess,
     lost: @lost + other.lost,
@@ -73,8 +75,8 @@ pub fn Cost.plus(self, other: Cost) -> Cost {
   }
 }
 
-pub fn Cost.minus(self, other: Cost) -> Cost {
-  Cost {
+pub fn Penalty.minus(self, other: Penalty) -> Penalty {
+  Penalty {
     outside: @outside - other.outside,
     excess: @excess - other.excess,
     lost: @lost - other.lost,
@@ -93,43 +95,43 @@ pub spec fn Target.score(self, steps: Int) -> Score {
 }
 
 // No total from `low` to `high` steps scores less than this.
-pub spec fn Target.scores_at_least(self, least: Cost, low: Int, high: Int) -> Bool {
+pub spec fn Target.scores_at_least(self, least: Penalty, low: Int, high: Int) -> Bool {
   opaque
   every steps in low..=high { least.score().is_at_most(@score(steps)) }
 }
 
-pub fn Target.cost(self, steps: Int) -> Cost {
+pub fn Target.penalty(self, steps: Int) -> Penalty {
   claim result.score() == @score(steps)
 
   error = (@step * steps - @measured).abs().units
   lost = @posted.count(posted => posted != steps)
-  if error <= @permitted.units { return Cost { lost, error } }
-  Cost { outside: 1, excess: (error - @permitted.units) / @step.units, lost, error }
+  if error <= @permitted.units { return Penalty { lost, error } }
+  Penalty { outside: 1, excess: (error - @permitted.units) / @step.units, lost, error }
 }
 
-// The lowest cost of any total from `low` to `high` steps.
-pub fn Target.least_cost(self, low: Int, high: Int) -> Cost {
+// The lowest penalty of any total from `low` to `high` steps.
+pub fn Target.least_penalty(self, low: Int, high: Int) -> Penalty {
   require low <= high
 
   // The exact search skips whatever this rules out, so it must never be too high.
   claim every steps in low..=high {
-    if @cost(steps) returns cost { result <= cost }
+    if @penalty(steps) returns penalty { result <= penalty }
   }
 
   claim @scores_at_least(result, low, high)
 
   // Any other total is further off than the closest, so it can only win by keeping a sign.
   closest = @closest(low, high)
-  var least = @cost(closest)
+  var least = @penalty(closest)
   for at, posted in @posted {
-    invariant least <= @cost(closest)
+    invariant least <= @penalty(closest)
     invariant every seen in @posted[..at] {
       if low <= seen <= high {
-        least <= @cost(seen) and least.score().is_at_most(@score(seen))
+        least <= @penalty(seen) and least.score().is_at_most(@score(seen))
       }
     }
 
-    if low <= posted <= high { least = min(least, @cost(posted)) }
+    if low <= posted <= high { least = min(least, @penalty(posted)) }
   }
 
   least
