@@ -50,7 +50,7 @@ pub fn improve(
 
   open = problem.open_segments()
   if open.is_empty() { return }
-  traffic = open.sum(segment => problem.choices[segment].traffic())
+  traffic = open.sum(segment => problem.legs[segment].traffic())
   sweeps = patience * min(usual_sweeps, updates_per_cooling.ceil_div(traffic))
 
   // A move changes the energy in proportion to the journeys that it touches.
@@ -131,7 +131,7 @@ fn Walk.propose(self, problem: Problem, segment: Size, edit rng: random.Rng) -> 
 
   var shifts: List<Shift> = [first]
   if rng.chance(0.5) {
-    post = problem.choices[segment].ends[rng.below(2)]
+    post = problem.legs[segment].ends[rng.below(2)]
     neighbors = problem.segments_at[post]
     start = rng.below(neighbors.size)
     for offset in 0..min(neighbors.size, most_neighbors_per_move) {
@@ -146,7 +146,7 @@ fn Walk.propose(self, problem: Problem, segment: Size, edit rng: random.Rng) -> 
 
 // One step either way, or sometimes just what it takes to keep one of the segment's signs.
 fn Walk.pick_amount(self, problem: Problem, segment: Size, edit rng: random.Rng) -> Int {
-  if rng.chance(0.5) and rng.choice(problem.choices[segment].journeys) is some(run) {
+  if rng.chance(0.5) and rng.choice(problem.legs[segment].journeys) is some(run) {
     journey = rng.between(run.start, run.end - 1)
     if rng.choice(problem.targets[journey].posted) is some(posted) and posted != @totals[journey] {
       return posted - @totals[journey]
@@ -157,24 +157,24 @@ fn Walk.pick_amount(self, problem: Problem, segment: Size, edit rng: random.Rng)
 }
 
 fn Walk.allows(self, problem: Problem, shift: Shift) -> Bool {
-  problem.choices[shift.segment].allowed.has(@rounding[shift.segment] + shift.by)
+  problem.legs[shift.segment].allowed.has(@rounding[shift.segment] + shift.by)
 }
 
 fn Walk.apply(edit self, problem: Problem, shift: Shift) {
   @rounding[shift.segment] += shift.by
-  problem.choices[shift.segment].add_to_journeys(edit @totals, shift.by)
+  problem.legs[shift.segment].add_to_journeys(edit @totals, shift.by)
 }
 
 fn Walk.retally(edit self, problem: Problem, shifts: [Shift]) {
   for shift in shifts {
-    problem.retally(edit @tally, problem.choices[shift.segment], @totals)
+    problem.retally(edit @tally, problem.legs[shift.segment], @totals)
   }
 }
 
 // How much a shift would add to the energy.
 fn Walk.rise(self, problem: Problem, aim: Aim, shift: Shift) -> F64 {
   var rise = 0.0
-  for run in problem.choices[shift.segment].journeys {
+  for run in problem.legs[shift.segment].journeys {
     for journey in run.start..run.end {
       target = problem.targets[journey]
       total = @totals[journey]

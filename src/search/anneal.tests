@@ -4,8 +4,8 @@ import /src/sample_parks { park_of, random_park, random_priced_park }
 import /src/ties/ties { find_routes }
 
 fn annealed(problem: Problem) -> Candidate {
-  var best = problem.nearest(), rng = random.new(1)
-  improve(problem, problem.nearest().rounding, edit best, 1, edit rng)
+  var best = problem.rounded_alone(), rng = random.new(1)
+  improve(problem, problem.rounded_alone().rounding, edit best, 1, edit rng)
   best
 }
 
@@ -29,7 +29,7 @@ test "signs that already agree are all kept, even when the step is much finer" {
   park = well_signed_park(each(0..3), each("0.5", "0.01"))
   problem = Problem(park, find_routes(park))
   best = annealed(problem)
-  expect problem.nearest().penalty.lost > 0
+  expect problem.rounded_alone().penalty.lost > 0
   expect best.penalty.outside == 0 and best.penalty.lost == 0
 }
 
@@ -38,9 +38,9 @@ test "the walk stays among the allowed lengths, and knows the penalty of its bes
   problem = Problem(park, find_routes(park))
   best = annealed(problem)
   expect best == problem.candidate(best.rounding)
-  for segment, choice in problem.choices {
-    expect choice.allowed.has(best.rounding[segment])
-    if choice.journeys.is_empty() { expect best.rounding[segment] == choice.nearest }
+  for segment, leg in problem.legs {
+    expect leg.allowed.has(best.rounding[segment])
+    if leg.journeys.is_empty() { expect best.rounding[segment] == leg.rounded_alone }
   }
 }
 

@@ -32,8 +32,8 @@ pub fn improve(problem: Problem, edit best: Candidate, work_limit: Int) -> Bool 
   claim best.rank(problem).standing().is_at_most((old best).rank(problem).standing())
 
   // Settling the busiest segments first narrows the most journeys.
-  order = problem.open_segments().sorted_by(segment => -problem.choices[segment].traffic())
-  allowed = order.map(segment => problem.choices[segment].allowed)
+  order = problem.open_segments().sorted_by(segment => -problem.legs[segment].traffic())
+  allowed = order.map(segment => problem.legs[segment].allowed)
   var region = Region(problem), deepest = 0
   if order.is_empty() { return best.rank(problem) <= region.least_rank(problem) }
 
@@ -99,9 +99,9 @@ fn halves(interval: Interval, favorite: Steps) -> (Interval, Interval) {
 
 fn Region.new(problem: Problem) -> Region {
   claim result.is_up_to_date(problem)
-  claim every segment, choice in problem.choices { result.intervals[segment] == choice.allowed }
+  claim every segment, leg in problem.legs { result.intervals[segment] == leg.allowed }
 
-  intervals = problem.choices.map(choice => choice.allowed)
+  intervals = problem.legs.map(leg => leg.allowed)
   lows = problem.totals(intervals.map(interval => interval.low))
   highs = problem.totals(intervals.map(interval => interval.high))
   var reaches = List<Reach>(), bound = Penalty {}
@@ -172,7 +172,7 @@ fn Region.least_rank(self, problem: Problem) -> Rank {
 
 // Moves to a branch, which frees the segments that deeper branches had narrowed.
 fn Region.enter(edit self, problem: Problem, order: [Size], branch: Branch, deepest: Int) {
-  proved require are_distinct(order), every segment in order { segment < problem.choices.size }
+  proved require are_distinct(order), every segment in order { segment < problem.legs.size }
   proved require @is_up_to_date(problem),
     @is_open_after(problem, order, deepest),
     branch.depth < order.size
@@ -184,12 +184,12 @@ fn Region.enter(edit self, problem: Problem, order: [Size], branch: Branch, deep
 
   for undone in branch.depth + 1..deepest + 1 {
     invariant every depth in branch.depth + 1..undone {
-      @intervals[order[depth]] == problem.choices[order[depth]].allowed
+      @intervals[order[depth]] == problem.legs[order[depth]].allowed
     }
 
     invariant @is_open_after(problem, order, deepest)
 
-    @set(problem, order[undone], problem.choices[order[undone]].allowed)
+    @set(problem, order[undone], problem.legs[order[undone]].allowed)
   }
 
   @set(problem, order[branch.depth], branch.interval)
@@ -201,8 +201,8 @@ fn Region.set(edit self, problem: Problem, segment: Size, interval: Interval) {
 
   before = replace(edit @intervals[segment], interval)
   if before == interval { return }
-  spec runs = problem.choices[segment].journeys
-  for at, run in problem.choices[segment].journeys {
+  spec runs = problem.legs[segment].journeys
+  for at, run in problem.legs[segment].journeys {
     invariant @has_true_bounds(problem)
     invariant every index, reach in @reaches {
       reach.has_moved(
@@ -237,7 +237,7 @@ fn Region.set(edit self, problem: Problem, segment: Size, interval: Interval) {
   }
 
   if problem.prices is not none {
-    @needs.update(problem, @reaches, problem.choices[segment].journeys)
+    @needs.update(problem, @reaches, problem.legs[segment].journeys)
   }
 
   prove every journey, reach in @reaches { reach.spans(problem, @intervals, journey) } by {
@@ -247,7 +247,7 @@ fn Region.set(edit self, problem: Problem, segment: Size, interval: Interval) {
       lows_of(@intervals),
       segment,
       journey,
-      problem.choices.size,
+      problem.legs.size,
     )
     total_after_change(
       problem,
@@ -255,7 +255,7 @@ fn Region.set(edit self, problem: Problem, segment: Size, interval: Interval) {
       highs_of(@intervals),
       segment,
       journey,
-      problem.choices.size,
+      problem.legs.size,
     )
   }
 }

@@ -1,7 +1,7 @@
 // Annealing can leave a segment rounded the long way for no reason, which a ranger would notice.
 // This changes one segment at a time, for as long as that lowers the rank.
 import ./penalty { Penalty }
-import ./problem { Candidate, Choice, Problem }
+import ./problem { Candidate, Leg, Problem }
 
 // `work_limit` is roughly how many journeys it may look at.
 pub fn improve(problem: Problem, edit best: Candidate, work_limit: Int) {
@@ -11,20 +11,20 @@ pub fn improve(problem: Problem, edit best: Candidate, work_limit: Int) {
   while work < work_limit {
     before = best.rank(problem)
     for segment in problem.open_segments() {
-      choice = problem.choices[segment]
-      for amount in amounts_up_to(choice.allowed.high - choice.allowed.low) {
-        if not choice.allowed.has(best.rounding[segment] + amount) { continue }
-        work += choice.traffic()
-        penalty = best.penalty.plus(change_in_penalty(problem, totals, choice, amount))
-        problem.retally(edit tally, choice, totals, amount)
+      leg = problem.legs[segment]
+      for amount in amounts_up_to(leg.allowed.high - leg.allowed.low) {
+        if not leg.allowed.has(best.rounding[segment] + amount) { continue }
+        work += leg.traffic()
+        penalty = best.penalty.plus(change_in_penalty(problem, totals, leg, amount))
+        problem.retally(edit tally, leg, totals, amount)
         money = tally.money(problem.prices)
         if problem.rank(penalty, money) < best.rank(problem) {
           best.rounding[segment] += amount
           best.penalty = penalty
           best.money = money
-          choice.add_to_journeys(edit totals, amount)
+          leg.add_to_journeys(edit totals, amount)
         } else {
-          problem.retally(edit tally, choice, totals)
+          problem.retally(edit tally, leg, totals)
         }
       }
     }
@@ -44,9 +44,9 @@ fn amounts_up_to(width: Int) -> List<Int> {
   amounts.reversed()
 }
 
-fn change_in_penalty(problem: Problem, totals: [Int], choice: Choice, amount: Int) -> Penalty {
+fn change_in_penalty(problem: Problem, totals: [Int], leg: Leg, amount: Int) -> Penalty {
   var change = Penalty {}
-  for run in choice.journeys {
+  for run in leg.journeys {
     for journey in run.start..run.end {
       target = problem.targets[journey]
       total = totals[journey]

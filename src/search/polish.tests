@@ -4,14 +4,14 @@ import /src/ties/ties { find_routes }
 test "afterwards, no segment is better a step longer or shorter" (seed: u32) {
   park = random_park(seed, 12)
   problem = Problem(park, find_routes(park))
-  var best = problem.candidate(problem.choices.map(choice => choice.allowed.high))
+  var best = problem.candidate(problem.legs.map(leg => leg.allowed.high))
   improve(problem, edit best, 1_000_000)
 
   expect best == problem.candidate(best.rounding)
-  for segment, choice in problem.choices {
-    expect choice.allowed.has(best.rounding[segment])
+  for segment, leg in problem.legs {
+    expect leg.allowed.has(best.rounding[segment])
     for steps in [best.rounding[segment] - 1, best.rounding[segment] + 1] {
-      if not choice.allowed.has(steps) { continue }
+      if not leg.allowed.has(steps) { continue }
       var changed = best.rounding
       changed[segment] = steps
       expect best.penalty <= problem.candidate(changed).penalty

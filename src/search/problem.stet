@@ -9,7 +9,7 @@ import ./tally { Slot, Tally, money_for }
 part scoring
 
 pub data Problem {
-  choices: List<Choice>,  // One for each segment.
+  legs: List<Leg>,  // One for each segment.
   targets: List<Target>,  // One for each journey.
   segments_at: SideTable<PostId, List<Size>>,  // Only those that some journey takes.
   posts: List<Size>,  // Where each journey's sign goes.
@@ -17,7 +17,8 @@ pub data Problem {
   prices: Prices?,
 } where posts.size == targets.size
 
-pub data Choice { allowed: Interval, nearest: Steps, journeys: List<Run>, ends: [PostId; 2] }
+// A segment as the search sees it. `rounded_alone` is its length with no regard for the others.
+pub data Leg { allowed: Interval, rounded_alone: Steps, journeys: List<Run>, ends: [PostId; 2] }
 
 pub data Interval { low: Steps, high: Steps } where low <= high
 
@@ -30,26 +31,26 @@ pub data Run { start: Size, end: Size }
 pub data Candidate { rounding: List<Steps>, penalty: Penalty, money: Money = 0 }
 
 pub fn Problem.new(park: Park, routes: Routes) -> Problem {
-  var choices = park.segments.map(segment => Choice {
+  var legs = park.segments.map(segment => Leg {
     allowed: allowed_steps(park, segment),
-    nearest: nearest_steps(segment.measured, park.step),
+    rounded_alone: nearest_steps(segment.measured, park.step),
     journeys: [],
     ends: [segment.start, segment.end],
   })
 
   for start, end in ends_of_runs(routes.journeys) {
-    choices[routes.journeys[start].segment].journeys.push(Run { start, end })
+    legs[routes.journeys[start].segment].journeys.push(Run { start, end })
   }
 
   var segments_at = SideTable<PostId, List<Size>>.filled(park.posts, [])
-  for segment, choice in choices {
-    if choice.journeys.is_empty() { continue }
-    for post in choice.ends { segments_at[post].push(segment) }
+  for segment, leg in legs {
+    if leg.journeys.is_empty() { continue }
+    for post in leg.ends { segments_at[post].push(segment) }
   }
 
   targets = targets_of(park, routes)
   Problem {
-    choices,
+    legs,
     targets,
     segments_at,
     posts: routes.journeys.map(journey => Size(Int(journey.post))),
@@ -113,10 +114,10 @@ fn posts_always_visited(park: Park, routes: Routes, targets: [Target]) -> List<B
 }
 
 // How many journeys take this segment.
-pub fn Choice.traffic(self) -> Int { @journeys.sum(run => run.end - run.start) }
+pub fn Leg.traffic(self) -> Int { @journeys.sum(run => run.end - run.start) }
 
 // Adds steps to the total of each journey that takes this segment.
-pub fn Choice.add_to_journeys(self, edit totals: [Int], steps: Int) {
+pub fn Leg.add_to_journeys(self, edit totals: [Int], steps: Int) {
   claim every journey, total in totals {
     total == (old totals)[journey] + @times_taken(journey) * steps
   }
@@ -128,28 +129,28 @@ pub fn Choice.add_to_journeys(self, edit totals: [Int], steps: Int) {
 
 // The segments that have more than one length to choose from, and that some sign depends on.
 pub fn Problem.open_segments(self) -> List<Size> {
-  claim every segment in result { segment < @choices.size and result.count_of(segment) == 1 }
+  claim every segment in result { segment < @legs.size and result.count_of(segment) == 1 }
 
-  List.filled_by(@choices.size, segment => Size(segment)).filter(segment => {
-    choice = @choices[segment]
-    choice.allowed.low < choice.allowed.high and not choice.journeys.is_empty()
+  List.filled_by(@legs.size, segment => Size(segment)).filter(segment => {
+    leg = @legs[segment]
+    leg.allowed.low < leg.allowed.high and not leg.journeys.is_empty()
   })
 }
 
 // The number of steps in each journey.
 pub fn Problem.totals(self, rounding: [Steps]) -> List<Int> {
   claim result.size == @targets.size
-  claim every journey, total in result { total == @total(rounding, journey, @choices.size) }
+  claim every journey, total in result { total == @total(rounding, journey, @legs.size) }
 
   var totals = List.filled(@targets.size, 0)
-  for segment, choice in @choices { choice.add_to_journeys(edit totals, rounding[segment]) }
+  for segment, leg in @legs { leg.add_to_journeys(edit totals, rounding[segment]) }
 
   totals
 }
 
 pub fn Problem.penalty(self, totals: [Int]) -> Penalty {
   claim every rounding: List<Steps> {
-    if every journey, total in totals { total == @total(rounding, journey, @choices.size) } {
+    if every journey, total in totals { total == @total(rounding, journey, @legs.size) } {
       result.score() == @score(rounding, totals.size)
     }
   }
@@ -175,9 +176,9 @@ pub fn Problem.tally(self, totals: [Int]) -> Tally {
 
 // Brings a tally up to date for the journeys that take a segment, as if each had `extra` more
 // steps. With no prices, nothing depends on the tally, so no time is spent on it.
-pub fn Problem.retally(self, edit tally: Tally, choice: Choice, totals: [Int], extra: Int = 0) {
+pub fn Problem.retally(self, edit tally: Tally, leg: Leg, totals: [Int], extra: Int = 0) {
   if @prices is none { return }
-  for run in choice.journeys {
+  for run in leg.journeys {
     for journey in run.start..run.end {
       tally.set(journey, not @targets[journey].posted.has(totals[journey] + extra))
     }
@@ -211,29 +212,31 @@ pub fn Problem.confirms(self, candidate: Candidate) -> Bool {
       and candidate.money.units == @money(candidate.rounding)
   }
 
-  if candidate.rounding.size != @choices.size { return false }
-  for segment, choice in @choices {
-    if not choice.allowed.has(candidate.rounding[segment]) { return false }
+  if candidate.rounding.size != @legs.size { return false }
+  for segment, leg in @legs {
+    if not leg.allowed.has(candidate.rounding[segment]) { return false }
   }
 
   @candidate(candidate.rounding) == candidate
 }
 
-pub fn Problem.nearest(self) -> Candidate { @candidate(@choices.map(choice => choice.nearest)) }
+// Rounds each segment to the nearest step.
+pub fn Problem.rounded_alone(self) -> Candidate { @candidate(@legs.map(leg => leg.rounded_alone)) }
 
 // Works back from each destination, and gives a segment the length that's most accurate for the
-// first journey to begin with it. So errors don't pile up along a route, as `nearest` lets them.
+// first journey to begin with it. So errors don't pile up along a route, as `rounded_alone` lets
+// them.
 pub fn Problem.by_running_totals(self, routes: Routes) -> Candidate {
   var lengths = Map<Size, Steps>(), totals = List<Int>()
   for index, journey in routes.journeys {
     rest = journey.onward.map(next => totals[next]) else 0
-    allowed = @choices[journey.segment].allowed
+    allowed = @legs[journey.segment].allowed
     closest = @targets[index].closest(rest + allowed.low, rest + allowed.high)
     totals.push(rest + lengths.get_or_insert(journey.segment, Steps(closest - rest)))
   }
 
   @candidate(
-    List.filled_by(@choices.size, segment => lengths.get(segment) else @choices[segment].nearest)
+    List.filled_by(@legs.size, segment => lengths.get(segment) else @legs[segment].rounded_alone)
   )
 }
 
@@ -243,14 +246,14 @@ pub fn Problem.as_signed(self, routes: Routes) -> Candidate {
   claim result.penalty.score() == @score(result.rounding, @targets.size)
   claim result.money.units == @money(result.rounding)
 
-  @candidate(@choices.map(choice => {
+  @candidate(@legs.map(leg => {
     var votes = Map<Steps, Int>()
-    for run in choice.journeys {
+    for run in leg.journeys {
       drop = @posted_drop(routes, run.start) else continue
-      if choice.allowed.has(drop) { votes.increment(drop) }
+      if leg.allowed.has(drop) { votes.increment(drop) }
     }
 
-    votes.entry_list().max_by(entry => entry.value)?.key else choice.nearest
+    votes.entry_list().max_by(entry => entry.value)?.key else leg.rounded_alone
   }))
 }
 

@@ -22,8 +22,7 @@ test "the penalty of a rounding is what its plan and replacement list come to" (
   routes = find_routes(park)
   problem = Problem(park, routes)
   var rng = random.new(seed)
-  rounding =
-    problem.choices.map(choice => Steps(rng.between(choice.allowed.low, choice.allowed.high)))
+  rounding = problem.legs.map(leg => Steps(rng.between(leg.allowed.low, leg.allowed.high)))
   plan = Plan(park, routes, rounding)
   kept = Replacements(park, routes, plan).verdicts.count(verdict => verdict is :keep)
   penalty = problem.candidate(rounding).penalty
@@ -35,7 +34,7 @@ test "the penalty of a rounding is what its plan and replacement list come to" (
 
 test "a rounding's tally has the new signs and the visits of its bill" (seed: u32) {
   var park = random_park(seed, 12), rng = random.new(seed)
-  allowed = Problem(park, find_routes(park)).choices.map(choice => choice.allowed)
+  allowed = Problem(park, find_routes(park)).legs.map(leg => leg.allowed)
   rounding = allowed.map(interval => Steps(rng.between(interval.low, interval.high)))
 
   // Most of its signs are up already, so many posts have no work, or only a wrong twin to remove.
@@ -54,7 +53,7 @@ test "a rounding's tally has the new signs and the visits of its bill" (seed: u3
 test "a plan's rounding is read back from its signs" (seed: u32) {
   var park = random_park(seed, 12)
   routes = find_routes(park)
-  longest = Problem(park, routes).choices.map(choice => choice.allowed.high)
+  longest = Problem(park, routes).legs.map(leg => leg.allowed.high)
   park.signs = planned_signs(routes, Plan(park, routes, longest))
 
   later_routes = find_routes(park)

@@ -4,17 +4,14 @@ part of problem
 pub spec fn Run.has(self, journey: Int) -> Bool { @start <= journey < @end }
 
 // It's 1 if the journey takes this segment, and otherwise 0.
-pub spec fn Choice.times_taken(self, journey: Int) -> Int {
-  @journeys.count(run => run.has(journey))
-}
+pub spec fn Leg.times_taken(self, journey: Int) -> Int { @journeys.count(run => run.has(journey)) }
 
 // The steps that a journey gets from the first `count` segments.
 pub spec fn Problem.total(self, rounding: [Steps], journey: Int, count: Int) -> Int {
   decreases count
 
-  if not 0 < count <= min(@choices.size, rounding.size) { return 0 }
-  @total(rounding, journey, count - 1)
-    + @choices[count - 1].times_taken(journey) * rounding[count - 1]
+  if not 0 < count <= min(@legs.size, rounding.size) { return 0 }
+  @total(rounding, journey, count - 1) + @legs[count - 1].times_taken(journey) * rounding[count - 1]
 }
 
 // The score of the first `count` journeys.
@@ -22,7 +19,7 @@ pub spec fn Problem.score(self, rounding: [Steps], count: Int) -> Score {
   decreases count
 
   if not 0 < count <= @targets.size { return Score { outside: 0, excess: 0, lost: 0 } }
-  total = @total(rounding, count - 1, @choices.size)
+  total = @total(rounding, count - 1, @legs.size)
   @score(rounding, count - 1).plus(@targets[count - 1].score(total))
 }
 
@@ -33,15 +30,15 @@ pub spec fn fits(rounding: [Steps], intervals: [Interval]) -> Bool {
 }
 
 pub spec fn Problem.allows(self, rounding: [Steps]) -> Bool {
-  rounding.size == @choices.size
-    and every segment, steps in rounding { @choices[segment].allowed.has(steps) }
+  rounding.size == @legs.size
+    and every segment, steps in rounding { @legs[segment].allowed.has(steps) }
 }
 
 // A journey gets a new sign unless one that's up shows its total.
 pub spec fn Problem.slots(self, rounding: [Steps]) -> [Slot] {
   range_list(0, @targets.size).map(journey => Slot {
     post: @posts[journey],
-    is_new: @targets[journey].posted.count_of(@total(rounding, journey, @choices.size)) == 0,
+    is_new: @targets[journey].posted.count_of(@total(rounding, journey, @legs.size)) == 0,
   })
 }
 

@@ -79,7 +79,7 @@ fn search_at_prices(
 // Up to three searches follow the first, and together they should take about twice as long as it.
 // So they only get the whole limit on a small park, which they're likely to settle.
 fn WorkLimits.for_later_searches(self, problem: Problem, first: Outcome) -> WorkLimits {
-  if first.is_best and problem.choices.size <= most_segments_when_small { return self }
+  if first.is_best and problem.legs.size <= most_segments_when_small { return self }
   WorkLimits { ..self, exact_limit: @exact_limit / 8 }
 }
 
@@ -104,7 +104,7 @@ fn search(problem: Problem, routes: Routes, earlier: [Outcome], limits: WorkLimi
   var starts: List<Candidate> = [as_signed, problem.by_running_totals(routes)]
   if not earlier.is_empty() { starts.push(best_of(problem, earlier)) }
 
-  var best = problem.nearest(), rng = random.new(1)
+  var best = problem.rounded_alone(), rng = random.new(1)
   for at, start in starts {
     invariant every seen in starts[..at] { best.rank(problem) <= seen.rank(problem) }
 

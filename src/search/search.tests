@@ -44,7 +44,7 @@ test "the search stops once it has the best, whatever the effort" {
   expect find_rounding(park, find_routes(park), 1_000_000).is_best
 }
 
-test "a search that runs out of budget says so, and more effort settles the same park" {
+test "a search that reaches its limit on work says so, and more effort settles the same park" {
   // Either sign could stay, and it takes some searching to show that both can't.
   park = park_of(trail + "sign B, D, 2; sign A, D, 5")
   expect not find_rounding(park, find_routes(park), 1, exact_limit: 2).is_best
@@ -52,17 +52,17 @@ test "a search that runs out of budget says so, and more effort settles the same
 }
 
 // The model follows README.md's words, and tries every rounding. Lower is better.
-type Score = (Int, Int, Int, Length)
+type ModelScore = (Int, Int, Int, Length)
 
 fn permitted(park: Park, measured: Length) -> Length {
   share = measured.mul_div(park.tolerance.percent.units, 10_000, :down) else panic("it's small")
   max(park.tolerance.fixed, share)
 }
 
-fn plus(a: Score, b: Score) -> Score { (a.0 + b.0, a.1 + b.1, a.2 + b.2, a.3 + b.3) }
+fn plus(a: ModelScore, b: ModelScore) -> ModelScore { (a.0 + b.0, a.1 + b.1, a.2 + b.2, a.3 + b.3) }
 
 // The signs outside, their whole steps outside, the existing signs that come down, and the error.
-fn journey_score(park: Park, routes: Routes, index: Size, rounding: [Steps]) -> Score {
+fn journey_score(park: Park, routes: Routes, index: Size, rounding: [Steps]) -> ModelScore {
   journey = routes.journeys[index]
   shown = routes.segments_of(index).sum(segment => park.step * rounding[segment])
   error = (shown - journey.measured).abs()
@@ -75,8 +75,8 @@ fn journey_score(park: Park, routes: Routes, index: Size, rounding: [Steps]) -> 
   if beyond > 0 { (1, beyond.units / park.step.units, lost, error) } else { (0, 0, lost, error) }
 }
 
-fn score(park: Park, routes: Routes, rounding: [Steps]) -> Score {
-  var total: Score = (0, 0, 0, 0)
+fn score(park: Park, routes: Routes, rounding: [Steps]) -> ModelScore {
+  var total: ModelScore = (0, 0, 0, 0)
   for index, _ in routes.journeys {
     total = plus(total, journey_score(park, routes, index, rounding))
   }
@@ -101,7 +101,7 @@ fn every_rounding(park: Park) -> List<List<Steps>> {
   roundings
 }
 
-fn best_score(park: Park, routes: Routes) -> Score {
+fn best_score(park: Park, routes: Routes) -> ModelScore {
   every_rounding(park).map(rounding => score(park, routes, rounding)).min()
     else panic("every segment has a length")
 }
@@ -114,17 +114,18 @@ test "a small park gets the best of all roundings" (seed: u32) {
   expect score(park, routes, outcome.rounding) == best_score(park, routes)
 }
 
-test "on any budget, the exact search only says that it's done if it is" (seed: u32) {
+test "with any limit on its work, the exact search only says that it's done if it is" (seed: u32) {
   park = random_park(seed, 4)
   routes = find_routes(park)
   problem = Problem(park, routes)
   (outside, excess, lost, _) = best_score(park, routes)
-  for budget in [0, 10, 30, 100, 300, 1_000_000] {
-    var best = problem.nearest()
-    is_done = exact.improve(problem, edit best, budget)
+  for limit in [0, 10, 30, 100, 300, 1_000_000] {
+    var best = problem.rounded_alone()
+    is_done = exact.improve(problem, edit best, limit)
     found = score(park, routes, best.rounding)
-    expect best == problem.candidate(best.rounding) and best.penalty <= problem.nearest().penalty
-    expect is_done or budget < 1_000_000
+    expect best == problem.candidate(best.rounding)
+      and best.penalty <= problem.rounded_alone().penalty
+    expect is_done or limit < 1_000_000
     if is_done {
       expect (found.0, found.1, found.2) == (outside, excess, lost)
     }
@@ -142,7 +143,7 @@ fn can_be_beaten(park: Park, routes: Routes, rounding: [Steps]) -> Bool {
   }
 
   lengths = park.segments.map(segment => lengths_for(park, segment.measured))
-  var starts: List<(List<Steps>, Score)> = [([], (0, 0, 0, 0))]
+  var starts: List<(List<Steps>, ModelScore)> = [([], (0, 0, 0, 0))]
   while starts.pop() is some((start, so_far)) {
     if (so_far.0, so_far.1, so_far.2) >= (outside, excess, lost) { continue }
     if start.size == park.segments.size { return true }
@@ -175,7 +176,7 @@ test "on a larger park, no rounding beats one that's called the best" (seed: u32
 
   // Annealing often leaves the exact search nothing to find, so it's also tried alone.
   problem = Problem(park, routes)
-  var best = problem.nearest()
+  var best = problem.rounded_alone()
   expect exact.improve(problem, edit best, usual_exact_limit)
   expect not can_be_beaten(park, routes, best.rounding)
 }
@@ -186,9 +187,9 @@ test "a problem has the model's lengths, and ranks roundings as the model does" 
   routes = find_routes(park)
   problem = Problem(park, routes)
   lengths = park.segments.map(segment => lengths_for(park, segment.measured))
-  for segment, choice in problem.choices {
-    expect lengths[segment].first() == choice.allowed.low
-    expect lengths[segment].last() == choice.allowed.high
+  for segment, leg in problem.legs {
+    expect lengths[segment].first() == leg.allowed.low
+    expect lengths[segment].last() == leg.allowed.high
   }
 
   // Only the model counts the signs that come down whatever the rounding.
@@ -244,7 +245,7 @@ test "with prices and any budget, a small park gets the best of all roundings" (
   // The exact search alone has to get there too, and not say so before it has.
   problem = Problem(park, routes)
   for limit in [0, 10, 30, 100, 300, 1_000_000] {
-    var best = problem.nearest()
+    var best = problem.rounded_alone()
     is_done = exact.improve(problem, edit best, limit)
     expect problem.confirms(best) and (is_done or limit < 1_000_000)
     if is_done { expect least == priced_score(park, routes, best.rounding) }
@@ -255,7 +256,7 @@ test "a problem prices roundings as the model does" (seed: u32) {
   park = each(random_priced_park(seed, 30), with_prices(random_nearest_park(seed, 30), seed))
   routes = find_routes(park)
   problem = Problem(park, routes)
-  for candidate in [problem.nearest(), problem.as_signed(routes)] {
+  for candidate in [problem.rounded_alone(), problem.as_signed(routes)] {
     (over_budget, _, _, money, _) = priced_score(park, routes, candidate.rounding)
     expect candidate.rank(problem).over_budget == over_budget and candidate.money == money
   }

@@ -7,8 +7,8 @@ spec fn lows_of(intervals: [Interval]) -> [Steps] { intervals.map(interval => in
 spec fn highs_of(intervals: [Interval]) -> [Steps] { intervals.map(interval => interval.high) }
 
 spec fn Reach.spans(self, problem: Problem, intervals: [Interval], journey: Int) -> Bool {
-  @low == problem.total(lows_of(intervals), journey, problem.choices.size)
-    and @high == problem.total(highs_of(intervals), journey, problem.choices.size)
+  @low == problem.total(lows_of(intervals), journey, problem.legs.size)
+    and @high == problem.total(highs_of(intervals), journey, problem.legs.size)
 }
 
 // A segment that the journey takes this many times has changed from one interval to another.
@@ -52,7 +52,7 @@ spec fn Needs.are_up_to_date(self, problem: Problem, reaches: [Reach]) -> Bool {
 }
 
 spec fn Region.is_up_to_date(self, problem: Problem) -> Bool {
-  @intervals.size == problem.choices.size
+  @intervals.size == problem.legs.size
     and @has_true_bounds(problem)
     and (problem.prices is none or @needs.are_up_to_date(problem, @reaches))
     and every journey, reach in @reaches { reach.spans(problem, @intervals, journey) }
@@ -60,10 +60,10 @@ spec fn Region.is_up_to_date(self, problem: Problem) -> Bool {
 
 // Only the segments in `order` as far as `depth` have been narrowed.
 spec fn Region.is_open_after(self, problem: Problem, order: [Size], depth: Int) -> Bool {
-  @intervals.size == problem.choices.size
+  @intervals.size == problem.legs.size
     and 0 <= depth < order.size
     and every segment, interval in @intervals {
-      interval == problem.choices[segment].allowed or any at in 0..=depth { order[at] == segment }
+      interval == problem.legs[segment].allowed or any at in 0..=depth { order[at] == segment }
     }
 }
 
@@ -93,7 +93,7 @@ proof fn total_after_change(
   journey: Int,
   count: Size,
 ) {
-  require before.size == problem.choices.size,
+  require before.size == problem.legs.size,
     after.size == before.size,
     segment < before.size,
     count <= before.size
@@ -101,7 +101,7 @@ proof fn total_after_change(
   claim problem.total(after, journey, count)
     == problem.total(before, journey, count)
       + if segment < count {
-        problem.choices[segment].times_taken(journey) * (after[segment] - before[segment])
+        problem.legs[segment].times_taken(journey) * (after[segment] - before[segment])
       } else {
         0
       }

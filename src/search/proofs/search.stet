@@ -2,7 +2,7 @@
 part of search
 
 spec fn have_the_same_signs(a: Problem, b: Problem) -> Bool {
-  a.choices == b.choices
+  a.legs == b.legs
     and a.targets == b.targets
     and a.posts == b.posts
     and a.always_visited == b.always_visited
