@@ -1,9 +1,9 @@
 import random
-import ./lengths { Given, Steps, nearest_steps }
+import ./lengths { Given, Steps }
 import ./plan { Plan }
 import ./sample_parks {
-  next_posts, park_of, planned_signs, random_grid, random_nearest_park, random_park,
-  shortest_distances,
+  next_posts, park_of, plan_rounded_alone, planned_signs, random_grid, random_nearest_park,
+  random_park, shortest_distances,
 }
 import ./ties/ties { find_routes }
 
@@ -37,16 +37,6 @@ test "a stretch that's given two lengths is found, though one route has a sign h
   expect find_contradictions(park, find_routes(park)) == [:unequal_lengths([going, coming])]
 }
 
-test "the signs of a plan never contradict each other" (seed: u32) {
-  var park = random_park(seed, 12)
-  routes = find_routes(park)
-  plan =
-    Plan(park, routes, park.segments.map(segment => nearest_steps(segment.measured, park.step)))
-  park.signs = planned_signs(routes, plan)
-
-  expect find_contradictions(park, find_routes(park)) == []
-}
-
 test "a sign is compared with each of the next post's signs" {
   park = park_of(trail + "sign A, D, 3; sign B, D, 2; sign B, D, 3")
   (first, twin, other_twin) = (park.signs[0], park.signs[1], park.signs[2])
@@ -57,6 +47,42 @@ test "a sign is compared with each of the next post's signs" {
       Reading { sign: other_twin, later: none },
     ]),
   ]
+}
+
+const open_tie = """
+  step 1; segment Gate, Fork, 1; segment Fork, East, 1; segment East, Lake, 1
+  segment Fork, West, 1; segment West, Lake, 1; segment Lake, Peak, 1
+  destination Gate; destination Lake; destination Peak;
+  """
+
+fn count_contradictions(lines: Str) -> Int {
+  park = park_of(lines)
+  find_contradictions(park, find_routes(park)).size
+}
+
+test "a sign on one side of a tie only counts once an arrow sends hikers that way" {
+  side = each("East", "West")
+  park = open_tie + "sign Gate, Lake, 3; sign {side}, Lake, 3;"
+  expect count_contradictions(park) == 0
+  expect count_contradictions(park + "sign Fork, Lake, 2, via {side}") == 1
+}
+
+test "a sign beyond a tie is read past one that a hiker may miss" {
+  park = park_of(
+    open_tie + "sign Gate, Peak, 4; sign {each("East", "West")}, Peak, 5; sign Lake, Peak, 4"
+  )
+  expect find_contradictions(park, find_routes(park))
+    == [:does_not_fall(Reading { sign: park.signs[0], later: park.signs[2] })]
+}
+
+test "hikers to two destinations may take different sides of a tie" {
+  park = open_tie + "sign Gate, Lake, 3; sign Gate, Peak, 5; sign Lake, Peak, 1"
+  expect count_contradictions(park) == 0
+}
+
+test "signs that have to be about one route are compared, though it passes a tie" {
+  second = each("sign Gate, Lake, 4", "sign Lake, Gate, 4, via East")
+  expect count_contradictions(open_tie + "sign Gate, Lake, 3; " + second) == 1
 }
 
 // The segments from a sign to its destination, or none if no route goes the way that it points.
@@ -253,6 +279,14 @@ test "wherever two routes give a stretch different lengths, something on it is n
   }
 }
 
+test "the signs of a plan never contradict each other" (seed: u32) {
+  var park = random_park(seed, 12)
+  routes = find_routes(park)
+  park.signs = planned_signs(routes, plan_rounded_alone(park, routes))
+
+  expect find_contradictions(park, find_routes(park)) == []
+}
+
 // Some of the signs of one rounding, along any shortest ways. The program's routes play no part.
 fn with_true_signs(take park: Park, edit rng: random.Rng) -> Park {
   lengths = Map.of(park.segments, each => (either_way(each.start, each.end), rng.between(1, 4)))
@@ -298,40 +332,4 @@ fn grid_with_slips(seed: u32) -> Park {
   }
 
   park
-}
-
-const open_tie = """
-  step 1; segment Gate, Fork, 1; segment Fork, East, 1; segment East, Lake, 1
-  segment Fork, West, 1; segment West, Lake, 1; segment Lake, Peak, 1
-  destination Gate; destination Lake; destination Peak;
-  """
-
-fn count_contradictions(lines: Str) -> Int {
-  park = park_of(lines)
-  find_contradictions(park, find_routes(park)).size
-}
-
-test "a sign on one side of a tie only counts once an arrow sends hikers that way" {
-  side = each("East", "West")
-  park = open_tie + "sign Gate, Lake, 3; sign {side}, Lake, 3;"
-  expect count_contradictions(park) == 0
-  expect count_contradictions(park + "sign Fork, Lake, 2, via {side}") == 1
-}
-
-test "a sign beyond a tie is read past one that a hiker may miss" {
-  park = park_of(
-    open_tie + "sign Gate, Peak, 4; sign {each("East", "West")}, Peak, 5; sign Lake, Peak, 4"
-  )
-  expect find_contradictions(park, find_routes(park))
-    == [:does_not_fall(Reading { sign: park.signs[0], later: park.signs[2] })]
-}
-
-test "hikers to two destinations may take different sides of a tie" {
-  park = open_tie + "sign Gate, Lake, 3; sign Gate, Peak, 5; sign Lake, Peak, 1"
-  expect count_contradictions(park) == 0
-}
-
-test "signs that have to be about one route are compared, though it passes a tie" {
-  second = each("sign Gate, Lake, 4", "sign Lake, Gate, 4, via East")
-  expect count_contradictions(open_tie + "sign Gate, Lake, 3; " + second) == 1
 }

@@ -1,10 +1,5 @@
-import ./lengths { nearest_steps }
-import ./sample_parks { park_of, planned_signs, random_park }
+import ./sample_parks { park_of, plan_rounded_alone, planned_signs, random_park }
 import ./ties/ties { find_routes }
-
-fn nearest_plan(park: Park, routes: Routes) -> Plan {
-  Plan(park, routes, park.segments.map(segment => nearest_steps(segment.measured, park.step)))
-}
 
 // The journeys are B to C, which is 1 mile, and A to C, which is 2.
 fn work_for(signs: Str) -> Replacements {
@@ -13,7 +8,7 @@ fn work_for(signs: Str) -> Replacements {
       + "destination C, from A; {signs}"
   )
   routes = find_routes(park)
-  Replacements(park, routes, nearest_plan(park, routes))
+  Replacements(park, routes, plan_rounded_alone(park, routes))
 }
 
 test "a right sign is kept, and a missing one is added" {
@@ -41,7 +36,7 @@ fn is_twin(a: Sign, b: Sign) -> Bool { a.post == b.post and a.destination == b.d
 test "after the work, the posts say what the plan says, and no sign was made twice" (seed: u32) {
   park = random_park(seed, 8)
   routes = find_routes(park)
-  plan = nearest_plan(park, routes)
+  plan = plan_rounded_alone(park, routes)
   work = Replacements(park, routes, plan)
   wanted = planned_signs(routes, plan)
 

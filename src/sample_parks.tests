@@ -107,6 +107,11 @@ pub fn random_grid(edit rng: random.Rng, side: Size, destination_count: Size) ->
   park_of("step 1;" + lines.join(";"))
 }
 
+// Rounds each segment to the nearest step.
+pub fn plan_rounded_alone(park: Park, routes: Routes) -> Plan {
+  Plan(park, routes, park.segments.map(segment => nearest_steps(segment.measured, park.step)))
+}
+
 // The signs that stand once a plan has been carried out.
 pub fn planned_signs(routes: Routes, plan: Plan) -> List<Sign> {
   List.filled_by(routes.journeys.size, index => {

@@ -7,7 +7,7 @@ import random
 from concurrent.futures import ThreadPoolExecutor
 from decimal import Decimal
 
-from parks import STEP, grid, park_lines, pick_posts, read_signs, run, shortest_routes
+from parks import STEP, grid, park_lines, pick_posts, read_signs, run, shortest_routes, sign_lines
 
 PERCENT = 10
 GAVE_UP = "This is the best rounding found. A higher --effort may find a better one."
@@ -40,8 +40,7 @@ class Park:
                     self.lost_by_hidden += slip != 0
 
         self.lines = park_lines(measured, destinations, fixed, PERCENT)
-        self.lines += [f"sign {post}, {destination}, {distance}, via {via}"
-                       for (post, destination), (distance, via) in self.signs.items()]
+        self.lines += sign_lines(ends + sign for ends, sign in self.signs.items())
 
     def search(self, *options):
         """Returns the signs left outside, the signs lost, and the report's verdict."""

@@ -53,10 +53,10 @@ pub fn Choices.choose_all(edit self, park: Park, ways: Ways) {
 
 // There's one for each of the park's destinations, in order.
 pub spec fn are_choices_for(park: Park, choices: [Choices]) -> Bool {
-  choices.size == park.destinations.size and every index, choice in choices {
-    choice.survey.destination == park.destinations[index].post
-      and choice.are_shortest(park)
-      and every post in choice.farther { park.is_farther(post, choice.survey.destination) }
+  choices.size == park.destinations.size and every index, each in choices {
+    each.survey.destination == park.destinations[index].post
+      and each.are_shortest(park)
+      and every post in each.farther { park.is_farther(post, each.survey.destination) }
   }
 }
 
