@@ -135,10 +135,11 @@ fn Signage.next_shared(self, index: Size, other: PostId) -> Size? {
   journey = @routes.journeys[index]
   if not @shows(journey.post, other) { return none }
 
+  // The first segment gives the direction, and the others have to keep to it.
   direction = try Direction.all.first_where(direction => @is_shared(journey, other, direction))
   next = try @next_showing(index, other)
-  stretch = @routes.stretch(index, @routes.journeys[next].post)
-  if stretch.all(passed => @is_shared(passed, other, direction)) { next } else { none }
+  rest = @routes.stretch(try journey.onward, @routes.journeys[next].post)
+  if rest.all(passed => @is_shared(passed, other, direction)) { next } else { none }
 }
 
 // Which way another route runs along a journey's segments.

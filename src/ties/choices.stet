@@ -1,5 +1,5 @@
 // Which of the shortest ways to a destination each post takes.
-import /src/arrows { Arrows, are_arrows_for }
+import /src/arrows { Arrow, Arrows, are_arrows_for }
 import /src/nearest { farther_posts }
 import /src/park { Park, PostId }
 import /src/survey {
@@ -14,8 +14,9 @@ pub type Choices {
   pub readonly farther: Set<PostId>,
   // The ways that the ranking of the segments gives.
   pub readonly ranked: Ways,
-  // The arrows that have a say in the ties.
-  pub readonly arrows: Arrows,
+  // The earliest arrow at each post, of those that have a say in the ties. Bargaining reads these
+  // in its inner loop, where a Map would be too slow.
+  pub readonly first_arrows: SideTable<PostId, Arrow?>,
   // At first, each post has its first arrow, or else its ranked way.
   pub readonly chosen: Ways,
   // How often each post's chosen way has changed since then.
@@ -32,7 +33,11 @@ pub spec fn Choices.are_shortest(self, park: Park) -> Bool {
 }
 
 pub fn Choices.has_arrow_at_a_tie(self) -> Bool {
-  @arrows.by_post.any((post, _) => @survey.is_tie(post))
+  for post, arrow in @first_arrows {
+    if arrow is not none and @survey.is_tie(post) { return true }
+  }
+
+  false
 }
 
 pub fn Choices.choose(edit self, post: PostId, way: Size) {
@@ -90,8 +95,18 @@ fn Choices.new(
   }
 
   ranked = ranked_ways(park, survey, ranks)
-  var chosen = ranked
-  for post, its_arrows in arrows.by_post { chosen[post] = its_arrows[0].way }
+  var first_arrows = SideTable<PostId, Arrow?>.filled(park.posts, none), chosen = ranked
+  for post, its_arrows in arrows.by_post {
+    first_arrows[post] = its_arrows[0]
+    chosen[post] = its_arrows[0].way
+  }
 
-  Choices { survey, farther, ranked, arrows, chosen, changes: SideTable.filled(park.posts, 0) }
+  Choices {
+    survey,
+    farther,
+    ranked,
+    first_arrows,
+    chosen,
+    changes: SideTable.filled(park.posts, 0),
+  }
 }

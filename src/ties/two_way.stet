@@ -121,7 +121,7 @@ Disruption is Ordered
 // Adds what it takes to send `post` along `way`.
 fn Disruption.with_way(self, choices: Choices, post: PostId, way: Size) -> Disruption {
   var disruption = self
-  if choices.arrows.first(post) is some(arrow) {
+  if choices.first_arrows[post] is some(arrow) {
     if arrow.way != way { disruption.upset += changes_per_arrow }
 
     // Every route that misses this post loses its sign too, so there's no gain in going around it.
