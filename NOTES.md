@@ -51,9 +51,10 @@ These are the ones that neither SPEC.md nor README.md gives.
   `nearest`. But the routes that the park has with no signs are taken if they follow more arrows,
   and any tie may change so that a turned arrow can be put back.
 - Where a route passes a farther destination's sign, its arrow is followed like any other, but isn't
-  counted toward other ties. Removing one that no route passes doesn't count as turning it, and may
-  happen to one that was only passed because another arrow was turned. Rarely, a removed sign still
-  decides a tie: where tied arrows conflict, two layouts can each be true to the signs they keep.
+  counted toward other ties. Where arrows conflict, it may draw a shared route its way, but only if
+  it has a `via`. Removing one that no route passes doesn't count as turning it, and may happen to
+  one that was only passed because another arrow was turned. Rarely, a removed sign still decides a
+  tie: where tied arrows conflict, two layouts can each be true to the signs they keep.
 
 ### Contradictions
 - The contradictions reported are a distance that doesn't fall, a stretch of trail that's given two
